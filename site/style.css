@@ -1,12 +1,47 @@
 @import "stet/look";
 
-/* The build works out the page's colors from this one. `stet doc PAGE-PARTS.look` has the other settings, and the classes. */
-@palette { color: #0f766e }
+/* A workshop manual: black ink on warm paper, with red for measurements. */
+@palette { color: #b5371b; gray: warm; buttons: ink }
 
-.sign-in { width: 100%; max-width: 24rem; margin-inline: auto }
+:root {
+  --radius: 2px;
+  --font-heading: "Iowan Old Style", Charter, Georgia, "Liberation Serif", serif;
+  --font-caption: ui-monospace, "SF Mono", Menlo, Consolas, "Liberation Mono", monospace;
+  --background: light-dark(#f7f3ea, #171513);
+  --paper: light-dark(#fffefb, #211e1b);
+  --rule: 1px solid var(--foreground);
+}
+
+h1 { font-size: clamp(1.75rem, 4vw, 2.5rem); font-weight: 600; line-height: 1.15; overflow-wrap: anywhere }
+h2 { font-size: 1.375rem; font-weight: 600 }
+
+.caption {
+  font: 0.75rem/1.5 var(--font-caption);
+  letter-spacing: 0.06em;
+  text-transform: uppercase;
+  color: var(--muted-foreground);
+}
+
+/* A plate is a ruled box with a numbered caption along its foot. */
+.plate { display: flex; flex-direction: column; min-width: 0; margin: 0; border: var(--rule); background: var(--paper) }
+
+.plate > figcaption {
+  display: flex;
+  align-items: center;
+  gap: 0.75rem;
+  min-height: 3rem;
+  margin: auto 0 0;
+  padding: 0.375rem 1rem;
+  border-top: var(--rule);
+}
+
+.figure-number { font: italic 600 1.125rem var(--font-heading); color: var(--foreground); white-space: nowrap }
+
+.short-form { max-width: 28rem }
+
+.sign-in { width: 100%; max-width: 26rem; margin-inline: auto }
 .signed-out { visibility: hidden }
-.sign-in-again { width: 26rem; border: 0; background: none; box-shadow: none }
+.sign-in-again { width: 28rem; border: 0; background: none; box-shadow: none }
 .sign-in-again[open] { display: grid; gap: 1rem }
 .sign-in-again > .row { order: -1 }
 .sign-in-again::backdrop { background: var(--background) }
-.short-form { max-width: 28rem }

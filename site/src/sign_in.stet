@@ -1,9 +1,12 @@
 // Signing in, which loads the page afresh at the same address.
 import ../../src/account
+import ../../share/design { Settings }
+import ./construction { Construction }
 import ./layout { Field }
 
 pub view SignInForm() {
   <div class="card stack sign-in">
+    <Construction letter={:o} settings={Settings { overshoot: 18 }}/>
     <hgroup>
       <h1>"Blind Proof Ballot"</h1>
       <p>
