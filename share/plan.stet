@@ -1,5 +1,8 @@
 // A ballot as its lead designer plans it.
+import json { Json }
+import unicode
 import ./design { Letter, Settings, Version }
+import ./letters { alphabet }
 
 pub const min_versions = 2
 pub const max_versions = 6
@@ -18,6 +21,10 @@ pub data Question { title: Title, note: Note, letter: Letter, words: Words }
 
 pub data Plan { question: Question, versions: Versions }
 
+// These are saved as they are, and all of their fields are the lead's to see and to set.
+pub Question is Json
+pub Plan is Json
+
 // A new draft begins as a ballot that could be opened as it is.
 pub fn first_plan() -> Plan {
   Plan {
@@ -25,7 +32,7 @@ pub fn first_plan() -> Plan {
       title: "How far should the o overshoot?",
       note: "",
       letter: :o,
-      words: "noon onion union moon",
+      words: usual_words(:o),
     },
     versions: [
       Version { id: 1, label: "Flat", settings: Settings { overshoot: 0 } },
@@ -33,4 +40,53 @@ pub fn first_plan() -> Plan {
       Version { id: 3, label: "Generous", settings: Settings { overshoot: 22 } },
     ],
   }
+}
+
+pub table usual_words(letter: Letter) -> Str {
+  :o => "noon onion union moon"
+  :c => "cocoa conic once ounce"
+  :e => "none nine needle opened"
+  :n => "noon onion union linen"
+  :u => "union noun ounce humid"
+}
+
+pub fn split_words(words: Str) -> List<Text> {
+  words.split(' ').list().filter(word => not word.is_empty()).map(word => Text(word))
+}
+
+// Why a plan can't be put to a ballot yet. An unfinished one can still be saved.
+pub fn Plan.problems(self) -> List<Text> { word_problems(@question) + version_problems(@versions) }
+
+const longest_word = 10
+
+fn word_problems(question: Question) -> List<Text> {
+  words = split_words(question.words)
+  if words.is_empty() { return ["Enter at least one test word."] }
+  words.filter_map(word => word_problem(word, question.letter))
+}
+
+fn word_problem(word: Str, on_trial: Letter) -> Text? {
+  for letter in word.chars {
+    if not alphabet.contains("{letter}") { return "The page can't draw the {letter} in “{word}”." }
+  }
+
+  if not word.contains(on_trial.name) { return "“{word}” has no {on_trial.name} in it." }
+  if word.size > longest_word { return "“{word}” is over {longest_word} letters long." }
+  none
+}
+
+fn version_problems(versions: [Version]) -> List<Text> {
+  var problems = List<Text>()
+  for i, version in versions {
+    name = unicode.name_key(version.label)
+    if versions[..i].find_where(it => unicode.name_key(it.label) == name) is some(earlier) {
+      problems.push("Versions {earlier + 1} and {i + 1} have the same label.")
+    }
+
+    if versions[..i].find_where(it => it.settings == version.settings) is some(earlier) {
+      problems.push("Versions {earlier + 1} and {i + 1} are identical. Move a slider on one.")
+    }
+  }
+
+  problems
 }

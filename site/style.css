@@ -35,6 +35,7 @@ h2 { font-size: 1.375rem; font-weight: 600 }
   border-top: var(--rule);
 }
 
+.plates { display: grid; grid-template-columns: repeat(auto-fill, minmax(min(19rem, 100%), 1fr)); gap: 1.25rem }
 .figure-number { font: italic 600 1.125rem var(--font-heading); color: var(--foreground); white-space: nowrap }
 
 .short-form { max-width: 28rem }

@@ -2,7 +2,10 @@
 // test the user themselves.
 import calls
 import server/backend { User }
+import server/private_rows { Private }
+import ../share/plan { Plan }
 import ./roles { Role }
+import ./state { State }
 
 pub fn is_lead(user: User) -> Bool { user.role >= Role.lead.rank() }
 pub fn is_admin(user: User) -> Bool { user.role >= Role.admin.rank() }
@@ -11,4 +14,27 @@ pub fn check_is_lead(user: User) {
   if not is_lead(user) {
     fail calls.forbidden("Only a lead designer can prepare a ballot.")
   }
+}
+
+// Returns none if the row is someone else's.
+pub fn own<T>(user: User, stored: Private<T>) -> read T? {
+  from stored
+
+  claim (result is not none) == (stored.owner == user.id)
+
+  stored.read(private_rows.read_as(user.id))
+}
+
+// ## Drafts
+
+pub fn draft(db: State, user: User, id: Str) -> Plan {
+  check_is_lead(user)
+  if db.drafts.get(id) is some(stored) and own(user, stored) is some(found) { return found }
+  fail calls.not_found("That draft isn't here. It may have been opened as a ballot, or deleted.")
+}
+
+// The newest come first.
+pub fn draft_ids(db: State, user: User) -> List<Text> {
+  if not is_lead(user) { return [] }
+  db.drafts.all().reversed().keys().filter(id => db.drafts.get(id)?.owner == user.id)
 }

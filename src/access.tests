@@ -4,6 +4,7 @@ import server/two_worlds
 import ./account { joined, signed_in }
 import ./main { play }
 import ./people { invited }
+import ./drafts { save_draft, titled }
 
 // This fails if a user can see or change what's another's, or use what's only for admins. It finds
 // each export by itself.
@@ -34,6 +35,8 @@ fn set_up_users(name: Str) -> Customer {
   expect signed_out.post("/_calls/sign_out", "").status() == 204
   ((designer, _), (leaver, leaver_id)) =
     (invited("designer-{name}", :lead), invited("left-{name}", :lead))
+  _ = save_draft(designer, titled("For {name}"))
+  _ = save_draft(leaver, titled("For left-{name}"))
   Customer {
     people: [designer, user],
     staff: [copy admin],

@@ -1,12 +1,116 @@
-import server/scenarios
-import ./account { joined }
+import test_tabs { BrowserTab, css }
+import server/scenarios { TestClient }
+import ../share/design { Settings }
+import ../share/face { Ink, ink_of }
+import ./account { joined, signed_in }
 import ./main { play }
 import ./people { lead }
 
-test "only a lead starts a draft" with scenarios {
+pub fn titled(title: Str) -> Plan {
+  var changed = first_plan()
+  changed.question.title = title
+  changed
+}
+
+// Returns the draft's id.
+pub fn save_draft(designer: TestClient, wanted: Plan) -> Text {
+  id = designer.send(Server.drafts.start())
+  _ = designer.send(Server.drafts.save(id, Edit.of(first_plan(), wanted)))
+  id
+}
+
+test "only a lead starts a draft" with scenarios, test_tabs {
   play(() => {
-    expect not lead("lena").send(Server.drafts.start()).is_empty()
-    expect joined("ann").send(Server.drafts.start()) fails e
+    ann = joined("ann")
+    expect not ann.open_tab("/").is_visible("New ballot")
+    expect ann.send(Server.drafts.start()) fails e
       and e.message == "Only a lead designer can prepare a ballot."
+  })
+}
+
+test "not even an admin can read, change or delete someone else's draft" with scenarios {
+  play(() => {
+    (id, admin) = (lead("lena").send(Server.drafts.start()), signed_in("admin"))
+    expect admin.send(Server.drafts.mine()).is_empty()
+    expect admin.send(Server.drafts.one(id)) fails e and e.kind is :not_found
+    expect admin.send(Server.drafts.save(id, Edit.of(first_plan(), first_plan()))) fails e
+      and e.kind is :not_found
+    expect admin.send(Server.drafts.delete(id, Seen.of(first_plan()))) fails e
+      and e.kind is :not_found
+  })
+}
+
+pub fn new_bench() -> BrowserTab {
+  tab = lead("lena").open_tab("/")
+  tab.click("New ballot")
+  tab
+}
+
+test "the drawing follows the sliders, and what's saved is what was drawn"
+    with scenarios, test_tabs {
+  play(() => {
+    tab = new_bench()
+    tab.type("Overshoot of version 2", "14")
+    tab.type("Width of version 2", "110")
+    tab.type("Spacing of version 2", "-12")
+    expect tab.texts(css("#version-2 .reading")) == ["14", "110%", "−12"]
+    expect tab.texts(css("#version-2 text")) == ["577 units", "+14"]
+    drawn = tab.attribute(css("#version-2 .on-trial"), "d") else never
+    expect ink_of(drawn) == Ink { left: 30, bottom: -14, right: 547, top: 514 }
+
+    tab.click("Save draft")
+    saved = signed_in("lena").send(Server.drafts.mine())
+    expect saved[0].plan.versions[1].settings
+      == Settings { overshoot: 14, width: 110, spacing: -12 }
+  })
+}
+
+test "a draft has from two to six versions" with scenarios, test_tabs {
+  play(() => {
+    tab = new_bench()
+    tab.click("Remove version 1")
+    expect tab.value("Label of version 1") == "House" and tab.is_disabled("Remove version 1")
+    tab.click("Add a version")
+    expect tab.texts(css("#problems li"))
+      == ["Versions 2 and 3 are identical. Move a slider on one."]
+    for _ in 0..3 { tab.click("Add a version") }
+    expect tab.count(css(".plate")) == 6 and tab.is_disabled("Add a version")
+  })
+}
+
+test "choosing a letter suggests its words, unless the lead has typed their own"
+    with scenarios, test_tabs {
+  play(() => {
+    tab = new_bench()
+    tab.type("Letter on trial", "c")
+    expect tab.value("Test words") == "cocoa conic once ounce"
+    tab.type("Test words", "coin")
+    tab.type("Letter on trial", "e")
+    expect tab.texts(css("#problems li")) == ["“coin” has no e in it."]
+  })
+}
+
+test "a draft is listed until it's deleted" with scenarios, test_tabs {
+  play(() => {
+    tab = new_bench()
+    tab.type("Question", "Rounder?")
+    tab.click("Save draft")
+    tab.visit("/")
+    tab.click("Rounder?")
+    tab.type("Question", "Never mind")
+    tab.click("Delete draft")
+    tab.click("Delete")
+    expect tab.address() == "/" and not tab.is_visible("Your drafts")
+  })
+}
+
+test "a save from a screen that's behind doesn't undo a newer one" with scenarios {
+  play(() => {
+    lena = lead("lena")
+    (newer, stale) = (titled("Newer"), titled("Stale"))
+    id = save_draft(lena, newer)
+    expect lena.send(Server.drafts.save(id, Edit.of(first_plan(), stale))) fails e
+      and e.code == "changed_elsewhere"
+    expect lena.send(Server.drafts.one(id)) == newer
   })
 }

@@ -1,4 +1,59 @@
-// The first screen.
+// The first screen, which is the manual's table of contents.
+import icons { Icon }
+import router
+import ../../share/design { Settings }
+import ../../share/face { Face }
+import ../../share/plan { Question }
+import ../../src/drafts
 import ./layout { Shell }
+import ./specimen { Word }
+import ../../src/account
 
-view HomeScreen() at "/" in Shell { <h1>"Ballots"</h1> }
+view HomeScreen() at "/" in Shell {
+  live me = await Server.account.me()
+  live my_drafts = await Server.drafts.mine()
+
+  <header>
+    <hgroup>
+      <h1>"Ballots"</h1>
+      <p>"Unlabeled proofs, secret rankings, and one hidden duplicate to keep everyone honest."</p>
+    </hgroup>
+    if @me.is_lead {
+      <button
+        class="primary"
+        on.click={
+          id = await Server.drafts.start()
+          router.push("/drafts/{id}")
+        }
+      >
+        <Icon name={icons.plus}/>"New ballot"
+      </button>
+    }
+  </header>
+  if not @my_drafts.is_empty() {
+    <section id="drafts">
+      <h2>"Your drafts"</h2>
+      <ul class="contents">
+        for draft in @my_drafts {
+          <Entry question={draft.plan.question} href="/drafts/{draft.id}">
+            view details() { "{draft.plan.versions.size} versions" }
+            <span class="badge">"Only you can see it"</span>
+          </Entry>
+        }
+      </ul>
+    </section>
+  }
+}
+
+view Entry(question: Question, href: Href, details: view(), children: view()) {
+  <li>
+    <div class="sort" aria-hidden="true">
+      <Word face={Face(question.letter, Settings {})} word={question.letter.name}/>
+    </div>
+    <div class="entry">
+      <a href={href}>{question.title}</a>
+      <p class="caption">details()</p>
+    </div>
+    children()
+  </li>
+}

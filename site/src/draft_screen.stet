@@ -1,0 +1,130 @@
+// The lead designer's bench, where a ballot's question and versions are made.
+import calls
+import editing { Draft }
+import form_state
+import icons { Icon }
+import router
+import widgets/dialog
+import widgets/toasts
+import ../../share/design { Letter, Settings, Version }
+import ../../share/letters { alphabet }
+import ../../share/plan { Plan, Question, max_versions, min_versions, split_words, usual_words }
+import ../../src/drafts
+import ./layout { Field, Shell }
+import ./version_editor { VersionEditor }
+
+view DraftScreen(id: Text) at "/drafts/{id}" in Shell {
+  live saved = await Server.drafts.one(id)
+  live decision = calls.deciding_on(@saved)
+  var draft = Draft.of(@saved)
+  live problems = @draft.value()?.problems() else []
+
+  task guard_unsaved_work {
+    run while form_state.is_dirty("bench")
+
+    await router.ask_before_leaving("Leave without saving this draft?")
+  }
+
+  <title>"Draft ballot"</title>
+  <hgroup>
+    <p class="caption">"Draft · Only you can see it"</p>
+    <h1>"Prepare a ballot"</h1>
+  </hgroup>
+  <form
+    id="bench"
+    edits={edit @draft}
+    key={id}
+    on.submit={
+      await Server.drafts.save(id, form)
+      toasts.show("The draft is saved.", kind: :success)
+    }
+  >
+    <QuestionFields question={edit @draft.question}/>
+    <VersionFields draft={edit @draft}/>
+    if not @problems.is_empty() {
+      <div class="alert warning" role="status">
+        <ul id="problems">
+          for i, problem in @problems key i { <li>{problem}</li> }
+        </ul>
+      </div>
+    }
+    <footer>
+      <button>"Save draft"</button>
+      <button
+        type="button"
+        class="ghost end"
+        on.click={
+          if await dialog.confirm("Delete this draft?", accept: "Delete", is_destructive: true) {
+            await Server.drafts.delete(id, @decision.seen)
+            router.replace("/")
+          }
+        }
+      >
+        "Delete draft"
+      </button>
+    </footer>
+  </form>
+}
+
+view QuestionFields(edit question: Draft<Question>) {
+  // Words that the lead chose are left alone.
+  fn suggest_words() {
+    letter = @question.letter.value() else return
+    if Letter.all.any(it => usual_words(it) == @question.words.text()) {
+      @question.words.set(usual_words(letter))
+    }
+  }
+
+  <div class="question">
+    <Field label="Question" value={edit @question.title} required/>
+    <label>
+      "Letter on trial"
+      <select value={edit @question.letter} on.change={suggest_words()}>
+        for letter in Letter.all { <option value={letter.name}>{letter.name}</option> }
+      </select>
+    </label>
+    <div>
+      <Field label="Note to members" value={edit @question.note}/>
+      <small class="muted">
+        "Optional. Say what to look for, without hinting at your favorite."
+      </small>
+    </div>
+    <div>
+      <Field label="Test words" value={edit @question.words} autocapitalize="none"/>
+      <small class="muted">"Spelled with " <span class="alphabet">{alphabet}</span></small>
+    </div>
+  </div>
+}
+
+view VersionFields(edit draft: Draft<Plan>) {
+  // A new version starts as a copy of the last, since it's usually one more step along a slider.
+  fn add_version() {
+    settings = @draft.versions.last()?.settings.value() else Settings {}
+    label = "Version {@draft.versions.size + 1}"
+    @draft.versions.push(Draft.of(Version { id: Random.below(1 << 50), label, settings }))
+  }
+
+  <div class="row versions-heading">
+    <h2>"Versions"</h2>
+    <button
+      type="button"
+      class="end"
+      disabled={@draft.versions.size >= max_versions}
+      on.click={add_version()}
+    >
+      <Icon name={icons.plus}/>"Add a version"
+    </button>
+  </div>
+  <div class="plates">
+    for i, _version in @draft.versions {
+      <VersionEditor
+        version={edit @draft.versions[i]}
+        number={i + 1}
+        letter={@draft.question.letter.value() else :o}
+        words={split_words(@draft.question.words.text())}
+        can_remove={@draft.versions.size > min_versions}
+        on.remove={_ = @draft.versions.remove(i)}
+      />
+    }
+  </div>
+}
