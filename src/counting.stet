@@ -1,0 +1,121 @@
+// How rankings are counted. This is a Borda count with the duplicate struck out, so the duplicate
+// only measures how well people could see.
+//
+// Averaging the twins would steady their version's score, which would change its odds. Striking one
+// out leaves exactly the contest that there would have been without it.
+
+// What a figure shows. A version is known by its position in the lead's list.
+pub type Proof = version(Int) | duplicate
+
+// These are sums over the voters, so that comparing them needs no rounding.
+pub data Tally { voters: Int, place_totals: List<Int>, gap_total: Int }
+
+// Each ranking lists every proof once, best first. `twin` is the version that was duplicated.
+pub fn tally(rankings: [List<Proof>], version_count: Size, twin: Int) -> Tally {
+  claim result.voters == rankings.size and result.place_totals.size == version_count
+  claim every version in 0..version_count {
+    result.place_totals[version] == rankings.sum(ranking => place(ranking, version))
+  }
+
+  claim result.gap_total == rankings.sum(ranking => twin_gap(ranking, twin))
+
+  Tally {
+    voters: rankings.size,
+    place_totals: List.filled_by(
+      version_count,
+      version => rankings.sum(ranking => place(ranking, version)),
+    ),
+    gap_total: rankings.sum(ranking => twin_gap(ranking, twin)),
+  }
+}
+
+// A version's place among the versions, where the best is 1.
+fn place(ranking: [Proof], version: Int) -> Int {
+  position(ranking.filter(it => it is not :duplicate), :version(version)) + 1
+}
+
+// How many proofs were ranked between the twins.
+pub fn twin_gap(ranking: [Proof], twin: Int) -> Int {
+  (position(ranking, :version(twin)) - position(ranking, :duplicate)).abs() - 1
+}
+
+fn position(ranking: [Proof], wanted: Proof) -> Size {
+  ranking.find(wanted) else panic("a ranking has every proof")
+}
+
+// Take any ranking of the versions alone, and put the duplicate anywhere in it. Every version is
+// counted in the place that it had before.
+pub proof fn duplicate_gives_no_advantage(
+  ranking: [Proof],
+  above: [Proof],
+  below: [Proof],
+  version: Int,
+) {
+  require (above + below).all(it => it is not :duplicate)
+  require ranking == above + [Proof.duplicate] + below
+  claim if (above + below).find(:version(version)) is some(at) { place(ranking, version) == at + 1 }
+}
+
+pub type Verdict = clear | too_close | tied
+
+// If several tie for first, `winner` is the earliest of them and the lead is 0.
+pub data Decision { winner: Size, lead_total: Int, verdict: Verdict }
+
+pub fn Tally.decide(self) -> Decision {
+  require @place_totals.size >= 2
+
+  spec totals = @place_totals
+
+  // The lead is the distance from the winner to the nearest other version, and none is ahead.
+  claim result.winner < totals.size and result.lead_total >= 0
+  claim every other in 0..totals.size {
+    other == result.winner or totals[other] - totals[result.winner] >= result.lead_total
+  }
+
+  claim any other in 0..totals.size {
+    other != result.winner and totals[other] - totals[result.winner] == result.lead_total
+  }
+
+  claim (result.verdict is :tied) == (result.lead_total == 0)
+  claim (result.verdict is :too_close) == (0 < result.lead_total < @gap_total)
+
+  // Nobody is told that they could see a winner while any rival is closer to it than the twins
+  // were.
+  claim if result.verdict is :clear {
+    every other in 0..totals.size {
+      other == result.winner or totals[other] - totals[result.winner] >= max(@gap_total, 1)
+    }
+  }
+
+  (winner, runner_up) = best_two(@place_totals)
+  lead_total = @place_totals[runner_up] - @place_totals[winner]
+  Decision { winner, lead_total, verdict: @judge(lead_total) }
+}
+
+// What to call a lead of this size.
+pub fn Tally.judge(self, lead_total: Int) -> Verdict {
+  if lead_total == 0 { :tied } else if lead_total < @gap_total { :too_close } else { :clear }
+}
+
+// Returns the positions of the two lowest totals.
+fn best_two(totals: [Int]) -> (Size, Size) {
+  require totals.size >= 2
+  claim result.0 < totals.size and result.1 < totals.size and result.0 != result.1
+  claim totals[result.0] <= totals[result.1]
+  claim every i in 0..totals.size { i == result.0 or totals[result.1] <= totals[i] }
+
+  var first: Size = 0, second: Size = 1
+  if totals[1] < totals[0] { (first, second) = (1, 0) }
+  for next in 2..totals.size {
+    invariant first < next and second < next and first != second and totals[first] <= totals[second]
+    invariant every i in 0..next { i == first or totals[second] <= totals[i] }
+
+    if totals[next] < totals[first] {
+      (first, second) = (next, first)
+    } else if totals[next] < totals[second] {
+      second = next
+    }
+  }
+
+  (first, second)
+}
