@@ -1,0 +1,43 @@
+// What's kept from everyone while a ballot is open, and the shuffle that each member gets from it.
+import sha256
+import ../share/design { Version }
+import ../share/plan { Versions }
+import ./counting { Proof }
+
+// `twin` is the version that appears twice, and `seed` is the secret behind every shuffle.
+pub data Seal { versions: Versions, twin: Size, seed: Text }
+  where twin < versions.size and all_differ(versions)
+
+fn all_differ(versions: [Version]) -> Bool {
+  versions.all(version => versions.count(it => it.settings == version.settings) == 1)
+}
+
+// What a member's figures show, starting with Fig. 1. Rankings are saved as figure numbers, so a
+// change to this order would change what they mean.
+pub fn Seal.shuffle(self, member_id: Str) -> List<Proof> {
+  claim result.size == @versions.size + 1
+  claim result.count_of(:duplicate) == 1
+  claim every version in 0..@versions.size { result.count_of(:version(version)) == 1 }
+
+  var proofs: List<Proof> = [:duplicate]
+  for version in 0..@versions.size { proofs.push(:version(version)) }
+  proofs.sort_by(it => lot(@seed, member_id, it))
+  proofs
+}
+
+// A member's proofs are put in order by drawing lots, which nobody can predict without the seed.
+fn lot(seed: Str, member_id: Str, drawn_for: Proof) -> List<u8> {
+  name: Text = match drawn_for {
+    :version(version) => "{version}"
+    :duplicate => "duplicate"
+  }
+
+  concat([sha256.hmac_bytes(seed, "{member_id} {name}")])
+}
+
+pub fn Seal.version_in(self, shown: Proof) -> read Version {
+  match shown {
+    :version(version) => @versions[version]
+    :duplicate => @versions[@twin]
+  }
+}

@@ -1,0 +1,23 @@
+import ../share/plan { first_plan }
+
+fn sealed(seed: Str) -> Seal { Seal { versions: first_plan().versions, twin: 1, seed } }
+
+// These orders were worked out with Python's hmac.
+test "a shuffle is the same in every release" {
+  expect sealed("seed").shuffle("ann") == [:version(2), :duplicate, :version(1), :version(0)]
+  expect sealed("seed").shuffle("bo") == [:version(0), :version(2), :duplicate, :version(1)]
+}
+
+test "all 24 orders are about as likely, from one member or ballot to the next" {
+  is_by_member = each(true, false)
+  var times = Map<List<Proof>, Int>()
+  for i in 0..2400 {
+    order = if is_by_member { sealed("seed").shuffle("{i}") } else { sealed("{i}").shuffle("ann") }
+    times.get_or_insert(order, 0) += 1
+  }
+
+  expect times.size == 24 and times.all((_, count) => 65 <= count <= 135)
+}
+
+expect sealed("seed").version_in(:duplicate).label == "House"
+expect sealed("seed").version_in(:version(2)).label == "Generous"
