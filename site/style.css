@@ -13,7 +13,7 @@
 }
 
 h1 { font-size: clamp(1.75rem, 4vw, 2.5rem); font-weight: 600; line-height: 1.15; overflow-wrap: anywhere }
-h2 { font-size: 1.375rem; font-weight: 600 }
+h2 { font: 600 1.5rem/1.25 var(--font-heading) }
 
 .caption {
   font: 0.75rem/1.5 var(--font-caption);

@@ -4,6 +4,7 @@ import calls
 import server/backend { User }
 import server/private_rows { Private }
 import ../share/plan { Plan }
+import ./ballot { Ballot }
 import ./roles { Role }
 import ./state { State }
 
@@ -37,4 +38,11 @@ pub fn draft(db: State, user: User, id: Str) -> Plan {
 pub fn draft_ids(db: State, user: User) -> List<Text> {
   if not is_lead(user) { return [] }
   db.drafts.all().reversed().keys().filter(id => db.drafts.get(id)?.owner == user.id)
+}
+
+// ## Ballots
+
+// Every member may see every ballot.
+pub fn find_ballot(db: State, number: Int) -> Ballot {
+  db.ballots.get(number) else fail calls.not_found("There's no ballot with that number.")
 }

@@ -3,6 +3,7 @@ import server/scenarios { anonymous }
 import server/two_worlds
 import ./account { joined, signed_in }
 import ./main { play }
+import ./opening { open_ballot }
 import ./people { invited }
 import ./drafts { save_draft, titled }
 
@@ -10,7 +11,7 @@ import ./drafts { save_draft, titled }
 // each export by itself.
 test "each route keeps users apart" with scenarios {
   set_time_limit(5m)
-  access_test.run(play, set_up_users, [:shared("/_calls/reset/*")])
+  access_test.run(play, set_up_users, [:shared("/_calls/reset/* /_calls/ballots/*")])
 }
 
 // This plays a scene twice, changing only a secret, and fails if any route then sends an outsider
@@ -36,6 +37,7 @@ fn set_up_users(name: Str) -> Customer {
   ((designer, _), (leaver, leaver_id)) =
     (invited("designer-{name}", :lead), invited("left-{name}", :lead))
   _ = save_draft(designer, titled("For {name}"))
+  _ = open_ballot(designer)
   _ = save_draft(leaver, titled("For left-{name}"))
   Customer {
     people: [designer, user],

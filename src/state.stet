@@ -4,11 +4,16 @@ import server/private_rows { Private }
 import server/saved_state { Tx }
 import server/store
 import ../share/plan { Plan }
+import ./ballot { Ballot }
 import ./roles { Role }
+import ./seal { Seal }
 
 // A form shows the message that follows each `where`.
 pub type UserName = Text
   where not it.is_blank() and it.char_count() <= 100, "Enter a name of up to 100 characters."
+
+// No account has this id, so no user owns a seal.
+pub const seal_owner = "teller"
 
 pub type State {
   // By user id. Show these to others, and not email addresses.
@@ -16,6 +21,10 @@ pub type State {
 
   // By id. Each belongs to the lead who is working on it.
   pub drafts: store.Table<Text, Private<Plan>> = store.Table(),
+
+  // These are both by the ballot's number.
+  pub ballots: store.Table<Int, Ballot> = store.Table(),
+  pub seals: store.Table<Int, Private<Seal>> = store.Table(),
 }
 
 pub State is store.Tables
@@ -38,7 +47,7 @@ pub State is saved_state.Stored {
 
   // These run after every change, and are proved for every mutation and job.
   fn rules(before: State, after: State, edit tx: Tx) {
-    State { names, drafts } = after
+    State { names, drafts, ballots, seals } = after
 
     only_own_name = names.all_changes(before.names, (member_id, _, _) => member_id == tx.user_id)
     tx.guard_rule(
@@ -50,5 +59,18 @@ pub State is saved_state.Stored {
       and drafts.all_new_values(before.drafts, draft => draft.owner, id => id == tx.user_id)
     kept_drafts = tx.keeps_rule("only its lead can change a draft", only_own_drafts)
     proved require kept_drafts
+
+    opened_by_lead = ballots.all_new_values(
+      before.ballots,
+      it => it.lead_id,
+      id => id == tx.user_id and tx.role >= Role.lead.rank(),
+    )
+    kept_opening = tx.keeps_rule("only a lead opens a ballot, in their own name", opened_by_lead)
+    proved require kept_opening
+
+    is_fixed = seals.all_old_rows(before.seals, _ => false)
+      and ballots.all_old_rows(before.ballots, _ => false)
+    kept_fixed = tx.keeps_rule("what's put to the vote never changes", is_fixed)
+    proved require kept_fixed
   }
 }

@@ -2,16 +2,32 @@
 // rule were weakened or removed.
 import ../share/plan { first_plan }
 
-// Lena has a draft.
+const now = Moment.epoch() + 24h
+
+fn ballot_by(lead_id: Str, deadline: Moment? = none) -> Ballot {
+  Ballot {
+    lead_id,
+    question: first_plan().question,
+    figure_count: 4,
+    opened_at: Moment.epoch(),
+    deadline,
+  }
+}
+
+fn seal_with(twin: Size) -> Seal { Seal { versions: first_plan().versions, twin, seed: "seed" } }
+
+// Lena has a draft and an open ballot.
 fn sample_state() -> State {
   var sample = State {}
   sample.drafts.insert("draft", Private("lena", first_plan()))
+  sample.ballots.insert(1, ballot_by("lena"))
+  sample.seals.insert(1, Private(seal_owner, seal_with(0)))
   sample
 }
 
 fn is_allowed(user_id: Str, role: Role = :member, make_edit: fn(edit State)) -> Bool {
   before = sample_state()
-  var after = copy before, tx = saved_state.fake_tx(user_id, Moment.epoch(), role.rank())
+  var after = copy before, tx = saved_state.fake_tx(user_id, now, role.rank())
   make_edit(edit after)
   saved_state.run_rules(before, after, edit tx)
   tx.broken_rule is none
@@ -27,4 +43,17 @@ test "only its lead can change a draft" {
   expect is_allowed("lena", :lead, db => db.drafts.remove("draft"))
   expect not is_allowed("bo", :admin, db => db.drafts.remove("draft"))
   expect not is_allowed("bo", :admin, db => db.drafts.put("new", Private("lena", first_plan())))
+}
+
+test "only a lead opens a ballot, in their own name" {
+  expect is_allowed("lena", :lead, db => db.ballots.put(9, ballot_by("lena")))
+  expect not is_allowed("max", :lead, db => db.ballots.put(9, ballot_by("lena")))
+  expect not is_allowed("ann", db => db.ballots.put(9, ballot_by("ann")))
+}
+
+test "what's put to the vote never changes" {
+  expect not is_allowed("lena", :admin, db => db.ballots.put(1, ballot_by("lena", now + 1h)))
+  expect not is_allowed("lena", :admin, db => db.ballots.remove(1))
+  expect not is_allowed("lena", :admin, db => db.seals.put(1, Private(seal_owner, seal_with(1))))
+  expect not is_allowed("lena", :admin, db => db.seals.put(1, Private("lena", seal_with(0))))
 }

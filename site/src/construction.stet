@@ -11,7 +11,7 @@ pub view Construction(letter: Letter, settings: Settings) {
 
   <svg
     class="construction"
-    viewBox="-750 -760 1500 960"
+    viewBox="-750 -790 1500 1000"
     role="img"
     aria-label="Working drawing of the {letter.name}"
   >
@@ -34,6 +34,6 @@ pub view Construction(letter: Letter, settings: Settings) {
     <path class="guide" d="M -750,0 H 750 M -750,{-x_height} H 750"/>
     <path class="guide" d="M {@left},100 H {@right} M {@left},-640 V 125 M {@right},-640 V 125"/>
     <text x="0" y="175" text-anchor="middle">"{@right - @left} units"</text>
-    <text x="730" y="-565" text-anchor="end">"+{settings.overshoot}"</text>
+    <text x="700" y="-565" text-anchor="end">"+{settings.overshoot}"</text>
   </svg>
 }

@@ -11,12 +11,15 @@ import ../../share/letters { alphabet }
 import ../../share/plan { Plan, Question, max_versions, min_versions, split_words, usual_words }
 import ../../src/drafts
 import ./layout { Field, Shell }
+import ./open_dialog { OpenDialog }
 import ./version_editor { VersionEditor }
 
 view DraftScreen(id: Text) at "/drafts/{id}" in Shell {
   live saved = await Server.drafts.one(id)
   live decision = calls.deciding_on(@saved)
   var draft = Draft.of(@saved)
+  var wants_to_open = false
+  var is_opening = false
   live problems = @draft.value()?.problems() else []
 
   task guard_unsaved_work {
@@ -36,7 +39,11 @@ view DraftScreen(id: Text) at "/drafts/{id}" in Shell {
     key={id}
     on.submit={
       await Server.drafts.save(id, form)
-      toasts.show("The draft is saved.", kind: :success)
+      if @wants_to_open {
+        @is_opening = true
+      } else {
+        toasts.show("The draft is saved.", kind: :success)
+      }
     }
   >
     <QuestionFields question={edit @draft.question}/>
@@ -49,7 +56,10 @@ view DraftScreen(id: Text) at "/drafts/{id}" in Shell {
       </div>
     }
     <footer>
-      <button>"Save draft"</button>
+      <button on.click={@wants_to_open = false}>"Save draft"</button>
+      <button class="primary" disabled={not @problems.is_empty()} on.click={@wants_to_open = true}>
+        "Save and open…"
+      </button>
       <button
         type="button"
         class="ghost end"
@@ -64,6 +74,9 @@ view DraftScreen(id: Text) at "/drafts/{id}" in Shell {
       </button>
     </footer>
   </form>
+  if @is_opening {
+    <OpenDialog id={id} seen={@decision.seen} on.close={@is_opening = false}/>
+  }
 }
 
 view QuestionFields(edit question: Draft<Question>) {

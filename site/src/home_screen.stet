@@ -4,6 +4,7 @@ import router
 import ../../share/design { Settings }
 import ../../share/face { Face }
 import ../../share/plan { Question }
+import ../../src/ballots { Summary }
 import ../../src/drafts
 import ./layout { Shell }
 import ./specimen { Word }
@@ -11,6 +12,7 @@ import ../../src/account
 
 view HomeScreen() at "/" in Shell {
   live me = await Server.account.me()
+  live open = await Server.ballots.list()
   live my_drafts = await Server.drafts.mine()
 
   <header>
@@ -30,6 +32,18 @@ view HomeScreen() at "/" in Shell {
       </button>
     }
   </header>
+  <section id="open">
+    <h2>"Open for voting"</h2>
+    if @open.is_empty() {
+      <p class="empty">
+        "Nothing is up for a vote. A ballot appears here when a lead designer opens it."
+      </p>
+    } else {
+      <ul class="contents">
+        for ballot in @open { <BallotEntry ballot={ballot}/> }
+      </ul>
+    }
+  </section>
   if not @my_drafts.is_empty() {
     <section id="drafts">
       <h2>"Your drafts"</h2>
@@ -43,6 +57,13 @@ view HomeScreen() at "/" in Shell {
       </ul>
     </section>
   }
+}
+
+view BallotEntry(ballot: Summary) {
+  <Entry question={ballot.question} href="/ballots/{ballot.number}">
+    view details() { "No. {ballot.number} · {ballot.lead_name}" }
+    <span class="badge">"{ballot.figure_count} figures"</span>
+  </Entry>
 }
 
 view Entry(question: Question, href: Href, details: view(), children: view()) {

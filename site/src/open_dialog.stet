@@ -1,0 +1,36 @@
+// The last step before a draft becomes a ballot.
+import calls { Seen }
+import router
+import widgets/dialog
+import ../../share/plan { Plan }
+import ../../src/opening
+import ./layout { Field }
+
+pub view OpenDialog(id: Text, seen: Seen<Plan>, on.close) {
+  live version_count = seen.value.versions.size
+
+  <dialog.Dialog aria-label="Open this ballot?" on.close={on.close()}>
+    <form
+      on.submit={
+        number = await Server.opening.open(id, seen, form)
+        router.replace("/ballots/{number}")
+      }
+    >
+      <h2>"Open this ballot?"</h2>
+      <p>
+        "Members will rank {@version_count + 1} unlabeled figures: your {@version_count} versions, and a duplicate of one that's picked at random."
+      </p>
+      <p>
+        "After this nothing can be changed, and you'll be as blind as they are until it closes."
+      </p>
+      <div>
+        <Field label="Deadline" name="deadline" type="datetime-local"/>
+        <small class="muted">"Optional. You can close the ballot yourself at any time."</small>
+      </div>
+      <footer>
+        <button type="button" on.click={on.close()}>"Not yet"</button>
+        <button class="primary">"Open the ballot"</button>
+      </footer>
+    </form>
+  </dialog.Dialog>
+}

@@ -1,0 +1,30 @@
+// What every member can see of a ballot, whether it's open or closed.
+import server/backend { User }
+import ../share/plan { Question }
+import ./access
+import ./account
+import ./state { State }
+
+pub data Summary {
+  key number: Int,
+  question: Question,
+  lead_name: Text,
+  figure_count: Int,
+  deadline: Moment?,
+}
+
+// The newest come first.
+export query list(user: User, db: State) -> List<Summary> {
+  db.ballots.all().reversed().keys().map(number => summary(user, db, number))
+}
+
+export query summary(_user: User, db: State, number: Int) -> Summary {
+  saved = access.find_ballot(db, number)
+  Summary {
+    number,
+    question: saved.question,
+    lead_name: account.name_of(db, saved.lead_id),
+    figure_count: saved.figure_count,
+    deadline: saved.deadline,
+  }
+}

@@ -1,0 +1,61 @@
+// Turning a draft into a ballot.
+import calls { Seen }
+import codec
+import server/backend { After, Tx, User }
+import server/private_rows { Private }
+import ../share/plan { Plan }
+import ./access
+import ./ballot { Ballot }
+import ./seal { Seal }
+import ./state { State, seal_owner }
+
+const longest_ballot = 24h * 366
+
+// The page gets the ballot's number. A transaction can't draw random numbers, so they're drawn
+// first.
+// allow(mass-assignment): the plan is only compared.
+export mutation open(
+  _user: User,
+  id: Text,
+  seen: Seen<Plan>,
+  deadline: Moment?,
+) -> After<Opening, Int> {
+  twin = Random.below(seen.value.versions.size)
+  After(Opening { draft_id: id, seen, deadline, twin, seed: codec.hex(Random.bytes(32)) })
+}
+
+data Opening { draft_id: Text, seen: Seen<Plan>, deadline: Moment?, twin: Size, seed: Text }
+
+Opening is backend.Change {
+  fn save(self, user: User, edit db: State, edit tx: Tx) -> Int {
+    draft = access.draft(db, user, @draft_id)
+    @seen.check_unchanged(draft)
+    if draft.problems().first() is some(problem) { fail calls.invalid(problem) }
+    if @deadline is some(deadline) { check_deadline(deadline, tx.now) }
+
+    // Ballots are never deleted, so this number is free.
+    number = db.ballots.size() + 1
+    db.ballots.insert(number, Ballot {
+      lead_id: user.id,
+      question: draft.question,
+      figure_count: draft.versions.size + 1,
+      opened_at: tx.now,
+      deadline: @deadline,
+    })
+
+    sealed = Seal { versions: draft.versions, twin: @twin, seed: @seed }
+    db.seals.insert(number, Private(seal_owner, sealed))
+    db.drafts.remove(@draft_id)
+    number
+  }
+}
+
+fn check_deadline(deadline: Moment, now: Moment) {
+  if deadline <= now {
+    fail calls.invalid("That time has already passed.", field: "deadline")
+  }
+
+  if deadline > now + longest_ballot {
+    fail calls.invalid("Choose a time within a year.", field: "deadline")
+  }
+}

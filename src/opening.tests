@@ -1,0 +1,84 @@
+import tasks
+import test_tabs { css }
+import server/scenarios { TestClient }
+import ../share/plan { first_plan }
+import ./account { joined }
+import ./ballots
+import ./drafts { new_bench, save_draft, titled }
+import ./main { play }
+import ./people { lead }
+
+// Returns the ballot's number. The usual plan's versions are Flat, House and Generous.
+pub fn open_ballot(
+  designer: TestClient,
+  wanted: Plan = first_plan(),
+  deadline: Moment? = none,
+) -> Int {
+  designer.send(Server.opening.open(save_draft(designer, wanted), Seen.of(wanted), deadline))
+}
+
+test "a lead opens what's on the bench, and members see it at once" with scenarios, test_tabs {
+  play(() => {
+    (tab, member) = (new_bench(), joined("ann").open_tab("/"))
+    expect member.has_text(css("#open"), "Nothing is up for a vote")
+    tab.type("Question", "Rounder?")
+    tab.click("Remove version 1")
+    tab.click("Save and open…")
+    expect tab.has_text(css("dialog"), "3 unlabeled figures: your 2 versions")
+    tab.click("Open the ballot")
+    expect tab.address() == "/ballots/1"
+    expect scenarios.becomes_true(15s, () => member.is_visible("Rounder?"))
+    expect member.has_text(css("#open .caption"), "No. 1 · lena")
+    tab.visit("/")
+    expect not tab.is_visible("Your drafts")
+  })
+}
+
+test "a deadline has to be within the coming year" with scenarios, test_tabs {
+  play(() => {
+    tab = new_bench()
+    tab.click("Save and open…")
+    tab.type("Deadline", "2027-02-27T12:00")
+    tab.click("Open the ballot")
+    expect tab.is_visible("That time has already passed.")
+    tab.type("Deadline", "2207-03-05T12:00")
+    tab.click("Open the ballot")
+    expect tab.is_visible("Choose a time within a year.")
+    tab.type("Deadline", "2027-03-05T12:00")
+    tab.click("Open the ballot")
+    expect tab.address() == "/ballots/1"
+  })
+}
+
+test "a lead can't slip in a duplicate of their own" with scenarios, test_tabs {
+  play(() => {
+    var rigged = first_plan()
+    rigged.versions[2].settings = rigged.versions[0].settings
+    lena = lead("lena")
+    expect lena.open_tab("/drafts/{save_draft(lena, rigged)}").is_disabled("Save and open…")
+    expect open_ballot(lena, rigged) fails e
+      and e.message == "Versions 1 and 3 are identical. Move a slider on one."
+  })
+}
+
+test "a draft is opened only by its lead, and only as they last saw it" with scenarios {
+  play(() => {
+    (lena, wanted) = (lead("lena"), titled("Newer"))
+    id = save_draft(lena, wanted)
+    expect lena.send(Server.opening.open(id, Seen.of(first_plan()), none)) fails e
+      and e.code == "changed_elsewhere"
+    call = Server.opening.open(id, Seen.of(wanted), none)
+    expect lead("max").send(call) fails e and e.kind is :not_found
+    expect joined("ann").send(call) fails e and e.kind is :forbidden
+  })
+}
+
+test "a draft that's opened from three tabs at once makes one ballot" with scenarios {
+  play(() => {
+    lena = lead("lena")
+    call = Server.opening.open(save_draft(lena, first_plan()), Seen.of(first_plan()), none)
+    replies = tasks.map_index(3, _ => lena.post_call(call))
+    expect replies.count(reply => reply.status() == 200) == 1
+    expect lena.send(Server.ballots.list()).size == 1
+  })
+}
