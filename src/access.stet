@@ -46,3 +46,14 @@ pub fn draft_ids(db: State, user: User) -> List<Text> {
 pub fn find_ballot(db: State, number: Int) -> Ballot {
   db.ballots.get(number) else fail calls.not_found("There's no ballot with that number.")
 }
+
+// ## Rankings
+
+// It's empty if they haven't voted.
+pub fn own_ranking(db: State, user: User, number: Int) -> List<Int> {
+  stored = db.rankings.get((number, user.id)) else return []
+  own(user, stored) else panic("a ranking is saved under its owner's id")
+}
+
+// Everyone may know how many have voted.
+pub fn turnout(db: State, number: Int) -> Int { db.rankings.count_under(number) }

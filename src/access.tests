@@ -1,3 +1,4 @@
+import calls { Seen }
 import server/access_test { Customer }
 import server/scenarios { anonymous }
 import server/two_worlds
@@ -6,12 +7,16 @@ import ./main { play }
 import ./opening { open_ballot }
 import ./people { invited }
 import ./drafts { save_draft, titled }
+import ./voting
 
 // This fails if a user can see or change what's another's, or use what's only for admins. It finds
 // each export by itself.
 test "each route keeps users apart" with scenarios {
   set_time_limit(5m)
-  access_test.run(play, set_up_users, [:shared("/_calls/reset/* /_calls/ballots/*")])
+  access_test.run(play, set_up_users, [
+    :shared("/_calls/reset/* /_calls/ballots/*"),
+    :shared_input("/_calls/voting/*", "number"),
+  ])
 }
 
 // This plays a scene twice, changing only a secret, and fails if any route then sends an outsider
@@ -37,7 +42,8 @@ fn set_up_users(name: Str) -> Customer {
   ((designer, _), (leaver, leaver_id)) =
     (invited("designer-{name}", :lead), invited("left-{name}", :lead))
   _ = save_draft(designer, titled("For {name}"))
-  _ = open_ballot(designer)
+  number = open_ballot(designer, deadline: Clock.now() + 720h)
+  user.send(Server.voting.cast(number, [1, 2, 3, 4], Seen.of(List<Int>())))
   _ = save_draft(leaver, titled("For left-{name}"))
   Customer {
     people: [designer, user],

@@ -11,6 +11,8 @@ pub data Summary {
   lead_name: Text,
   figure_count: Int,
   deadline: Moment?,
+  turnout: Int,
+  has_voted: Bool,
 }
 
 // The newest come first.
@@ -18,7 +20,7 @@ export query list(user: User, db: State) -> List<Summary> {
   db.ballots.all().reversed().keys().map(number => summary(user, db, number))
 }
 
-export query summary(_user: User, db: State, number: Int) -> Summary {
+export query summary(user: User, db: State, number: Int) -> Summary {
   saved = access.find_ballot(db, number)
   Summary {
     number,
@@ -26,5 +28,7 @@ export query summary(_user: User, db: State, number: Int) -> Summary {
     lead_name: account.name_of(db, saved.lead_id),
     figure_count: saved.figure_count,
     deadline: saved.deadline,
+    turnout: access.turnout(db, number),
+    has_voted: not access.own_ranking(db, user, number).is_empty(),
   }
 }

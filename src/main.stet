@@ -16,9 +16,10 @@ import ./access
 import ./people
 import ./routes
 import ./state { database }
+import ./teller
 
 // These are the only functions that can look inside a private row.
-claim never uses private_rows.read_as except [access.own]
+claim never uses private_rows.read_as except [access.own, state.State.rules, teller.figures]
 
 fn main() {
   system.private_file_modes()  // so that this machine's other users can't read what it saves

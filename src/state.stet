@@ -25,6 +25,10 @@ pub type State {
   // These are both by the ballot's number.
   pub ballots: store.Table<Int, Ballot> = store.Table(),
   pub seals: store.Table<Int, Private<Seal>> = store.Table(),
+
+  // By ballot and member, so nobody can have two. Each lists that member's figure numbers, best
+  // first.
+  pub rankings: store.Table<(Int, Text), Private<List<Int>>> = store.Table(),
 }
 
 pub State is store.Tables
@@ -47,7 +51,7 @@ pub State is saved_state.Stored {
 
   // These run after every change, and are proved for every mutation and job.
   fn rules(before: State, after: State, edit tx: Tx) {
-    State { names, drafts, ballots, seals } = after
+    State { names, drafts, ballots, seals, rankings } = after
 
     only_own_name = names.all_changes(before.names, (member_id, _, _) => member_id == tx.user_id)
     tx.guard_rule(
@@ -72,5 +76,27 @@ pub State is saved_state.Stored {
       and ballots.all_old_rows(before.ballots, _ => false)
     kept_fixed = tx.keeps_rule("what's put to the vote never changes", is_fixed)
     proved require kept_fixed
+
+    only_own_ranking = rankings.all_changes(before.rankings, (key, _, ranking) => {
+      key.1 == tx.user_id and ranking?.owner == tx.user_id
+    })
+
+    kept_own = tx.keeps_rule("only its member can cast or change a ranking", only_own_ranking)
+    proved require kept_own
+
+    in_time = rankings.all_changes(before.rankings, (key, _, _) => {
+      ballots.get(key.0) is some(voted_in) and voted_in.is_open(tx.now)
+    })
+
+    kept_in_time = tx.keeps_rule("nobody votes after closing", in_time)
+    proved require kept_in_time
+
+    are_complete = rankings.all_changes(before.rankings, (key, _, ranking) => {
+      (some(stored), some(voted_in)) = (ranking, ballots.get(key.0)) else return false
+      stored.read(private_rows.read_as(stored.owner)) is some(figures)
+        and voted_in.is_complete(figures)
+    })
+
+    tx.guard_rule("a ranking places every figure once", are_complete)
   }
 }

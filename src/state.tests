@@ -16,12 +16,18 @@ fn ballot_by(lead_id: Str, deadline: Moment? = none) -> Ballot {
 
 fn seal_with(twin: Size) -> Seal { Seal { versions: first_plan().versions, twin, seed: "seed" } }
 
-// Lena has a draft and an open ballot.
+fn vote(edit db: State, number: Int, member_id: Str, ranking: List<Int> = [1, 2, 3, 4]) {
+  db.rankings.put((number, member_id), Private(member_id, ranking))
+}
+
+// Lena has a draft and two ballots. Ann has voted in the first, and the second's deadline is now.
 fn sample_state() -> State {
   var sample = State {}
   sample.drafts.insert("draft", Private("lena", first_plan()))
   sample.ballots.insert(1, ballot_by("lena"))
   sample.seals.insert(1, Private(seal_owner, seal_with(0)))
+  sample.ballots.insert(2, ballot_by("lena", now))
+  vote(edit sample, 1, "ann")
   sample
 }
 
@@ -56,4 +62,17 @@ test "what's put to the vote never changes" {
   expect not is_allowed("lena", :admin, db => db.ballots.remove(1))
   expect not is_allowed("lena", :admin, db => db.seals.put(1, Private(seal_owner, seal_with(1))))
   expect not is_allowed("lena", :admin, db => db.seals.put(1, Private("lena", seal_with(0))))
+}
+
+test "only its member can cast or change a ranking" {
+  expect is_allowed("ann", db => vote(edit db, 1, "ann", [4, 3, 2, 1]))
+  expect not is_allowed("lena", :admin, db => vote(edit db, 1, each("ann", "bo"), [4, 3, 2, 1]))
+  expect not is_allowed(each("ann", "lena"), :admin, db => db.rankings.remove((1, "ann")))
+}
+
+test "nobody votes after closing" { expect not is_allowed("bo", db => vote(edit db, 2, "bo")) }
+
+test "a ranking places every figure once" {
+  expect not is_allowed("bo", db => vote(edit db, 1, "bo", [1, 1, 2, 3]))
+  expect not is_allowed("bo", db => vote(edit db, 1, "bo", [1, 2, 3]))
 }

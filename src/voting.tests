@@ -1,0 +1,130 @@
+import tasks
+import server/scenarios { TestClient, anonymous, kill, start, wait }
+import ../share/face { ink_of }
+import ./account { joined, signed_in }
+import ./ballots
+import ./main { play }
+import ./opening { open_ballot }
+import ./people { lead }
+
+// A member with a ruler. In the usual plan, Flat overshoots by 0, House by 10 and Generous by 22.
+pub fn overshoots(member: TestClient, number: Int = 1) -> List<Int> {
+  member.send(Server.voting.figures(number))
+    .map(it => -ink_of(it.set("o").glyphs[0].path).bottom / it.scale)
+}
+
+pub fn casting(ranking: List<Int>, replaces: List<Int> = []) -> calls.ExportCall<()> {
+  Server.voting.cast(1, ranking, Seen.of(replaces))
+}
+
+pub fn turnout(member: TestClient) -> Int { member.send(Server.ballots.summary(1)).turnout }
+
+test "everyone gets the same versions and twins, in their own order, which survives a restart"
+    with scenarios {
+  play(() => {
+    _ = open_ballot(lead("lena"))
+    names = ["ann", "bo", "cy", "di", "ed"]
+    orders = names.map(name => overshoots(joined(name)))
+    expect orders[0].size == 4 and Set.of(orders[0]) == Set.of([0, 10, 22])
+    expect orders.all(it => it.sorted() == orders[0].sorted()) and Set.of(orders).size > 1
+
+    signed_in("ann").send(casting([2, 4, 1, 3]))
+    kill()
+    start([])
+    expect names.map(name => overshoots(signed_in(name))) == orders
+    expect signed_in("ann").send(Server.voting.my_ranking(1)) == [2, 4, 1, 3]
+  })
+}
+
+test "any version may be the one that appears twice, and each ballot is shuffled afresh"
+    with scenarios {
+  play(() => {
+    lena = lead("lena")
+    var orders = List<List<Int>>()
+    for _ in 0..30 { orders.push(overshoots(lena, open_ballot(lena))) }
+    expect Set.of(orders.map(it => it.sum() - 32)) == Set.of([0, 10, 22])
+    expect Set.of(orders).size > 10
+  })
+}
+
+test "no outline or width in a reply is the same for two figures" with scenarios {
+  play(() => {
+    lena = lead("lena")
+    words = lena.send(Server.voting.figures(open_ballot(lena))).map(it => it.set("o"))
+    expect Set.of(words.map(it => it.width)).size == 4
+    expect Set.of(words.map(it => it.glyphs[0].path)).size == 4
+  })
+}
+
+test "a second ranking replaces the first, unless it was made without seeing it" with scenarios {
+  play(() => {
+    (_, ann) = (open_ballot(lead("lena")), joined("ann"))
+    ann.send(casting([1, 2, 3, 4]))
+    ann.send(casting([4, 3, 2, 1], replaces: [1, 2, 3, 4]))
+    expect ann.send(casting([2, 1, 3, 4], replaces: [1, 2, 3, 4])) fails e
+      and e.message.contains("somewhere else")
+    expect ann.send(Server.voting.my_ranking(1)) == [4, 3, 2, 1] and turnout(ann) == 1
+  })
+}
+
+test "a ranking has to place every figure once" with scenarios {
+  play(() => {
+    (_, ann) = (open_ballot(lead("lena")), joined("ann"))
+    spoiled: List<List<Int>> = [
+      [],
+      [1, 2, 3],
+      [1, 1, 2, 3],
+      [0, 1, 2, 3],
+      [1, 2, 3, 4, 4],
+      [1, 2, 3, 4, 5],
+    ]
+    for ranking in spoiled {
+      expect ann.send(casting(ranking)) fails e and e.message == "Rank every figure exactly once."
+    }
+
+    expect turnout(ann) == 0
+  })
+}
+
+test "a visitor can't look or vote, and nobody votes in a ballot that isn't there" with scenarios {
+  play(() => {
+    lena = lead("lena")
+    expect lena.send(casting([1, 2, 3, 4])) fails e and e.kind is :not_found
+    _ = open_ballot(lena)
+    expect anonymous().send(Server.voting.figures(1)) fails e and e.kind is :signed_out
+    expect anonymous().send(casting([1, 2, 3, 4])) fails e and e.kind is :signed_out
+  })
+}
+
+test "a ranking can be changed until the deadline" with scenarios {
+  play(() => {
+    lena = lead("lena")
+    _ = open_ballot(lena, deadline: Clock.now() + 1h)
+    wait(59m)
+    lena.send(casting([1, 2, 3, 4]))
+    wait(1m)
+    expect lena.send(casting([4, 3, 2, 1], replaces: [1, 2, 3, 4])) fails e
+      and e.message.contains("has closed")
+  })
+}
+
+test "three members who each vote twice at once leave three rankings" with scenarios {
+  play(() => {
+    _ = open_ballot(lead("lena"))
+    voters = ["ann", "bo", "cy"].map(name => joined(name))
+    simulate(only: [], () => {
+      replies = tasks.map_index(6, i => voters[i % 3].post_call(casting([1, 2, 3, 4])))
+      expect replies.count(reply => reply.status() == 200) == 3 and turnout(voters[0]) == 3
+    })
+  })
+}
+
+test "a ranking is saved once, even if the server crashes or its disk fails" with scenarios {
+  play(() => {
+    (_, ann) = (open_ballot(lead("lena")), joined("ann"))
+    same_call = ann.with_header("idempotency-key", "first-vote")
+    _ = simulate(() => same_call.post_call(casting([3, 1, 2, 4])))
+    same_call.send(casting([3, 1, 2, 4]))
+    expect ann.send(Server.voting.my_ranking(1)) == [3, 1, 2, 4] and turnout(ann) == 1
+  })
+}
