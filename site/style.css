@@ -38,6 +38,7 @@ h2 { font: 600 1.5rem/1.25 var(--font-heading) }
 .plates { display: grid; grid-template-columns: repeat(auto-fill, minmax(min(19rem, 100%), 1fr)); gap: 1.25rem }
 .figure-number { font: italic 600 1.125rem var(--font-heading); color: var(--foreground); white-space: nowrap }
 
+.note { max-width: 44rem; font: italic 1.125rem/1.4 var(--font-heading); overflow-wrap: anywhere }
 .short-form { max-width: 28rem }
 
 .sign-in { width: 100%; max-width: 26rem; margin-inline: auto }

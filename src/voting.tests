@@ -1,4 +1,5 @@
 import tasks
+import test_tabs { BrowserTab, css }
 import server/scenarios { TestClient, anonymous, kill, start, wait }
 import ../share/face { ink_of }
 import ./account { joined, signed_in }
@@ -126,5 +127,104 @@ test "a ranking is saved once, even if the server crashes or its disk fails" wit
     _ = simulate(() => same_call.post_call(casting([3, 1, 2, 4])))
     same_call.send(casting([3, 1, 2, 4]))
     expect ann.send(Server.voting.my_ranking(1)) == [3, 1, 2, 4] and turnout(ann) == 1
+  })
+}
+
+// ## Through the page
+
+pub fn rank(tab: BrowserTab, order: [Int]) {
+  for figure in order { tab.click(css("#figure-{figure} button")) }
+}
+
+fn slip(tab: BrowserTab) -> Text { tab.texts(css(".ranked .figure-number")).join(", ") }
+fn progress(tab: BrowserTab) -> Text { tab.texts(css("#progress")).join("") }
+
+test "each plate draws its own figure at every size, and no label reaches the browser"
+    with scenarios, test_tabs {
+  play(() => {
+    lena = lead("lena")
+    tab = lena.open_tab("/ballots/{open_ballot(lena)}")
+    tab.click("onion")
+    for i, overshoot in overshoots(lena) {
+      for first_o in [
+        ".display path:nth-child(1)",
+        ".text:last-child svg:first-child path:nth-child(2)",
+      ] {
+        drawn = tab.attribute(css("#figure-{i + 1} {first_o}"), "d") else never
+        ink = ink_of(drawn)
+        expect -ink.bottom * 500 == overshoot * (ink.top + ink.bottom)
+      }
+
+      // In the house style, "onion" is 2,440 units wide.
+      scale = 11 + i
+      expect tab.attribute(css("#figure-{i + 1} .display svg"), "viewBox")
+        == "0 {-760 * scale} {2440 * scale} {1000 * scale}"
+    }
+
+    expect not tab.received_text().contains("Generous")
+  })
+}
+
+test "a member ranks the figures, casts, and changes their mind later" with scenarios, test_tabs {
+  play(() => {
+    (_, ann) = (open_ballot(lead("lena")), joined("ann"))
+    tab = ann.open_tab("/")
+    expect tab.is_visible("Needs your vote")
+    tab.click("How far should the o overshoot?")
+    rank(tab, [3, 2, 1, 2, 4])
+    expect progress(tab) == "1 figure left to rank." and tab.is_disabled("Cast ballot")
+    expect tab.texts(css(".place")) == ["Ranked 2nd", "Rank 4th", "Ranked 1st", "Ranked 3rd"]
+    rank(tab, [2])
+    tab.click("Cast ballot")
+    expect progress(tab).starts_with("Your ballot is cast.")
+      and tab.has_text(css("#facts"), "1 voted")
+
+    tab.press_in(css(".ranked li:first-child button"), "space")
+    tab.press("down")
+    tab.press("space")
+    expect progress(tab) == "Not cast yet. Your earlier ranking still counts."
+    tab.click("Cast ballot")
+    expect ann.send(Server.voting.my_ranking(1)) == [1, 3, 4, 2]
+
+    tab.reload()
+    tab.click("Start over")
+    tab.click("Undo changes")
+    expect slip(tab) == "Fig. 1, Fig. 3, Fig. 4, Fig. 2"
+    tab.click("Ballots")
+    expect tab.is_visible("You've voted") and tab.is_visible("No. 1 · lena · 1 voted")
+  })
+}
+
+test "someone else's vote doesn't disturb a half-made ranking, nor does a bad network"
+    with scenarios, test_tabs {
+  play(() => {
+    (lena, ann) = (lead("lena"), joined("ann"))
+    tab = ann.open_tab("/ballots/{open_ballot(lena)}")
+    rank(tab, [4, 2])
+    lena.send(casting([1, 2, 3, 4]))
+    wait(15s)
+    expect tab.has_text(css("#facts"), "1 voted") and slip(tab) == "Fig. 4, Fig. 2"
+
+    rank(tab, [1, 3])
+    tab.set_network(each(:lost_request(1), :lost_reply(1), :repeat(5s)))
+    tab.click("Cast ballot")
+    wait(45s)
+    expect progress(tab).starts_with("Your ballot is cast.") and turnout(ann) == 2
+  })
+}
+
+test "a member is warned before replacing a ranking from their other device"
+    with scenarios, test_tabs {
+  play(() => {
+    (_, ann) = (open_ballot(lead("lena")), joined("ann"))
+    tab = ann.open_tab("/ballots/1")
+    rank(tab, [4, 3, 2, 1])
+    ann.send(casting([1, 2, 3, 4]))
+    wait(15s)
+    tab.click("Cast ballot")
+    expect tab.has_text(css("body"), "changed")
+      and ann.send(Server.voting.my_ranking(1)) == [1, 2, 3, 4]
+    tab.click("Cast ballot")
+    expect ann.send(Server.voting.my_ranking(1)) == [4, 3, 2, 1]
   })
 }

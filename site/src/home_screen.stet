@@ -1,6 +1,7 @@
 // The first screen, which is the manual's table of contents.
 import icons { Icon }
 import router
+import widgets/relative_time { RelativeTime }
 import ../../share/design { Settings }
 import ../../share/face { Face }
 import ../../share/plan { Question }
@@ -61,8 +62,15 @@ view HomeScreen() at "/" in Shell {
 
 view BallotEntry(ballot: Summary) {
   <Entry question={ballot.question} href="/ballots/{ballot.number}">
-    view details() { "No. {ballot.number} · {ballot.lead_name}" }
-    <span class="badge">"{ballot.figure_count} figures"</span>
+    view details() {
+      "No. {ballot.number} · {ballot.lead_name} · {ballot.turnout} voted"
+      if ballot.deadline is some(deadline) { " · Closes " <RelativeTime at={deadline}/> }
+    }
+    if ballot.has_voted {
+      <span class="badge success">"You've voted"</span>
+    } else {
+      <span class="badge warning">"Needs your vote"</span>
+    }
   </Entry>
 }
 

@@ -5,6 +5,8 @@ import ../../share/face { Face, Line }
 const em = 1000
 const ascent = 760
 
+pub fn ems(face: Face, line: Line) -> F64 { F64(line.width) / F64(em * face.scale) }
+
 pub view Word(face: Face, word: Str) {
   live line = face.set(word)
 
@@ -13,7 +15,7 @@ pub view Word(face: Face, word: Str) {
     role="img"
     aria-label={word}
     viewBox="0 {-ascent * face.scale} {@line.width} {em * face.scale}"
-    style.width="{F64(@line.width) / F64(em * face.scale)}em"
+    style.width="{ems(face, @line)}em"
   >
     <Glyphs line={@line}/>
   </svg>

@@ -1,0 +1,102 @@
+// An open ballot: a member's figures, beside the slip on which they rank them.
+import calls
+import router
+import ../../share/face { Face }
+import ../../share/plan { split_words }
+import ../../src/ballots { Summary }
+import ../../src/voting
+import ./proof_plate { ProofPlate, display_size }
+import ./ranking_slip { RankingSlip }
+import ./wording { ordinal }
+
+pub view BallotPaper(ballot: Summary, figures: List<Face>, saved: List<Int>) {
+  var unsaved: List<Int>? = none
+  var word_index = 0
+  var is_reversed = false
+  live ranking = @unsaved else saved
+  live decision = calls.deciding_on(saved)
+  live words = split_words(ballot.question.words)
+  live word = @words[@word_index]
+  live size = display_size(figures, @word)
+
+  task guard_unsaved_work {
+    run while @ranking != saved
+
+    await router.ask_before_leaving("This ranking hasn't been cast. Leave anyway?")
+  }
+
+  fn toggle(figure: Int) {
+    change(
+      if @ranking.has(figure) { @ranking.filter(it => it != figure) } else { @ranking + [figure] }
+    )
+  }
+
+  fn change(to: List<Int>) {
+    @unsaved = if to == saved { none } else { to }
+  }
+
+  fn cast() {
+    sent = @ranking
+    await Server.voting.cast(ballot.number, sent, @decision.seen)
+
+    // They may have moved a figure while that was on its way.
+    if @unsaved == sent { @unsaved = none }
+  }
+
+  <div class="paper">
+    <div class="stack">
+      <p class="instructions">
+        "Look at the " <b>{ballot.question.letter.name}</b>
+        " at display and text sizes, and rank all {figures.size} figures, best first. Two of them are identical. The numbering is yours alone, so your Fig. 1 may not be anyone else's."
+      </p>
+      <div class="row">
+        <div class="segmented" role="group" aria-label="Display word">
+          for i, choice in @words key i {
+            <button aria-pressed={i == @word_index} on.click={@word_index = i}>{choice}</button>
+          }
+        </div>
+        <label class="end">
+          <input type="checkbox" role="switch" checked={edit @is_reversed}/>"White on black"
+        </label>
+      </div>
+      <div class="plates">
+        for i, drawn in figures key i {
+          <ProofPlate
+            number={i + 1}
+            face={drawn}
+            word={@word}
+            size={@size}
+            words={@words}
+            is_reversed={@is_reversed}
+          >
+            <PlaceButton figure={i + 1} ranking={@ranking} on.toggle={toggle(i + 1)}/>
+          </ProofPlate>
+        }
+      </div>
+    </div>
+    <RankingSlip
+      figures={figures}
+      word={@word}
+      ranking={@ranking}
+      saved={saved}
+      on.change={change(value)}
+      on.cast={await cast()}
+    />
+  </div>
+}
+
+// Gives a figure the next free place, or takes back the place that it has.
+view PlaceButton(figure: Int, ranking: List<Int>, on.toggle) {
+  live is_ranked = ranking.has(figure)
+  live place = ordinal((ranking.find(figure) else ranking.size) + 1)
+  live label: Text = if @is_ranked { "Ranked {@place}" } else { "Rank {@place}" }
+
+  <button
+    class="place end"
+    aria-pressed={@is_ranked}
+    aria-label="Fig. {figure}: {@label}"
+    on.click={on.toggle()}
+  >
+    {@label}
+  </button>
+}

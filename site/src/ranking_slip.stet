@@ -1,0 +1,75 @@
+// The slip that lists a member's ranking. They can drag its rows, and then cast it.
+import extra/sortable { Sortable }
+import ../../share/face { Face }
+import ./specimen { Word }
+import ./wording { ordinal }
+
+pub view RankingSlip(
+  figures: List<Face>,
+  word: Str,
+  ranking: List<Int>,
+  saved: List<Int>,
+  on.change: List<Int>,
+  on.cast,
+) {
+  live left_to_rank = figures.size - ranking.size
+  live has_voted = not saved.is_empty()
+  live is_saved = @has_voted and ranking == saved
+
+  fn reorder(move: sortable.Move<Int>) {
+    var moved = copy ranking
+    move.apply(edit moved, figure => figure)
+    on.change(moved)
+  }
+
+  <aside class="slip stack" aria-label="Your ballot">
+    <hgroup><h2>"Your ballot"</h2><p class="caption">"Best first · Drag to reorder"</p></hgroup>
+    <div class="places">
+      <div aria-hidden="true">
+        for place in 1..=figures.size { <div class="blank">{ordinal(place)}</div> }
+      </div>
+      <Sortable
+        class="ranked"
+        items={ranking}
+        id={figure => figure}
+        name={figure => "Fig. {figure}"}
+        label="Your ranking"
+        on.move={reorder(value)}
+      >
+        view row(figure) {
+          <span class="figure-number">"Fig. {figure}"</span>
+          <span class="sample" aria-hidden="true">
+            <Word face={figures[figure - 1]} word={word}/>
+          </span>
+        }
+      </Sortable>
+    </div>
+    <p id="progress" role="status" class.success={@is_saved}>
+      if @is_saved {
+        "Your ballot is cast. You can change it until closing."
+      } else {
+        if @left_to_rank > 0 {
+          "{@left_to_rank.with_noun("figure", "figures")} left to rank."
+        } else {
+          "Not cast yet."
+        }
+        if @has_voted { " Your earlier ranking still counts." }
+      }
+    </p>
+    <div class="row">
+      <button class="primary" disabled={@left_to_rank > 0 or @is_saved} on.click={await on.cast()}>
+        "Cast ballot"
+      </button>
+      if @has_voted and not @is_saved {
+        <button class="ghost end" on.click={on.change(saved)}>"Undo changes"</button>
+      } else {
+        <button class="ghost end" disabled={ranking.is_empty()} on.click={on.change([])}>
+          "Start over"
+        </button>
+      }
+    </div>
+    <small class="muted">
+      "Nobody else is shown your ranking. Labels and totals are sealed until closing, even from the lead."
+    </small>
+  </aside>
+}
