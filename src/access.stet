@@ -47,6 +47,10 @@ pub fn find_ballot(db: State, number: Int) -> Ballot {
   db.ballots.get(number) else fail calls.not_found("There's no ballot with that number.")
 }
 
+pub fn may_close(user: User, saved: Ballot) -> Bool {
+  is_admin(user) or (is_lead(user) and saved.lead_id == user.id)
+}
+
 // ## Rankings
 
 // It's empty if they haven't voted.

@@ -1,6 +1,9 @@
-// A ballot as it's saved. Every member may know all of this.
+// A ballot as it's saved. Its secrets are in other tables until it closes.
 import calls
-import ../share/plan { Question }
+import server/store
+import ../share/plan { Question, quorum }
+import ./counting { Tally }
+import ./seal { Seal }
 
 pub data Ballot {
   lead_id: Text,
@@ -8,9 +11,23 @@ pub data Ballot {
   figure_count: Int,
   opened_at: Moment,
   deadline: Moment?,
+  outcome: Outcome? = none,
+}
+
+// Closing breaks the seal. There's no tally if too few voted.
+pub data Outcome { closed_at: Moment, seal: Seal, tally: Tally? }
+  where (tally?.voters else quorum) >= quorum
+
+pub data BallotIndexes { deadline: store.Due }
+
+pub BallotIndexes is store.Indexes<Int, Ballot> {
+  fn add_keys(edit self, _number: Int, ballot: Ballot) {
+    if ballot.outcome is none { @deadline.add(ballot.deadline) }
+  }
 }
 
 pub fn Ballot.is_open(self, now: Moment) -> Bool {
+  if @outcome is not none { return false }
   if @deadline is some(deadline) { now < deadline } else { true }
 }
 
@@ -28,6 +45,7 @@ pub fn Ballot.is_complete(self, ranking: [Int]) -> Bool {
 pub fn Ballot.check_vote(self, ranking: [Int], now: Moment) {
   claim succeeds
     == ((if @deadline is some(deadline) { now < deadline })
+      and @outcome is none
       and ranking.size == @figure_count
       and every figure in 1..=@figure_count { ranking.has(figure) })
 

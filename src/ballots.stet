@@ -9,8 +9,9 @@ pub data Summary {
   key number: Int,
   question: Question,
   lead_name: Text,
-  figure_count: Int,
   deadline: Moment?,
+  closed_at: Moment?,
+  may_close: Bool,
   turnout: Int,
   has_voted: Bool,
 }
@@ -26,8 +27,9 @@ export query summary(user: User, db: State, number: Int) -> Summary {
     number,
     question: saved.question,
     lead_name: account.name_of(db, saved.lead_id),
-    figure_count: saved.figure_count,
     deadline: saved.deadline,
+    closed_at: saved.outcome?.closed_at,
+    may_close: saved.outcome is none and access.may_close(user, saved),
     turnout: access.turnout(db, number),
     has_voted: not access.own_ranking(db, user, number).is_empty(),
   }

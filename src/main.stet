@@ -19,7 +19,12 @@ import ./state { database }
 import ./teller
 
 // These are the only functions that can look inside a private row.
-claim never uses private_rows.read_as except [access.own, state.State.rules, teller.figures]
+claim never uses private_rows.read_as except [
+  access.own,
+  state.State.rules,
+  teller.figures,
+  teller.close,
+]
 
 fn main() {
   system.private_file_modes()  // so that this machine's other users can't read what it saves

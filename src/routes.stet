@@ -4,6 +4,7 @@ import server/http
 import ./account
 import ./account_mail
 import ./ballots
+import ./closing
 import ./drafts
 import ./opening
 import ./people
@@ -22,6 +23,7 @@ pub fn config() -> http.Config {
 pub fn add(edit router: backend.Router) {
   account.add_routes(edit router)
   ballots.add_routes(edit router)
+  closing.add_routes(edit router)
   drafts.add_routes(edit router)
   opening.add_routes(edit router)
   people.add_routes(edit router)
@@ -29,6 +31,7 @@ pub fn add(edit router: backend.Router) {
   voting.add_routes(edit router)
   backend.add_sign_out(edit router, database)
   router.background(() => account_mail.send_links(database))
+  router.background(() => closing.watch_deadlines())
 }
 
 // Says who sent each request.

@@ -25,6 +25,12 @@ pub fn Seal.shuffle(self, member_id: Str) -> List<Proof> {
   proofs
 }
 
+// The proofs that a member meant by these figure numbers.
+pub fn Seal.unshuffle(self, member_id: Str, figures: [Int]) -> List<Proof> {
+  shown = @shuffle(member_id)
+  figures.map(figure => shown[figure - 1])
+}
+
 // A member's proofs are put in order by drawing lots, which nobody can predict without the seed.
 fn lot(seed: Str, member_id: Str, drawn_for: Proof) -> List<u8> {
   name: Text = match drawn_for {

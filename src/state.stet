@@ -4,7 +4,7 @@ import server/private_rows { Private }
 import server/saved_state { Tx }
 import server/store
 import ../share/plan { Plan }
-import ./ballot { Ballot }
+import ./ballot { Ballot, BallotIndexes }
 import ./roles { Role }
 import ./seal { Seal }
 
@@ -23,7 +23,7 @@ pub type State {
   pub drafts: store.Table<Text, Private<Plan>> = store.Table(),
 
   // These are both by the ballot's number.
-  pub ballots: store.Table<Int, Ballot> = store.Table(),
+  pub ballots: store.Table<Int, Ballot, store.InMemory, BallotIndexes> = store.Table(),
   pub seals: store.Table<Int, Private<Seal>> = store.Table(),
 
   // By ballot and member, so nobody can have two. Each lists that member's figure numbers, best
@@ -73,9 +73,25 @@ pub State is saved_state.Stored {
     proved require kept_opening
 
     is_fixed = seals.all_old_rows(before.seals, _ => false)
-      and ballots.all_old_rows(before.ballots, _ => false)
-    kept_fixed = tx.keeps_rule("what's put to the vote never changes", is_fixed)
+      and ballots.all_changes(before.ballots, (_, old_ballot, new_ballot) => {
+        was = old_ballot else return true
+        was.outcome is none and new_ballot == Ballot { ..was, outcome: new_ballot?.outcome }
+      })
+
+    kept_fixed = tx.keeps_rule("all that can happen to a ballot is that it closes, once", is_fixed)
     proved require kept_fixed
+
+    closed_by_right = ballots.all_changes(before.ballots, (_, _, new_ballot) => {
+      saved = new_ballot else return true
+      saved.outcome is none
+        or saved.lead_id == tx.user_id
+        or tx.role >= Role.admin.rank()
+        or (saved.deadline is some(deadline) and deadline <= tx.now)
+    })
+
+    kept_closing =
+      tx.keeps_rule("only its lead, an admin or its deadline closes a ballot", closed_by_right)
+    proved require kept_closing
 
     only_own_ranking = rankings.all_changes(before.rankings, (key, _, ranking) => {
       key.1 == tx.user_id and ranking?.owner == tx.user_id

@@ -20,14 +20,23 @@ fn vote(edit db: State, number: Int, member_id: Str, ranking: List<Int> = [1, 2,
   db.rankings.put((number, member_id), Private(member_id, ranking))
 }
 
-// Lena has a draft and two ballots. Ann has voted in the first, and the second's deadline is now.
+fn close(edit db: State, number: Int, twin: Size = 0) {
+  var closed = db.ballots.get(number) else never
+  closed.outcome = ballot.Outcome { closed_at: now, seal: seal_with(twin), tally: none }
+  db.ballots.put(number, closed)
+}
+
+// Lena has a draft and three ballots. Ann has voted in the first, the second's deadline is now, and
+// the third has closed.
 fn sample_state() -> State {
   var sample = State {}
   sample.drafts.insert("draft", Private("lena", first_plan()))
   sample.ballots.insert(1, ballot_by("lena"))
   sample.seals.insert(1, Private(seal_owner, seal_with(0)))
   sample.ballots.insert(2, ballot_by("lena", now))
+  sample.ballots.insert(3, ballot_by("lena"))
   vote(edit sample, 1, "ann")
+  close(edit sample, 3)
   sample
 }
 
@@ -57,9 +66,11 @@ test "only a lead opens a ballot, in their own name" {
   expect not is_allowed("ann", db => db.ballots.put(9, ballot_by("ann")))
 }
 
-test "what's put to the vote never changes" {
+test "all that can happen to a ballot is that it closes, once" {
   expect not is_allowed("lena", :admin, db => db.ballots.put(1, ballot_by("lena", now + 1h)))
   expect not is_allowed("lena", :admin, db => db.ballots.remove(1))
+  expect not is_allowed("lena", :admin, db => db.ballots.put(3, ballot_by("lena")))
+  expect not is_allowed("lena", :admin, db => close(edit db, 3, twin: 1))
   expect not is_allowed("lena", :admin, db => db.seals.put(1, Private(seal_owner, seal_with(1))))
   expect not is_allowed("lena", :admin, db => db.seals.put(1, Private("lena", seal_with(0))))
 }
@@ -70,9 +81,18 @@ test "only its member can cast or change a ranking" {
   expect not is_allowed(each("ann", "lena"), :admin, db => db.rankings.remove((1, "ann")))
 }
 
-test "nobody votes after closing" { expect not is_allowed("bo", db => vote(edit db, 2, "bo")) }
+test "nobody votes after closing" {
+  expect not is_allowed("bo", db => vote(edit db, each(2, 3), "bo"))
+}
 
 test "a ranking places every figure once" {
   expect not is_allowed("bo", db => vote(edit db, 1, "bo", [1, 1, 2, 3]))
   expect not is_allowed("bo", db => vote(edit db, 1, "bo", [1, 2, 3]))
+}
+
+test "only its lead, an admin or its deadline closes a ballot" {
+  expect is_allowed("lena", :lead, db => close(edit db, 1))
+  expect is_allowed("max", :admin, db => close(edit db, 1))
+  expect is_allowed("", db => close(edit db, 2))
+  expect not is_allowed(each("max", ""), :lead, db => close(edit db, 1))
 }

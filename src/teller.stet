@@ -1,8 +1,13 @@
-// The teller is the only code that looks inside an open ballot's seal (see the claim in main.stet).
+// The teller is the only code that looks inside an open ballot's seal, or at everyone's rankings.
+// A claim in main.stet names these two functions. They share no helper that opens a seal, since any
+// query could then call it.
 import server/backend { User }
 import server/private_rows
 import ../share/face { Face }
+import ../share/plan { quorum }
 import ./access
+import ./ballot { Outcome }
+import ./counting { Proof, tally }
 import ./state { State, seal_owner }
 
 // The user's figures, starting with Fig. 1. These are bare outlines, and each figure's are at a
@@ -18,4 +23,27 @@ pub fn figures(db: State, user: User, number: Int) -> List<Face> {
   }
 
   faces
+}
+
+// Counts the rankings, and saves only their totals with the ballot. So no query ever has to read
+// another member's ranking.
+pub fn close(edit db: State, number: Int, closed_at: Moment) {
+  var ballot = db.ballots.get(number) else panic("the caller has found this ballot")
+  stored = db.seals.get(number) else panic("a ballot is opened with its seal")
+  seal = stored.read(private_rows.read_as(seal_owner)) else panic("the teller owns every seal")
+
+  var rankings = List<List<Proof>>()
+  for row in db.rankings.all().under(number).values() {
+    ranking = row.read(private_rows.read_as(row.owner)) else panic("that's its owner")
+    rankings.push(seal.unshuffle(row.owner, ranking))
+  }
+
+  totals = if rankings.size >= quorum {
+    some(tally(rankings, seal.versions.size, seal.twin))
+  } else {
+    none
+  }
+
+  ballot.outcome = Outcome { closed_at, seal, tally: totals }
+  db.ballots.put(number, ballot)
 }

@@ -1,6 +1,9 @@
 // One ballot.
 import locale
-import ../../src/ballots
+import widgets/dialog
+import ../../share/plan { quorum }
+import ../../src/ballots { Summary }
+import ../../src/closing
 import ../../src/voting
 import ./ballot_paper { BallotPaper }
 import ./layout { Shell }
@@ -11,13 +14,46 @@ view BallotScreen(number: Int) at "/ballots/{number}" in Shell {
   live saved = await Server.voting.my_ranking(number)
 
   <title>"Ballot No. {number}"</title>
+  <header>
+    <Heading ballot={@ballot}/>
+    if @ballot.may_close {
+      <button on.click={await ask_to_close(@ballot)}>"Close the ballot…"</button>
+    }
+  </header>
+  if @ballot.closed_at is none {
+    <BallotPaper ballot={@ballot} figures={@figures} saved={@saved}/>
+  }
+}
+
+view Heading(ballot: Summary) {
   <hgroup>
     <p class="caption" id="facts">
-      "Ballot No. {number} · Set by {@ballot.lead_name} · {@ballot.turnout} voted"
-      if @ballot.deadline is some(deadline) { " · Closes {locale.date_time(deadline)}" }
+      "Ballot No. {ballot.number} · Set by {ballot.lead_name} · {ballot.turnout} voted"
+      if ballot.closed_at is some(closed_at) {
+        " · Closed {locale.date_time(closed_at)}"
+      } else if ballot.deadline is some(deadline) {
+        " · Closes {locale.date_time(deadline)}"
+      }
     </p>
-    <h1>{@ballot.question.title}</h1>
-    if not @ballot.question.note.is_blank() { <p class="note">{@ballot.question.note}</p> }
+    <h1>{ballot.question.title}</h1>
+    if not ballot.question.note.is_blank() { <p class="note">{ballot.question.note}</p> }
   </hgroup>
-  <BallotPaper ballot={@ballot} figures={@figures} saved={@saved}/>
+}
+
+fn ask_to_close(ballot: Summary) {
+  is_too_early = ballot.turnout < quorum
+  detail: Text = if is_too_early {
+    "Fewer than {quorum} members have voted, so there will be no result: it would give their rankings away."
+  } else {
+    "Voting ends, and everyone sees the labels and the result."
+  }
+
+  is_sure = await dialog.confirm(
+    "Close this ballot for good?",
+    detail: detail,
+    accept: "Close it",
+    decline: "Keep it open",
+    is_destructive: is_too_early,
+  )
+  if is_sure { await Server.closing.close(ballot.number) }
 }

@@ -1,5 +1,6 @@
 // The first screen, which is the manual's table of contents.
 import icons { Icon }
+import locale
 import router
 import widgets/relative_time { RelativeTime }
 import ../../share/design { Settings }
@@ -13,8 +14,10 @@ import ../../src/account
 
 view HomeScreen() at "/" in Shell {
   live me = await Server.account.me()
-  live open = await Server.ballots.list()
+  live all = await Server.ballots.list()
   live my_drafts = await Server.drafts.mine()
+  live open = @all.filter(ballot => ballot.closed_at is none)
+  live closed = @all.filter(ballot => ballot.closed_at is not none)
 
   <header>
     <hgroup>
@@ -41,7 +44,7 @@ view HomeScreen() at "/" in Shell {
       </p>
     } else {
       <ul class="contents">
-        for ballot in @open { <BallotEntry ballot={ballot}/> }
+        for ballot in @open { <OpenEntry ballot={ballot}/> }
       </ul>
     }
   </section>
@@ -58,9 +61,17 @@ view HomeScreen() at "/" in Shell {
       </ul>
     </section>
   }
+  if not @closed.is_empty() {
+    <section id="closed">
+      <h2>"Closed"</h2>
+      <ul class="contents">
+        for ballot in @closed { <ClosedEntry ballot={ballot}/> }
+      </ul>
+    </section>
+  }
 }
 
-view BallotEntry(ballot: Summary) {
+view OpenEntry(ballot: Summary) {
   <Entry question={ballot.question} href="/ballots/{ballot.number}">
     view details() {
       "No. {ballot.number} · {ballot.lead_name} · {ballot.turnout} voted"
@@ -71,6 +82,16 @@ view BallotEntry(ballot: Summary) {
     } else {
       <span class="badge warning">"Needs your vote"</span>
     }
+  </Entry>
+}
+
+view ClosedEntry(ballot: Summary) {
+  <Entry question={ballot.question} href="/ballots/{ballot.number}">
+    view details() {
+      "No. {ballot.number} · {ballot.lead_name} · {ballot.turnout} voted"
+      if ballot.closed_at is some(closed_at) { " · {locale.moment_date(closed_at)}" }
+    }
+    <span class="badge">"Closed"</span>
   </Entry>
 }
 
