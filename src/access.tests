@@ -14,7 +14,7 @@ import ./voting
 test "each route keeps users apart" with scenarios {
   set_time_limit(5m)
   access_test.run(play, set_up_users, [
-    :shared("/_calls/reset/* /_calls/ballots/*"),
+    :shared("/_calls/reset/* /_calls/ballots/* /_calls/results/*"),
     :shared_input("/_calls/voting/*", "number"),
   ])
 }

@@ -3,6 +3,7 @@ import server/backend { User }
 import ../share/plan { Question }
 import ./access
 import ./account
+import ./results { Count, count_of }
 import ./state { State }
 
 pub data Summary {
@@ -14,6 +15,7 @@ pub data Summary {
   may_close: Bool,
   turnout: Int,
   has_voted: Bool,
+  count: Count?,
 }
 
 // The newest come first.
@@ -32,5 +34,6 @@ export query summary(user: User, db: State, number: Int) -> Summary {
     may_close: saved.outcome is none and access.may_close(user, saved),
     turnout: access.turnout(db, number),
     has_voted: not access.own_ranking(db, user, number).is_empty(),
+    count: if saved.outcome is some(outcome) { count_of(outcome) } else { none },
   }
 }

@@ -9,6 +9,7 @@ import ./drafts
 import ./opening
 import ./people
 import ./reset
+import ./results
 import ./state { database }
 import ./voting
 
@@ -28,6 +29,7 @@ pub fn add(edit router: backend.Router) {
   opening.add_routes(edit router)
   people.add_routes(edit router)
   reset.add_routes(edit router)
+  results.add_routes(edit router)
   voting.add_routes(edit router)
   backend.add_sign_out(edit router, database)
   router.background(() => account_mail.send_links(database))

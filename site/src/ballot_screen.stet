@@ -4,14 +4,17 @@ import widgets/dialog
 import ../../share/plan { quorum }
 import ../../src/ballots { Summary }
 import ../../src/closing
+import ../../src/results
 import ../../src/voting
 import ./ballot_paper { BallotPaper }
 import ./layout { Shell }
+import ./result { BallotResult }
 
 view BallotScreen(number: Int) at "/ballots/{number}" in Shell {
   live ballot = await Server.ballots.summary(number)
   live figures = await Server.voting.figures(number)
   live saved = await Server.voting.my_ranking(number)
+  live report = await Server.results.report(number)
 
   <title>"Ballot No. {number}"</title>
   <header>
@@ -20,7 +23,9 @@ view BallotScreen(number: Int) at "/ballots/{number}" in Shell {
       <button on.click={await ask_to_close(@ballot)}>"Close the ballot…"</button>
     }
   </header>
-  if @ballot.closed_at is none {
+  if @report is some(report) {
+    <BallotResult question={@ballot.question} report={report}/>
+  } else {
     <BallotPaper ballot={@ballot} figures={@figures} saved={@saved}/>
   }
 }

@@ -9,6 +9,7 @@ import ../../share/plan { Question }
 import ../../src/ballots { Summary }
 import ../../src/drafts
 import ./layout { Shell }
+import ./result { headline }
 import ./specimen { Word }
 import ../../src/account
 
@@ -91,7 +92,9 @@ view ClosedEntry(ballot: Summary) {
       "No. {ballot.number} · {ballot.lead_name} · {ballot.turnout} voted"
       if ballot.closed_at is some(closed_at) { " · {locale.moment_date(closed_at)}" }
     }
-    <span class="badge">"Closed"</span>
+    <span class="badge">
+      if ballot.count is some(count) { {headline(count)} } else { "No result" }
+    </span>
   </Entry>
 }
 

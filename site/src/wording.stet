@@ -13,3 +13,5 @@ pub fn ordinal(place: Int) -> Text {
     else => "{place}th"
   }
 }
+
+pub fn average(total: Int, voters: Int) -> Text { (F64(total) / F64(voters)).to_fixed(2) }

@@ -1,0 +1,74 @@
+// A closed ballot's result.
+import locale
+import ../../share/design { Letter }
+import ../../share/plan { Question, quorum }
+import ../../src/results { Count, Report }
+import ./construction { Construction }
+import ./standings { Standings }
+import ./unmasked { UnmaskedFigures }
+import ./wording { average }
+
+pub view BallotResult(question: Question, report: Report) {
+  if report.count is some(count) {
+    <Verdict count={count} letter={question.letter} twin_label={report.twin_label}/>
+    <Standings count={count}/>
+  } else {
+    <div class="plate withheld" id="verdict">
+      <h2>"No result"</h2>
+      <p>
+        "Fewer than {quorum} members voted. Totals would give their rankings away, so nothing was counted."
+      </p>
+    </div>
+  }
+  <UnmaskedFigures question={question} report={report}/>
+}
+
+pub fn headline(count: Count) -> Text {
+  if count.verdict is :clear { "{count.standings[0].label} wins" } else { "Too close to see" }
+}
+
+fn explanation(count: Count) -> Text {
+  (winner, runner_up) = (count.standings[0].label, count.standings[1].label)
+  match count.verdict {
+    :clear => "Its lead over {runner_up} is at least as big as the gap between the identical twins, so it stands."
+    :too_close => "{winner} came first, but its lead over {runner_up} is smaller than the gap between the identical twins."
+    :tied => {
+      leaders = count.standings.filter(it => it.place == 1).map(it => it.label)
+      "{locale.list(leaders)} tied for first."
+    }
+  }
+}
+
+view Verdict(count: Count, letter: Letter, twin_label: Str) {
+  live winner = count.standings[0]
+
+  <div class="plate verdict" id="verdict">
+    <div class="finding">
+      <h2 class.too-close={count.verdict is not :clear}>{headline(count)}</h2>
+      <p>{explanation(count)}</p>
+      <dl>
+        <Measure name="Winner's lead" places={average(count.lead_total, count.voters)}>
+          "How far its average place is ahead of the next version's."
+        </Measure>
+        <Measure name="Twins' gap" places={average(count.gap_total, count.voters)} class="gap">
+          "{twin_label} appeared twice. This is how many figures people put between the two, on average."
+        </Measure>
+      </dl>
+    </div>
+    <figure>
+      <Construction letter={letter} settings={@winner.settings}/>
+      <figcaption class="caption">
+        if count.verdict is :tied { "Joint first" } else { "First place" }
+        " · {@winner.label}"
+      </figcaption>
+    </figure>
+  </div>
+}
+
+view Measure(name: Str, places: Str, children: view(), ...div) {
+  <div ...>
+    <dt class="caption">{name}</dt>
+    <dd class="amount"><b>{places}</b>" places"</dd>
+    <dd class="muted">children()</dd>
+  </div>
+}

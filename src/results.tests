@@ -1,0 +1,166 @@
+import calls
+import tasks
+import test_tabs { BrowserTab, css }
+import server/scenarios { TestClient, becomes_true, kill, start }
+import ./account { joined, signed_in }
+import ./closing
+import ./main { play }
+import ./opening { open_ballot }
+import ./people { id_of, lead }
+import ./voting { casting, overshoots }
+
+// Casts a ranking by what the figures look like, so the twins' overshoot is listed twice.
+pub fn vote_by_eye(member: TestClient, wanted: [Int]) {
+  var unranked = overshoots(member), ranking = List<Int>()
+  for overshoot in wanted {
+    at = unranked.find(overshoot) else panic("no such figure is left")
+    unranked[at] = -1
+    ranking.push(at + 1)
+  }
+
+  member.send(casting(ranking, member.send(Server.voting.my_ranking(1))))
+}
+
+// Ranks the versions in this order, with the twins side by side.
+fn vote_sharply(member: TestClient, order: [Int]) {
+  vote_by_eye(member, overshoots(member).sorted_by(it => order.find(it) else never))
+}
+
+fn rows(tab: BrowserTab) -> List<Text> {
+  tab.texts(css("#standings tbody td")).chunks(6).map(cells => cells.join(" | "))
+}
+
+fn measures(tab: BrowserTab) -> List<Text> { tab.texts(css("#verdict .amount b")) }
+
+test "sharp eyes give a clear winner, from each member's last ranking" with scenarios, test_tabs {
+  play(() => {
+    (lena, ann) = (lead("lena"), joined("ann"))
+    tab = ann.open_tab("/ballots/{open_ballot(lena)}")
+    vote_sharply(ann, [0, 22, 10])
+    vote_sharply(ann, [10, 22, 0])
+    vote_sharply(lena, [22, 10, 0])
+    vote_sharply(joined("bo"), [10, 0, 22])
+    vote_sharply(joined("cy"), [10, 22, 0])
+    lena.send(Server.voting.cast(open_ballot(lena), [1, 2, 3, 4], calls.Seen.of(List<Int>())))
+    expect lena.send(Server.results.report(1)) is none
+
+    admin = signed_in("admin")
+    admin.send(Server.people.set_disabled(id_of(admin, "cy"), true))
+    lena.send(Server.closing.close(1))
+    expect becomes_true(15s, () => tab.is_visible("House wins"))
+    expect measures(tab) == ["0.75", "0.00"]
+    expect tab.texts(css("#verdict text")) == ["554 units", "+10"]
+    expect rows(tab) == [
+      "House | 1st | 10 | 100% | 0 | 1.25",
+      "Generous | 2nd | 22 | 100% | 0 | 2.00",
+      "Flat | 3rd | 0 | 100% | 0 | 2.75",
+    ]
+    expect tab.attribute(css("tr:last-child .mark"), "style") == "left: 87.5%;"
+    expect tab.has_text(css("#my-gap"), "side by side")
+
+    report_before = ann.send(Server.results.report(1))
+    kill()
+    start([])
+    expect ann.send(Server.results.report(1)) == report_before
+    expect ann.open_tab("/").texts(css("#closed .badge")) == ["House wins"]
+  })
+}
+
+table label_of(overshoot: Int) -> Str {
+  0    => "Flat"
+  10   => "House"
+  else => "Generous"
+}
+
+// Returns the overshoots of the twins, and then of the other two versions.
+fn twin_and_others(member: TestClient) -> (Int, Int, Int) {
+  twin = overshoots(member).sum() - 32
+  others = [0, 10, 22].filter(it => it != twin)
+  (twin, others[0], others[1])
+}
+
+// Nobody can know which twin is counted, so the expected places come from the unmasked figures.
+test "a lead that's smaller than the twins' gap is too close to see" with scenarios, test_tabs {
+  play(() => {
+    (lena, ann, bo) = (lead("lena"), joined("ann"), joined("bo"))
+    _ = open_ballot(lena)
+    (twin, a, b) = twin_and_others(lena)
+    vote_by_eye(lena, [twin, a, b, twin])
+    vote_by_eye(ann, [a, b, twin, twin])
+    vote_by_eye(bo, [b, a, twin, twin])
+    lena.send(Server.closing.close(1))
+
+    tab = lena.open_tab("/ballots/1")
+    expect tab.texts(css("#verdict h2")) == ["Too close to see"]
+      and measures(tab) == ["0.33", "0.67"]
+    expect tab.has_text(
+      css("#verdict"),
+      "{label_of(a)} came first, but its lead over {label_of(b)} is smaller",
+    )
+    expect tab.has_text(css("#verdict"), "{label_of(twin)} appeared twice.")
+    expect rows(tab).map(it => it.contains("Too close to see")) == [false, true, false]
+
+    is_top_twin_counted =
+      tab.texts(css(".tags")).any(it => it.contains("1st") and it.contains("counted"))
+    expect tab.texts(css(".average")).join(" ")
+      == (if is_top_twin_counted { "1.67 2.00 2.33" } else { "1.33 1.67 3.00" })
+    expect (tab.attribute(css("tr:last-child .band"), "style") else "").contains("width: 33.33")
+  })
+}
+
+test "a tie for first is too close to see, even if the twins were never apart"
+    with scenarios, test_tabs {
+  play(() => {
+    lena = lead("lena")
+    _ = open_ballot(lena)
+    for name in ["ann", "bo"] { vote_sharply(joined(name), [22, 10, 0]) }
+    for name in ["cy", "di"] { vote_sharply(joined(name), [10, 22, 0]) }
+    lena.send(Server.closing.close(1))
+    tab = lena.open_tab("/ballots/1")
+    expect tab.texts(css("#verdict h2")) == ["Too close to see"]
+    expect tab.is_visible("House and Generous tied for first.")
+    expect tab.texts(css("td:nth-child(2)")) == ["1st", "1st", "3rd"]
+    expect tab.is_visible("You didn't vote in this ballot.")
+  })
+}
+
+test "two rankings aren't counted, but each member sees their own figures unmasked"
+    with scenarios, test_tabs {
+  play(() => {
+    (lena, ann) = (lead("lena"), joined("ann"))
+    _ = open_ballot(lena)
+    (twin, a, b) = twin_and_others(ann)
+    vote_by_eye(lena, [twin, twin, b, a])
+    vote_by_eye(ann, [a, twin, b, twin])
+    lena.send(Server.closing.close(1))
+    expect lena.send(Server.results.report(1)) is some(shown) and shown.count is none
+
+    (tab, ranking) = (ann.open_tab("/ballots/1"), ann.send(Server.voting.my_ranking(1)))
+    expect tab.is_visible("No result") and tab.has_text(css("#my-gap"), "You put 1 figure between")
+    expect tab.texts(css("#unmasked b")) == overshoots(ann).map(it => Text(label_of(it)))
+    places = tab.texts(css(".my-place"))
+    expect ranking.map(figure => places[figure - 1])
+      == ["Your 1st", "Your 2nd", "Your 3rd", "Your 4th"]
+    expect tab.texts(css(".tags")).map(it => it.contains("Twin"))
+      == overshoots(ann).map(it => it == twin)
+  })
+}
+
+test "a ranking that races the closing is either counted or refused" with scenarios {
+  play(() => {
+    lena = lead("lena")
+    _ = open_ballot(lena)
+    for name in ["ann", "bo", "cy"] { joined(name).send(casting([1, 2, 3, 4])) }
+    racers = [joined("di"), copy lena, joined("ed")]
+    simulate(only: [], () => {
+      replies = tasks.map_index(
+        3,
+        i => racers[i].post_call(
+          if i == 1 { Server.closing.close(1) } else { casting([1, 2, 3, 4]) }
+        ),
+      )
+      late_voters = replies.count(reply => reply.status() == 200) - 1
+      expect lena.send(Server.results.report(1))?.count?.voters == 3 + late_voters
+    })
+  })
+}
