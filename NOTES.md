@@ -39,3 +39,5 @@ The count
 - A ranking can be changed, but not withdrawn.
 - A member who is invited while a ballot is open can vote in it. The ranking of one who is disabled still counts.
 - A lead that exactly equals the twins' gap stands.
+- Any lead can copy a closed ballot into a new draft.
+- After closing, each member sees their own figures with their labels, and how far apart they put the twins.

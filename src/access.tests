@@ -8,6 +8,7 @@ import ./opening { open_ballot }
 import ./people { invited }
 import ./drafts { save_draft, titled }
 import ./voting
+import ./closing
 
 // This fails if a user can see or change what's another's, or use what's only for admins. It finds
 // each export by itself.
@@ -15,7 +16,7 @@ test "each route keeps users apart" with scenarios {
   set_time_limit(5m)
   access_test.run(play, set_up_users, [
     :shared("/_calls/reset/* /_calls/ballots/* /_calls/results/*"),
-    :shared_input("/_calls/voting/*", "number"),
+    :shared_input("/_calls/voting/* /_calls/drafts/start_from", "number"),
   ])
 }
 
@@ -44,6 +45,9 @@ fn set_up_users(name: Str) -> Customer {
   _ = save_draft(designer, titled("For {name}"))
   number = open_ballot(designer, deadline: Clock.now() + 720h)
   user.send(Server.voting.cast(number, [1, 2, 3, 4], Seen.of(List<Int>())))
+  earlier = open_ballot(designer)
+  designer.send(Server.closing.close(earlier))
+  _ = designer.send(Server.drafts.start_from(earlier))
   _ = save_draft(leaver, titled("For left-{name}"))
   Customer {
     people: [designer, user],

@@ -16,9 +16,20 @@ export query one(user: User, db: State, id: Text) -> Plan { access.draft(db, use
 
 // Returns the new draft's id.
 export mutation start(user: User, edit db: State, edit tx: Tx) -> Text {
+  add(user, edit db, edit tx, first_plan())
+}
+
+// Copies a closed ballot into a new draft, as for a second round with bigger differences.
+export mutation start_from(user: User, edit db: State, edit tx: Tx, number: Int) -> Text {
+  earlier = access.find_ballot(db, number)
+  outcome = earlier.outcome else fail calls.forbidden("Its versions are sealed until it closes.")
+  add(user, edit db, edit tx, Plan { question: earlier.question, versions: outcome.seal.versions })
+}
+
+fn add(user: User, edit db: State, edit tx: Tx, wanted: Plan) -> Text {
   access.check_is_lead(user)
   id = tx.new_id()
-  db.drafts.insert(id, Private(user.id, first_plan()))
+  db.drafts.insert(id, Private(user.id, wanted))
   id
 }
 

@@ -3,7 +3,9 @@ import server/scenarios { TestClient }
 import ../share/design { Settings }
 import ../share/face { Ink, ink_of }
 import ./account { joined, signed_in }
+import ./closing
 import ./main { play }
+import ./opening { open_ballot }
 import ./people { lead }
 
 pub fn titled(title: Str) -> Plan {
@@ -112,5 +114,24 @@ test "a save from a screen that's behind doesn't undo a newer one" with scenario
     expect lena.send(Server.drafts.save(id, Edit.of(first_plan(), stale))) fails e
       and e.code == "changed_elsewhere"
     expect lena.send(Server.drafts.one(id)) == newer
+  })
+}
+
+test "a lead can draft another round from a ballot, but only once it has closed"
+    with scenarios, test_tabs {
+  play(() => {
+    (lena, ann) = (lead("lena"), joined("ann"))
+    var wanted = titled("Rounder?")
+    wanted.versions[1].settings.width = 93
+    _ = open_ballot(lena, wanted)
+    expect lena.send(Server.drafts.start_from(1)) fails e
+      and e.message == "Its versions are sealed until it closes."
+
+    lena.send(Server.closing.close(1))
+    expect not ann.open_tab("/ballots/1").is_visible("Draft another round")
+    expect ann.send(Server.drafts.start_from(1)) fails e and e.kind is :forbidden
+    tab = lena.open_tab("/ballots/1")
+    tab.click("Draft another round")
+    expect tab.value("Question") == "Rounder?" and tab.value("Width of version 2") == "93"
   })
 }

@@ -1,9 +1,12 @@
 // One ballot.
 import locale
+import router
 import widgets/dialog
 import ../../share/plan { quorum }
+import ../../src/account
 import ../../src/ballots { Summary }
 import ../../src/closing
+import ../../src/drafts
 import ../../src/results
 import ../../src/voting
 import ./ballot_paper { BallotPaper }
@@ -11,6 +14,7 @@ import ./layout { Shell }
 import ./result { BallotResult }
 
 view BallotScreen(number: Int) at "/ballots/{number}" in Shell {
+  live me = await Server.account.me()
   live ballot = await Server.ballots.summary(number)
   live figures = await Server.voting.figures(number)
   live saved = await Server.voting.my_ranking(number)
@@ -21,6 +25,16 @@ view BallotScreen(number: Int) at "/ballots/{number}" in Shell {
     <Heading ballot={@ballot}/>
     if @ballot.may_close {
       <button on.click={await ask_to_close(@ballot)}>"Close the ballot…"</button>
+    }
+    if @me.is_lead and @report is not none {
+      <button
+        on.click={
+          id = await Server.drafts.start_from(number)
+          router.push("/drafts/{id}")
+        }
+      >
+        "Draft another round"
+      </button>
     }
   </header>
   if @report is some(report) {
