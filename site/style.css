@@ -9,11 +9,14 @@
   --font-caption: ui-monospace, "SF Mono", Menlo, Consolas, "Liberation Mono", monospace;
   --background: light-dark(#f7f3ea, #171513);
   --paper: light-dark(#fffefb, #211e1b);
+  --secondary: light-dark(#e9e2d2, #35302b);
   --rule: 1px solid var(--foreground);
 }
 
 h1 { font-size: clamp(1.75rem, 4vw, 2.5rem); font-weight: 600; line-height: 1.15; overflow-wrap: anywhere }
 h2 { font: 600 1.5rem/1.25 var(--font-heading) }
+
+form > p { margin: 0 }
 
 .caption {
   font: 0.75rem/1.5 var(--font-caption);
@@ -39,6 +42,8 @@ h2 { font: 600 1.5rem/1.25 var(--font-heading) }
 .figure-number { font: italic 600 1.125rem var(--font-heading); color: var(--foreground); white-space: nowrap }
 
 .note { max-width: 44rem; font: italic 1.125rem/1.4 var(--font-heading); overflow-wrap: anywhere }
+.card { border: var(--rule); background: var(--paper) }
+.lobby { padding: 2.5rem 1rem }
 .short-form { max-width: 28rem }
 
 .sign-in { width: 100%; max-width: 26rem; margin-inline: auto }

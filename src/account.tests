@@ -42,3 +42,13 @@ test "signing in takes the right password, which its owner can change" with scen
     expect tab.is_visible("Your password has been changed.")
   })
 }
+
+test "the first admin gives themselves a name" with scenarios, test_tabs {
+  play(() => {
+    admin = signed_in("admin")
+    tab = admin.open_tab("/account")
+    tab.type("Your name", "Lena Voss")
+    tab.click("Save name")
+    expect admin.send(Server.account.me()).name == "Lena Voss"
+  })
+}

@@ -1,4 +1,4 @@
-// The staff's list of accounts. For anyone else the query is refused, and they get the error page.
+// The admins' list of accounts. For anyone else the query is refused, and they get the error page.
 import ../../src/people { Person }
 import ../../src/roles { Role }
 import ./layout { Field, Shell }
@@ -7,13 +7,23 @@ view PeopleScreen() at "/people" in Shell {
   live everyone = await Server.people.list()
 
   <title>"People"</title>
-  <h1>"People"</h1>
-  <ul class="list">
-    for person in @everyone { <PersonRow person={person}/> }
-  </ul>
-  <h2>"Invite someone"</h2>
+  <hgroup>
+    <h1>"People"</h1>
+    <p>"Everyone here votes. A lead also prepares ballots, and an admin also keeps this list."</p>
+  </hgroup>
+  <div class="columns">
+    <section class="wide">
+      <h2>"Members"</h2>
+      <ul class="list">
+        for person in @everyone { <PersonRow person={person}/> }
+      </ul>
+    </section>
+    <section><h2>"Invite someone"</h2><InvitationForm/></section>
+  </div>
+}
+
+view InvitationForm() {
   <form
-    class="card short-form"
     on.submit={
       await Server.people.invite(form)
       form.reset()
@@ -41,11 +51,13 @@ view PersonRow(person: Person) {
       <small>
         {person.role.name}
         if person.is_invited { ", invited" }
+        if person.is_disabled { ", disabled" }
       </small>
     </div>
     if person.may_change {
       for role in Role.all.filter(it => it != person.role) key role {
         <button
+          class="small"
           aria-label="Make {person.email} {role.name}"
           on.click={await Server.people.set_role(person.id, role)}
         >
@@ -54,6 +66,7 @@ view PersonRow(person: Person) {
       }
       verb = if person.is_disabled { "Enable" } else { "Disable" }
       <button
+        class="small"
         aria-label="{verb} {person.email}"
         on.click={await Server.people.set_disabled(person.id, not person.is_disabled)}
       >
@@ -61,6 +74,7 @@ view PersonRow(person: Person) {
       </button>
       if person.is_invited {
         <button
+          class="small"
           aria-label="Delete {person.email}"
           on.click={await Server.people.withdraw(person.id)}
         >
