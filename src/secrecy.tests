@@ -1,0 +1,73 @@
+// Each of these plays a scene twice, changing only a secret, and fails if any route then sends an
+// outsider something different.
+import server/scenarios { TestClient, anonymous }
+import server/two_worlds
+import ./account { joined, signed_in }
+import ./closing
+import ./main { play }
+import ./opening { open_ballot }
+import ./people { lead }
+import ./voting { casting, overshoots }
+
+// The outsiders try every write, including closing, which is meant to tell the totals of three
+// rankings. So either they can close the ballot, or there are enough of them for a count.
+test "nobody can tell how a member has voted, not even a lead who is an admin" with scenarios {
+  set_time_limit(5m)
+  can_close = each(false, true)
+  two_worlds.run(play, worlds => {
+    (admin, ann) = (signed_in("admin"), joined("ann"))
+    _ = open_ballot(admin)
+    others: List<TestClient> = if can_close { [admin] } else { [joined("bo"), lead("max")] }
+    for other in others { other.send(casting([2, 1, 3, 4])) }
+    _ = worlds.secretly_either(
+      owner: ann,
+      outsiders: others + [anonymous()],
+      () => ann.post_call(casting([1, 2, 3, 4])),
+      () => ann.post_call(casting([4, 3, 1, 2])),
+    )
+  })
+}
+
+test "nobody can tell which members have voted" with scenarios {
+  set_time_limit(5m)
+  two_worlds.run(play, worlds => {
+    (lena, ann, bo) = (lead("lena"), joined("ann"), joined("bo"))
+    _ = open_ballot(lena)
+    _ = worlds.secretly_either(
+      owner: ann,
+      outsiders: [lena, signed_in("admin")],
+      () => ann.post_call(casting([1, 2, 3, 4])),
+      () => bo.post_call(casting([1, 2, 3, 4])),
+    )
+  })
+}
+
+// A ranking and its reverse add up to the same totals whoever casts which.
+test "a result doesn't tell who ranked what" with scenarios {
+  set_time_limit(5m)
+  two_worlds.run(play, worlds => {
+    (lena, ann, bo) = (lead("lena"), joined("ann"), joined("bo"))
+    _ = open_ballot(lena)
+    lena.send(casting([1, 2, 3, 4]))
+    (anns, bos) = (flattest_first(ann), flattest_first(bo))
+    _ = worlds.secretly_either(
+      owner: ann,
+      outsiders: [lena, signed_in("admin")],
+      () => {
+        bo.send(casting(bos.reversed()))
+        ann.post_call(casting(anns))
+      },
+      () => {
+        bo.send(casting(bos))
+        ann.post_call(casting(anns.reversed()))
+      },
+    )
+
+    lena.send(Server.closing.close(1))
+  })
+}
+
+fn flattest_first(member: TestClient) -> List<Int> {
+  measured = overshoots(member)
+  [1, 2, 3, 4].sorted_by(figure => measured[figure - 1])
+}
