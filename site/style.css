@@ -9,7 +9,7 @@
   --font-caption: ui-monospace, "SF Mono", Menlo, Consolas, "Liberation Mono", monospace;
   --background: light-dark(#f7f3ea, #171513);
   --paper: light-dark(#fffefb, #211e1b);
-  --secondary: light-dark(#eee8d9, #35302b);
+  --secondary: light-dark(#eee8d9, #2c2824);
   --rule: 1px solid var(--foreground);
 }
 
