@@ -3,7 +3,7 @@ import server/members
 import server/private_rows { Private }
 import server/saved_state { Tx }
 import server/store
-import ../share/plan { Plan }
+import ../share/plan { Plan, quorum }
 import ./ballot { Ballot, BallotIndexes }
 import ./roles { Role }
 import ./seal { Seal }
@@ -49,64 +49,50 @@ pub State is saved_state.Stored {
   keeps_jobs = true
   staff_role = Role.admin.rank()  // The lowest rank for an export that takes `Staff`.
 
-  // These run after every change, and are proved for every mutation and job.
+  // If a change breaks one of these, nothing is saved. Those with a `proved require` are also
+  // proved for every mutation and job.
   fn rules(before: State, after: State, edit tx: Tx) {
-    State { names, drafts, ballots, seals, rankings } = after
+    // A new table won't compile until it's listed here.
+    State { names: _, drafts: _, seals: _, ballots, rankings } = after
 
-    only_own_name = names.all_changes(before.names, (member_id, _, _) => member_id == tx.user_id)
+    own_drafts =
+      tx.keeps_rule("only its lead can change a draft", are_own_drafts(before, after, tx))
+    proved require own_drafts
+
+    opening = tx.keeps_rule(
+      "only a lead opens a ballot, in their own name",
+      is_opened_by_lead(before, after, tx),
+    )
+    proved require opening
+
+    fixed = tx.keeps_rule(
+      "all that can happen to a ballot is that it closes, once",
+      only_closes(before, after),
+    )
+    proved require fixed
+
+    closing = tx.keeps_rule(
+      "only its lead, an admin or its deadline closes a ballot",
+      is_closed_by_right(before, after, tx),
+    )
+    proved require closing
+
+    own_rankings = tx.keeps_rule(
+      "only its member can cast or change a ranking",
+      are_own_rankings(before, after, tx),
+    )
+    proved require own_rankings
+
+    in_time = tx.keeps_rule("nobody votes after closing", are_cast_in_time(before, after, tx))
+    proved require in_time
+
+    tx.guard_rule("only an admin can set someone else's name", may_set_names(before, after, tx))
     tx.guard_rule(
-      "only an admin can set someone else's name",
-      only_own_name or tx.role >= Role.admin.rank(),
+      "a result has the sealed versions, and every voter",
+      is_true_to_seal(before, after),
     )
 
-    only_own_drafts = drafts.all_old_rows(before.drafts, draft => draft.owner == tx.user_id)
-      and drafts.all_new_values(before.drafts, draft => draft.owner, id => id == tx.user_id)
-    kept_drafts = tx.keeps_rule("only its lead can change a draft", only_own_drafts)
-    proved require kept_drafts
-
-    opened_by_lead = ballots.all_new_values(
-      before.ballots,
-      it => it.lead_id,
-      id => id == tx.user_id and tx.role >= Role.lead.rank(),
-    )
-    kept_opening = tx.keeps_rule("only a lead opens a ballot, in their own name", opened_by_lead)
-    proved require kept_opening
-
-    is_fixed = seals.all_old_rows(before.seals, _ => false)
-      and ballots.all_changes(before.ballots, (_, old_ballot, new_ballot) => {
-        was = old_ballot else return true
-        was.outcome is none and new_ballot == Ballot { ..was, outcome: new_ballot?.outcome }
-      })
-
-    kept_fixed = tx.keeps_rule("all that can happen to a ballot is that it closes, once", is_fixed)
-    proved require kept_fixed
-
-    closed_by_right = ballots.all_changes(before.ballots, (_, _, new_ballot) => {
-      saved = new_ballot else return true
-      saved.outcome is none
-        or saved.lead_id == tx.user_id
-        or tx.role >= Role.admin.rank()
-        or (saved.deadline is some(deadline) and deadline <= tx.now)
-    })
-
-    kept_closing =
-      tx.keeps_rule("only its lead, an admin or its deadline closes a ballot", closed_by_right)
-    proved require kept_closing
-
-    only_own_ranking = rankings.all_changes(before.rankings, (key, _, ranking) => {
-      key.1 == tx.user_id and ranking?.owner == tx.user_id
-    })
-
-    kept_own = tx.keeps_rule("only its member can cast or change a ranking", only_own_ranking)
-    proved require kept_own
-
-    in_time = rankings.all_changes(before.rankings, (key, _, _) => {
-      ballots.get(key.0) is some(voted_in) and voted_in.is_open(tx.now)
-    })
-
-    kept_in_time = tx.keeps_rule("nobody votes after closing", in_time)
-    proved require kept_in_time
-
+    // This has no function of its own, since a query could use one to look inside a ranking.
     are_complete = rankings.all_changes(before.rankings, (key, _, ranking) => {
       (some(stored), some(voted_in)) = (ranking, ballots.get(key.0)) else return false
       stored.read(private_rows.read_as(stored.owner)) is some(figures)
@@ -115,4 +101,61 @@ pub State is saved_state.Stored {
 
     tx.guard_rule("a ranking places every figure once", are_complete)
   }
+}
+
+fn may_set_names(before: State, after: State, tx: Tx) -> Bool {
+  tx.role >= Role.admin.rank()
+    or after.names.all_changes(before.names, (id, _, _) => id == tx.user_id)
+}
+
+fn are_own_drafts(before: State, after: State, tx: Tx) -> Bool {
+  after.drafts.all_old_rows(before.drafts, draft => draft.owner == tx.user_id)
+    and after.drafts.all_new_values(before.drafts, draft => draft.owner, id => id == tx.user_id)
+}
+
+fn is_opened_by_lead(before: State, after: State, tx: Tx) -> Bool {
+  after.ballots.all_new_values(
+    before.ballots,
+    it => it.lead_id,
+    id => id == tx.user_id and tx.role >= Role.lead.rank(),
+  )
+}
+
+fn only_closes(before: State, after: State) -> Bool {
+  after.seals.all_old_rows(before.seals, _ => false)
+    and after.ballots.all_changes(before.ballots, (_, old_ballot, new_ballot) => {
+      was = old_ballot else return true
+      was.outcome is none and new_ballot == Ballot { ..was, outcome: new_ballot?.outcome }
+    })
+}
+
+fn is_closed_by_right(before: State, after: State, tx: Tx) -> Bool {
+  after.ballots.all_changes(before.ballots, (_, _, new_ballot) => {
+    saved = new_ballot else return true
+    saved.outcome is none
+      or saved.lead_id == tx.user_id
+      or tx.role >= Role.admin.rank()
+      or (saved.deadline is some(deadline) and deadline <= tx.now)
+  })
+}
+
+fn is_true_to_seal(before: State, after: State) -> Bool {
+  after.ballots.all_changes(before.ballots, (number, _, new_ballot) => {
+    outcome = new_ballot?.outcome else return true
+    turnout = after.rankings.count_under(number)
+    after.seals.get(number) == Private(seal_owner, outcome.seal)
+      and (if outcome.tally is some(tally) { tally.voters == turnout } else { turnout < quorum })
+  })
+}
+
+fn are_own_rankings(before: State, after: State, tx: Tx) -> Bool {
+  after.rankings.all_changes(before.rankings, (key, _, ranking) => {
+    key.1 == tx.user_id and ranking?.owner == tx.user_id
+  })
+}
+
+fn are_cast_in_time(before: State, after: State, tx: Tx) -> Bool {
+  after.rankings.all_changes(before.rankings, (key, _, _) => {
+    after.ballots.get(key.0) is some(voted_in) and voted_in.is_open(tx.now)
+  })
 }

@@ -1,6 +1,7 @@
 // These tests break each rule on purpose. The mutations never do, so nothing else would notice if a
 // rule were weakened or removed.
 import ../share/plan { first_plan }
+import ./counting
 
 const now = Moment.epoch() + 24h
 
@@ -20,9 +21,9 @@ fn vote(edit db: State, number: Int, member_id: Str, ranking: List<Int> = [1, 2,
   db.rankings.put((number, member_id), Private(member_id, ranking))
 }
 
-fn close(edit db: State, number: Int, twin: Size = 0) {
+fn close(edit db: State, number: Int, twin: Size = 0, closed_at: Moment = now) {
   var closed = db.ballots.get(number) else never
-  closed.outcome = ballot.Outcome { closed_at: now, seal: seal_with(twin), tally: none }
+  closed.outcome = ballot.Outcome { closed_at, seal: seal_with(twin), tally: none }
   db.ballots.put(number, closed)
 }
 
@@ -32,9 +33,12 @@ fn sample_state() -> State {
   var sample = State {}
   sample.drafts.insert("draft", Private("lena", first_plan()))
   sample.ballots.insert(1, ballot_by("lena"))
-  sample.seals.insert(1, Private(seal_owner, seal_with(0)))
   sample.ballots.insert(2, ballot_by("lena", now))
   sample.ballots.insert(3, ballot_by("lena"))
+  for number in 1..=3 {
+    sample.seals.insert(number, Private(seal_owner, seal_with(0)))
+  }
+
   vote(edit sample, 1, "ann")
   close(edit sample, 3)
   sample
@@ -70,7 +74,7 @@ test "all that can happen to a ballot is that it closes, once" {
   expect not is_allowed("lena", :admin, db => db.ballots.put(1, ballot_by("lena", now + 1h)))
   expect not is_allowed("lena", :admin, db => db.ballots.remove(1))
   expect not is_allowed("lena", :admin, db => db.ballots.put(3, ballot_by("lena")))
-  expect not is_allowed("lena", :admin, db => close(edit db, 3, twin: 1))
+  expect not is_allowed("lena", :admin, db => close(edit db, 3, closed_at: now + 1h))
   expect not is_allowed("lena", :admin, db => db.seals.put(1, Private(seal_owner, seal_with(1))))
   expect not is_allowed("lena", :admin, db => db.seals.put(1, Private("lena", seal_with(0))))
 }
@@ -95,4 +99,15 @@ test "only its lead, an admin or its deadline closes a ballot" {
   expect is_allowed("max", :admin, db => close(edit db, 1))
   expect is_allowed("", db => close(edit db, 2))
   expect not is_allowed(each("max", ""), :lead, db => close(edit db, 1))
+}
+
+test "a result has the sealed versions, and every voter" {
+  expect not is_allowed("lena", :lead, db => close(edit db, 1, twin: 1))
+
+  stuffed = counting.Tally { voters: 3, place_totals: [3, 6, 9], gap_total: 0 }
+  outcome = ballot.Outcome { closed_at: now, seal: seal_with(0), tally: stuffed }
+  expect not is_allowed("lena", :lead, db => db.ballots.put(1, Ballot {
+    ..ballot_by("lena"),
+    outcome,
+  }))
 }
