@@ -1,16 +1,14 @@
 // One unlabeled proof, at display size and at three text sizes. It has no guide lines, which would
 // let people measure what they're meant to judge by eye.
 import ../../share/face { Face }
-import ./specimen { RunningText, Word, ems }
+import ./specimen { RunningText, Word, widest }
 
 const text_points = [18, 12, 9]
 
 // The font size, as a percentage of a plate's width, at which the widest figure fits. Every figure
 // has to be set at this one size, or a narrow version would look bigger.
 pub fn display_size(figures: [Face], word: Str) -> F64 {
-  var widest = 2.6  // so that a short word isn't enormous
-  for face in figures { widest = max(widest, ems(face, face.set(word))) }
-  88.0 / widest
+  88.0 / max(widest(figures, word), 2.6)  // A short word would otherwise be too tall.
 }
 
 pub view ProofPlate(

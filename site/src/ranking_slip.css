@@ -13,5 +13,5 @@
 
 .ranked { gap: 0; align-content: start; margin: 0 0 0 2rem }
 .ranked :global(li) { height: var(--row); margin: 0; padding: 0; border: 0; background: none }
-.sample { margin-inline-start: auto; min-width: 0; overflow: hidden; font-size: 28px }
+.sample { margin-inline-start: auto }
 #progress { min-height: 2lh }

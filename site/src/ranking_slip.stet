@@ -1,8 +1,10 @@
 // The slip that lists a member's ranking. They can drag its rows, and then cast it.
 import extra/sortable { Sortable }
 import ../../share/face { Face }
-import ./specimen { Word }
+import ./specimen { Word, widest }
 import ./wording { ordinal }
+
+const sample_width = 128.0
 
 pub view RankingSlip(
   figures: List<Face>,
@@ -13,6 +15,7 @@ pub view RankingSlip(
   on.cast,
 ) {
   live left_to_rank = figures.size - ranking.size
+  live sample_size = min(28.0, sample_width / widest(figures, word))
   live has_voted = not saved.is_empty()
   live is_saved = @has_voted and ranking == saved
 
@@ -38,7 +41,7 @@ pub view RankingSlip(
       >
         view row(figure) {
           <span class="figure-number">"Fig. {figure}"</span>
-          <span class="sample" aria-hidden="true">
+          <span class="sample" style.font-size="{@sample_size}px" aria-hidden="true">
             <Word face={figures[figure - 1]} word={word}/>
           </span>
         }

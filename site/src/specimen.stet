@@ -5,7 +5,14 @@ import ../../share/face { Face, Line }
 const em = 1000
 const ascent = 760
 
-pub fn ems(face: Face, line: Line) -> F64 { F64(line.width) / F64(em * face.scale) }
+fn ems(face: Face, line: Line) -> F64 { F64(line.width) / F64(em * face.scale) }
+
+// How many ems the word takes in the face where it's longest.
+pub fn widest(faces: [Face], word: Str) -> F64 {
+  var width = 0.0
+  for face in faces { width = max(width, ems(face, face.set(word))) }
+  width
+}
 
 pub view Word(face: Face, word: Str) {
   live line = face.set(word)
