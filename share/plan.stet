@@ -17,7 +17,12 @@ pub type Note = Text where it.char_count() <= 500, "Keep the note to 500 charact
 pub type Words = Text where it.char_count() <= 60, "Keep the test words to 60 characters."
 
 pub type Versions = List<Version>
-  where min_versions <= it.size <= max_versions, "A ballot needs two to six versions."
+  where min_versions <= it.size <= max_versions and have_own_ids(it),
+    "A ballot needs two to six separate versions."
+
+fn have_own_ids(versions: [Version]) -> Bool {
+  versions.all(version => versions.count(other => other.id == version.id) == 1)
+}
 
 // The part of a ballot that members see from the start.
 pub data Question { title: Title, note: Note, letter: Letter, words: Words }

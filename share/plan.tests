@@ -25,3 +25,8 @@ test "no two versions share a label or their settings" {
     "Versions 1 and 4 are identical. Move a slider on one.",
   ]
 }
+
+test "no two versions share an id, which the bench tells them apart by" {
+  version = first_plan().versions[0]
+  expect Versions.of([version, version]) is none
+}
