@@ -2,6 +2,8 @@ import calls
 import tasks
 import test_tabs { BrowserTab, css }
 import server/scenarios { TestClient, becomes_true, kill, start }
+import ../share/design { Version }
+import ../share/plan { first_plan }
 import ./account { joined, signed_in }
 import ./closing
 import ./main { play }
@@ -162,5 +164,35 @@ test "a ranking that races the closing is either counted or refused" with scenar
       late_voters = replies.count(reply => reply.status() == 200) - 1
       expect lena.send(Server.results.report(1))?.count?.voters == 3 + late_voters
     })
+  })
+}
+
+test "a second ballot, on six widths and spacings of the e" with scenarios, test_tabs {
+  play(() => {
+    var wanted = first_plan()
+    (wanted.question.letter, wanted.question.words) = (:e, "needle")
+    wanted.versions = [0, 1, 2, 3, 4, 5].map(i => Version {
+      id: i,
+      label: "Cut {i}",
+      settings: Settings { width: 80 + 8 * i, spacing: 10 * i - 20 },
+    })
+
+    lena = lead("lena")
+    expect (open_ballot(lena), open_ballot(lena, wanted)) == (1, 2)
+    for member in [joined("ann"), joined("bo"), joined("cy")] {
+      widths = member.send(Server.voting.figures(2)).map(it => it.set("e").width / it.scale)
+      expect Set.of(widths) == Set.of([404, 460, 516, 572, 628, 684])
+      widest_first = [1, 2, 3, 4, 5, 6, 7].sorted_by(figure => -widths[figure - 1])
+      member.send(Server.voting.cast(2, widest_first, calls.Seen.of(List<Int>())))
+    }
+
+    tab = lena.open_tab("/ballots/2")
+    tab.click("Close the ballot…")
+    expect tab.is_visible("Voting ends, and everyone sees the labels and the result.")
+    tab.click("Close it")
+    expect tab.is_visible("Cut 5 wins") and measures(tab) == ["1.00", "0.00"]
+    expect tab.texts(css("#verdict text")) == ["684 units", "+10"]
+    expect rows(tab)[0] == "Cut 5 | 1st | 10 | 120% | +30 | 1.00"
+    expect rows(tab)[5] == "Cut 0 | 6th | 10 | 80% | −20 | 6.00"
   })
 }

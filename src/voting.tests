@@ -228,3 +228,16 @@ test "a member is warned before replacing a ranking from their other device"
     expect ann.send(Server.voting.my_ranking(1)) == [4, 3, 2, 1]
   })
 }
+
+test "the slip draws each figure beside its own number" with scenarios, test_tabs {
+  play(() => {
+    lena = lead("lena")
+    (tab, order) = (lena.open_tab("/ballots/{open_ballot(lena)}"), [3, 1, 4, 2])
+    rank(tab, order)
+    for i, figure in order {
+      on_plate = tab.attribute(css("#figure-{figure} .display path:nth-child(2)"), "d") else never
+      expect tab.attribute(css(".ranked li:nth-child({i + 1}) .word path:nth-child(2)"), "d")
+        == on_plate
+    }
+  })
+}
