@@ -23,7 +23,7 @@ The ballot
 
 Secrets
 - Until closing, nobody sees an open ballot's labels, slider values, twins or tallies. That includes its lead and the admins.
-- Nobody ever sees another member's ranking, or whether they voted.
+- Nobody is ever shown another member's ranking, or whether they voted.
 - Fewer than three rankings are never counted.
 
 The count
@@ -34,10 +34,11 @@ The count
 ## Other rules
 - A ballot has two to six versions, each with its own label and its own settings.
 - The sliders change only the letter on trial. The letters around it stay as they are.
-- Each test word contains the letter on trial, and only letters that the page can draw.
+- Each test word contains the letter on trial, and up to ten letters, all of which the page can draw.
 - A deadline is optional, and has to be within the next year. A ballot can be closed before it.
 - A ranking can be changed, but not withdrawn.
 - A member who is invited while a ballot is open can vote in it. The ranking of one who is disabled still counts.
 - A lead that exactly equals the twins' gap stands.
+- Everyone can change their own name.
 - Any lead can copy a closed ballot into a new draft.
 - After closing, each member sees their own figures with their labels, and how far apart they put the twins.
