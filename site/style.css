@@ -43,7 +43,7 @@ form > p { margin: 0 }
 
 .note { max-width: 44rem; font: italic 1.125rem/1.4 var(--font-heading); overflow-wrap: anywhere }
 .card { border: var(--rule); background: var(--paper) }
-.lobby { padding: 2.5rem 1rem }
+.lobby { max-width: 40rem; margin-inline: auto; padding: 2.5rem 1rem }
 .short-form { max-width: 28rem }
 
 .sign-in { width: 100%; max-width: 26rem; margin-inline: auto }
