@@ -11,6 +11,14 @@ test "a count that was worked out by hand" {
   expect tally(rankings, 3, 2) == Tally { voters: 3, place_totals: [6, 6, 6], gap_total: 3 }
 }
 
+test twin_gap {
+  ranked("A*BC"), 0    => 0
+  ranked("BC*A"), 0    => 0
+  ranked("BA*C"), 1    => 1
+  ranked("*ABCDEF"), 5 => 5
+  ranked("FABCDE*"), 5 => 5
+}
+
 // A plain Borda count of the three figures would give A 8 and B 9, and elect the minority's choice.
 test "a duplicate doesn't push a rival down" {
   rankings = ["BA*", "BA*", "BA*", "A*B", "A*B"].map(it => ranked(it))
