@@ -27,8 +27,20 @@ pub fn Seal.shuffle(self, member_id: Str) -> List<Proof> {
 
 // The proofs that a member meant by these figure numbers.
 pub fn Seal.unshuffle(self, member_id: Str, figures: [Int]) -> List<Proof> {
+  claim result.size == figures.size
+  claim every at, figure in figures { @shuffle(member_id).get(figure - 1) == result[at] }
+
+  // A ranking that places every figure leaves no proof out of the count.
+  claim if every figure in 1..=@versions.size + 1 { figures.has(figure) } {
+    result.has(:duplicate) and every version in 0..@versions.size { result.has(:version(version)) }
+  }
+
   shown = @shuffle(member_id)
-  figures.map(figure => shown[figure - 1])
+  meant = figures.map(figure => shown[figure - 1])
+  prove every i, it in shown { meant.has(it) or not figures.has(i + 1) }
+  prove shown.has(:duplicate)
+    and every version in 0..@versions.size { shown.has(:version(version)) }
+  meant
 }
 
 // A member's proofs are put in order by drawing lots, which nobody can predict without the seed.
@@ -42,6 +54,9 @@ fn lot(seed: Str, member_id: Str, drawn_for: Proof) -> List<u8> {
 }
 
 pub fn Seal.version_in(self, shown: Proof) -> read Version {
+  claim if shown is :version(version) { @versions.get(version) == result }
+  claim if shown is :duplicate { result == @versions[@twin] }
+
   match shown {
     :version(version) => @versions[version]
     :duplicate => @versions[@twin]

@@ -8,6 +8,13 @@ test "a shuffle is the same in every release" {
   expect sealed("seed").shuffle("bo") == [:version(0), :version(2), :duplicate, :version(1)]
 }
 
+test "the same figure numbers mean different proofs to different members" {
+  expect sealed("seed").unshuffle("ann", [2, 3, 4, 1])
+    == [:duplicate, :version(1), :version(0), :version(2)]
+  expect sealed("seed").unshuffle("bo", [2, 3, 4, 1])
+    == [:version(2), :duplicate, :version(1), :version(0)]
+}
+
 test "all 24 orders are about as likely, from one member or ballot to the next" {
   is_by_member = each(true, false)
   var times = Map<List<Proof>, Int>()

@@ -33,6 +33,17 @@ pub type State {
 
 pub State is store.Tables
 
+// A claim may look inside any private row. These are never compiled, so no query can.
+pub spec fn State.sealed(self, number: Int) -> Seal? {
+  (try @seals.row(number)).read(private_rows.read_as(seal_owner))
+}
+
+// It's empty if they haven't voted.
+pub spec fn State.ranking_of(self, number: Int, member_id: Text) -> [Int] {
+  stored = @rankings.row((number, member_id)) else return []
+  stored.read(private_rows.read_as(member_id)) else []
+}
+
 pub const database = saved_state.Database<State>.new()
 
 // Users sign in with an email address that they've shown is theirs. Their session is in a cookie.

@@ -13,6 +13,15 @@ import ./state { State, seal_owner }
 // The user's figures, starting with Fig. 1. These are bare outlines, and each figure's are at a
 // different scale, so the twins' numbers don't match in a reply or in the page's source.
 pub fn figures(db: State, user: User, number: Int) -> List<Face> {
+  claim if succeeds {
+    db.ballots.row(number) is some(saved)
+      and db.sealed(number) is some(sealed)
+      and result.size == sealed.versions.size + 1
+      and every i, shown in sealed.shuffle(user.id) {
+        result[i] == Face(saved.question.letter, sealed.version_in(shown).settings, scale: 11 + i)
+      }
+  }
+
   letter = access.find_ballot(db, number).question.letter
   stored = db.seals.get(number) else panic("a ballot is opened with its seal")
   seal = stored.read(private_rows.read_as(seal_owner)) else panic("the teller owns every seal")

@@ -8,11 +8,15 @@ import ./state { State }
 import ./teller
 
 export query figures(user: User, db: State, number: Int) -> List<Face> {
+  claim succeeds == db.ballots.has(number)
+
   teller.figures(db, user, number)
 }
 
 // Figure numbers, best first. It's empty until they vote.
 export query my_ranking(user: User, db: State, number: Int) -> List<Int> {
+  claim succeeds and result == db.ranking_of(number, user.id)
+
   access.own_ranking(db, user, number)
 }
 
@@ -26,6 +30,17 @@ export mutation cast(
   ranking: List<Int>,
   replaces: Seen<List<Int>>,
 ) {
+  // Every valid ranking is accepted, and saved just as it was sent.
+  claim succeeds
+    == ((old db).ballots.row(number) is some(saved)
+      and saved.check_vote(ranking, old tx.now) succeeds
+      and replaces.value == (old db).ranking_of(number, user.id))
+  claim if succeeds {
+    db.rankings.row((number, user.id)) == Private(user.id, ranking)
+  }
+
+  claim db.rankings.differs_only_at(old db.rankings, (number, user.id))
+
   access.find_ballot(db, number).check_vote(ranking, tx.now)
   replaces.check_unchanged(
     access.own_ranking(db, user, number),
@@ -33,4 +48,26 @@ export mutation cast(
   )
 
   db.rankings.put((number, user.id), Private(user.id, ranking))
+}
+
+// Each place in a member's ranking is counted for the version whose drawing they put there.
+pub proof fn vote_counts_for_what_was_seen(
+  user: User,
+  db: State,
+  number: Int,
+  ranking: List<Int>,
+  at: Size,
+) {
+  require at < ranking.size
+  claim if figures(user, db, number) returns seen {
+    db.ballots.row(number) is some(saved)
+      and db.sealed(number) is some(sealed)
+      and if sealed.unshuffle(user.id, ranking) returns counted {
+        seen.get(ranking[at] - 1) == Face(
+          saved.question.letter,
+          sealed.version_in(counted[at]).settings,
+          scale: 10 + ranking[at],
+        )
+      }
+  }
 }
