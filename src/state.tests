@@ -44,70 +44,79 @@ fn sample_state() -> State {
   sample
 }
 
-fn is_allowed(user_id: Str, role: Role = :member, make_edit: fn(edit State)) -> Bool {
+// The first rule that the change breaks. A test names it, so that it can't pass by breaking
+// another.
+fn broken_by(user_id: Str, role: Role = :member, make_edit: fn(edit State)) -> Text? {
   before = sample_state()
   var after = copy before, tx = saved_state.fake_tx(user_id, now, role.rank())
   make_edit(edit after)
   saved_state.run_rules(before, after, edit tx)
-  tx.broken_rule is none
+  tx.broken_rule.map(it => "{it}")
 }
 
 test "only an admin can set someone else's name" {
-  expect is_allowed("ann", db => db.names.put("ann", "Ann"))
-  expect not is_allowed("bo", :lead, db => db.names.put("ann", "Ann"))
-  expect is_allowed("bo", :admin, db => db.names.put("ann", "Ann"))
+  rule = "only an admin can set someone else's name"
+  expect broken_by("ann", db => db.names.put("ann", "Ann")) is none
+  expect broken_by("bo", :lead, db => db.names.put("ann", "Ann")) == rule
+  expect broken_by("bo", :admin, db => db.names.put("ann", "Ann")) is none
 }
 
 test "only its lead can change a draft" {
-  expect is_allowed("lena", :lead, db => db.drafts.remove("draft"))
-  expect not is_allowed("bo", :admin, db => db.drafts.remove("draft"))
-  expect not is_allowed("bo", :admin, db => db.drafts.put("new", Private("lena", first_plan())))
+  rule = "only its lead can change a draft"
+  expect broken_by("lena", :lead, db => db.drafts.remove("draft")) is none
+  expect broken_by("bo", :admin, db => db.drafts.remove("draft")) == rule
+  expect broken_by("bo", :admin, db => db.drafts.put("new", Private("lena", first_plan()))) == rule
 }
 
 test "only a lead opens a ballot, in their own name" {
-  expect is_allowed("lena", :lead, db => db.ballots.put(9, ballot_by("lena")))
-  expect not is_allowed("max", :lead, db => db.ballots.put(9, ballot_by("lena")))
-  expect not is_allowed("ann", db => db.ballots.put(9, ballot_by("ann")))
+  rule = "only a lead opens a ballot, in their own name"
+  expect broken_by("lena", :lead, db => db.ballots.put(9, ballot_by("lena"))) is none
+  expect broken_by("max", :lead, db => db.ballots.put(9, ballot_by("lena"))) == rule
+  expect broken_by("ann", db => db.ballots.put(9, ballot_by("ann"))) == rule
 }
 
 test "all that can happen to a ballot is that it closes, once" {
-  expect not is_allowed("lena", :admin, db => db.ballots.put(1, ballot_by("lena", now + 1h)))
-  expect not is_allowed("lena", :admin, db => db.ballots.remove(1))
-  expect not is_allowed("lena", :admin, db => db.ballots.put(3, ballot_by("lena")))
-  expect not is_allowed("lena", :admin, db => close(edit db, 3, closed_at: now + 1h))
-  expect not is_allowed("lena", :admin, db => db.seals.put(1, Private(seal_owner, seal_with(1))))
-  expect not is_allowed("lena", :admin, db => db.seals.put(1, Private("lena", seal_with(0))))
+  rule = "all that can happen to a ballot is that it closes, once"
+  expect broken_by("lena", :admin, db => db.ballots.put(1, ballot_by("lena", now + 1h))) == rule
+  expect broken_by("lena", :admin, db => db.ballots.remove(1)) == rule
+  expect broken_by("lena", :admin, db => db.ballots.put(3, ballot_by("lena"))) == rule
+  expect broken_by("lena", :admin, db => close(edit db, 3, closed_at: now + 1h)) == rule
+  expect broken_by("lena", :admin, db => db.seals.put(1, Private(seal_owner, seal_with(1)))) == rule
+  expect broken_by("lena", :admin, db => db.seals.put(1, Private("lena", seal_with(0)))) == rule
 }
 
 test "only its member can cast or change a ranking" {
-  expect is_allowed("ann", db => vote(edit db, 1, "ann", [4, 3, 2, 1]))
-  expect not is_allowed("lena", :admin, db => vote(edit db, 1, each("ann", "bo"), [4, 3, 2, 1]))
-  expect not is_allowed(each("ann", "lena"), :admin, db => db.rankings.remove((1, "ann")))
+  rule = "only its member can cast or change a ranking"
+  expect broken_by("ann", db => vote(edit db, 1, "ann", [4, 3, 2, 1])) is none
+  expect broken_by("lena", :admin, db => vote(edit db, 1, each("ann", "bo"), [4, 3, 2, 1])) == rule
+  expect broken_by(each("ann", "lena"), :admin, db => db.rankings.remove((1, "ann"))) == rule
 }
 
 test "nobody votes after closing" {
-  expect not is_allowed("bo", db => vote(edit db, each(2, 3), "bo"))
+  rule = "nobody votes after closing"
+  expect broken_by("bo", db => vote(edit db, each(2, 3), "bo")) == rule
 }
 
 test "a ranking places every figure once" {
-  expect not is_allowed("bo", db => vote(edit db, 1, "bo", [1, 1, 2, 3]))
-  expect not is_allowed("bo", db => vote(edit db, 1, "bo", [1, 2, 3]))
+  rule = "a ranking places every figure once"
+  expect broken_by("bo", db => vote(edit db, 1, "bo", [1, 1, 2, 3])) == rule
+  expect broken_by("bo", db => vote(edit db, 1, "bo", [1, 2, 3])) == rule
 }
 
 test "only its lead, an admin or its deadline closes a ballot" {
-  expect is_allowed("lena", :lead, db => close(edit db, 1))
-  expect is_allowed("max", :admin, db => close(edit db, 1))
-  expect is_allowed("", db => close(edit db, 2))
-  expect not is_allowed(each("max", ""), :lead, db => close(edit db, 1))
+  rule = "only its lead, an admin or its deadline closes a ballot"
+  expect broken_by("lena", :lead, db => close(edit db, 1)) is none
+  expect broken_by("max", :admin, db => close(edit db, 1)) is none
+  expect broken_by("", db => close(edit db, 2)) is none
+  expect broken_by(each("max", ""), :lead, db => close(edit db, 1)) == rule
 }
 
 test "a result has the sealed versions, and every voter" {
-  expect not is_allowed("lena", :lead, db => close(edit db, 1, twin: 1))
+  rule = "a result has the sealed versions, and every voter"
+  expect broken_by("lena", :lead, db => close(edit db, 1, twin: 1)) == rule
 
   stuffed = counting.Tally { voters: 3, place_totals: [3, 6, 9], gap_total: 0 }
   outcome = ballot.Outcome { closed_at: now, seal: seal_with(0), tally: stuffed }
-  expect not is_allowed("lena", :lead, db => db.ballots.put(1, Ballot {
-    ..ballot_by("lena"),
-    outcome,
-  }))
+  expect broken_by("lena", :lead, db => db.ballots.put(1, Ballot { ..ballot_by("lena"), outcome }))
+    == rule
 }
