@@ -23,6 +23,7 @@ import ./teller
 claim never uses private_rows.read_as except [
   access.own,
   state.State.rules,
+  state.State.invariants,
   teller.figures,
   teller.close,
 ]

@@ -1,6 +1,6 @@
 // What the server saves, and the rules that every change has to follow.
 import server/members
-import server/private_rows { Private }
+import server/private_rows { Private, Reader }
 import server/saved_state { Tx }
 import server/store
 import ../share/plan { Plan, quorum }
@@ -112,6 +112,18 @@ pub State is saved_state.Stored {
 
     tx.guard_rule("a ranking places every figure once", are_complete)
   }
+
+  // These say how the tables agree. A release that changes them, or any code that they call, also
+  // tests the rows that are already saved, and doesn't start if one fails.
+  fn invariants(before: State, after: State, edit checks: saved_state.Checks) {
+    teller = private_rows.read_as(seal_owner)
+
+    sealing = checks.keeps_rule(
+      "a ballot has a seal, and one more figure than that has versions",
+      are_sealed(before, after, teller),
+    )
+    proved require sealing
+  }
 }
 
 fn may_set_names(before: State, after: State, tx: Tx) -> Bool {
@@ -169,4 +181,19 @@ fn are_cast_in_time(before: State, after: State, tx: Tx) -> Bool {
   after.rankings.all_changes(before.rankings, (key, _, _) => {
     after.ballots.get(key.0) is some(voted_in) and voted_in.is_open(tx.now)
   })
+}
+
+fn are_sealed(before: State, after: State, teller: Reader) -> Bool {
+  after.ballots.all_changes(before.ballots, (number, old_ballot, new_ballot) => {
+    old_ballot?.figure_count == new_ballot?.figure_count or fits_its_seal(after, number, teller)
+  })
+    and after.seals.all_changes(
+      before.seals,
+      (number, _, _) => fits_its_seal(after, number, teller),
+    )
+}
+
+fn fits_its_seal(db: State, number: Int, teller: Reader) -> Bool {
+  (some(saved), some(stored)) = (db.ballots.get(number), db.seals.get(number)) else return false
+  stored.read(teller) is some(sealed) and saved.figure_count == sealed.versions.size + 1
 }

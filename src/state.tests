@@ -17,6 +17,11 @@ fn ballot_by(lead_id: Str, deadline: Moment? = none) -> Ballot {
 
 fn seal_with(twin: Size) -> Seal { Seal { versions: first_plan().versions, twin, seed: "seed" } }
 
+fn open(edit db: State, number: Int, opened: Ballot, owner: Str = seal_owner) {
+  db.ballots.insert(number, opened)
+  db.seals.insert(number, Private(owner, seal_with(0)))
+}
+
 fn vote(edit db: State, number: Int, member_id: Str, ranking: List<Int> = [1, 2, 3, 4]) {
   db.rankings.put((number, member_id), Private(member_id, ranking))
 }
@@ -32,13 +37,9 @@ fn close(edit db: State, number: Int, twin: Size = 0, closed_at: Moment = now) {
 fn sample_state() -> State {
   var sample = State {}
   sample.drafts.insert("draft", Private("lena", first_plan()))
-  sample.ballots.insert(1, ballot_by("lena"))
-  sample.ballots.insert(2, ballot_by("lena", now))
-  sample.ballots.insert(3, ballot_by("lena"))
-  for number in 1..=3 {
-    sample.seals.insert(number, Private(seal_owner, seal_with(0)))
-  }
-
+  open(edit sample, 1, ballot_by("lena"))
+  open(edit sample, 2, ballot_by("lena", now))
+  open(edit sample, 3, ballot_by("lena"))
   vote(edit sample, 1, "ann")
   close(edit sample, 3)
   sample
@@ -70,9 +71,19 @@ test "only its lead can change a draft" {
 
 test "only a lead opens a ballot, in their own name" {
   rule = "only a lead opens a ballot, in their own name"
-  expect broken_by("lena", :lead, db => db.ballots.put(9, ballot_by("lena"))) is none
-  expect broken_by("max", :lead, db => db.ballots.put(9, ballot_by("lena"))) == rule
-  expect broken_by("ann", db => db.ballots.put(9, ballot_by("ann"))) == rule
+  expect broken_by("lena", :lead, db => open(edit db, 9, ballot_by("lena"))) is none
+  expect broken_by("max", :lead, db => open(edit db, 9, ballot_by("lena"))) == rule
+  expect broken_by("ann", db => open(edit db, 9, ballot_by("ann"))) == rule
+}
+
+test "a ballot has a seal, and one more figure than that has versions" {
+  rule = "a ballot has a seal, and one more figure than that has versions"
+  expect broken_by("lena", :lead, db => db.ballots.put(9, ballot_by("lena"))) == rule
+  expect broken_by("lena", :lead, db => db.seals.put(9, Private(seal_owner, seal_with(0)))) == rule
+  expect broken_by("lena", :lead, db => open(edit db, 9, ballot_by("lena"), owner: "lena")) == rule
+
+  miscounted = Ballot { ..ballot_by("lena"), figure_count: each(3, 5) }
+  expect broken_by("lena", :lead, db => open(edit db, 9, miscounted)) == rule
 }
 
 test "all that can happen to a ballot is that it closes, once" {
