@@ -5,6 +5,7 @@ import server/saved_state { Tx }
 import server/store
 import ../share/plan { Plan, quorum }
 import ./ballot { Ballot, BallotIndexes }
+import ./counting
 import ./roles { Role }
 import ./seal { Seal }
 
@@ -64,7 +65,7 @@ pub State is saved_state.Stored {
   // proved for every mutation and job.
   fn rules(before: State, after: State, edit tx: Tx) {
     // A new table won't compile until it's listed here.
-    State { names: _, drafts: _, seals: _, ballots, rankings } = after
+    State { names: _, drafts: _, seals: _, ballots: _, rankings: _ } = after
 
     own_drafts =
       tx.keeps_rule("only its lead can change a draft", are_own_drafts(before, after, tx))
@@ -98,19 +99,6 @@ pub State is saved_state.Stored {
     proved require in_time
 
     tx.guard_rule("only an admin can set someone else's name", may_set_names(before, after, tx))
-    tx.guard_rule(
-      "a result has the sealed versions, and every voter",
-      is_true_to_seal(before, after),
-    )
-
-    // This has no function of its own, since a query could use one to look inside a ranking.
-    are_complete = rankings.all_changes(before.rankings, (key, _, ranking) => {
-      (some(stored), some(voted_in)) = (ranking, ballots.get(key.0)) else return false
-      stored.read(private_rows.read_as(stored.owner)) is some(figures)
-        and voted_in.is_complete(figures)
-    })
-
-    tx.guard_rule("a ranking places every figure once", are_complete)
   }
 
   // These say how the tables agree. A release that changes them, or any code that they call, also
@@ -123,6 +111,24 @@ pub State is saved_state.Stored {
       are_sealed(before, after, teller),
     )
     proved require sealing
+
+    complete = checks.keeps_rule(
+      "a ranking places every figure once",
+      are_complete(before, after, private_rows.read_as),
+    )
+    proved require complete
+
+    unsealed = checks.keeps_rule(
+      "a result has the sealed versions, and every voter",
+      is_true_to_seal(before, after),
+    )
+    proved require unsealed
+
+    counted = checks.keeps_rule(
+      "a result's totals are those of the saved rankings",
+      is_true_to_rankings(before, after, private_rows.read_as),
+    )
+    proved require counted
   }
 }
 
@@ -183,6 +189,7 @@ fn are_cast_in_time(before: State, after: State, tx: Tx) -> Bool {
   })
 }
 
+// Any query could call a function that made a Reader, so these are given theirs.
 fn are_sealed(before: State, after: State, teller: Reader) -> Bool {
   after.ballots.all_changes(before.ballots, (number, old_ballot, new_ballot) => {
     old_ballot?.figure_count == new_ballot?.figure_count or fits_its_seal(after, number, teller)
@@ -196,4 +203,26 @@ fn are_sealed(before: State, after: State, teller: Reader) -> Bool {
 fn fits_its_seal(db: State, number: Int, teller: Reader) -> Bool {
   (some(saved), some(stored)) = (db.ballots.get(number), db.seals.get(number)) else return false
   stored.read(teller) is some(sealed) and saved.figure_count == sealed.versions.size + 1
+}
+
+fn are_complete(before: State, after: State, read_as: fn(Str) -> Reader) -> Bool {
+  after.rankings.all_changes(before.rankings, (key, _, ranking) => {
+    (some(stored), some(voted_in)) = (ranking, after.ballots.get(key.0)) else return false
+    stored.read(read_as(stored.owner)) is some(figures) and voted_in.is_complete(figures)
+  })
+}
+
+fn is_true_to_rankings(before: State, after: State, read_as: fn(Str) -> Reader) -> Bool {
+  after.ballots.all_changes(before.ballots, (number, _, new_ballot) => {
+    outcome = new_ballot?.outcome else return true
+    totals = outcome.tally else return true
+    rankings = after.rankings.all().under(number).values().map(stored => {
+      outcome.seal.unshuffle(
+        stored.owner,
+        stored.read(read_as(stored.owner)) else panic("that's its owner"),
+      )
+    })
+
+    totals == counting.tally(rankings, outcome.seal.versions.size, outcome.seal.twin)
+  })
 }

@@ -1,7 +1,7 @@
 // These tests break each rule on purpose. The mutations never do, so nothing else would notice if a
 // rule were weakened or removed.
 import ../share/plan { first_plan }
-import ./counting
+import ./counting { Tally }
 
 const now = Moment.epoch() + 24h
 
@@ -26,14 +26,20 @@ fn vote(edit db: State, number: Int, member_id: Str, ranking: List<Int> = [1, 2,
   db.rankings.put((number, member_id), Private(member_id, ranking))
 }
 
-fn close(edit db: State, number: Int, twin: Size = 0, closed_at: Moment = now) {
+fn close(
+  edit db: State,
+  number: Int,
+  twin: Size = 0,
+  closed_at: Moment = now,
+  tally: Tally? = none,
+) {
   var closed = db.ballots.get(number) else never
-  closed.outcome = ballot.Outcome { closed_at, seal: seal_with(twin), tally: none }
+  closed.outcome = ballot.Outcome { closed_at, seal: seal_with(twin), tally }
   db.ballots.put(number, closed)
 }
 
-// Lena has a draft and three ballots. Ann has voted in the first, the second's deadline is now, and
-// the third has closed.
+// Lena has a draft and four ballots. Ann has voted in the first, the second's deadline is now, the
+// third has closed, and the fourth has enough rankings to count.
 fn sample_state() -> State {
   var sample = State {}
   sample.drafts.insert("draft", Private("lena", first_plan()))
@@ -42,6 +48,10 @@ fn sample_state() -> State {
   open(edit sample, 3, ballot_by("lena"))
   vote(edit sample, 1, "ann")
   close(edit sample, 3)
+  open(edit sample, 4, ballot_by("lena"))
+  vote(edit sample, 4, "ann")
+  vote(edit sample, 4, "bo")
+  vote(edit sample, 4, "cy", [4, 2, 3, 1])
   sample
 }
 
@@ -125,9 +135,22 @@ test "only its lead, an admin or its deadline closes a ballot" {
 test "a result has the sealed versions, and every voter" {
   rule = "a result has the sealed versions, and every voter"
   expect broken_by("lena", :lead, db => close(edit db, 1, twin: 1)) == rule
+  expect broken_by("lena", :lead, db => close(edit db, 4, tally: none)) == rule
 
-  stuffed = counting.Tally { voters: 3, place_totals: [3, 6, 9], gap_total: 0 }
-  outcome = ballot.Outcome { closed_at: now, seal: seal_with(0), tally: stuffed }
-  expect broken_by("lena", :lead, db => db.ballots.put(1, Ballot { ..ballot_by("lena"), outcome }))
-    == rule
+  stuffed = Tally { voters: 3, place_totals: [3, 6, 9], gap_total: 0 }
+  expect broken_by("lena", :lead, db => close(edit db, 1, tally: stuffed)) == rule
+}
+
+// In their own shuffles, the three ranked C*BA, AC*B and CA*B, where the star is A's duplicate.
+test "a result's totals are those of the saved rankings" {
+  rule = "a result's totals are those of the saved rankings"
+  honest = Tally { voters: 3, place_totals: [6, 8, 4], gap_total: 2 }
+  expect broken_by("lena", :lead, db => close(edit db, 4, tally: honest)) is none
+
+  rigged = each(
+    Tally { ..honest, place_totals: [4, 8, 6] },
+    Tally { ..honest, place_totals: [6, 8] },
+    Tally { ..honest, gap_total: 3 },
+  )
+  expect broken_by("lena", :lead, db => close(edit db, 4, tally: rigged)) == rule
 }

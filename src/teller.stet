@@ -7,7 +7,7 @@ import ../share/face { Face }
 import ../share/plan { quorum }
 import ./access
 import ./ballot { Outcome }
-import ./counting { Proof, tally }
+import ./counting { tally }
 import ./state { State, seal_owner }
 
 // The user's figures, starting with Fig. 1. These are bare outlines, and each figure's are at a
@@ -37,15 +37,18 @@ pub fn figures(db: State, user: User, number: Int) -> List<Face> {
 // Counts the rankings, and saves only their totals with the ballot. So no query ever has to read
 // another member's ranking.
 pub fn close(edit db: State, number: Int, closed_at: Moment) {
+  // The number is written out, so that lowering the quorum breaks this.
+  claim db.ballots.row(number)?.outcome is some(outcome)
+    and (outcome.tally is none) == (db.rankings.count_under(number) < 3)
+
   var ballot = db.ballots.get(number) else panic("the caller has found this ballot")
   stored = db.seals.get(number) else panic("a ballot is opened with its seal")
   seal = stored.read(private_rows.read_as(seal_owner)) else panic("the teller owns every seal")
 
-  var rankings = List<List<Proof>>()
-  for row in db.rankings.all().under(number).values() {
+  rankings = db.rankings.all().under(number).values().map(row => {
     ranking = row.read(private_rows.read_as(row.owner)) else panic("that's its owner")
-    rankings.push(seal.unshuffle(row.owner, ranking))
-  }
+    seal.unshuffle(row.owner, ranking)
+  })
 
   totals = if rankings.size >= quorum {
     some(tally(rankings, seal.versions.size, seal.twin))
