@@ -24,6 +24,11 @@ export query list(user: User, db: State) -> List<Summary> {
 }
 
 export query summary(user: User, db: State, number: Int) -> Summary {
+  claim succeeds == db.ballots.has(number)
+  claim if succeeds {
+    if db.ballots.row(number)?.outcome is some(outcome) { result.count == count_of(outcome) } else { result.count is none }
+  }
+
   saved = access.find_ballot(db, number)
   Summary {
     number,

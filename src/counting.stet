@@ -126,6 +126,7 @@ pub fn Tally.decide(self) -> Decision {
     other != result.winner and totals[other] - totals[result.winner] == result.lead_total
   }
 
+  claim every earlier in 0..result.winner { totals[earlier] > totals[result.winner] }
   claim (result.verdict is :tied) == (result.lead_total == 0)
   claim (result.verdict is :too_close) == (0 < result.lead_total < @gap_total)
 
@@ -153,12 +154,14 @@ fn best_two(totals: [Int]) -> (Size, Size) {
   claim result.0 < totals.size and result.1 < totals.size and result.0 != result.1
   claim totals[result.0] <= totals[result.1]
   claim every i in 0..totals.size { i == result.0 or totals[result.1] <= totals[i] }
+  claim every i in 0..result.0 { totals[result.0] < totals[i] }
 
   var first: Size = 0, second: Size = 1
   if totals[1] < totals[0] { (first, second) = (1, 0) }
   for next in 2..totals.size {
     invariant first < next and second < next and first != second and totals[first] <= totals[second]
     invariant every i in 0..next { i == first or totals[second] <= totals[i] }
+    invariant every i in 0..first { totals[first] < totals[i] }
 
     if totals[next] < totals[first] {
       (first, second) = (next, first)

@@ -29,6 +29,16 @@ pub data Report { count: Count?, twin_label: Text, figures: List<Unmasked>, my_g
 
 // It's none while the ballot is open.
 export query report(user: User, db: State, number: Int) -> Report? {
+  claim succeeds == db.ballots.has(number)
+  claim if succeeds {
+    (result is none) == (db.ballots.row(number)?.outcome is none)
+  }
+
+  claim if succeeds and result is some(shown) and db.ballots.row(number)?.outcome is some(saved) {
+    shown.count == count_of(saved)
+      and shown.twin_label == saved.seal.versions[saved.seal.twin].label
+  }
+
   outcome = try access.find_ballot(db, number).outcome
   (broken, ranking) = (outcome.seal, access.own_ranking(db, user, number))
   Report {
@@ -44,6 +54,29 @@ export query report(user: User, db: State, number: Int) -> Report? {
 }
 
 pub fn count_of(outcome: Outcome) -> Count? {
+  require if outcome.tally is some(tally) { tally.place_totals.size == outcome.seal.versions.size }
+  claim (result is none) == (outcome.tally is none)
+  claim if result is some(count) and outcome.tally is some(tally) {
+    count.voters == tally.voters and count.gap_total == tally.gap_total
+  }
+
+  // Each version is listed once, with its own label, settings and total.
+  claim if result is some(count) and outcome.tally is some(tally) {
+    count.standings.size == outcome.seal.versions.size
+      and every i, version in outcome.seal.versions {
+        any it in count.standings {
+          it.label == version.label
+            and it.settings == version.settings
+            and tally.place_totals.get(i) == it.place_total
+        }
+      }
+  }
+
+  claim if result is some(count) { count.is_in_order() }
+  claim if result is some(count) { count.has_right_places() }
+  claim if result is some(count) { count.has_right_verdict() }
+  claim if result is some(count) { count.marks_close_rivals() }
+
   totals = try outcome.tally
   decision = totals.decide()
   best = totals.place_totals[decision.winner]
@@ -59,16 +92,70 @@ pub fn count_of(outcome: Outcome) -> Count? {
     })
   }
 
+  spec unsorted = standings
+  prove unsorted.map(it => it.place_total) == totals.place_totals
+  prove every it in unsorted {
+    it.place == 1 + unsorted.count(rival => rival.place_total < it.place_total)
+  }
+
+  prove every i in 0..decision.winner { unsorted[i].place_total > best }
+  standings.sort_by(standing => standing.place_total)
+  prove every it in standings {
+    it.place == 1 + unsorted.count(rival => rival.place_total < it.place_total)
+  }
+
+  prove standings[0].place_total == best
+
+  // The sort is stable, so the winner comes first even in a tie.
+  prove standings[0] == unsorted[decision.winner]
+  prove every i in 1..standings.size {
+    standings[i].is_close == (standings[i].place_total - best < max(totals.gap_total, 1))
+  }
+
   Count {
     voters: totals.voters,
-    standings: standings.sorted_by(standing => standing.place),
+    standings,
     lead_total: decision.lead_total,
     gap_total: totals.gap_total,
     verdict: decision.verdict,
   }
 }
 
+// These check a count as its reader could, with only what's in it.
+spec fn Count.is_in_order(self) -> Bool {
+  every j in 0..@standings.size {
+    every i in 0..j { @standings[i].place_total <= @standings[j].place_total }
+  }
+}
+
+spec fn Count.has_right_places(self) -> Bool {
+  every it in @standings {
+    it.place == 1 + @standings.count(rival => rival.place_total < it.place_total)
+  }
+}
+
+spec fn Count.has_right_verdict(self) -> Bool {
+  @standings.size >= 2
+    and @lead_total == @standings[1].place_total - @standings[0].place_total
+    and (@verdict is :tied) == (@lead_total == 0)
+    and (@verdict is :clear) == (@lead_total > 0 and @lead_total >= @gap_total)
+}
+
+spec fn Count.marks_close_rivals(self) -> Bool {
+  every i, it in @standings {
+    it.is_close == (i > 0 and it.place_total - @standings[0].place_total < max(@gap_total, 1))
+  }
+}
+
 fn unmask(broken: Seal, member_id: Str, ranking: [Int]) -> List<Unmasked> {
+  claim result.size == broken.versions.size + 1
+  claim every i, shown in broken.shuffle(member_id) {
+    result[i].label == broken.version_in(shown).label
+      and result[i].settings == broken.version_in(shown).settings
+      and (result[i].appearance is :duplicate) == (shown is :duplicate)
+      and (result[i].appearance is :counted_twin) == (shown == :version(broken.twin))
+  }
+
   var figures = List<Unmasked>()
   for i, shown in broken.shuffle(member_id) {
     version = broken.version_in(shown)

@@ -11,6 +11,23 @@ import ./opening { open_ballot }
 import ./people { id_of, lead }
 import ./voting { casting, overshoots }
 
+// The standings of Flat, House and Generous. A question mark is for "too close to see".
+fn standings_from(place_totals: List<Int>, gap_total: Int) -> Text {
+  seal = Seal { versions: first_plan().versions, twin: 0, seed: "seed" }
+  tally = Tally { voters: 5, place_totals, gap_total }
+  count = count_of(Outcome { closed_at: Moment.epoch(), seal, tally }) else never
+  count.standings.map(it => "{it.place} {it.label}{if it.is_close { "?" } else { "" }}").join(", ")
+}
+
+test standings_from {
+  [13, 10, 7], 3  => "1 Generous, 2 House, 3 Flat"
+  [13, 10, 7], 6  => "1 Generous, 2 House?, 3 Flat"
+  [13, 10, 7], 7  => "1 Generous, 2 House?, 3 Flat?"
+  [12, 9, 9], 0   => "1 House, 1 Generous?, 3 Flat"
+  [12, 6, 12], 0  => "1 House, 2 Flat, 2 Generous"
+  [10, 10, 10], 0 => "1 Flat, 1 House?, 1 Generous?"
+}
+
 // Casts a ranking by what the figures look like, so the twins' overshoot is listed twice.
 pub fn vote_by_eye(member: TestClient, wanted: [Int]) {
   var unranked = overshoots(member), ranking = List<Int>()
