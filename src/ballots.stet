@@ -18,16 +18,30 @@ pub data Summary {
   count: Count?,
 }
 
+// This settles every field, so a summary can't tell anything else.
+spec fn Summary.is_true_to(self, db: State, user: User) -> Bool {
+  saved = db.ballots.row(@number) else return false
+  @question == saved.question
+    and @lead_name == (db.names.row(saved.lead_id) else "")
+    and @deadline == saved.deadline
+    and @closed_at == saved.outcome?.closed_at
+    and @may_close == (saved.outcome is none and access.may_close(user, saved))
+    and @turnout == db.rankings.count_in(:under(@number))
+    and @has_voted == (db.ranking_of(@number, user.id).size > 0)
+    and if saved.outcome is some(outcome) { @count == count_of(outcome) } else { @count is none }
+}
+
 // The newest come first.
 export query list(user: User, db: State) -> List<Summary> {
+  claim succeeds and result.map(it => it.number) == db.ballots.all().reversed().keys()
+  claim succeeds and every it in result { it.is_true_to(db, user) }
+
   db.ballots.all().reversed().keys().map(number => summary(user, db, number))
 }
 
 export query summary(user: User, db: State, number: Int) -> Summary {
   claim succeeds == db.ballots.has(number)
-  claim if succeeds {
-    if db.ballots.row(number)?.outcome is some(outcome) { result.count == count_of(outcome) } else { result.count is none }
-  }
+  claim if succeeds { result.number == number and result.is_true_to(db, user) }
 
   saved = access.find_ballot(db, number)
   Summary {
