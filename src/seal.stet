@@ -19,9 +19,14 @@ pub fn Seal.shuffle(self, member_id: Str) -> List<Proof> {
   claim result.count_of(:duplicate) == 1
   claim every version in 0..@versions.size { result.count_of(:version(version)) == 1 }
 
+  shuffled(@versions.size, @seed, member_id)
+}
+
+// This isn't given the versions or the twin, so the order can't depend on them.
+fn shuffled(version_count: Size, seed: Str, member_id: Str) -> List<Proof> {
   var proofs: List<Proof> = [:duplicate]
-  for version in 0..@versions.size { proofs.push(:version(version)) }
-  proofs.sort_by(it => lot(@seed, member_id, it))
+  for version in 0..version_count { proofs.push(:version(version)) }
+  proofs.sort_by(it => lot(seed, member_id, it))
   proofs
 }
 

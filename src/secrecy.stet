@@ -2,10 +2,12 @@
 // any user, changes a secret, asks again, and claims that the answers are the same.
 import calls { CallError }
 import error
-import server/backend { User }
+import server/backend { Tx, User }
 import server/private_rows { Private }
 import ../share/face { Face }
 import ./ballots { Summary }
+import ./counting { Proof }
+import ./drafts
 import ./results { Report }
 import ./seal { Seal }
 import ./state { State }
@@ -85,8 +87,8 @@ pub fn voters_stay_unnamed(
   proof_only(identical(before, after))
 }
 
-// Apart from the outlines of the figures, no answer depends on the sealed labels, settings, twin or
-// seed. They only show once closing has copied them into the ballot.
+// Apart from the outlines of its own figures, no answer depends on a seal's labels, settings, twin
+// or seed. They only show once closing has copied them into the ballot.
 pub fn seals_stay_sealed(
   edit db: State,
   user: User,
@@ -99,5 +101,89 @@ pub fn seals_stay_sealed(
   before = ask_everything(user, db, asked)
   db.seals.put(number, other_seal)
   after = ask_everything(user, db, asked)
-  proof_only(identical(before, Answers { ..after, figures: before.figures }))
+  proof_only(
+    identical(before, Answers { ..after, figures: before.figures })
+      and (asked == number or identical(before.figures, after.figures))
+  )
+}
+
+// Drafting another round is the one call that copies versions to where a user can read them. What
+// it answers and what it saves don't depend on any seal.
+// allow(lost-edit): the second run is only compared with the first.
+pub fn no_draft_copies_a_seal(
+  edit db: State,
+  edit tx: Tx,
+  user: User,
+  asked: Int,
+  number: Int,
+  other_seal: Private<Seal>,
+) -> ProofOnly<Bool> fails nothing {
+  claim result
+
+  var other_db = copy db, other_tx = copy tx
+  other_db.seals.put(number, other_seal)
+  before = answer(() => drafts.start_from(user, edit db, edit tx, asked))
+  after = answer(() => drafts.start_from(user, edit other_db, edit other_tx, asked))
+  proof_only(
+    identical(before, after) and every id: Text { db.drafts.row(id) == other_db.drafts.row(id) }
+  )
+}
+
+// ## The figures
+// These compare two stores that have the same ballot, and may differ in everything else.
+
+// A member's figures are the same whatever the versions' labels and ids are.
+pub proof fn figures_carry_no_labels(
+  user: User,
+  db: State,
+  other_db: State,
+  number: Int,
+  sealed: Seal,
+  other: Seal,
+) {
+  require db.ballots.row(number) == other_db.ballots.row(number)
+  require db.sealed(number) == sealed and other_db.sealed(number) == other
+  require other.twin == sealed.twin and other.seed == sealed.seed
+  require other.versions.map(it => it.settings) == sealed.versions.map(it => it.settings)
+  require sealed.shuffle(user.id) returns _  // as it does whenever `figures` returns
+  claim if voting.figures(user, db, number) returns seen
+      and voting.figures(user, other_db, number) returns other_seen {
+    seen == other_seen
+  }
+
+  prove sealed.versions.size == other.versions.size
+  prove every i, it in sealed.versions { it.settings == other.versions[i].settings }
+  prove sealed.shuffle(user.id) == other.shuffle(user.id)
+  prove if voting.figures(user, db, number) returns a
+      and voting.figures(user, other_db, number) returns b {
+    a.size == b.size and every i, it in sealed.shuffle(user.id) {
+      sealed.version_in(it).settings == other.version_in(it).settings and a[i] == b[i]
+    }
+  }
+}
+
+// They're also the same if the twins trade places, so they don't tell which one is counted.
+pub proof fn figures_hide_the_counted_twin(
+  user: User,
+  db: State,
+  other_db: State,
+  number: Int,
+  sealed: Seal,
+  other: Seal,
+) {
+  require db.ballots.row(number) == other_db.ballots.row(number)
+  require db.sealed(number) == sealed and other_db.sealed(number) == other
+  require other.twin == sealed.twin and other.versions == sealed.versions
+  require other.shuffle(user.id) == sealed.shuffle(user.id).map(it => other_twin(it, sealed.twin))
+  claim if voting.figures(user, db, number) returns seen
+      and voting.figures(user, other_db, number) returns other_seen {
+    seen == other_seen
+  }
+}
+
+spec fn other_twin(shown: Proof, twin: Size) -> Proof {
+  match shown {
+    :duplicate => :version(twin)
+    :version(version) => if version == twin { :duplicate } else { shown }
+  }
 }
