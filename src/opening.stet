@@ -20,6 +20,18 @@ export mutation open(
   seen: Seen<Plan>,
   deadline: Moment?,
 ) -> After<Opening, Int> {
+  // The twin is one even draw among all the versions, and the seed is 32 fresh bytes.
+  claim Random.below.calls.size <= 1
+  claim if succeeds {
+    any Random.below(choices) returned drawn {
+      choices == seen.value.versions.size and result.value.twin == drawn
+    }
+  }
+
+  claim if succeeds {
+    any Random.bytes(size) returned bytes { size == 32 and result.value.seed == codec.hex(bytes) }
+  }
+
   twin = Random.below(seen.value.versions.size)
   After(Opening { draft_id: id, seen, deadline, twin, seed: codec.hex(Random.bytes(32)) })
 }
@@ -28,6 +40,22 @@ data Opening { draft_id: Text, seen: Seen<Plan>, deadline: Moment?, twin: Size, 
 
 Opening is backend.Change {
   fn save(self, user: User, edit db: State, edit tx: Tx) -> Int {
+    // What's sealed is what the lead saw, with the twin and the seed that were drawn.
+    claim if succeeds {
+      db.sealed(result) is some(saved)
+        and saved.versions == @seen.value.versions
+        and saved.twin == @twin
+        and saved.seed == @seed
+    }
+
+    // The draft goes, since it would show the labels.
+    claim if succeeds { not db.drafts.has(@draft_id) }
+    claim if succeeds {
+      db.ballots.row(result) is some(opened)
+        and opened.question == @seen.value.question
+        and opened.deadline == @deadline
+    }
+
     draft = access.draft(db, user, @draft_id)
     @seen.check_unchanged(draft)
     if draft.problems().first() is some(problem) { fail calls.invalid(problem) }
@@ -43,6 +71,7 @@ Opening is backend.Change {
       deadline: @deadline,
     })
 
+    // allow(slow-guard): there are at most six versions.
     sealed = Seal { versions: draft.versions, twin: @twin, seed: @seed }
     db.seals.insert(number, Private(seal_owner, sealed))
     db.drafts.remove(@draft_id)

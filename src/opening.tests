@@ -1,6 +1,8 @@
 import tasks
 import test_tabs { css }
+import server/backend { fake_user }
 import server/scenarios { TestClient }
+import ../share/design { Settings, Version }
 import ../share/plan { first_plan }
 import ./account { joined }
 import ./ballots
@@ -15,6 +17,31 @@ pub fn open_ballot(
   deadline: Moment? = none,
 ) -> Int {
   designer.send(Server.opening.open(save_draft(designer, wanted), Seen.of(wanted), deadline))
+}
+
+pub fn plan_with(version_count: Size) -> Plan {
+  versions = List.filled_by(version_count, i => Version {
+    id: i,
+    label: "Cut {i}",
+    settings: Settings { overshoot: i },
+  })
+
+  Plan { ..first_plan(), versions }
+}
+
+// Each version is due 2,000 times, and the limits are about five standard deviations from that.
+test "each version is about as likely to be the twin, and no two ballots share a seed" {
+  version_count = each(2..7)
+  (lena, seen) = (fake_user("lena"), Seen.of(plan_with(version_count)))
+  var times = List.filled(version_count, 0), seeds = Set<Text>()
+  for _ in 0..2000 * version_count {
+    drawn = open(lena, "draft", seen, none).value
+    times[drawn.twin] += 1
+    seeds.add(drawn.seed)
+  }
+
+  expect times.all(count => 1800 <= count <= 2200)
+  expect seeds.size == 2000 * version_count
 }
 
 test "a lead opens what's on the bench, and members see it at once" with scenarios, test_tabs {

@@ -1,4 +1,5 @@
 import ../share/plan { first_plan }
+import ./opening { plan_with }
 
 fn sealed(seed: Str) -> Seal { Seal { versions: first_plan().versions, twin: 1, seed } }
 
@@ -24,6 +25,16 @@ test "all 24 orders are about as likely, from one member or ballot to the next" 
   }
 
   expect times.size == 24 and times.all((_, count) => 65 <= count <= 135)
+}
+
+test "in the largest ballot, each proof is about as likely to be any figure" {
+  largest = Seal { versions: plan_with(6).versions, twin: 5, seed: "seed" }
+  var times = Map<(Int, Proof), Int>()
+  for member in 0..2100 {
+    for i, shown in largest.shuffle("{member}") { times.get_or_insert((i, shown), 0) += 1 }
+  }
+
+  expect times.size == 49 and times.all((_, count) => 240 <= count <= 360)
 }
 
 expect sealed("seed").version_in(:duplicate).label == "House"
