@@ -3,10 +3,19 @@ import calls
 import server/backend { Tx, User }
 import server/jobs
 import ./access
+import ./roles { Role }
 import ./state { State, database }
 import ./teller
 
 export mutation close(user: User, edit db: State, edit tx: Tx, number: Int) {
+  // The store's rules would hold if no ballot ever closed, so this claims exactly when one does.
+  claim succeeds
+    == ((old db).ballots.row(number) is some(was)
+      and was.outcome is none
+      and (user.role >= Role.admin.rank()
+        or (user.role >= Role.lead.rank() and user.id == was.lead_id)))
+  claim if succeeds { db.ballots.row(number)?.outcome is not none }
+
   saved = access.find_ballot(db, number)
   if not access.may_close(user, saved) {
     fail calls.forbidden("Only the ballot's lead designer or an admin can close it.")
@@ -23,6 +32,10 @@ pub fn watch_deadlines() {
 }
 
 fn close_if_due(edit db: State, edit tx: Tx, number: Int) {
+  claim if (old db).ballots.row(number)?.deadline is some(due) and due <= tx.now {
+    db.ballots.row(number)?.outcome is not none
+  }
+
   saved = db.ballots.get(number) else return
   if saved.outcome is none and saved.deadline is some(deadline) and deadline <= tx.now {
     teller.close(edit db, number, deadline)

@@ -13,6 +13,7 @@ import server/http
 import server/private_rows
 import server/saved_state
 import ./access
+import ./closing
 import ./people
 import ./routes
 import ./secrecy  // so that its claims are proved
@@ -27,6 +28,9 @@ claim never uses private_rows.read_as except [
   teller.figures,
   teller.close,
 ]
+
+// Otherwise a query could close a copy of the store, and show a running tally.
+claim never uses teller.close except [closing.close, closing.close_if_due]
 
 fn main() {
   system.private_file_modes()  // so that this machine's other users can't read what it saves
