@@ -47,6 +47,19 @@ test "the smallest step of each slider changes the letter on trial, and no other
   expect changed.map(it => it.letter) == [letter.name]
 }
 
+// The overshoot is left out, since an earlier test reads it straight off a drawing.
+test "no width and spacing give the same drawing as another, so only the twins are alike" {
+  letter = Letter.all[each(0..5)]
+  var drawings = Set<Text>()
+  for width in 80..=120 {
+    for spacing in -30..=30 {
+      drawings.add(glyph(Char(letter.name[0]), Settings { width, spacing }, 1).path)
+    }
+  }
+
+  expect drawings.size == 41 * 61
+}
+
 test "a letter never touches its neighbors" (letter: Letter, settings: Settings) {
   ink = ink_on_trial(letter, settings)
   expect ink.left > 0 and ink.right < Face(letter, settings).set(letter.name).width

@@ -1,4 +1,5 @@
 import calls
+import random
 import tasks
 import test_tabs { BrowserTab, css }
 import server/scenarios { TestClient, becomes_true, kill, start }
@@ -7,9 +8,10 @@ import ../share/plan { first_plan }
 import ./account { joined, signed_in }
 import ./closing
 import ./main { play }
-import ./opening { open_ballot }
+import ./opening { open_ballot, plan_with }
 import ./people { id_of, lead }
 import ./voting { casting, overshoots }
+import ./ballots
 
 // The standings of Flat, House and Generous. A question mark is for "too close to see".
 fn standings_from(place_totals: List<Int>, gap_total: Int) -> Text {
@@ -211,5 +213,51 @@ test "a second ballot, on six widths and spacings of the e" with scenarios, test
     expect tab.texts(css("#verdict text")) == ["684 units", "+10"]
     expect rows(tab)[0] == "Cut 5 | 1st | 10 | 120% | +30 | 1.00"
     expect rows(tab)[5] == "Cut 0 | 6th | 10 | 80% | −20 | 6.00"
+  })
+}
+
+type VersionCount = Int where 2 <= it <= 6
+
+// The model knows only what the members measured, and which twin each is told was struck out. In
+// this plan, a version's overshoot is also its number.
+test "a result agrees with a count of the drawings that were ranked" (
+  seed: u64,
+  version_count: VersionCount,
+) with scenarios {
+  set_time_limit(120s)
+  play(() => {
+    var rng = random.new(seed)
+    lena = lead("lena")
+    voters = [joined("ann"), joined("bo"), joined("cy"), copy lena]
+    _ = open_ballot(lena, plan_with(version_count))
+
+    var papers = List<(List<Int>, List<Int>)>()
+    for voter in voters {
+      var ranking = List.filled_by(version_count + 1, i => i + 1)
+      rng.shuffle(edit ranking)
+      papers.push((overshoots(voter), ranking))
+      voter.send(casting(ranking))
+    }
+
+    lena.send(Server.closing.close(1))
+    var totals = List.filled(version_count, 0), gap_total = 0
+    for i, (measured, ranking) in papers {
+      told = voters[i].send(Server.results.report(1)) else never
+      struck = told.figures.find_where(it => it.appearance is :duplicate) else never
+      for above, figure in ranking.filter(it => it != struck + 1) {
+        totals[measured[figure - 1]] += above + 1
+      }
+
+      marks = ranking
+        .map(figure => if measured[figure - 1] == measured[struck] { "T" } else { "." })
+        .join("")
+      [_, between, _] = marks.split('T').list() else panic("exactly two figures are twins")
+      expect told.my_gap == between.size and told.twin_label == "Cut {measured[struck]}"
+      gap_total += between.size
+    }
+
+    count = lena.send(Server.ballots.summary(1)).count else never
+    expect count.voters == 4 and count.gap_total == gap_total
+    expect count.standings.sorted_by(it => it.label).map(it => it.place_total) == totals
   })
 }
