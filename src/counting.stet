@@ -36,6 +36,8 @@ fn place(ranking: [Proof], version: Int) -> Int {
   spec above = ranked_above(ranking, :version(version))
   spec counted_above = above.filter(it => it is not :duplicate)
   spec counted_rest = ranking[above.size..].filter(it => it is not :duplicate)
+
+  // Split the ranking at this version, and strike the duplicate out of each part.
   prove ranking.filter(it => it is not :duplicate) == counted_above + counted_rest
   prove not counted_above.has(:version(version))
   prove counted_above.size == rivals_above(ranking, version)
@@ -159,6 +161,7 @@ fn best_two(totals: [Int]) -> (Size, Size) {
   var first: Size = 0, second: Size = 1
   if totals[1] < totals[0] { (first, second) = (1, 0) }
   for next in 2..totals.size {
+    // They're the best two so far, and `first` is the earliest of any that tie.
     invariant first < next and second < next and first != second and totals[first] <= totals[second]
     invariant every i in 0..next { i == first or totals[second] <= totals[i] }
     invariant every i in 0..first { totals[first] < totals[i] }

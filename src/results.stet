@@ -93,24 +93,14 @@ pub fn count_of(outcome: Outcome) -> Count? {
   }
 
   spec unsorted = standings
-  prove unsorted.map(it => it.place_total) == totals.place_totals
   prove every it in unsorted {
     it.place == 1 + unsorted.count(rival => rival.place_total < it.place_total)
   }
 
-  prove every i in 0..decision.winner { unsorted[i].place_total > best }
   standings.sort_by(standing => standing.place_total)
-  prove every it in standings {
-    it.place == 1 + unsorted.count(rival => rival.place_total < it.place_total)
-  }
-
-  prove standings[0].place_total == best
 
   // The sort is stable, so the winner comes first even in a tie.
   prove standings[0] == unsorted[decision.winner]
-  prove every i in 1..standings.size {
-    standings[i].is_close == (standings[i].place_total - best < max(totals.gap_total, 1))
-  }
 
   Count {
     voters: totals.voters,

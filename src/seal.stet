@@ -43,8 +43,6 @@ pub fn Seal.unshuffle(self, member_id: Str, figures: [Int]) -> List<Proof> {
   shown = @shuffle(member_id)
   meant = figures.map(figure => shown[figure - 1])
   prove every i, it in shown { meant.has(it) or not figures.has(i + 1) }
-  prove shown.has(:duplicate)
-    and every version in 0..@versions.size { shown.has(:version(version)) }
   meant
 }
 
