@@ -37,6 +37,7 @@ export query report(user: User, db: State, number: Int) -> Report? {
   claim if succeeds and result is some(shown) and db.ballots.row(number)?.outcome is some(saved) {
     shown.count == count_of(saved)
       and shown.twin_label == saved.seal.versions[saved.seal.twin].label
+      and shown.figures == unmask(saved.seal, user.id, access.own_ranking(db, user, number))
   }
 
   outcome = try access.find_ballot(db, number).outcome

@@ -61,8 +61,8 @@ pub State is saved_state.Stored {
   keeps_jobs = true
   staff_role = Role.admin.rank()  // The lowest rank for an export that takes `Staff`.
 
-  // If a change breaks one of these, nothing is saved. Those with a `proved require` are also
-  // proved for every mutation and job.
+  // If a change breaks one of these, nothing is saved. Each is also proved for every mutation and
+  // job.
   fn rules(before: State, after: State, edit tx: Tx) {
     // A new table won't compile until it's listed here.
     State { names: _, drafts: _, seals: _, ballots: _, rankings: _ } = after
@@ -98,7 +98,9 @@ pub State is saved_state.Stored {
     in_time = tx.keeps_rule("nobody votes after closing", are_cast_in_time(before, after, tx))
     proved require in_time
 
-    tx.guard_rule("only an admin can set someone else's name", may_set_names(before, after, tx))
+    naming =
+      tx.keeps_rule("only an admin can set someone else's name", may_set_names(before, after, tx))
+    proved require naming
   }
 
   // These say how the tables agree. A release that changes them, or any code that they call, also
