@@ -1,9 +1,12 @@
 // Each of these plays a scene twice, changing only a secret, and fails if any route then sends an
 // outsider something different.
+import calls
 import server/scenarios { TestClient, anonymous }
 import server/two_worlds
+import ../share/plan { first_plan }
 import ./account { joined, signed_in }
 import ./closing
+import ./drafts
 import ./main { play }
 import ./opening { open_ballot }
 import ./people { lead }
@@ -25,6 +28,9 @@ test "nobody can tell how a member has voted, not even a lead who is an admin" w
       () => ann.post_call(casting([1, 2, 3, 4])),
       () => ann.post_call(casting([4, 3, 1, 2])),
     )
+
+    // The outsiders can't make up this call's arguments.
+    admin.send(Server.drafts.delete(admin.send(Server.drafts.start()), calls.Seen.of(first_plan())))
   })
 }
 
