@@ -14,7 +14,7 @@ Who may do what
 - An admin can also close anyone's ballot. Only an admin invites people, disables them or gives roles, so a lead can't choose their voters.
 
 The ballot
-- Exactly one version appears twice. The server picks it at random, and no two other figures are alike.
+- Exactly one version appears twice. The server picks it at random, each as likely as any other, and no two other figures are alike.
 - Once a ballot is open, its question, versions, twins and deadline never change, and it's never deleted.
 - Each member has their own shuffle, which shows every proof once, and is the same whenever they return.
 - A member has one ranking in each ballot. It places every figure once, and only they can cast or change it.
@@ -27,6 +27,7 @@ Secrets
 - Fewer than three rankings are never counted.
 
 The count
+- A result counts every saved ranking once, and each place in it counts for the drawing that its member saw.
 - Appearing twice gives a version no advantage: the standings are what they would be if the duplicate had never been shown.
 - The version with the best average place wins.
 - A lead that's smaller than the twins' gap is called too close to see. So is a tie for first.

@@ -11,32 +11,52 @@ At closing, the duplicate is struck out of every ranking, and the best average p
 That needs Node 22.15 or later. Sign in at http://127.0.0.1:8081, and invite the others under People. `stet run` prints their links in the terminal, and so does a built server that has SMTP=log. An admin can also do all that a lead can, and can demote or disable any other admin. A result needs three voters.
 
 ## What's proved
-For every mutation and job (src/state.stet):
+The proofs are about the server, and about calls that return or are refused. They don't rule out a panic, and they trust Stet's store, sign-in and random numbers.
+
+**For every mutation and job** (src/state.stet). Each of these is also checked on every write:
 - Only its member can cast or change a ranking, and never after closing or the deadline.
-- Only its lead can change a draft, and only a lead or an admin can open a ballot.
+- Only its lead can change a draft, only a lead or an admin can open a ballot, and only an admin can set someone else's name.
 - Once a ballot is open, its question, deadline, versions, twins and shuffling seed never change. It closes at most once, by its lead, an admin or its deadline, and its result never changes.
+- A ballot is opened with its seal, which holds its secrets, and has one more figure than it has versions. A saved ranking places every figure once.
+- A result has the sealed versions, and its totals are those of all the saved rankings, each read through its own member's shuffle.
 
-For the functions that decide (src/ballot.stet, seal.stet and counting.stet). Passing them the right rows, and showing their answers, is only tested:
-- A ranking passes the check exactly when the ballot is open and it places every figure once.
-- A member's shuffle has each version once, and one duplicate.
-- Wherever the duplicate is ranked, each version is counted in the place that it would have had without it.
-- No version has a better total than the winner. It's a clear win exactly when its lead is above zero, and at least the twins' gap. Measuring that gap is only tested.
+A new release also checks the last two on the rows that are already saved. So one that would count a closed ballot differently doesn't start.
 
-For the queries that a ballot's screen makes about it (src/secrecy.stet):
-- No answer depends on what's in another member's saved ranking. Only the totals that closing saves are shown.
-- Apart from the figures, no answer depends on what's sealed. That the figures carry no labels is only tested.
+**From opening to closing** (src/opening.stet, seal.stet, voting.stet, teller.stet and closing.stet):
+- The twin is one even draw among all the versions. It's sealed as it was drawn, with a fresh seed and the versions that the lead saw, and the draft is removed. Which drafts and deadlines are accepted is only tested.
+- A member's figures show each version once, and the twin once more. Drawing a version from its settings is only tested.
+- A ranking is accepted exactly when the ballot is open, it places every figure once, and it replaces the one that its member last saw. It's saved as it was sent, and each place in it counts for the version whose drawing they put there.
+- Its lead, while they have that role, or an admin can always close an open ballot. There are totals exactly when three or more have voted. That the server wakes to close one at its deadline is only tested.
 
-The compiler also checks that only four functions can get a reader for a draft, a seal or a ranking (src/main.stet).
+**The count** (src/counting.stet and results.stet):
+- A version's place is one more than the number of rivals above it, so it's the same wherever the duplicate is ranked.
+- The twins' gap is the number of figures between them. That's also how far their version would move if the other twin were counted.
+- The standings that the page is sent list each version once, best first, with its own label, settings and total. Ties share a place.
+- It's a clear win exactly when the lead is above zero, and at least the twins' gap. A rival is marked too close to see exactly when the winner's lead over it fails that test.
+- A member's unmasked figures have the right labels, and name the counted twin. The places and the gap that they're shown as their own are only tested.
+
+**Secrets** (src/secrecy.stet). This covers the answers and refusals of all five queries about ballots, whoever asks: the list, a summary, the figures, one's own ranking and the result.
+- None depends on what's in another member's saved ranking, or on which of the others have voted. They tell only how many did, and the totals that closing saved.
+- Apart from its own figures, none depends on what an open ballot has sealed. Nor does drafting another round.
+- The figures are the same whatever the labels are, and whichever twin is the counted one.
+
+The compiler also checks that only five functions can get a reader for a draft, a seal or a ranking, and that only closing, by hand or at a deadline, can have the teller count a ballot (src/main.stet).
 
 ## What's only tested
-- **Checked on every write:** a saved ranking is complete, no two versions have the same settings, and a result has the sealed versions and every voter, with no totals for fewer than three.
-- **By tests alone:** the letters, all that the page shows, that shuffles and twins are drawn evenly, that no other route tells who voted or how, and races, lost replies and restarts.
+- **Checked at run time:** no two sealed versions have the same settings, and a result that's read has one total for each version.
+- **By tests alone:**
+  - The letters, including that different settings give different drawings, and all that the page shows.
+  - That shuffles are even, over some thousands of members, and are the same in every release.
+  - Who can read a draft, and all about accounts and invitations.
+  - That no other route tells who voted or how. Nothing checks how long a reply takes.
+  - Races, lost replies and restarts.
 
 Run it all with `stet prove --thorough` and `stet test --thorough --scripts`. A few tests need Chromium.
 
 ## What it can't hide
 - **A drawing can be measured.** The browser gets bare outlines, at a different scale for each figure, but someone who does the arithmetic can find the twins. A lead may also know their own versions by sight. Until closing, nobody is told which twin is counted.
 - **Totals say something.** If all the other voters pool their rankings, they can work out the last one's. So could an admin who invited made-up members.
+- **So does the turnout.** If it's the whole membership, everyone has voted, and someone who watches it rise may guess who just did.
 - **Whoever runs the server** can read the rankings on its disk, and its log says who voted.
 
 ## The code
