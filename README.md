@@ -20,7 +20,7 @@ The proofs are about the server, and about calls that return or are refused. The
 - A ballot is opened with its seal, which holds its secrets, and has one more figure than it has versions. A saved ranking places every figure once.
 - A result has the sealed versions, and its totals are those of all the saved rankings, each read through its own member's shuffle.
 
-A new release also checks the last two on the rows that are already saved. So one that would count a closed ballot differently doesn't start.
+A release that changes the code behind the last two also checks them on the rows that are already saved. So one that would count a closed ballot differently doesn't start.
 
 **From opening to closing** (src/opening.stet, seal.stet, voting.stet, teller.stet and closing.stet):
 - The twin is one even draw among all the versions. It's sealed as it was drawn, with a fresh seed and the versions that the lead saw, and the draft is removed. Which drafts and deadlines are accepted is only tested.
