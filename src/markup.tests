@@ -19,6 +19,11 @@ test "in a ballot on widths, the twins aren't the two words with the same style"
     tab = lena.open_tab("/ballots/{open_ballot(lena, wanted)}")
     styles = [1, 2, 3, 4].map(it => tab.attribute(css("#figure-{it} .display svg"), "style"))
     expect styles.all(it => it == styles[0])
+
+    // Each is still as wide as its word, which is 2.206, 2.216 or 2.224 ems.
+    boxes = tab.bounding_boxes(css(".display svg"))
+    expect Set.of(boxes.map(it => (it.width / it.height).to_fixed(3)))
+      == Set<Text>.of(["2.206", "2.216", "2.224"])
   })
 }
 

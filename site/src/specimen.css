@@ -1,5 +1,5 @@
 svg { display: block; height: 1em; fill: currentColor; overflow: visible }
-.word { flex: none; max-width: none }
+.word { flex: none; width: auto; max-width: none }
 
 .running-text {
   display: grid;

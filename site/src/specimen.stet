@@ -14,6 +14,7 @@ pub fn widest(faces: [Face], word: Str) -> F64 {
   width
 }
 
+// Its width follows from its viewBox. A width in ems would be the same number for both twins.
 pub view Word(face: Face, word: Str) {
   live line = face.set(word)
 
@@ -22,7 +23,6 @@ pub view Word(face: Face, word: Str) {
     role="img"
     aria-label={word}
     viewBox="0 {-ascent * face.scale} {@line.width} {em * face.scale}"
-    style.width="{ems(face, @line)}em"
   >
     <Glyphs line={@line}/>
   </svg>
