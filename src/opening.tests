@@ -1,14 +1,15 @@
 import tasks
 import test_tabs { css }
 import server/backend { fake_user }
-import server/scenarios { TestClient }
+import server/scenarios { TestClient, wait }
 import ../share/design { Settings, Version }
 import ../share/plan { first_plan }
-import ./account { joined }
+import ./account { joined, signed_in }
 import ./ballots
 import ./drafts { new_bench, save_draft, titled }
 import ./main { play }
 import ./people { lead }
+import ./voting { overshoots }
 
 // Returns the ballot's number. The usual plan's versions are Flat, House and Generous.
 pub fn open_ballot(
@@ -58,6 +59,22 @@ test "a lead opens what's on the bench, and members see it at once" with scenari
     expect member.has_text(css("#open .caption"), "No. 1 · lena")
     tab.visit("/")
     expect not tab.is_visible("Your drafts")
+  })
+}
+
+test "a slider that's moved while the draft is being saved isn't left out of the ballot"
+    with scenarios, test_tabs {
+  play(() => {
+    tab = new_bench()
+    tab.set_network(:late_request(1500ms))
+    tab.click("Save and open…")
+    tab.type("Overshoot of version 3", "33")
+    wait(3s)
+    expect not tab.is_visible("Open the ballot")
+
+    tab.click("Save and open…")
+    tab.click("Open the ballot")
+    expect Set.of(overshoots(signed_in("lena"))) == Set.of([0, 10, 33])
   })
 }
 
