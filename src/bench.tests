@@ -1,0 +1,55 @@
+// Nothing that a lead does on the bench is lost.
+import test_tabs { BrowserTab, css }
+import server/scenarios { wait }
+import ./account { signed_in }
+import ./drafts { new_bench }
+import ./main { play }
+
+fn on_bench(tab: BrowserTab) -> List<Text> {
+  var fields: List<Text> = ["Question", "Letter on trial", "Note to members", "Test words"]
+  for number in 1..=tab.count(css(".plate")) {
+    fields += ["Label", "Overshoot", "Width", "Spacing"].map(it => "{it} of version {number}")
+  }
+
+  fields.map(it => tab.value(it))
+}
+
+fn on_server() -> List<Text> {
+  saved = signed_in("lena").send(Server.drafts.mine())[0].plan
+  asked = saved.question
+  var values: List<Text> = [asked.title, asked.letter.name, asked.note, asked.words]
+  for version in saved.versions {
+    it = version.settings
+    values += [version.label, "{it.overshoot}", "{it.width}", "{it.spacing}"]
+  }
+
+  values
+}
+
+test "a draft is called saved, or offered for opening, exactly when it's what the bench shows"
+    with scenarios, test_tabs {
+  set_time_limit(5m)
+  (button, success) =
+    each(("Save draft", "The draft is saved."), ("Save and open…", "Open the ballot"))
+
+  // A form that's being sent takes no keys or presses, which leaves these.
+  (field, value) = each(
+    ("Letter on trial", "c"),
+    ("Overshoot of version 1", "33"),
+    ("Width of version 2", "93"),
+    ("Spacing of version 3", "-4"),
+  )
+
+  play(() => {
+    tab = new_bench()
+    tab.set_network(each(:late_request(1500ms), :late_reply(1500ms)))
+    tab.click(button)
+    tab.type(field, value)
+    wait(3s)
+    expect tab.value(field) == value
+    expect tab.is_visible(success) == (on_server() == on_bench(tab))
+
+    tab.click(button)
+    expect tab.is_visible(success) and on_server() == on_bench(tab)
+  })
+}
