@@ -39,7 +39,9 @@ view DraftScreen(id: Text) at "/drafts/{id}" in Shell {
     key={id}
     on.submit={
       await Server.drafts.save(id, form)
-      if @wants_to_open {
+      if @draft.value() != @saved {
+        toasts.show("You changed the draft while it was being saved. Press again to include that.")
+      } else if @wants_to_open {
         @is_opening = true
       } else {
         toasts.show("The draft is saved.", kind: :success)
