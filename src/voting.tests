@@ -136,8 +136,8 @@ pub fn rank(tab: BrowserTab, order: [Int]) {
   for figure in order { tab.click(css("#figure-{figure} button")) }
 }
 
-fn slip(tab: BrowserTab) -> Text { tab.texts(css(".ranked .figure-number")).join(", ") }
-fn progress(tab: BrowserTab) -> Text { tab.texts(css("#progress")).join("") }
+pub fn slip(tab: BrowserTab) -> Text { tab.texts(css(".ranked .figure-number")).join(", ") }
+pub fn progress(tab: BrowserTab) -> Text { tab.texts(css("#progress")).join("") }
 
 test "each plate draws its own figure at every size, and no label reaches the browser"
     with scenarios, test_tabs {
