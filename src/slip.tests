@@ -1,8 +1,9 @@
 // Nothing that a member does to their ranking is lost.
-import test_tabs
+import test_tabs { BrowserTab, css }
 import server/scenarios { wait }
+import ./account { signed_in }
 import ./main { play }
-import ./opening { open_ballot }
+import ./opening { open_ballot, plan_with }
 import ./people { lead }
 import ./voting { casting, progress, rank, slip }
 
@@ -23,5 +24,56 @@ test "going back to the earlier ranking while a new one is on its way isn't call
     expect slip(tab) == "Fig. 1, Fig. 2, Fig. 3, Fig. 4" and not progress(tab).contains("is cast")
     tab.click("Cast ballot")
     expect lena.send(Server.voting.my_ranking(1)) == [1, 2, 3, 4]
+  })
+}
+
+type Step = finish_or_reorder | toggle_one | start_over_or_undo | cast_slowly | pause
+type Steps = List<Step> where it.size <= 8
+
+fn figures_on_slip(tab: BrowserTab) -> List<Int> {
+  tab.texts(css(".ranked .figure-number")).map(it => it.strip_prefix("Fig. ")?.to_int() else never)
+}
+
+test "only its member changes a slip, and one that says it's cast is the one that counts" (
+  steps: Steps,
+) with scenarios, test_tabs {
+  set_time_limit(5m)
+  play(() => {
+    admin = signed_in("admin")
+    _ = open_ballot(admin, plan_with(2))
+    admin.send(casting([1, 2, 3]))
+    tab = admin.open_tab("/ballots/1")
+    var is_on_its_way = false
+    for step in steps + [Step.pause] {
+      made = figures_on_slip(tab)
+      match step {
+        :finish_or_reorder => {
+          rank(
+            tab,
+            if made is [_, second, _] {
+              [second, second]
+            } else {
+              [1, 2, 3].filter(it => not made.has(it))
+            },
+          )
+        }
+        :toggle_one => rank(tab, [1])
+        :start_over_or_undo => tab.click(css(".slip .ghost.end"))
+        :cast_slowly => if not is_on_its_way and tab.is_enabled("Cast ballot") {
+          tab.set_network(:late_request(1500ms))
+          tab.click("Cast ballot")
+          is_on_its_way = true
+        }
+        :pause => {
+          was_called_cast = progress(tab).contains("is cast")
+          wait(3s)
+          is_on_its_way = false
+          is_counted = admin.send(Server.voting.my_ranking(1)) == made
+          expect figures_on_slip(tab) == made
+          expect progress(tab).contains("is cast") == is_counted
+          expect is_counted or not was_called_cast
+        }
+      }
+    }
   })
 }
