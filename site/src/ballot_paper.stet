@@ -14,13 +14,14 @@ pub view BallotPaper(ballot: Summary, figures: List<Face>, saved: List<Int>) {
   var word_index = 0
   var is_reversed = false
   live ranking = @unsaved else saved
+  live is_casting = Server.voting.cast.pending_for(ballot.number) is not none
   live decision = calls.deciding_on(saved)
   live words = split_words(ballot.question.words)
   live word = @words[@word_index]
   live size = display_size(figures, @word)
 
   task guard_unsaved_work {
-    run while @ranking != saved
+    run while @ranking != saved or @is_casting
 
     await router.ask_before_leaving("This ranking hasn't been cast. Leave anyway?")
   }
@@ -31,8 +32,9 @@ pub view BallotPaper(ballot: Summary, figures: List<Face>, saved: List<Int>) {
     )
   }
 
+  // A ranking that's on its way is about to replace `saved`, so going back to that is a change too.
   fn change(to: List<Int>) {
-    @unsaved = if to == saved { none } else { to }
+    @unsaved = if to == saved and not @is_casting { none } else { to }
   }
 
   fn cast() {
@@ -79,6 +81,7 @@ pub view BallotPaper(ballot: Summary, figures: List<Face>, saved: List<Int>) {
       word={@word}
       ranking={@ranking}
       saved={saved}
+      is_casting={@is_casting}
       on.change={change(value)}
       on.cast={await cast()}
     />

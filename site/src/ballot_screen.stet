@@ -40,7 +40,7 @@ view BallotScreen(number: Int) at "/ballots/{number}" in Shell {
   if @report is some(report) {
     <BallotResult question={@ballot.question} report={report}/>
   } else {
-    <BallotPaper ballot={@ballot} figures={@figures} saved={@saved}/>
+    <BallotPaper key={number} ballot={@ballot} figures={@figures} saved={@saved}/>
   }
 }
 

@@ -11,13 +11,14 @@ pub view RankingSlip(
   word: Str,
   ranking: List<Int>,
   saved: List<Int>,
+  is_casting: Bool,
   on.change: List<Int>,
   on.cast,
 ) {
   live left_to_rank = figures.size - ranking.size
   live sample_size = min(28.0, sample_width / widest(figures, word))
   live has_voted = not saved.is_empty()
-  live is_saved = @has_voted and ranking == saved
+  live is_saved = @has_voted and ranking == saved and not is_casting
 
   fn reorder(move: sortable.Move<Int>) {
     var moved = copy ranking
@@ -50,6 +51,8 @@ pub view RankingSlip(
     <p id="progress" role="status" class.success={@is_saved}>
       if @is_saved {
         "Your ballot is cast. You can change it until closing."
+      } else if is_casting {
+        "Casting your ballot…"
       } else {
         if @left_to_rank > 0 {
           "{@left_to_rank.with_noun("figure", "figures")} left to rank."
