@@ -53,3 +53,14 @@ test "a draft is called saved, or offered for opening, exactly when it's what th
     expect tab.is_visible(success) and on_server() == on_bench(tab)
   })
 }
+
+test "a slider survives a reload after a version has been removed" with scenarios, test_tabs {
+  play(() => {
+    tab = new_bench()
+    tab.click("Remove version 1")
+    tab.type("Overshoot of version 1", "33")
+    tab.reload()
+    expect tab.value("Label of version 1") == "House"
+      and tab.value("Overshoot of version 1") == "33"
+  })
+}

@@ -27,6 +27,16 @@ test "going back to the earlier ranking while a new one is on its way isn't call
   })
 }
 
+test "a half-made ranking survives a reload" with scenarios, test_tabs {
+  play(() => {
+    lena = lead("lena")
+    tab = lena.open_tab("/ballots/{open_ballot(lena)}")
+    rank(tab, [4, 2])
+    tab.reload()
+    expect slip(tab) == "Fig. 4, Fig. 2"
+  })
+}
+
 type Step = finish_or_reorder | toggle_one | start_over_or_undo | cast_slowly | pause
 type Steps = List<Step> where it.size <= 8
 
