@@ -64,3 +64,29 @@ test "a slider survives a reload after a version has been removed" with scenario
       and tab.value("Overshoot of version 1") == "33"
   })
 }
+
+test "every field survives a reload, whichever versions have come or gone"
+    with scenarios, test_tabs {
+  set_time_limit(5m)
+  play(() => {
+    tab = new_bench()
+    if each(false, true) { tab.click("Add a version") }
+    if each(false, true) { tab.click("Remove version 2") }
+    tab.type("Question", "Rounder?")
+    tab.type("Letter on trial", "c")
+    tab.type("Note to members", "Squint.")
+    tab.type("Test words", "coin")
+    for number in 1..=tab.count(css(".plate")) {
+      tab.type("Label of version {number}", "Cut {number}")
+      tab.type("Overshoot of version {number}", "{30 + number}")
+      tab.type("Width of version {number}", "{90 + number}")
+      tab.type("Spacing of version {number}", "{-number}")
+    }
+
+    made = on_bench(tab)
+    tab.reload()
+    expect on_bench(tab) == made
+    tab.click("Save draft")
+    expect on_server() == made
+  })
+}

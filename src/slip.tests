@@ -37,7 +37,7 @@ test "a half-made ranking survives a reload" with scenarios, test_tabs {
   })
 }
 
-type Step = finish_or_reorder | toggle_one | start_over_or_undo | cast_slowly | pause
+type Step = finish_or_reorder | toggle_one | start_over_or_undo | cast_slowly | reload | pause
 type Steps = List<Step> where it.size <= 8
 
 fn figures_on_slip(tab: BrowserTab) -> List<Int> {
@@ -73,6 +73,11 @@ test "only its member changes a slip, and one that says it's cast is the one tha
           tab.set_network(:late_request(1500ms))
           tab.click("Cast ballot")
           is_on_its_way = true
+        }
+        // A reload during a cast is left to Stet, which says that it may not have been saved.
+        :reload => if not is_on_its_way {
+          tab.reload()
+          expect figures_on_slip(tab) == made
         }
         :pause => {
           was_called_cast = progress(tab).contains("is cast")
