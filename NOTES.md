@@ -43,3 +43,4 @@ The count
 - Everyone can change their own name.
 - Any lead can copy a closed ballot into a new draft.
 - After closing, each member sees their own figures with their labels, and how far apart they put the twins.
+- An uncast ranking survives a reload of its tab, and unsaved work on a draft stays in that browser. Signing out erases both.

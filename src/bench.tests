@@ -1,7 +1,7 @@
 // Nothing that a lead does on the bench is lost.
 import test_tabs { BrowserTab, css }
 import server/scenarios { wait }
-import ./account { signed_in }
+import ./account { sign_in_by_form, signed_in }
 import ./drafts { new_bench }
 import ./main { play }
 
@@ -88,5 +88,19 @@ test "every field survives a reload, whichever versions have come or gone"
     expect on_bench(tab) == made
     tab.click("Save draft")
     expect on_server() == made
+  })
+}
+
+test "unsaved work doesn't stay on a computer after a sign-out" with scenarios, test_tabs {
+  play(() => {
+    tab = new_bench()
+    tab.set_allowed(:dialogs, true)
+    tab.type("Label of version 1", "Mine")
+    tab.click("Account menu")
+    tab.click("Sign out")
+    sign_in_by_form(tab, "lena", "a-password")
+    tab.click("How far should the o overshoot?")
+    expect tab.value("Label of version 1") == "Flat" and not tab.screen().contains("Mine")
+    expect tab.stored_keys(:unsent).is_empty()
   })
 }

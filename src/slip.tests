@@ -1,7 +1,7 @@
 // Nothing that a member does to their ranking is lost.
 import test_tabs { BrowserTab, css }
 import server/scenarios { wait }
-import ./account { signed_in }
+import ./account { sign_in_by_form, signed_in }
 import ./main { play }
 import ./opening { open_ballot, plan_with }
 import ./people { lead }
@@ -34,6 +34,23 @@ test "a half-made ranking survives a reload" with scenarios, test_tabs {
     rank(tab, [4, 2])
     tab.reload()
     expect slip(tab) == "Fig. 4, Fig. 2"
+  })
+}
+
+test "an uncast ranking stays with its ballot, and goes at a sign-out" with scenarios, test_tabs {
+  play(() => {
+    lena = lead("lena")
+    tab = lena.open_tab("/ballots/{open_ballot(lena)}")
+    tab.set_allowed(:dialogs, true)
+    rank(tab, [4, 2])
+    tab.visit("/ballots/{open_ballot(lena)}")
+    expect slip(tab) == "" and tab.stored(:session, "ranking 1") is not none
+
+    tab.click("Account menu")
+    tab.click("Sign out")
+    sign_in_by_form(tab, "lena", "a-password")
+    tab.visit("/ballots/1")
+    expect progress(tab) == "4 figures left to rank."
   })
 }
 

@@ -1,6 +1,8 @@
 // An open ballot: a member's figures, beside the slip on which they rank them.
 import calls
+import json { Json }
 import router
+import storage
 import ../../share/face { Face }
 import ../../share/plan { split_words }
 import ../../src/ballots { Summary }
@@ -9,11 +11,17 @@ import ./proof_plate { ProofPlate, display_size }
 import ./ranking_slip { RankingSlip }
 import ./wording { ordinal }
 
+// There's no ranking while the slip shows the saved one.
+data Unsaved { ranking: List<Int>? = none }
+Unsaved is Json
+
 pub view BallotPaper(ballot: Summary, figures: List<Face>, saved: List<Int>) {
-  var unsaved: List<Int>? = none
   var word_index = 0
   var is_reversed = false
-  live ranking = @unsaved else saved
+
+  // A ranking is a secret, so only this tab keeps it, and a sign-out erases it.
+  live unsaved = storage.slot("ranking {ballot.number}", Unsaved {}, area: :session)
+  live ranking = @unsaved.value.ranking else saved
   live is_casting = Server.voting.cast.pending_for(ballot.number) is not none
   live decision = calls.deciding_on(saved)
   live words = split_words(ballot.question.words)
@@ -34,7 +42,7 @@ pub view BallotPaper(ballot: Summary, figures: List<Face>, saved: List<Int>) {
 
   // A ranking that's on its way is about to replace `saved`, so going back to that is a change too.
   fn change(to: List<Int>) {
-    @unsaved = if to == saved and not @is_casting { none } else { to }
+    @unsaved.set(if to == saved and not @is_casting { Unsaved {} } else { Unsaved { ranking: to } })
   }
 
   fn cast() {
@@ -42,7 +50,7 @@ pub view BallotPaper(ballot: Summary, figures: List<Face>, saved: List<Int>) {
     await Server.voting.cast(ballot.number, sent, @decision.seen)
 
     // They may have moved a figure while that was on its way.
-    if @unsaved == sent { @unsaved = none }
+    if @unsaved.value.ranking == sent { @unsaved.set(Unsaved {}) }
   }
 
   <div class="paper">

@@ -1,5 +1,6 @@
 // The lead designer's bench, where a ballot's question and versions are made.
 import calls
+import drafts as kept_drafts
 import editing { Draft }
 import form_state
 import icons { Icon }
@@ -48,6 +49,7 @@ view DraftScreen(id: Text) at "/drafts/{id}" in Shell {
       }
     }
   >
+    <kept_drafts.Autosave name="bench"/>
     <QuestionFields question={edit @draft.question}/>
     <VersionFields draft={edit @draft}/>
     if not @problems.is_empty() {

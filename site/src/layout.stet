@@ -1,4 +1,5 @@
 // What the screens share.
+import drafts
 import icons { Icon }
 import router
 import widgets/dialog
@@ -56,7 +57,7 @@ pub view Shell(children: view()) in Layout {
         </menus.Menu>
       </div>
     </header>
-    <main class="flow">children()</main>
+    <main class="flow"><drafts.UnsavedDrafts/>children()</main>
   </div>
 }
 
