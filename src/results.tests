@@ -43,7 +43,7 @@ pub fn vote_by_eye(member: TestClient, wanted: [Int]) {
 }
 
 // Ranks the versions in this order, with the twins side by side.
-fn vote_sharply(member: TestClient, order: [Int]) {
+pub fn vote_sharply(member: TestClient, order: [Int]) {
   vote_by_eye(member, overshoots(member).sorted_by(it => order.find(it) else never))
 }
 
