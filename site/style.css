@@ -23,6 +23,7 @@ form > p { margin: 0 }
   letter-spacing: 0.06em;
   text-transform: uppercase;
   color: var(--muted-foreground);
+  overflow-wrap: anywhere;
 }
 
 /* A plate is a ruled box with a numbered caption along its foot. */
@@ -45,6 +46,7 @@ form > p { margin: 0 }
 .card { border: var(--rule); background: var(--paper) }
 .lobby { max-width: 40rem; margin-inline: auto; padding: 2.5rem 1rem }
 .short-form { max-width: 28rem }
+.own-name { max-width: 14rem; overflow: hidden; text-overflow: ellipsis }
 
 .sign-in { width: 100%; max-width: 26rem; margin-inline: auto }
 .signed-out { visibility: hidden }

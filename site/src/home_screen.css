@@ -17,3 +17,4 @@ li:hover { border-color: var(--foreground) }
 .entry p { margin: 0.125rem 0 0 }
 .entry a { font: 600 1.25rem/1.25 var(--font-heading); color: inherit; text-decoration: none; overflow-wrap: anywhere }
 .entry a::after { content: ""; position: absolute; inset: 0 }
+.badge { height: auto; max-width: 100%; white-space: normal; overflow-wrap: anywhere }

@@ -49,7 +49,7 @@ pub view Shell(children: view()) in Layout {
       <div class="row">
         <menus.Menu class="ghost" aria-label="Account menu">
           view label() {
-            <span class="wide-only">{@me.name}</span>
+            <span class="wide-only own-name">{@me.name}</span>
             <Icon name={icons.circle_user}/>
           }
           <menus.MenuLink href="/account">"Your account"</menus.MenuLink>

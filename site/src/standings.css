@@ -1,5 +1,10 @@
 .standings { width: auto; max-width: none; margin: 0.5rem 1rem; overflow-wrap: anywhere }
 .standings, .standings :global(:is(table, thead, tr, th, td)) { background: var(--paper) }
+
+/* A long label wraps and the scale shrinks, so that the averages stay in sight. */
+.version { min-width: 8rem; white-space: normal; overflow-wrap: anywhere }
+.standings :global(th:last-child) { width: 38% }
+
 .average { display: flex; align-items: center; justify-content: end; gap: 0.75rem; white-space: nowrap; font-variant-numeric: tabular-nums }
 
 .scale {
@@ -7,7 +12,9 @@
   display: flex;
   align-items: center;
   justify-content: space-between;
-  width: clamp(8rem, 28vw, 24rem);
+  flex: 1;
+  min-width: 3rem;
+  max-width: 24rem;
   height: 1.5rem;
   margin-inline-end: 0.5rem;
   background: linear-gradient(var(--muted-foreground) 0 0) center / 100% 1px no-repeat;

@@ -45,8 +45,10 @@ pub view Standings(count: Count) {
       view cell(row, field) {
         match field {
           "label" => {
-            <b>{row.label}</b>
-            if row.is_close { " " <span class="badge primary">"Too close to see"</span> }
+            <div class="version">
+              <b>{row.label}</b>
+              if row.is_close { " " <span class="badge primary">"Too close to see"</span> }
+            </div>
           }
           "place" => "{ordinal(row.place)}"
           "overshoot" => "{row.overshoot}"
