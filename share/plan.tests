@@ -26,6 +26,14 @@ test "no two versions share a label or their settings" {
   ]
 }
 
+test "labels that differ only in their spaces are the same label" {
+  var plan = first_plan()
+  plan.versions[0].label = "Very round"
+  plan.versions[1].label = each("Very  round", "Very\u{a0}round", "Very\tround")
+  plan.versions[2].label = "Veryround"
+  expect plan.problems() == ["Versions 1 and 2 have the same label."]
+}
+
 test "no two versions share an id, which the bench tells them apart by" {
   version = first_plan().versions[0]
   expect Versions.of([version, version]) is none
