@@ -83,11 +83,14 @@ fn word_problem(word: Str, on_trial: Letter) -> Text? {
   none
 }
 
+// A page shows any run of spaces as one.
+fn label_key(label: Str) -> Text { unicode.name_key(unicode.words(label).join(" ")) }
+
 fn version_problems(versions: [Version]) -> List<Text> {
   var problems = List<Text>()
   for i, version in versions {
-    name = unicode.name_key(version.label)
-    if versions[..i].find_where(it => unicode.name_key(it.label) == name) is some(earlier) {
+    name = label_key(version.label)
+    if versions[..i].find_where(it => label_key(it.label) == name) is some(earlier) {
       problems.push("Versions {earlier + 1} and {i + 1} have the same label.")
     }
 
