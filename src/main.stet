@@ -23,14 +23,14 @@ import ./teller
 // These are the only functions that can look inside a private row.
 claim never uses private_rows.read_as except [
   access.own,
-  state.State.rules,
   state.State.invariants,
   teller.figures,
   teller.close,
 ]
 
-// Otherwise a query could close a copy of the store, and show a running tally.
+// Otherwise a call could close a copy of the store, and show a running tally.
 claim never uses teller.close except [closing.close, closing.close_if_due]
+claim never uses closing.close except [closing.add_routes]
 
 fn main() {
   system.private_file_modes()  // so that this machine's other users can't read what it saves
