@@ -37,7 +37,19 @@ export query report(user: User, db: State, number: Int) -> Report? {
   claim if succeeds and result is some(shown) and db.ballots.row(number)?.outcome is some(saved) {
     shown.count == count_of(saved)
       and shown.twin_label == saved.seal.versions[saved.seal.twin].label
-      and shown.figures == unmask(saved.seal, user.id, access.own_ranking(db, user, number))
+      and shown.figures == unmask(saved.seal, user.id, db.ranking_of(number, user.id))
+  }
+
+  // The gap that they're shown as their own is what their ranking added to the total.
+  claim if succeeds and result is some(shown) and db.ballots.row(number)?.outcome is some(saved) {
+    cast = db.ranking_of(number, user.id)
+    if cast.size == 0 {
+      shown.my_gap is none
+    } else {
+      shown.my_gap is some(gap)
+        and gap
+          == counting.proofs_between_twins(saved.seal.unshuffle(user.id, cast), saved.seal.twin)
+    }
   }
 
   outcome = try access.find_ballot(db, number).outcome
@@ -145,6 +157,14 @@ fn unmask(broken: Seal, member_id: Str, ranking: [Int]) -> List<Unmasked> {
       and result[i].settings == broken.version_in(shown).settings
       and (result[i].appearance is :duplicate) == (shown is :duplicate)
       and (result[i].appearance is :counted_twin) == (shown == :version(broken.twin))
+  }
+
+  claim every i, it in result {
+    if it.my_place is some(place) {
+      ranking.get(place - 1) == i + 1
+    } else {
+      not ranking.has(i + 1)
+    }
   }
 
   var figures = List<Unmasked>()
