@@ -14,7 +14,8 @@ export mutation close(user: User, edit db: State, edit tx: Tx, number: Int) {
       and was.outcome is none
       and (user.role >= Role.admin.rank()
         or (user.role >= Role.lead.rank() and user.id == was.lead_id)))
-  claim if succeeds { db.ballots.row(number)?.outcome is not none }
+  claim if succeeds { db.ballots.row(number)?.outcome?.closed_at == tx.now }
+  claim db.ballots.differs_only_at(old db.ballots, number)
 
   saved = access.find_ballot(db, number)
   if not access.may_close(user, saved) {
@@ -35,6 +36,8 @@ fn close_if_due(edit db: State, edit tx: Tx, number: Int) {
   claim if (old db).ballots.row(number)?.deadline is some(due) and due <= tx.now {
     db.ballots.row(number)?.outcome is not none
   }
+
+  claim db.ballots.differs_only_at(old db.ballots, number)
 
   saved = db.ballots.get(number) else return
   if saved.outcome is none and saved.deadline is some(deadline) and deadline <= tx.now {
