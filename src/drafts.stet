@@ -9,10 +9,19 @@ import ./state { State }
 pub data SavedDraft { key id: Text, plan: Plan }
 
 export query mine(user: User, db: State) -> List<SavedDraft> {
+  claim if succeeds {
+    every it in result { db.drafts.row(it.id) == Private(user.id, it.plan) }
+  }
+
   access.draft_ids(db, user).map(id => SavedDraft { id, plan: access.draft(db, user, id) })
 }
 
-export query one(user: User, db: State, id: Text) -> Plan { access.draft(db, user, id) }
+export query one(user: User, db: State, id: Text) -> Plan {
+  claim succeeds == (access.is_lead(user) and db.drafts.row(id)?.owner == user.id)
+  claim if succeeds { db.drafts.row(id) == Private(user.id, result) }
+
+  access.draft(db, user, id)
+}
 
 // Returns the new draft's id.
 export mutation start(user: User, edit db: State, edit tx: Tx) -> Text {

@@ -6,6 +6,7 @@ import server/private_rows { Private }
 import ../share/plan { Plan }
 import ./access
 import ./ballot { Ballot }
+import ./roles { Role }
 import ./seal { Seal }
 import ./state { State, seal_owner }
 
@@ -20,6 +21,8 @@ export mutation open(
   seen: Seen<Plan>,
   deadline: Moment?,
 ) -> After<Opening, Int> {
+  claim succeeds
+
   // The twin is one even draw among all the versions, and the seed is 32 fresh bytes.
   claim Random.below.calls.size <= 1
   claim if succeeds {
@@ -40,6 +43,14 @@ data Opening { draft_id: Text, seen: Seen<Plan>, deadline: Moment?, twin: Size, 
 
 Opening is backend.Change {
   fn save(self, user: User, edit db: State, edit tx: Tx) -> Int {
+    // The other claims would hold if no ballot ever opened, or if one opened already past its
+    // deadline.
+    claim succeeds
+      == (user.role >= Role.lead.rank()
+        and (old db).drafts.row(@draft_id) == Private(user.id, @seen.value)
+        and @seen.value.problems().is_empty()
+        and if @deadline is some(due) { old tx.now < due <= old tx.now + 24h * 366 })
+
     // What's sealed is what the lead saw, with the twin and the seed that were drawn.
     claim if succeeds {
       db.sealed(result) is some(saved)
