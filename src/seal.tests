@@ -9,6 +9,23 @@ test "a shuffle is the same in every release" {
   expect sealed("seed").shuffle("bo") == [:version(0), :version(2), :duplicate, :version(1)]
 }
 
+// So were these, for a seed and an id like a real server's. The star is the duplicate.
+fn real_order(version_count: Size) -> Text {
+  seed = "[REDACTED]"
+  real = Seal { versions: plan_with(version_count).versions, twin: 0, seed }
+  real.shuffle("m06648c7049aab88fb4822de65253028d")
+    .map(it => if it is :version(version) { "{version}" } else { "*" })
+    .join("")
+}
+
+test real_order {
+  2 => "*10"
+  3 => "2*10"
+  4 => "32*10"
+  5 => "32*410"
+  6 => "532*410"
+}
+
 test "the same figure numbers mean different proofs to different members" {
   expect sealed("seed").unshuffle("ann", [2, 3, 4, 1])
     == [:duplicate, :version(1), :version(0), :version(2)]
