@@ -2,6 +2,8 @@ import calls { Seen }
 import server/access_test { Customer }
 import server/scenarios { anonymous }
 import server/two_worlds
+import ../share/design { Letter }
+import ../share/plan { first_plan }
 import ./account { joined, signed_in }
 import ./main { play }
 import ./opening { open_ballot }
@@ -26,12 +28,17 @@ test "only an admin can tell what a member's email address is" with scenarios {
   set_time_limit(5m)
   two_worlds.run(play, worlds => {
     (admin, (bo, _)) = (signed_in("admin"), invited("bo"))
+    lena = invited("lena", :lead).0
     _ = worlds.secretly_either(
       owner: admin,
-      outsiders: [bo, anonymous()],
+      outsiders: [bo, copy lena, anonymous()],
       () => admin.post_call(Server.people.invite("Ann", "ann@example.com", :member)),
       () => admin.post_call(Server.people.invite("Ann", "amy@example.com", :member)),
     )
+
+    // The outsiders can't make up these calls' arguments.
+    bo.send(Server.voting.cast(open_ballot(lena), [1, 2, 3, 4], Seen.of(List<Int>())))
+    lena.send(Server.drafts.delete(lena.send(Server.drafts.start()), Seen.of(first_plan())))
   })
 }
 
@@ -42,7 +49,12 @@ fn set_up_users(name: Str) -> Customer {
   expect signed_out.post("/_calls/sign_out", "").status() == 204
   ((designer, _), (leaver, leaver_id)) =
     (invited("designer-{name}", :lead), invited("left-{name}", :lead))
-  _ = save_draft(designer, titled("For {name}"))
+  for letter in Letter.all {
+    var wanted = titled("For {name}")
+    wanted.question.letter = letter
+    _ = save_draft(designer, wanted)
+  }
+
   number = open_ballot(designer, deadline: Clock.now() + 720h)
   user.send(Server.voting.cast(number, [1, 2, 3, 4], Seen.of(List<Int>())))
   earlier = open_ballot(designer)
