@@ -1,10 +1,15 @@
 # Notes
 
 ## Open questions
-- **How far apart are twins that are ranked side by side?** We say 0, and count the proofs between them. That's how far their version's place would move if the other twin were counted, so it's in the same units as a lead. If we said 1, a ballot in which everyone saw every difference, and nine in ten agreed, would be too close to see.
+Please settle the first three before a real ballot is held.
+- **Should a lead also have to beat chance?** We count the proofs between the twins, so side by side is a gap of 0, and a small ballot often "wins" by luck. If everyone ranks at random, two versions get a clear winner 81% of the time with 3 voters, and 46% with 9. Three versions get one 47% and 16% of the time. Calling side by side 1 would bring all of those to 7% or less, but nine sharp-eyed voters in ten would then be too close to see. A test against chance would avoid both, but isn't in the spec. Either change could also alter the verdicts of closed ballots.
+- **How much may the totals tell?** A result from one or two rankings is withheld, and any other shows every average place. So 1.00 says that everyone put that version first. With three voters and three versions, one voter can usually work out the other two's orders, and knows whose they are if they agree. A lead can close a ballot at exactly three. A higher quorum, or showing only the winner, the lead and the gap, would tell less.
+- **May an admin add voters to an open ballot, and close it?** We say yes. So an admin with one made-up member can vote twice, close after one real vote, and work out that member's order of the versions. A list of members that everyone can see, fixed at opening, would expose that.
+- **Should one member be able to undo a result?** The gap is an average, so someone who spots the twins can rank them first and last. With six versions, that makes four agreeing voters too close to see. A median would resist it.
+- **Must the twins be hidden from someone who measures?** We say no, and send outlines, which give away the slider values too. Pictures drawn by the server would be harder to measure, but the spec has the page draw the letters.
+- **Is the turnout a tally?** We say no. Everyone sees how many have voted, since the lead needs that to know when to close. Nobody is told who, but can sometimes tell. Showing only "enough have voted" would hide more.
+- **Is whoever runs the server trusted?** We say yes. They can read the rankings and the seals on its disk, so it shouldn't be a lead.
 - **Is there one ranking, or one for each size?** One. Each figure shows its version at both sizes.
-- **Is the turnout a tally?** We say no. Everyone sees how many have voted, since the lead needs that to know when to close. Nobody sees who.
-- **What if hardly anyone votes?** A result from one or two rankings would give them away, so it's withheld. With more, a total can still tell: if a version's average place is 1.00, everyone who voted put it first.
 
 ## Rules that always hold
 Who may do what
@@ -22,7 +27,7 @@ The ballot
 - A closed ballot never reopens, and its result never changes.
 
 Secrets
-- Until closing, nobody sees an open ballot's labels, slider values, twins or tallies. That includes its lead and the admins.
+- Until closing, nobody is shown an open ballot's labels, slider values, twins or tallies. That includes its lead and the admins.
 - Nobody is ever shown another member's ranking, or whether they voted.
 - Fewer than three rankings are never counted.
 
@@ -33,7 +38,7 @@ The count
 - A lead that's smaller than the twins' gap is called too close to see. So is a tie for first.
 
 ## Other rules
-- A ballot has two to six versions, each with its own label and its own settings.
+- A ballot has two to six versions, each with its own label and its own settings. Labels that differ only in case or extra spaces are the same.
 - The sliders change only the letter on trial. The letters around it stay as they are.
 - Each test word contains the letter on trial, and up to ten letters, all of which the page can draw.
 - A deadline is optional, and has to be within the next year. A ballot can be closed before it.

@@ -16,46 +16,49 @@ The proofs are about the server, and about calls that return or are refused. The
 **For every mutation and job** (src/state.stet). Each of these is also checked on every write:
 - Only its member can cast or change a ranking, and never after closing or the deadline.
 - Only its lead can change a draft, only a lead or an admin can open a ballot, and only an admin can set someone else's name.
-- Once a ballot is open, its question, deadline, versions, twins and shuffling seed never change. It closes at most once, by its lead, an admin or its deadline, and its result never changes.
+- Once a ballot is open, its question, deadline, versions, twins and shuffling seed never change. It closes at most once, by its lead, an admin or its deadline, and its totals never change.
 - A ballot is opened with its seal, which holds its secrets, and has one more figure than it has versions. A saved ranking places every figure once.
 - A result has the sealed versions, and its totals are those of all the saved rankings, each read through its own member's shuffle.
 
-A release that changes the code behind the last two also checks them on the rows that are already saved. So one that would count a closed ballot differently doesn't start.
+A release that changes the code behind the last two also checks them on the rows that are already saved. So one that would give a closed ballot different totals doesn't start. That doesn't cover a release that judges the same totals differently, since a verdict is worked out whenever it's read. And until some ballot has been counted, only the examples in src/seal.tests stop a release from reshuffling an open one.
 
 **From opening to closing** (src/opening.stet, seal.stet, voting.stet, teller.stet and closing.stet):
-- The twin is one even draw among all the versions. It's sealed as it was drawn, with a fresh seed and the versions that the lead saw, and the draft is removed. Which drafts and deadlines are accepted is only tested.
+- The twin is one even draw among all the versions. It's sealed as it was drawn, with a fresh seed and the versions that the lead's page sent, and the draft is removed.
+- A draft opens exactly when its lead sends it as it's saved, it has no problems, and any deadline is within the coming year. Finding its problems is only tested.
 - A member's figures show each version once, and the twin once more. Drawing a version from its settings is only tested.
 - A ranking is accepted exactly when the ballot is open, it places every figure once, and it replaces the one that its member last saw. It's saved as it was sent, and each place in it counts for the version whose drawing they put there.
-- Its lead, while they have that role, or an admin can always close an open ballot. There are totals exactly when three or more have voted. That the server wakes to close one at its deadline is only tested.
+- Its lead, while they have that role, or an admin can always close an open ballot, and that closes no other. There are totals exactly when three or more have voted. That the server wakes to close one at its deadline is only tested.
 
 **The count** (src/counting.stet and results.stet):
 - A version's place is one more than the number of rivals above it, so it's the same wherever the duplicate is ranked.
 - The twins' gap is the number of figures between them. That's also how far their version would move if the other twin were counted.
 - The standings that the page is sent list each version once, best first, with its own label, settings and total. Ties share a place.
 - It's a clear win exactly when the lead is above zero, and at least the twins' gap. A rival is marked too close to see exactly when the winner's lead over it fails that test.
-- A member's unmasked figures have the right labels, and name the counted twin. The places and the gap that they're shown as their own are only tested.
+- A member's unmasked figures have the right labels, and name the counted twin. The places and the gap that they're sent as their own are those of their saved ranking.
 
 **Secrets** (src/secrecy.stet). This covers the answers and refusals of all five queries about ballots, whoever asks: the list, a summary, the figures, one's own ranking and the result.
 - None depends on what's in another member's saved ranking, or on which of the others have voted. They tell only how many did, and the totals that closing saved.
 - Apart from its own figures, none depends on what an open ballot has sealed. Nor does drafting another round.
 - The figures are the same whatever the labels are, and whichever twin is the counted one.
 
-The compiler also checks that only five functions can get a reader for a draft, a seal or a ranking, and that only closing, by hand or at a deadline, can have the teller count a ballot (src/main.stet).
+Both queries about drafts send only the asker's own (src/drafts.stet).
+
+The compiler also checks that only four functions can get a reader for a draft, a seal or a ranking, and that only closing, by hand or at a deadline, can have the teller count a ballot, and no other call can use closing to get a count (src/main.stet).
 
 ## What's only tested
 - **Checked at run time:** no two sealed versions have the same settings, and a result that's read has one total for each version.
 - **By tests alone:**
   - The letters, including that different settings give different drawings, and all that the page shows.
   - That shuffles are even, over some thousands of members, and are the same in every release.
-  - Who can read a draft, and all about accounts and invitations.
+  - All about accounts and invitations.
   - That no other route tells who voted or how. Nothing checks how long a reply takes.
   - Races, lost replies and restarts.
 
 Run it all with `stet prove --thorough` and `stet test --thorough --scripts`. A few tests need Chromium.
 
 ## What it can't hide
-- **A drawing can be measured.** The browser gets bare outlines, at a different scale for each figure, but someone who does the arithmetic can find the twins. A lead may also know their own versions by sight. Until closing, nobody is told which twin is counted.
-- **Totals say something.** If all the other voters pool their rankings, they can work out the last one's. So could an admin who invited made-up members.
+- **A drawing can be measured.** The browser gets bare outlines, at a different scale for each figure, so the twins' numbers don't match in a reply or in the markup. But a little arithmetic, or the inspector's ruler, finds the twins and the slider values. In a ballot on width or spacing, the twins' lines of text also end at the same letter. A lead may also know their own versions by sight. Until closing, nobody is told which twin is counted.
+- **Totals say something.** If all the other voters pool their rankings, they can work out the last one's. So could an admin who invited one made-up member.
 - **So does the turnout.** If it's the whole membership, everyone has voted, and someone who watches it rise may guess who just did.
 - **Whoever runs the server** can read the rankings on its disk, and its log says who voted.
 
