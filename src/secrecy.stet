@@ -101,6 +101,11 @@ pub fn seals_stay_sealed(
   before = ask_everything(user, db, asked)
   db.seals.put(number, other_seal)
   after = ask_everything(user, db, asked)
+
+  // The proof is quicker if it takes the queries one at a time.
+  prove identical(before.list, after.list)
+  prove identical(before.summary, after.summary)
+  prove identical(before.report, after.report)
   proof_only(
     identical(before, Answers { ..after, figures: before.figures })
       and (asked == number or identical(before.figures, after.figures))
