@@ -43,7 +43,7 @@ A release that changes the code behind the last two also checks them on the rows
 
 Both queries about drafts send only the asker's own (src/drafts.stet).
 
-The compiler also checks that only four functions can get a reader for a draft, a seal or a ranking, and that only closing, by hand or at a deadline, can have the teller count a ballot, and no other call can use closing to get a count (src/main.stet).
+The compiler also checks that only four functions can get a reader for a draft, a seal or a ranking (src/main.stet). Only closing, by hand or at a deadline, can have the teller count a ballot, and no other query or mutation can call the one that closes.
 
 ## What's only tested
 - **Checked at run time:** no two sealed versions have the same settings, and a result that's read has one total for each version.
