@@ -1,7 +1,8 @@
 // Nothing that a member does to their ranking is lost.
-import test_tabs { BrowserTab, css }
+import test_tabs { BrowserTab, css, role }
 import server/scenarios { wait }
 import ./account { sign_in_by_form, signed_in }
+import ./drafts { new_bench }
 import ./main { play }
 import ./opening { open_ballot, plan_with }
 import ./people { lead }
@@ -51,6 +52,22 @@ test "an uncast ranking stays with its ballot, and goes at a sign-out" with scen
     sign_in_by_form(tab, "lena", "a-password")
     tab.visit("/ballots/1")
     expect progress(tab) == "4 figures left to rank."
+  })
+}
+
+test "a browser that can store nothing still opens a ballot, and votes in it"
+    with scenarios, test_tabs {
+  play(() => {
+    tab = new_bench()
+    tab.set_storage_full(true)
+    tab.click("Remove version 1")
+    tab.click("Save and open…")
+    tab.click("Open the ballot")
+    rank(tab, [2, 3, 1])
+    tab.click("Cast ballot")
+    expect progress(tab).contains("is cast")
+    expect signed_in("lena").send(Server.voting.my_ranking(1)) == [2, 3, 1]
+    expect tab.texts(role(:alert)).all(it => it.is_blank())
   })
 }
 

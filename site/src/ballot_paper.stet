@@ -19,8 +19,10 @@ pub view BallotPaper(ballot: Summary, figures: List<Face>, saved: List<Int>) {
   var word_index = 0
   var is_reversed = false
 
-  // A ranking is a secret, so only this tab keeps it, and a sign-out erases it.
-  live unsaved = storage.slot("ranking {ballot.number}", Unsaved {}, area: :session)
+  // A ranking is a secret, so only this tab keeps it, and a sign-out erases it. A notice that it
+  // couldn't be kept would read as if the vote had failed.
+  live unsaved =
+    storage.slot("ranking {ballot.number}", Unsaved {}, area: :session, shows_notice: false)
   live ranking = @unsaved.value.ranking else saved
   live is_casting = Server.voting.cast.pending_for(ballot.number) is not none
   live decision = calls.deciding_on(saved)
