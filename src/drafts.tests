@@ -135,3 +135,27 @@ test "a lead can draft another round from a ballot, but only once it has closed"
     expect tab.value("Question") == "Rounder?" and tab.value("Width of version 2") == "93"
   })
 }
+
+fn labels(tab: BrowserTab) -> List<Text> {
+  List.filled_by(tab.count(css(".plate")), i => tab.value("Label of version {i + 1}"))
+}
+
+test "a version that's added after another was removed gets a label of its own"
+    with scenarios, test_tabs {
+  play(() => {
+    tab = new_bench()
+    tab.click("Add a version")
+    tab.click("Remove version 1")
+    tab.click("Add a version")
+    expect labels(tab) == ["House", "Generous", "Version 4", "Version 5"]
+  })
+}
+
+test "a suggested label isn't one that the lead has typed" with scenarios, test_tabs {
+  play(() => {
+    tab = new_bench()
+    tab.type("Label of version 1", "version  4")
+    tab.click("Add a version")
+    expect labels(tab) == ["version  4", "House", "Generous", "Version 5"]
+  })
+}
