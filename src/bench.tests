@@ -2,7 +2,7 @@
 import test_tabs { BrowserTab, css }
 import server/scenarios { wait }
 import ./account { sign_in_by_form, signed_in }
-import ./drafts { new_bench }
+import ./drafts { labels, new_bench }
 import ./main { play }
 
 fn on_bench(tab: BrowserTab) -> List<Text> {
@@ -102,5 +102,46 @@ test "unsaved work doesn't stay on a computer after a sign-out" with scenarios, 
     tab.click("How far should the o overshoot?")
     expect tab.value("Label of version 1") == "Flat" and not tab.screen().contains("Mine")
     expect tab.stored_keys(:unsent).is_empty()
+  })
+}
+
+// A lead may type a label that the bench would suggest, in any spelling.
+type Number = Int where 1 <= it <= 9
+type Spelling = plain | lower_case | spaced | blank
+type Edit = add | remove(Number) | relabel(Number, Spelling)
+type Edits = List<Edit> where it.size <= 8
+
+table spell(number: Int, spelling: Spelling) -> Text {
+  _ | :plain      => "Version {number}"
+  _ | :lower_case => "version {number}"
+  _ | :spaced     => " VERSION  {number} "
+  _ | :blank      => ""
+}
+
+fn as_read(label: Str) -> Text { label.lower_ascii().replace(" ", "") }
+
+test "a new version's label reads like no other on the bench, which stay as they were" (
+  edits: Edits,
+) with scenarios, test_tabs {
+  set_time_limit(5m)
+  play(() => {
+    tab = new_bench()
+    for i, change in edits + [Edit.add] {
+      before = labels(tab)
+      match change {
+        :add => if before.size < 6 {
+          tab.click("Add a version")
+          after = labels(tab)
+          expect after[..before.size] == before and not after[before.size].is_blank()
+          expect before.all(it => as_read(it) != as_read(after[before.size]))
+        }
+        :remove(number) => if before.size > 2 {
+          tab.click("Remove version {1 + number % before.size}")
+        }
+        :relabel(number, spelling) => {
+          tab.type("Label of version {1 + i % before.size}", spell(number, spelling))
+        }
+      }
+    }
   })
 }

@@ -136,7 +136,7 @@ test "a lead can draft another round from a ballot, but only once it has closed"
   })
 }
 
-fn labels(tab: BrowserTab) -> List<Text> {
+pub fn labels(tab: BrowserTab) -> List<Text> {
   List.filled_by(tab.count(css(".plate")), i => tab.value("Label of version {i + 1}"))
 }
 
