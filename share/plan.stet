@@ -86,6 +86,15 @@ fn word_problem(word: Str, on_trial: Letter) -> Text? {
 // A page shows any run of spaces as one.
 fn label_key(label: Str) -> Text { unicode.name_key(unicode.words(label).join(" ")) }
 
+// A label for one more version, beside those that have these labels.
+pub fn free_label(taken: [Text]) -> Text {
+  claim every label in taken { label_key(label) != label_key(result) }
+
+  var number: Int = taken.size + 1
+  while taken.any(label => label_key(label) == label_key("Version {number}")) { number += 1 }
+  "Version {number}"
+}
+
 fn version_problems(versions: [Version]) -> List<Text> {
   var problems = List<Text>()
   for i, version in versions {

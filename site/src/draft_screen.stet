@@ -9,7 +9,7 @@ import widgets/dialog
 import widgets/toasts
 import ../../share/design { Letter, Settings, Version }
 import ../../share/letters { alphabet }
-import ../../share/plan { Plan, Question, max_versions, min_versions, split_words, usual_words }
+import ../../share/plan { Plan, Question, free_label, max_versions, min_versions, split_words, usual_words }
 import ../../src/drafts
 import ./layout { Field, Shell }
 import ./open_dialog { OpenDialog }
@@ -117,7 +117,7 @@ view VersionFields(edit draft: Draft<Plan>) {
   // A new version starts as a copy of the last, since it's usually one more step along a slider.
   fn add_version() {
     settings = @draft.versions.last()?.settings.value() else Settings {}
-    label = "Version {@draft.versions.size + 1}"
+    label = free_label(@draft.versions.map(it => it.label.text()))
     @draft.versions.push(Draft.of(Version { id: Random.below(1 << 50), label, settings }))
   }
 
