@@ -1,10 +1,12 @@
 // Someone who uses the keyboard never loses their place.
 import test_tabs { BrowserTab, css }
 import server/scenarios { wait }
+import ./account { signed_in }
+import ./drafts { save_draft }
 import ./main { play }
-import ./opening { open_ballot }
+import ./opening { open_ballot, plan_with }
 import ./people { lead }
-import ./voting { progress, rank, slip }
+import ./voting { casting, progress, rank, slip }
 
 fn is_focus_within(tab: BrowserTab, element: Str) -> Bool {
   tab.count(css("{element}:focus, {element} :focus")) == 1
@@ -23,5 +25,64 @@ test "casting by keyboard leaves the focus on the slip, where Enter changes noth
     tab.press("enter")
     expect progress(tab).contains("is cast") and slip(tab) == "Fig. 3, Fig. 1, Fig. 4, Fig. 2"
     expect lena.send(Server.voting.my_ranking(1)) == [3, 1, 4, 2]
+  })
+}
+
+test "each button of a slip keeps the focus there, where another Enter doesn't clear the ranking"
+    with scenarios, test_tabs {
+  set_time_limit(5m)
+  (has_voted, button) = each(
+    (false, "Cast ballot"),
+    (false, "Start over"),
+    (true, "Cast ballot"),
+    (true, "Undo changes"),
+  )
+
+  play(() => {
+    admin = signed_in("admin")
+    _ = open_ballot(admin, plan_with(2))
+    if has_voted { admin.send(casting([1, 2, 3])) }
+    tab = admin.open_tab("/ballots/1")
+    rank(tab, if has_voted { [1, 1] } else { [2, 3, 1] })
+    tab.set_network(each(:ok, :late_reply(1500ms), :lost_reply(1)))
+    tab.press_in(button, "enter")
+    wait(10s)
+    expect is_focus_within(tab, ".slip")
+
+    (shown, saved) = (slip(tab), admin.send(Server.voting.my_ranking(1)))
+    tab.press("enter")
+    expect slip(tab) == shown and admin.send(Server.voting.my_ranking(1)) == saved
+    expect is_focus_within(tab, ".slip")
+  })
+}
+
+test "no other button that goes away, or is disabled, takes the focus with it"
+    with scenarios, test_tabs {
+  set_time_limit(5m)
+  play(() => {
+    admin = signed_in("admin")
+    admin.send(Server.people.invite("Ann", "ann@example.com", :member))
+    (ballot, bench) = ("/ballots/{open_ballot(admin)}", "/drafts/{save_draft(admin, plan_with(5))}")
+    runs: List<(Text, List<Text>)> = [
+      (ballot, ["Close the ballot…", "Keep it open", "Close the ballot…", "Close it"]),
+      (bench, ["Save draft", "Save and open…", "Not yet", "Add a version"]),
+      (bench, [5, 1, 1, 1].map(it => "Remove version {it}")),
+      ("/people", ["Make ann@example.com lead", "Disable ann@example.com"]),
+      ("/people", ["Delete ann@example.com"]),
+    ]
+
+    var dropped = List<Text>()
+    tab = admin.open_tab("/")
+    tab.set_allowed(:dialogs, true)
+    for (screen, buttons) in runs {
+      tab.visit(screen)
+      for button in buttons {
+        tab.press_in(button, "enter")
+        wait(1s)
+        if not is_focus_within(tab, "body *") { dropped.push(button) }
+      }
+    }
+
+    expect dropped.join("; ") == ""
   })
 }
