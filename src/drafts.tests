@@ -1,4 +1,4 @@
-import test_tabs { BrowserTab, css }
+import test_tabs { BrowserTab, css, role }
 import server/scenarios { TestClient }
 import ../share/design { Settings }
 import ../share/face { Ink, ink_of }
@@ -77,6 +77,8 @@ test "a draft has from two to six versions" with scenarios, test_tabs {
       == ["Versions 2 and 3 are identical. Move a slider on one."]
     for _ in 0..3 { tab.click("Add a version") }
     expect tab.count(css(".plate")) == 6 and tab.is_disabled("Add a version")
+    tab.press_in("Add a version", "enter")
+    expect tab.count(css(".plate")) == 6 and tab.texts(role(:alert)).all(it => it.is_blank())
   })
 }
 

@@ -44,7 +44,10 @@ test "each button of a slip keeps the focus there, where another Enter doesn't c
     if has_voted { admin.send(casting([1, 2, 3])) }
     tab = admin.open_tab("/ballots/1")
     rank(tab, if has_voted { [1, 1] } else { [2, 3, 1] })
-    tab.set_network(each(:ok, :late_reply(1500ms), :lost_reply(1)))
+    if button == "Cast ballot" {
+      tab.set_network(each(:ok, :late_reply(1500ms), :lost_reply(1)))
+    }
+
     tab.press_in(button, "enter")
     wait(10s)
     expect is_focus_within(tab, ".slip")

@@ -21,7 +21,7 @@ view BallotScreen(number: Int) at "/ballots/{number}" in Shell {
   live report = await Server.results.report(number)
 
   <title>"Ballot No. {number}"</title>
-  <header>
+  <header tabindex="-1">
     <Heading ballot={@ballot}/>
     if @ballot.may_close {
       <button on.click={await ask_to_close(@ballot)}>"Close the ballot…"</button>

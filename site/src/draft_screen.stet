@@ -9,7 +9,9 @@ import widgets/dialog
 import widgets/toasts
 import ../../share/design { Letter, Settings, Version }
 import ../../share/letters { alphabet }
-import ../../share/plan { Plan, Question, free_label, max_versions, min_versions, split_words, usual_words }
+import ../../share/plan {
+  Plan, Question, free_label, max_versions, min_versions, split_words, usual_words,
+}
 import ../../src/drafts
 import ./layout { Field, Shell }
 import ./open_dialog { OpenDialog }
@@ -114,6 +116,8 @@ view QuestionFields(edit question: Draft<Question>) {
 }
 
 view VersionFields(edit draft: Draft<Plan>) {
+  live is_full = @draft.versions.size >= max_versions
+
   // A new version starts as a copy of the last, since it's usually one more step along a slider.
   fn add_version() {
     settings = @draft.versions.last()?.settings.value() else Settings {}
@@ -126,13 +130,13 @@ view VersionFields(edit draft: Draft<Plan>) {
     <button
       type="button"
       class="end"
-      disabled={@draft.versions.size >= max_versions}
-      on.click={add_version()}
+      aria-disabled={@is_full}
+      on.click={if not @is_full { add_version() }}
     >
       <Icon name={icons.plus}/>"Add a version"
     </button>
   </div>
-  <div class="plates">
+  <div class="plates" tabindex="-1">
     for i, _version in @draft.versions {
       <VersionEditor
         version={edit @draft.versions[i]}

@@ -14,7 +14,7 @@ view PeopleScreen() at "/people" in Shell {
   <div class="columns">
     <section class="wide">
       <h2>"Members"</h2>
-      <ul class="list">
+      <ul class="list" tabindex="-1">
         for person in @everyone { <PersonRow person={person}/> }
       </ul>
     </section>

@@ -26,7 +26,9 @@ pub view RankingSlip(
     on.change(moved)
   }
 
-  <aside class="slip stack" aria-label="Your ballot">
+  // A `disabled` button drops the focus, so one that's spent by its own press is `aria-disabled`.
+  // One that's removed hands the focus to the slip.
+  <aside class="slip stack" aria-label="Your ballot" tabindex="-1">
     <hgroup><h2>"Your ballot"</h2><p class="caption">"Best first · Drag to reorder"</p></hgroup>
     <div class="places">
       <div aria-hidden="true">
@@ -63,13 +65,18 @@ pub view RankingSlip(
       }
     </p>
     <div class="row">
-      <button class="primary" disabled={@left_to_rank > 0 or @is_saved} on.click={await on.cast()}>
+      <button
+        class="primary"
+        disabled={@left_to_rank > 0}
+        aria-disabled={@is_saved}
+        on.click={if not @is_saved { await on.cast() }}
+      >
         "Cast ballot"
       </button>
       if @has_voted and not @is_saved {
         <button class="ghost end" on.click={on.change(saved)}>"Undo changes"</button>
       } else {
-        <button class="ghost end" disabled={ranking.is_empty()} on.click={on.change([])}>
+        <button class="ghost end" aria-disabled={ranking.is_empty()} on.click={on.change([])}>
           "Start over"
         </button>
       }
