@@ -1,7 +1,7 @@
 import random
 
 // Reads a ranking such as "B*AC", in which the star is the duplicate.
-fn ranked(letters: Str) -> List<Proof> {
+pub fn ranked(letters: Str) -> List<Proof> {
   letters.bytes.map(it => if it == '*' { Proof.duplicate } else { Proof.version(Int(it - 'A')) })
 }
 
