@@ -1,0 +1,49 @@
+// Ballots from before there were rolls. The journal was saved in a scene by that program, at commit
+// 77e95e2. Lena is a lead, and Ann, Bo, Cy, Di and Ed are members.
+import gzip
+import test_tabs
+import server/scenarios { kill, start, wait }
+import ./account { joined, signed_in }
+import ./closing
+import ./main { play_on }
+import ./verdicts { result_in, vote }
+
+const journal: [u8] = embed "old_ballots.journal.gz"
+
+fn play_on_old_data(scene: fn()) {
+  play_on([("data/state.1", gzip.decompress(journal, max_output: 1_000_000))], () => {
+    wait(72h)  // Every scene sends the same idempotency keys, so the journal's have to expire.
+    scene()
+  })
+}
+
+fn result_of(number: Int) -> Text { result_in(signed_in("ed").open_tab("/ballots/{number}")) }
+
+// These are what that program showed. In No. 5 the lead equals the gap, and No. 12 had two voters.
+test "a ballot that had closed reads as it did" with scenarios, test_tabs {
+  play_on_old_data(() => {
+    for _ in 0..2 {
+      expect [1, 5, 8, 10, 12].map(number => result_of(number)) == [
+        "A wins | 1.00 | 0.00 | A 1.00 | B 2.00",
+        "A wins | 1.00 | 1.00 | A 1.00 | B 2.00",
+        "Too close to see | 0.60 | 1.00 | A 1.20 | B Too close to see 1.80",
+        "Too close to see | 0.00 | 0.00 | B 1.50 | C Too close to see 1.50 | A 3.00",
+        "No result",
+      ]
+
+      kill()
+      start([])
+    }
+  })
+}
+
+// In No. 3, Ann and Bo have ranked A above B.
+test "a ballot that was open takes a newcomer's vote, and three agreeing voters win it"
+    with scenarios, test_tabs {
+  play_on_old_data(() => {
+    _ = joined("eve")
+    vote("eve", 3, "A*B")
+    signed_in("lena").send(Server.closing.close(3))
+    expect result_of(3) == "A wins | 1.00 | 0.00 | A 1.00 | B 2.00"
+  })
+}
