@@ -14,6 +14,7 @@ import server/private_rows
 import server/saved_state
 import ./access
 import ./closing
+import ./counting
 import ./people
 import ./routes
 import ./secrecy  // so that its claims are proved
@@ -31,6 +32,10 @@ claim never uses private_rows.read_as except [
 // Otherwise a call could close a copy of the store, and show a running tally.
 claim never uses teller.close except [closing.close, closing.close_if_due]
 claim never uses closing.close except [closing.add_routes]
+
+// A ballot is judged once, as it closes. If a query could judge one, the next release could change
+// its result.
+claim never uses counting.Tally.judge except [teller.close]
 
 fn main() {
   system.private_file_modes()  // so that this machine's other users can't read what it saves
