@@ -2,7 +2,7 @@
 import calls
 import server/store
 import ../share/plan { Question, quorum }
-import ./counting { Tally }
+import ./counting { Mark, Ruling, Tally, Verdict }
 import ./seal { Seal }
 
 pub data Ballot {
@@ -14,9 +14,9 @@ pub data Ballot {
   outcome: Outcome? = none,
 }
 
-// Closing breaks the seal. There's no tally if too few voted.
-pub data Outcome { closed_at: Moment, seal: Seal, tally: Tally? }
-  where (tally?.voters else quorum) >= quorum
+// Closing breaks the seal. There's no tally or ruling if too few voted.
+pub data Outcome { closed_at: Moment, seal: Seal, tally: Tally?, ruling: Ruling? }
+  where (tally?.voters else quorum) >= quorum and (tally is none) == (ruling is none)
 
 pub data BallotIndexes { deadline: store.Due }
 
@@ -54,4 +54,41 @@ pub fn Ballot.check_vote(self, ranking: [Int], now: Moment) {
   }
 
   if not @is_complete(ranking) { fail calls.invalid("Rank every figure exactly once.") }
+}
+
+// ## Outcomes that were saved without a ruling
+
+pub Outcome is store.Row {
+  version = 2
+
+  fn upgrade(take was: OutcomeV1) -> Outcome {
+    ruling = was.tally.map(totals => ruling_as_first_shown(totals))
+    Outcome { closed_at: was.closed_at, seal: was.seal, tally: was.tally, ruling }
+  }
+}
+
+data OutcomeV1 { closed_at: Moment, seal: Seal, tally: Tally? } where (tally?.voters else 3) >= 3
+pub OutcomeV1 is store.Row
+
+// This is a record of how those were judged, so it must never change. That's why it shares no code
+// with counting.stet, which may.
+fn ruling_as_first_shown(tally: Tally) -> Ruling {
+  claim result.follows_gap(tally)
+
+  totals = tally.place_totals
+  best = totals.min() else return Ruling { verdict: :clear, marks: [] }
+  marks = List.filled_by(totals.size, version => {
+    is_close = i128(totals[version]) - best < max(tally.gap_total, 1)
+    if is_close and totals.find(best) != version { Mark.too_close } else { Mark.unmarked }
+  })
+
+  verdict: Verdict = if totals.find_last(best) != totals.find(best) {
+    :tied
+  } else if marks.has(:too_close) {
+    :too_close
+  } else {
+    :clear
+  }
+
+  Ruling { verdict, marks }
 }

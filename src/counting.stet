@@ -150,6 +150,47 @@ pub fn Tally.judge(self, lead_total: Int) -> Verdict {
   if lead_total == 0 { :tied } else if lead_total < @gap_total { :too_close } else { :clear }
 }
 
+// What the standings say of first place's lead over a version.
+pub type Mark = unmarked | too_close
+
+// What a count was called. It has a mark for each version, in the lead's order.
+pub data Ruling { verdict: Verdict, marks: List<Mark> }
+
+pub fn Tally.rule_by_gap(self) -> Ruling {
+  require @place_totals.size >= 2
+  claim result.follows_gap(self)
+
+  decision = @decide()
+  best = @place_totals[decision.winner]
+  marks = List.filled_by(@place_totals.size, version => {
+    is_close = version != decision.winner and @judge(@place_totals[version] - best) is not :clear
+    if is_close { Mark.too_close } else { Mark.unmarked }
+  })
+
+  Ruling { verdict: decision.verdict, marks }
+}
+
+// If several tie for first, this is the earliest of them.
+pub spec fn Tally.is_first(self, version: Int) -> Bool {
+  0 <= version < @place_totals.size and every other, total in @place_totals {
+    @place_totals[version] < total or (@place_totals[version] == total and version <= other)
+  }
+}
+
+pub spec fn Ruling.follows_gap(self, totals: Tally) -> Bool {
+  @marks.size == totals.place_totals.size and every first, best in totals.place_totals {
+    if totals.is_first(first) {
+      (@verdict is :tied)
+          == (any rival, total in totals.place_totals { rival != first and total == best })
+        and (@verdict is :tied | :too_close) == @marks.has(:too_close)
+        and every rival, total in totals.place_totals {
+          (@marks[rival] is :too_close)
+            == (rival != first and total - best < max(totals.gap_total, 1))
+        }
+    }
+  }
+}
+
 // Returns the positions of the two lowest totals.
 fn best_two(totals: [Int]) -> (Size, Size) {
   require totals.size >= 2

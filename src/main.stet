@@ -33,9 +33,9 @@ claim never uses private_rows.read_as except [
 claim never uses teller.close except [closing.close, closing.close_if_due]
 claim never uses closing.close except [closing.add_routes]
 
-// A ballot is judged once, as it closes. If a query could judge one, the next release could change
-// its result.
-claim never uses counting.Tally.judge except [teller.close]
+// A ballot is judged as it closes, and the store checks that. If a query could judge one, the next
+// release could change its result.
+claim never uses counting.Tally.judge except [teller.close, state.State.invariants]
 
 fn main() {
   system.private_file_modes()  // so that this machine's other users can't read what it saves

@@ -3,12 +3,12 @@ import server/backend { User }
 import ../share/design { Settings }
 import ./access
 import ./ballot { Outcome }
-import ./counting { Tally, Verdict, twin_gap }
+import ./counting { Mark, Verdict, twin_gap }
 import ./seal { Seal }
 import ./state { State }
 
-// Versions that tie share a place. `is_close` says that the winner's lead over it can't be seen.
-pub data Standing { place: Int, label: Text, settings: Settings, place_total: Int, is_close: Bool }
+// Versions that tie share a place.
+pub data Standing { place: Int, label: Text, settings: Settings, place_total: Int, mark: Mark }
 
 // The standings start with the winner. Divide a total by `voters` for its average.
 pub data Count {
@@ -66,14 +66,18 @@ export query report(user: User, db: State, number: Int) -> Report? {
   }
 }
 
+// This only arranges what closing saved.
 pub fn count_of(outcome: Outcome) -> Count? {
   require if outcome.tally is some(tally) { tally.place_totals.size == outcome.seal.versions.size }
+  require if outcome.ruling is some(ruling) { ruling.marks.size == outcome.seal.versions.size }
   claim (result is none) == (outcome.tally is none)
   claim if result is some(count) and outcome.tally is some(tally) {
     count.voters == tally.voters and count.gap_total == tally.gap_total
   }
 
-  // Each version is listed once, with its own label, settings and total.
+  claim result?.verdict == outcome.ruling?.verdict
+
+  // Each version is listed once, with its own label, settings, total and mark.
   claim if result is some(count) and outcome.tally is some(tally) {
     count.standings.size == outcome.seal.versions.size
       and every i, version in outcome.seal.versions {
@@ -81,18 +85,23 @@ pub fn count_of(outcome: Outcome) -> Count? {
           it.label == version.label
             and it.settings == version.settings
             and tally.place_totals.get(i) == it.place_total
+            and outcome.ruling?.marks.get(i) == it.mark
         }
       }
   }
 
   claim if result is some(count) { count.is_in_order() }
   claim if result is some(count) { count.has_right_places() }
-  claim if result is some(count) { count.has_right_verdict() }
-  claim if result is some(count) { count.marks_close_rivals() }
 
-  totals = try outcome.tally
-  decision = totals.decide()
-  best = totals.place_totals[decision.winner]
+  // Every ruling that's saved follows the gap.
+  claim if result is some(count)
+      and outcome.tally is some(tally)
+      and outcome.ruling is some(ruling)
+      and ruling.follows_gap(tally) {
+    count.has_right_verdict() and count.marks_close_rivals()
+  }
+
+  (totals, ruled) = (try outcome.tally, try outcome.ruling)
   var standings = List<Standing>()
   for i, version in outcome.seal.versions {
     place_total = totals.place_totals[i]
@@ -101,7 +110,7 @@ pub fn count_of(outcome: Outcome) -> Count? {
       label: version.label,
       settings: version.settings,
       place_total,
-      is_close: i != decision.winner and totals.judge(place_total - best) is not :clear,
+      mark: ruled.marks[i],
     })
   }
 
@@ -110,17 +119,15 @@ pub fn count_of(outcome: Outcome) -> Count? {
     it.place == 1 + unsorted.count(rival => rival.place_total < it.place_total)
   }
 
+  // The sort is stable, so in a tie the earliest comes first, as it does in the ruling.
   standings.sort_by(standing => standing.place_total)
-
-  // The sort is stable, so the winner comes first even in a tie.
-  prove standings[0] == unsorted[decision.winner]
 
   Count {
     voters: totals.voters,
     standings,
-    lead_total: decision.lead_total,
+    lead_total: standings[1].place_total - standings[0].place_total,
     gap_total: totals.gap_total,
-    verdict: decision.verdict,
+    verdict: ruled.verdict,
   }
 }
 
@@ -146,7 +153,8 @@ spec fn Count.has_right_verdict(self) -> Bool {
 
 spec fn Count.marks_close_rivals(self) -> Bool {
   every i, it in @standings {
-    it.is_close == (i > 0 and it.place_total - @standings[0].place_total < max(@gap_total, 1))
+    (it.mark is :too_close)
+      == (i > 0 and it.place_total - @standings[0].place_total < max(@gap_total, 1))
   }
 }
 

@@ -7,6 +7,7 @@ import ../share/design { Version }
 import ../share/plan { first_plan }
 import ./account { joined, signed_in }
 import ./closing
+import ./counting { Tally }
 import ./main { play }
 import ./opening { open_ballot, plan_with }
 import ./people { id_of, lead }
@@ -17,8 +18,11 @@ import ./ballots
 fn standings_from(place_totals: List<Int>, gap_total: Int) -> Text {
   seal = Seal { versions: first_plan().versions, twin: 0, seed: "seed" }
   tally = Tally { voters: 5, place_totals, gap_total }
-  count = count_of(Outcome { closed_at: Moment.epoch(), seal, tally }) else never
-  count.standings.map(it => "{it.place} {it.label}{if it.is_close { "?" } else { "" }}").join(", ")
+  count = count_of(Outcome { closed_at: Moment.epoch(), seal, tally, ruling: tally.rule_by_gap() })
+    else never
+  count.standings
+    .map(it => "{it.place} {it.label}{if it.mark is :too_close { "?" } else { "" }}")
+    .join(", ")
 }
 
 test standings_from {

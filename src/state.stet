@@ -127,7 +127,7 @@ pub State is saved_state.Stored {
     proved require unsealed
 
     counted = checks.keeps_rule(
-      "a result's totals are those of the saved rankings",
+      "a result's totals, verdict and marks are those of the saved rankings",
       is_true_to_rankings(before, after, private_rows.read_as),
     )
     proved require counted
@@ -226,5 +226,6 @@ fn is_true_to_rankings(before: State, after: State, read_as: fn(Str) -> Reader) 
     })
 
     totals == counting.tally(rankings, outcome.seal.versions.size, outcome.seal.twin)
+      and outcome.ruling == totals.rule_by_gap()
   })
 }

@@ -1,7 +1,7 @@
 // These tests break each rule on purpose. The mutations never do, so nothing else would notice if a
 // rule were weakened or removed.
 import ../share/plan { first_plan }
-import ./counting { Tally }
+import ./counting { Ruling, Tally }
 
 const now = Moment.epoch() + 24h
 
@@ -32,9 +32,16 @@ fn close(
   twin: Size = 0,
   closed_at: Moment = now,
   tally: Tally? = none,
+  ruling: Ruling? = none,
 ) {
   var closed = db.ballots.get(number) else never
-  closed.outcome = ballot.Outcome { closed_at, seal: seal_with(twin), tally }
+  closed.outcome = ballot.Outcome {
+    closed_at,
+    seal: seal_with(twin),
+    tally,
+    ruling: tally.map(it => ruling else it.rule_by_gap()),
+  }
+
   db.ballots.put(number, closed)
 }
 
@@ -142,8 +149,8 @@ test "a result has the sealed versions, and every voter" {
 }
 
 // In their own shuffles, the three ranked C*BA, AC*B and CA*B, where the star is A's duplicate.
-test "a result's totals are those of the saved rankings" {
-  rule = "a result's totals are those of the saved rankings"
+test "a result's totals, verdict and marks are those of the saved rankings" {
+  rule = "a result's totals, verdict and marks are those of the saved rankings"
   honest = Tally { voters: 3, place_totals: [6, 8, 4], gap_total: 2 }
   expect broken_by("lena", :lead, db => close(edit db, 4, tally: honest)) is none
 
@@ -153,4 +160,12 @@ test "a result's totals are those of the saved rankings" {
     Tally { ..honest, gap_total: 3 },
   )
   expect broken_by("lena", :lead, db => close(edit db, 4, tally: rigged)) == rule
+
+  // C's lead over A equals the gap.
+  for ruling in [
+    Ruling { verdict: :too_close, marks: [:unmarked, :unmarked, :unmarked] },
+    Ruling { verdict: :clear, marks: [:too_close, :unmarked, :unmarked] },
+  ] {
+    expect broken_by("lena", :lead, db => close(edit db, 4, tally: honest, ruling: ruling)) == rule
+  }
 }

@@ -34,8 +34,8 @@ pub fn figures(db: State, user: User, number: Int) -> List<Face> {
   faces
 }
 
-// Counts the rankings, and saves only their totals with the ballot. So no query ever has to read
-// another member's ranking.
+// Counts the rankings, and saves only their totals and the ruling with the ballot. So no query ever
+// has to read another member's ranking, or to judge anything.
 pub fn close(edit db: State, number: Int, closed_at: Moment) {
   // The number is written out, so that lowering the quorum breaks this.
   claim db.ballots.row(number)?.outcome is some(outcome)
@@ -56,6 +56,7 @@ pub fn close(edit db: State, number: Int, closed_at: Moment) {
     none
   }
 
-  ballot.outcome = Outcome { closed_at, seal, tally: totals }
+  ruling = totals.map(it => it.rule_by_gap())
+  ballot.outcome = Outcome { closed_at, seal, tally: totals, ruling }
   db.ballots.put(number, ballot)
 }

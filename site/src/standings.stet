@@ -24,7 +24,7 @@ fn Row.new(standing: Standing) -> Row {
     width: standing.settings.width,
     spacing: standing.settings.spacing,
     total: standing.place_total,
-    is_close: standing.is_close,
+    is_close: standing.mark is :too_close,
   }
 }
 
