@@ -12,7 +12,13 @@ pub data Ballot {
   opened_at: Moment,
   deadline: Moment?,
   outcome: Outcome? = none,
+
+  // A ballot from before there were rolls has none, and keeps the rules that it was opened under.
+  roll: List<Voter>? = none,
 }
+
+// Someone on a roll, as they were at opening.
+pub data Voter { id: Text, name: Text, was_invited: Bool }
 
 // Closing breaks the seal. There's no tally or ruling if too few voted.
 pub data Outcome { closed_at: Moment, seal: Seal, tally: Tally?, ruling: Ruling? }

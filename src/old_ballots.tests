@@ -1,7 +1,7 @@
 // Ballots from before there were rolls. The journal was saved in a scene by that program, at commit
 // 77e95e2. Lena is a lead, and Ann, Bo, Cy, Di and Ed are members.
 import gzip
-import test_tabs
+import test_tabs { css }
 import server/scenarios { kill, start, wait }
 import ./account { joined, signed_in }
 import ./closing
@@ -41,7 +41,7 @@ test "a ballot that had closed reads as it did" with scenarios, test_tabs {
 test "a ballot that was open takes a newcomer's vote, and three agreeing voters win it"
     with scenarios, test_tabs {
   play_on_old_data(() => {
-    _ = joined("eve")
+    expect joined("eve").open_tab("/ballots/3").count(css("#roll")) == 0
     vote("eve", 3, "A*B")
     signed_in("lena").send(Server.closing.close(3))
     expect result_of(3) == "A wins | 1.00 | 0.00 | A 1.00 | B 2.00"

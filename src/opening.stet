@@ -7,6 +7,7 @@ import ../share/plan { Plan }
 import ./access
 import ./ballot { Ballot }
 import ./roles { Role }
+import ./rolls
 import ./seal { Seal }
 import ./state { State, seal_owner }
 
@@ -65,6 +66,7 @@ Opening is backend.Change {
       db.ballots.row(result) is some(opened)
         and opened.question == @seen.value.question
         and opened.deadline == @deadline
+        and opened.roll == rolls.draw_up(old db, (old tx).members.list().items)
     }
 
     draft = access.draft(db, user, @draft_id)
@@ -80,6 +82,7 @@ Opening is backend.Change {
       figure_count: draft.versions.size + 1,
       opened_at: tx.now,
       deadline: @deadline,
+      roll: rolls.draw_up(db, tx.members.list().items),
     })
 
     // allow(slow-guard): there are at most six versions.

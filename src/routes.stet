@@ -10,6 +10,7 @@ import ./opening
 import ./people
 import ./reset
 import ./results
+import ./rolls
 import ./state { database }
 import ./voting
 
@@ -30,6 +31,7 @@ pub fn add(edit router: backend.Router) {
   people.add_routes(edit router)
   reset.add_routes(edit router)
   results.add_routes(edit router)
+  rolls.add_routes(edit router)
   voting.add_routes(edit router)
   backend.add_sign_out(edit router, database)
   router.background(() => account_mail.send_links(database))

@@ -9,6 +9,7 @@ import ./ballots { Summary }
 import ./counting { Proof }
 import ./drafts
 import ./results { Report }
+import ./rolls { Listing }
 import ./seal { Seal }
 import ./state { State }
 import ./voting
@@ -30,6 +31,7 @@ data Answers {
   list: Answer<List<Summary>>,
   summary: Answer<Summary>,
   report: Answer<Report?>,
+  roll: Answer<List<Listing>?>,
   my_ranking: Answer<List<Int>>,
   figures: Answer<List<Face>>,
 }
@@ -39,6 +41,7 @@ fn ask_everything(user: User, db: State, number: Int) -> Answers fails nothing {
     list: answer(() => ballots.list(user, db)),
     summary: answer(() => ballots.summary(user, db, number)),
     report: answer(() => results.report(user, db, number)),
+    roll: answer(() => rolls.of_ballot(user, db, number)),
     my_ranking: answer(() => voting.my_ranking(user, db, number)),
     figures: answer(() => voting.figures(user, db, number)),
   }

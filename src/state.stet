@@ -77,6 +77,9 @@ pub State is saved_state.Stored {
     )
     proved require opening
 
+    enrolling = tx.keeps_rule("a ballot is opened with a roll", is_opened_with_roll(before, after))
+    proved require enrolling
+
     fixed = tx.keeps_rule(
       "all that can happen to a ballot is that it closes, once",
       only_closes(before, after),
@@ -150,6 +153,11 @@ fn is_opened_by_lead(before: State, after: State, tx: Tx) -> Bool {
     it => it.lead_id,
     id => id == tx.user_id and tx.role >= Role.lead.rank(),
   )
+}
+
+// Otherwise it would be held under the old rules.
+fn is_opened_with_roll(before: State, after: State) -> Bool {
+  after.ballots.all_new_values(before.ballots, it => it.roll is not none, has_roll => has_roll)
 }
 
 fn only_closes(before: State, after: State) -> Bool {

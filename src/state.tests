@@ -1,6 +1,7 @@
 // These tests break each rule on purpose. The mutations never do, so nothing else would notice if a
 // rule were weakened or removed.
 import ../share/plan { first_plan }
+import ./ballot { Voter }
 import ./counting { Ruling, Tally }
 
 const now = Moment.epoch() + 24h
@@ -12,8 +13,11 @@ fn ballot_by(lead_id: Str, deadline: Moment? = none) -> Ballot {
     figure_count: 4,
     opened_at: Moment.epoch(),
     deadline,
+    roll: roll_of(["ann", "bo", "cy", "di"]),
   }
 }
+
+fn roll_of(ids: [Str]) -> List<Voter> { ids.map(id => Voter { id, name: id, was_invited: false }) }
 
 fn seal_with(twin: Size) -> Seal { Seal { versions: first_plan().versions, twin, seed: "seed" } }
 
@@ -93,6 +97,12 @@ test "only a lead opens a ballot, in their own name" {
   expect broken_by("ann", db => open(edit db, 9, ballot_by("ann"))) == rule
 }
 
+test "a ballot is opened with a roll" {
+  unlisted = Ballot { ..ballot_by("lena"), roll: none }
+  expect broken_by("lena", :lead, db => open(edit db, 9, unlisted))
+    == "a ballot is opened with a roll"
+}
+
 test "a ballot has a seal, and one more figure than that has versions" {
   rule = "a ballot has a seal, and one more figure than that has versions"
   expect broken_by("lena", :lead, db => db.ballots.put(9, ballot_by("lena"))) == rule
@@ -111,6 +121,9 @@ test "all that can happen to a ballot is that it closes, once" {
   expect broken_by("lena", :admin, db => close(edit db, 3, closed_at: now + 1h)) == rule
   expect broken_by("lena", :admin, db => db.seals.put(1, Private(seal_owner, seal_with(1)))) == rule
   expect broken_by("lena", :admin, db => db.seals.put(1, Private("lena", seal_with(0)))) == rule
+
+  packed = Ballot { ..ballot_by("lena"), roll: roll_of(["ann", "bo", "cy", "di", "ed"]) }
+  expect broken_by("lena", :admin, db => db.ballots.put(1, packed)) == rule
 }
 
 test "only its member can cast or change a ranking" {

@@ -8,10 +8,12 @@ import ../../src/ballots { Summary }
 import ../../src/closing
 import ../../src/drafts
 import ../../src/results
+import ../../src/rolls
 import ../../src/voting
 import ./ballot_paper { BallotPaper }
 import ./layout { Shell }
 import ./result { BallotResult }
+import ./roll { RollList }
 
 view BallotScreen(number: Int) at "/ballots/{number}" in Shell {
   live me = await Server.account.me()
@@ -19,6 +21,7 @@ view BallotScreen(number: Int) at "/ballots/{number}" in Shell {
   live figures = await Server.voting.figures(number)
   live saved = await Server.voting.my_ranking(number)
   live report = await Server.results.report(number)
+  live roll = await Server.rolls.of_ballot(number)
 
   <title>"Ballot No. {number}"</title>
   <header tabindex="-1">
@@ -41,6 +44,17 @@ view BallotScreen(number: Int) at "/ballots/{number}" in Shell {
     <BallotResult question={@ballot.question} report={report}/>
   } else {
     <BallotPaper key={number} ballot={@ballot} figures={@figures} saved={@saved}/>
+  }
+  if @roll is some(roll) {
+    <section id="roll">
+      <hgroup>
+        <h2>"The roll"</h2>
+        <p>
+          "Everyone who was a member or was invited when this ballot opened, by the name that they had then. It doesn't say who voted."
+        </p>
+      </hgroup>
+      <RollList roll={roll}/>
+    </section>
   }
 }
 
