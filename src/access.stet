@@ -53,6 +53,17 @@ pub fn may_close(user: User, saved: Ballot) -> Bool {
 
 // ## Rankings
 
+pub fn is_admitted(user: User, saved: Ballot) -> Bool { saved.admits(user.id) }
+
+pub fn ballot_to_vote_in(db: State, user: User, number: Int) -> Ballot {
+  saved = find_ballot(db, number)
+  if not is_admitted(user, saved) {
+    fail calls.forbidden("You aren't on this ballot's roll, which was fixed when it opened.")
+  }
+
+  saved
+}
+
 // It's empty if they haven't voted.
 pub fn own_ranking(db: State, user: User, number: Int) -> List<Int> {
   stored = db.rankings.get((number, user.id)) else return []

@@ -37,6 +37,15 @@ pub fn Ballot.is_open(self, now: Moment) -> Bool {
   if @deadline is some(deadline) { now < deadline } else { true }
 }
 
+pub fn Ballot.admits(self, member_id: Str) -> Bool {
+  claim result
+    == (if @roll is some(voters) {
+      any it in voters { it.id == member_id }
+    })
+
+  if @roll is some(voters) { voters.any(it => it.id == member_id) } else { true }
+}
+
 pub fn Ballot.is_complete(self, ranking: [Int]) -> Bool {
   if ranking.size != @figure_count { return false }
   for figure in 1..=ranking.size {

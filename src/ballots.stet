@@ -13,6 +13,7 @@ pub data Summary {
   deadline: Moment?,
   closed_at: Moment?,
   may_close: Bool,
+  is_admitted: Bool,
   turnout: Int,
   has_voted: Bool,
   count: Count?,
@@ -26,6 +27,7 @@ spec fn Summary.is_true_to(self, db: State, user: User) -> Bool {
     and @deadline == saved.deadline
     and @closed_at == saved.outcome?.closed_at
     and @may_close == (saved.outcome is none and access.may_close(user, saved))
+    and @is_admitted == saved.admits(user.id)
     and @turnout == db.rankings.count_in(:under(@number))
     and @has_voted == (db.ranking_of(@number, user.id).size > 0)
     and if saved.outcome is some(outcome) { @count == count_of(outcome) } else { @count is none }
@@ -51,6 +53,7 @@ export query summary(user: User, db: State, number: Int) -> Summary {
     deadline: saved.deadline,
     closed_at: saved.outcome?.closed_at,
     may_close: saved.outcome is none and access.may_close(user, saved),
+    is_admitted: access.is_admitted(user, saved),
     turnout: access.turnout(db, number),
     has_voted: not access.own_ranking(db, user, number).is_empty(),
     count: if saved.outcome is some(outcome) { count_of(outcome) } else { none },

@@ -13,9 +13,9 @@ import ./voting
 
 test "a phone shows all of each average place" with scenarios, test_tabs {
   play(() => {
-    lena = lead("lena")
+    (lena, voters) = (lead("lena"), ["ann", "bo", "cy"].map(name => joined(name)))
     _ = open_ballot(lena)
-    for name in ["ann", "bo", "cy"] { vote_sharply(joined(name), [10, 22, 0]) }
+    for voter in voters { vote_sharply(voter, [10, 22, 0]) }
     lena.send(Server.closing.close(1))
 
     tab = lena.open_tab("/ballots/1")
@@ -37,11 +37,11 @@ test "nothing spills out of its box on any screen, with the longest text that's 
     longest.question.words = "mmmmmmmmmo ".repeat(5)
     for i, edit version in longest.versions { version.label = "{"W".repeat(39)}{i}" }
 
-    admin = signed_in("admin")
+    (admin, voters) = (signed_in("admin"), ["ann", "bo", "cy"].map(name => joined(name)))
     _ = admin.send(Server.account.rename(Edit.of("Admin", "W".repeat(100))))
     (_, _, id) =
       (open_ballot(admin, longest), open_ballot(admin, longest), save_draft(admin, longest))
-    for name in ["ann", "bo", "cy"] { vote_sharply(joined(name), [0, 1, 2, 3, 4, 5]) }
+    for voter in voters { vote_sharply(voter, [0, 1, 2, 3, 4, 5]) }
     admin.send(Server.closing.close(1))
     admin.send(Server.voting.cast(2, [1, 2, 3, 4, 5, 6, 7], calls.Seen.of(List<Int>())))
 

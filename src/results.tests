@@ -59,13 +59,13 @@ fn measures(tab: BrowserTab) -> List<Text> { tab.texts(css("#verdict .amount b")
 
 test "sharp eyes give a clear winner, from each member's last ranking" with scenarios, test_tabs {
   play(() => {
-    (lena, ann) = (lead("lena"), joined("ann"))
+    (lena, ann, bo, cy) = (lead("lena"), joined("ann"), joined("bo"), joined("cy"))
     tab = ann.open_tab("/ballots/{open_ballot(lena)}")
     vote_sharply(ann, [0, 22, 10])
     vote_sharply(ann, [10, 22, 0])
     vote_sharply(lena, [22, 10, 0])
-    vote_sharply(joined("bo"), [10, 0, 22])
-    vote_sharply(joined("cy"), [10, 22, 0])
+    vote_sharply(bo, [10, 0, 22])
+    vote_sharply(cy, [10, 22, 0])
     lena.send(Server.voting.cast(open_ballot(lena), [1, 2, 3, 4], calls.Seen.of(List<Int>())))
     expect lena.send(Server.results.report(1)) is none
 
@@ -136,10 +136,10 @@ test "a lead that's smaller than the twins' gap is too close to see" with scenar
 test "a tie for first is too close to see, even if the twins were never apart"
     with scenarios, test_tabs {
   play(() => {
-    lena = lead("lena")
+    (lena, voters) = (lead("lena"), ["ann", "bo", "cy", "di"].map(name => joined(name)))
     _ = open_ballot(lena)
-    for name in ["ann", "bo"] { vote_sharply(joined(name), [22, 10, 0]) }
-    for name in ["cy", "di"] { vote_sharply(joined(name), [10, 22, 0]) }
+    for voter in voters[..2] { vote_sharply(voter, [22, 10, 0]) }
+    for voter in voters[2..] { vote_sharply(voter, [10, 22, 0]) }
     lena.send(Server.closing.close(1))
     tab = lena.open_tab("/ballots/1")
     expect tab.texts(css("#verdict h2")) == ["Too close to see"]
@@ -173,10 +173,10 @@ test "two rankings aren't counted, but each member sees their own figures unmask
 
 test "a ranking that races the closing is either counted or refused" with scenarios {
   play(() => {
-    lena = lead("lena")
-    _ = open_ballot(lena)
-    for name in ["ann", "bo", "cy"] { joined(name).send(casting([1, 2, 3, 4])) }
+    (lena, voters) = (lead("lena"), ["ann", "bo", "cy"].map(name => joined(name)))
     racers = [joined("di"), copy lena, joined("ed")]
+    _ = open_ballot(lena)
+    for voter in voters { voter.send(casting([1, 2, 3, 4])) }
     simulate(only: [], () => {
       replies = tasks.map_index(
         3,
@@ -200,9 +200,9 @@ test "a second ballot, on six widths and spacings of the e" with scenarios, test
       settings: Settings { width: 80 + 8 * i, spacing: 10 * i - 20 },
     })
 
-    lena = lead("lena")
+    (lena, voters) = (lead("lena"), ["ann", "bo", "cy"].map(name => joined(name)))
     expect (open_ballot(lena), open_ballot(lena, wanted)) == (1, 2)
-    for member in [joined("ann"), joined("bo"), joined("cy")] {
+    for member in voters {
       widths = member.send(Server.voting.figures(2)).map(it => it.set("e").width / it.scale)
       expect Set.of(widths) == Set.of([404, 460, 516, 572, 628, 684])
       widest_first = [1, 2, 3, 4, 5, 6, 7].sorted_by(figure => -widths[figure - 1])

@@ -1,13 +1,18 @@
-import calls { Edit }
+import calls { Edit, Seen }
+import tasks
 import test_tabs { BrowserTab, css }
-import server/scenarios { anonymous, checkpoint, kill, start }
+import server/scenarios { anonymous, checkpoint, kill, start, wait }
+import ../share/plan { first_plan }
 import ./account { joined, mailed_code, signed_in }
+import ./ballots
 import ./closing
+import ./drafts { save_draft }
 import ./main { play }
 import ./opening { open_ballot }
-import ./people { id_of, lead }
+import ./people { id_of, invited, lead }
 import ./reset
-import ./voting { casting }
+import ./results { vote_sharply }
+import ./voting { casting, turnout }
 
 fn roll_in(tab: BrowserTab) -> Text { tab.texts(css("#roll li")).join(", ") }
 
@@ -45,6 +50,88 @@ test "a roll reads as it did at opening, whatever happens next" with scenarios, 
     tab = signed_in("Eve").open_tab("/ballots/1")
     expect roll_in(tab) == at_opening and not tab.received_text().contains("@example.com")
     expect roll_of(open_ballot(lena)) == "Admin, Bo, Cy, Di, Eve, Lena, Zoe"
+  })
+}
+
+test "only those on the roll can cast, even without the page" with scenarios {
+  play(() => {
+    open_and_change_members()
+    for name in ["Cy", "Ann"] { signed_in(name).send(casting([1, 2, 3, 4])) }
+    for name in ["Di", "Eve"] {
+      expect signed_in(name).send(casting([1, 2, 3, 4])) fails e and e.kind is :forbidden
+    }
+
+    expect turnout(signed_in("Eve")) == 2
+  })
+}
+
+test "someone who isn't on the roll is told so, and can look, and read the result"
+    with scenarios, test_tabs {
+  play(() => {
+    open_and_change_members()
+    tab = signed_in(each("Di", "Eve")).open_tab("/")
+    expect tab.texts(css("#open .badge")) == ["You aren't on its roll"]
+    tab.click("How far should the o overshoot?")
+    expect tab.has_text(
+      css("#onlooker"),
+      "can't vote in this ballot, because you aren't on its roll",
+    )
+    expect tab.count(css(".plate")) == 4 and tab.count(css(".place, .slip")) == 0
+
+    for name in ["Ann", "Bo", "Cy", "Lena"] { vote_sharply(signed_in(name), [10, 22, 0]) }
+    signed_in("Lena").send(Server.closing.close(1))
+    wait(15s)
+    expect tab.is_visible("House wins")
+  })
+}
+
+test "someone who is disabled later stays on the roll, and their ranking counts"
+    with scenarios, test_tabs {
+  play(() => {
+    open_and_change_members()
+    admin = signed_in("admin")
+    for name in ["Ann", "Bo", "Cy", "Lena"] { signed_in(name).send(casting([1, 2, 3, 4])) }
+    admin.send(Server.people.set_disabled(id_of(admin, "Ann"), true))
+    admin.send(Server.closing.close(1))
+    expect admin.send(Server.ballots.summary(1)).count?.voters == 4
+    expect roll_of(1) == "Admin, Ann, Bo, Cy (invited), Lena"
+  })
+}
+
+test "a place on the roll survives a second invitation, but not a deleted one" with scenarios {
+  play(() => {
+    admin = signed_in("admin")
+    for name in ["ann", "bo"] {
+      admin.send(Server.people.invite(name, "{name}@example.com", :member))
+    }
+
+    _ = open_ballot(admin)
+    wait(1h)
+    admin.send(Server.people.withdraw(id_of(admin, "bo")))
+    joined("ann").send(casting([1, 2, 3, 4]))
+    expect joined("bo").send(casting([1, 2, 3, 4])) fails e and e.kind is :forbidden
+    expect admin.send(Server.rolls.of_ballot(1))?.size == 3
+  })
+}
+
+test "someone who is enabled just as a ballot opens can vote exactly if the roll names them"
+    with scenarios {
+  play(() => {
+    (admin, lena, (_, di)) = (signed_in("admin"), lead("Lena"), invited("Di"))
+    admin.send(Server.people.set_disabled(di, true))
+    opening = Server.opening.open(save_draft(lena, first_plan()), Seen.of(first_plan()), none)
+    enabling = Server.people.set_disabled(di, false)
+    simulate(only: [], () => {
+      _ = tasks.map_index(2, i => if i == 0 {
+        lena.post_call(opening)
+      } else {
+        admin.post_call(enabling)
+      })
+
+      is_named = (lena.send(Server.rolls.of_ballot(1)) else never).any(it => it.name == "Di")
+      expect signed_in("Di").post_call(casting([1, 2, 3, 4])).status()
+        == (if is_named { 200 } else { 403 })
+    })
   })
 }
 

@@ -19,8 +19,8 @@ test "nobody can tell how a member has voted, not even a lead who is an admin" w
   can_close = each(false, true)
   two_worlds.run(play, worlds => {
     (admin, ann) = (signed_in("admin"), joined("ann"))
-    _ = open_ballot(admin)
     others: List<TestClient> = if can_close { [admin] } else { [joined("bo"), lead("max")] }
+    _ = open_ballot(admin)
     for other in others { other.send(casting([2, 1, 3, 4])) }
     _ = worlds.secretly_either(
       owner: ann,

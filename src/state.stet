@@ -123,6 +123,10 @@ pub State is saved_state.Stored {
     )
     proved require complete
 
+    admitted =
+      checks.keeps_rule("nobody outside a ballot's roll votes in it", are_admitted(before, after))
+    proved require admitted
+
     unsealed = checks.keeps_rule(
       "a result has the sealed versions, and every voter",
       is_true_to_seal(before, after),
@@ -196,6 +200,12 @@ fn are_own_rankings(before: State, after: State, tx: Tx) -> Bool {
 fn are_cast_in_time(before: State, after: State, tx: Tx) -> Bool {
   after.rankings.all_changes(before.rankings, (key, _, _) => {
     after.ballots.get(key.0) is some(voted_in) and voted_in.is_open(tx.now)
+  })
+}
+
+fn are_admitted(before: State, after: State) -> Bool {
+  after.rankings.all_changes(before.rankings, (key, _, _) => {
+    after.ballots.get(key.0) is some(voted_in) and voted_in.admits(key.1)
   })
 }
 

@@ -138,6 +138,12 @@ test "nobody votes after closing" {
   expect broken_by("bo", db => vote(edit db, each(2, 3), "bo")) == rule
 }
 
+test "nobody outside a ballot's roll votes in it" {
+  rule = "nobody outside a ballot's roll votes in it"
+  expect broken_by("di", db => vote(edit db, 1, "di")) is none
+  expect broken_by("ed", :admin, db => vote(edit db, 1, "ed")) == rule
+}
+
 test "a ranking places every figure once" {
   rule = "a ranking places every figure once"
   expect broken_by("bo", db => vote(edit db, 1, "bo", [1, 1, 2, 3])) == rule

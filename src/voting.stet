@@ -30,9 +30,10 @@ export mutation cast(
   ranking: List<Int>,
   replaces: Seen<List<Int>>,
 ) {
-  // Every valid ranking is accepted, and saved just as it was sent.
+  // Every valid ranking from someone on the roll is accepted, and saved just as it was sent.
   claim succeeds
     == ((old db).ballots.row(number) is some(saved)
+      and saved.admits(user.id)
       and saved.check_vote(ranking, old tx.now) succeeds
       and replaces.value == (old db).ranking_of(number, user.id))
   claim if succeeds {
@@ -41,7 +42,7 @@ export mutation cast(
 
   claim db.rankings.differs_only_at(old db.rankings, (number, user.id))
 
-  access.find_ballot(db, number).check_vote(ranking, tx.now)
+  access.ballot_to_vote_in(db, user, number).check_vote(ranking, tx.now)
   replaces.check_unchanged(
     access.own_ranking(db, user, number),
     message: "You've changed your ballot somewhere else. Press again to replace it with this one.",

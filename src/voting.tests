@@ -23,9 +23,9 @@ pub fn turnout(member: TestClient) -> Int { member.send(Server.ballots.summary(1
 test "everyone gets the same versions and twins, in their own order, which survives a restart"
     with scenarios {
   play(() => {
-    _ = open_ballot(lead("lena"))
     names = ["ann", "bo", "cy", "di", "ed"]
-    orders = names.map(name => overshoots(joined(name)))
+    (voters, _) = (names.map(name => joined(name)), open_ballot(lead("lena")))
+    orders = voters.map(voter => overshoots(voter))
     expect orders[0].size == 4 and Set.of(orders[0]) == Set.of([0, 10, 22])
     expect orders.all(it => it.sorted() == orders[0].sorted()) and Set.of(orders).size > 1
 
@@ -59,7 +59,7 @@ test "no outline or width in a reply is the same for two figures" with scenarios
 
 test "a second ranking replaces the first, unless it was made without seeing it" with scenarios {
   play(() => {
-    (_, ann) = (open_ballot(lead("lena")), joined("ann"))
+    (ann, _) = (joined("ann"), open_ballot(lead("lena")))
     ann.send(casting([1, 2, 3, 4]))
     ann.send(casting([4, 3, 2, 1], replaces: [1, 2, 3, 4]))
     expect ann.send(casting([2, 1, 3, 4], replaces: [1, 2, 3, 4])) fails e
@@ -70,7 +70,7 @@ test "a second ranking replaces the first, unless it was made without seeing it"
 
 test "a ranking has to place every figure once" with scenarios {
   play(() => {
-    (_, ann) = (open_ballot(lead("lena")), joined("ann"))
+    (ann, _) = (joined("ann"), open_ballot(lead("lena")))
     spoiled: List<List<Int>> = [
       [],
       [1, 2, 3],
@@ -111,8 +111,8 @@ test "a ranking can be changed until the deadline" with scenarios {
 
 test "three members who each vote twice at once leave three rankings" with scenarios {
   play(() => {
-    _ = open_ballot(lead("lena"))
     voters = ["ann", "bo", "cy"].map(name => joined(name))
+    _ = open_ballot(lead("lena"))
     simulate(only: [], () => {
       replies = tasks.map_index(6, i => voters[i % 3].post_call(casting([1, 2, 3, 4])))
       expect replies.count(reply => reply.status() == 200) == 3 and turnout(voters[0]) == 3
@@ -122,7 +122,7 @@ test "three members who each vote twice at once leave three rankings" with scena
 
 test "a ranking is saved once, even if the server crashes or its disk fails" with scenarios {
   play(() => {
-    (_, ann) = (open_ballot(lead("lena")), joined("ann"))
+    (ann, _) = (joined("ann"), open_ballot(lead("lena")))
     same_call = ann.with_header("idempotency-key", "first-vote")
     _ = simulate(() => same_call.post_call(casting([3, 1, 2, 4])))
     same_call.send(casting([3, 1, 2, 4]))
@@ -167,7 +167,7 @@ test "each plate draws its own figure at every size, and no label reaches the br
 
 test "a member ranks the figures, casts, and changes their mind later" with scenarios, test_tabs {
   play(() => {
-    (_, ann) = (open_ballot(lead("lena")), joined("ann"))
+    (ann, _) = (joined("ann"), open_ballot(lead("lena")))
     tab = ann.open_tab("/")
     expect tab.is_visible("Needs your vote")
     tab.click("How far should the o overshoot?")
@@ -216,7 +216,7 @@ test "someone else's vote doesn't disturb a half-made ranking, nor does a bad ne
 test "a member is warned before replacing a ranking from their other device"
     with scenarios, test_tabs {
   play(() => {
-    (_, ann) = (open_ballot(lead("lena")), joined("ann"))
+    (ann, _) = (joined("ann"), open_ballot(lead("lena")))
     tab = ann.open_tab("/ballots/1")
     rank(tab, [4, 3, 2, 1])
     ann.send(casting([1, 2, 3, 4]))

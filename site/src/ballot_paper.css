@@ -6,5 +6,5 @@
 .place[aria-pressed=true] { background: var(--foreground); color: var(--background) }
 
 @media (min-width: 56rem) {
-  .paper { grid-template-columns: minmax(0, 1fr) 19rem }
+  .with-slip { grid-template-columns: minmax(0, 1fr) 19rem }
 }

@@ -55,12 +55,18 @@ pub view BallotPaper(ballot: Summary, figures: List<Face>, saved: List<Int>) {
     if @unsaved.value.ranking == sent { @unsaved.set(Unsaved {}) }
   }
 
-  <div class="paper">
+  <div class="paper" class.with-slip={ballot.is_admitted}>
     <div class="stack">
-      <p class="instructions">
-        "Look at the " <b>{ballot.question.letter.name}</b>
-        " at display and text sizes, and rank all {figures.size} figures, best first. Two of them are identical. The numbering is yours alone, so your Fig. 1 may not be anyone else's."
-      </p>
+      if ballot.is_admitted {
+        <p class="instructions">
+          "Look at the " <b>{ballot.question.letter.name}</b>
+          " at display and text sizes, and rank all {figures.size} figures, best first. Two of them are identical. The numbering is yours alone, so your Fig. 1 may not be anyone else's."
+        </p>
+      } else {
+        <p class="alert" id="onlooker">
+          "You can't vote in this ballot, because you aren't on its roll, which was fixed when it opened. You can look at the figures, and read the result once it closes."
+        </p>
+      }
       <div class="row">
         <div class="segmented" role="group" aria-label="Display word">
           for i, choice in @words key i {
@@ -81,20 +87,24 @@ pub view BallotPaper(ballot: Summary, figures: List<Face>, saved: List<Int>) {
             words={@words}
             is_reversed={@is_reversed}
           >
-            <PlaceButton figure={i + 1} ranking={@ranking} on.toggle={toggle(i + 1)}/>
+            if ballot.is_admitted {
+              <PlaceButton figure={i + 1} ranking={@ranking} on.toggle={toggle(i + 1)}/>
+            }
           </ProofPlate>
         }
       </div>
     </div>
-    <RankingSlip
-      figures={figures}
-      word={@word}
-      ranking={@ranking}
-      saved={saved}
-      is_casting={@is_casting}
-      on.change={change(value)}
-      on.cast={await cast()}
-    />
+    if ballot.is_admitted {
+      <RankingSlip
+        figures={figures}
+        word={@word}
+        ranking={@ranking}
+        saved={saved}
+        is_casting={@is_casting}
+        on.change={change(value)}
+        on.cast={await cast()}
+      />
+    }
   </div>
 }
 

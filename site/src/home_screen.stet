@@ -80,8 +80,10 @@ view OpenEntry(ballot: Summary) {
     }
     if ballot.has_voted {
       <span class="badge success">"You've voted"</span>
-    } else {
+    } else if ballot.is_admitted {
       <span class="badge warning">"Needs your vote"</span>
+    } else {
+      <span class="badge">"You aren't on its roll"</span>
     }
   </Entry>
 }

@@ -9,7 +9,9 @@ view PeopleScreen() at "/people" in Shell {
   <title>"People"</title>
   <hgroup>
     <h1>"People"</h1>
-    <p>"Everyone here votes. A lead also prepares ballots, and an admin also keeps this list."</p>
+    <p>
+      "Everyone here votes in the ballots that open after they're invited. A lead also prepares ballots, and an admin also keeps this list."
+    </p>
   </hgroup>
   <div class="columns">
     <section class="wide">
