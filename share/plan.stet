@@ -8,7 +8,7 @@ pub const min_versions = 2
 pub const max_versions = 6
 
 // With fewer rankings than this, a voter could work out the others' from the totals.
-pub const quorum = 3
+pub const quorum = 4
 
 pub type Title = Text
   where not it.is_blank() and it.char_count() <= 100, "Enter a question of up to 100 characters."

@@ -1,9 +1,11 @@
 // A ballot as it's saved. Its secrets are in other tables until it closes.
 import calls
 import server/store
-import ../share/plan { Question, quorum }
+import ../share/plan { Question }
 import ./counting { Mark, Ruling, Tally, Verdict }
 import ./seal { Seal }
+
+const old_quorum = 3
 
 pub data Ballot {
   lead_id: Text,
@@ -22,7 +24,7 @@ pub data Voter { id: Text, name: Text, was_invited: Bool }
 
 // Closing breaks the seal. There's no tally or ruling if too few voted.
 pub data Outcome { closed_at: Moment, seal: Seal, tally: Tally?, ruling: Ruling? }
-  where (tally?.voters else quorum) >= quorum and (tally is none) == (ruling is none)
+  where (tally?.voters else old_quorum) >= old_quorum and (tally is none) == (ruling is none)
 
 pub data BallotIndexes { deadline: store.Due }
 
@@ -35,6 +37,11 @@ pub BallotIndexes is store.Indexes<Int, Ballot> {
 pub fn Ballot.is_open(self, now: Moment) -> Bool {
   if @outcome is not none { return false }
   if @deadline is some(deadline) { now < deadline } else { true }
+}
+
+// The fewest rankings that are counted.
+pub fn Ballot.quorum(self) -> Int {
+  if @roll is none { old_quorum } else { plan.quorum }
 }
 
 pub fn Ballot.admits(self, member_id: Str) -> Bool {

@@ -15,6 +15,7 @@ pub data Summary {
   may_close: Bool,
   is_admitted: Bool,
   turnout: Int,
+  quorum: Int,
   has_voted: Bool,
   count: Count?,
 }
@@ -29,6 +30,7 @@ spec fn Summary.is_true_to(self, db: State, user: User) -> Bool {
     and @may_close == (saved.outcome is none and access.may_close(user, saved))
     and @is_admitted == saved.admits(user.id)
     and @turnout == db.rankings.count_in(:under(@number))
+    and @quorum == saved.quorum()
     and @has_voted == (db.ranking_of(@number, user.id).size > 0)
     and if saved.outcome is some(outcome) { @count == count_of(outcome) } else { @count is none }
 }
@@ -55,6 +57,7 @@ export query summary(user: User, db: State, number: Int) -> Summary {
     may_close: saved.outcome is none and access.may_close(user, saved),
     is_admitted: access.is_admitted(user, saved),
     turnout: access.turnout(db, number),
+    quorum: saved.quorum(),
     has_voted: not access.own_ranking(db, user, number).is_empty(),
     count: if saved.outcome is some(outcome) { count_of(outcome) } else { none },
   }

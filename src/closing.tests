@@ -26,10 +26,15 @@ test "only its lead or an admin can close a ballot, and then nobody votes"
 
 test "a lead is warned before closing with too few rankings" with scenarios, test_tabs {
   play(() => {
-    lena = lead("lena")
-    tab = lena.open_tab("/ballots/{open_ballot(lena)}")
+    (lena, voters) = (lead("lena"), ["ann", "bo", "cy"].map(name => joined(name)))
+    _ = open_ballot(lena)
+    for voter in voters[..each(0, 3)] { voter.send(casting([1, 2, 3, 4])) }
+    tab = lena.open_tab("/ballots/1")
     tab.click("Close the ballot…")
-    expect tab.has_text(css("dialog"), "there will be no result")
+    expect tab.has_text(
+      css("dialog"),
+      "Fewer than 4 members have voted, so there will be no result",
+    )
     tab.click("Keep it open")
     expect lena.send(Server.ballots.summary(1)).closed_at is none
     tab.click("Close the ballot…")

@@ -4,7 +4,6 @@ import gzip
 import test_tabs { css }
 import server/scenarios { kill, start, wait }
 import ./account { joined, signed_in }
-import ./closing
 import ./main { play_on }
 import ./verdicts { result_in, vote }
 
@@ -31,6 +30,9 @@ test "a ballot that had closed reads as it did" with scenarios, test_tabs {
         "No result",
       ]
 
+      expect signed_in("ed")
+        .open_tab("/ballots/12")
+        .has_text(css("#verdict"), "Fewer than 3 members")
       kill()
       start([])
     }
@@ -43,7 +45,10 @@ test "a ballot that was open takes a newcomer's vote, and three agreeing voters 
   play_on_old_data(() => {
     expect joined("eve").open_tab("/ballots/3").count(css("#roll")) == 0
     vote("eve", 3, "A*B")
-    signed_in("lena").send(Server.closing.close(3))
+    tab = signed_in("lena").open_tab("/ballots/3")
+    tab.click("Close the ballot…")
+    expect tab.is_visible("Voting ends, and everyone sees the labels and the result.")
+    tab.click("Close it")
     expect result_of(3) == "A wins | 1.00 | 0.00 | A 1.00 | B 2.00"
   })
 }

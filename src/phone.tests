@@ -13,7 +13,7 @@ import ./voting
 
 test "a phone shows all of each average place" with scenarios, test_tabs {
   play(() => {
-    (lena, voters) = (lead("lena"), ["ann", "bo", "cy"].map(name => joined(name)))
+    (lena, voters) = (lead("lena"), ["ann", "bo", "cy", "di"].map(name => joined(name)))
     _ = open_ballot(lena)
     for voter in voters { vote_sharply(voter, [10, 22, 0]) }
     lena.send(Server.closing.close(1))
@@ -37,7 +37,7 @@ test "nothing spills out of its box on any screen, with the longest text that's 
     longest.question.words = "mmmmmmmmmo ".repeat(5)
     for i, edit version in longest.versions { version.label = "{"W".repeat(39)}{i}" }
 
-    (admin, voters) = (signed_in("admin"), ["ann", "bo", "cy"].map(name => joined(name)))
+    (admin, voters) = (signed_in("admin"), ["ann", "bo", "cy", "di"].map(name => joined(name)))
     _ = admin.send(Server.account.rename(Edit.of("Admin", "W".repeat(100))))
     (_, _, id) =
       (open_ballot(admin, longest), open_ballot(admin, longest), save_draft(admin, longest))

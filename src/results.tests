@@ -107,17 +107,17 @@ fn twin_and_others(member: TestClient) -> (Int, Int, Int) {
 // Nobody can know which twin is counted, so the expected places come from the unmasked figures.
 test "a lead that's smaller than the twins' gap is too close to see" with scenarios, test_tabs {
   play(() => {
-    (lena, ann, bo) = (lead("lena"), joined("ann"), joined("bo"))
+    (lena, voters) = (lead("lena"), ["ann", "bo", "cy", "di"].map(name => joined(name)))
     _ = open_ballot(lena)
     (twin, a, b) = twin_and_others(lena)
     vote_by_eye(lena, [twin, a, b, twin])
-    vote_by_eye(ann, [a, b, twin, twin])
-    vote_by_eye(bo, [b, a, twin, twin])
+    for voter in voters[..2] { vote_by_eye(voter, [a, b, twin, twin]) }
+    for voter in voters[2..] { vote_by_eye(voter, [b, a, twin, twin]) }
     lena.send(Server.closing.close(1))
 
     tab = lena.open_tab("/ballots/1")
     expect tab.texts(css("#verdict h2")) == ["Too close to see"]
-      and measures(tab) == ["0.33", "0.67"]
+      and measures(tab) == ["0.20", "0.40"]
     expect tab.has_text(
       css("#verdict"),
       "{label_of(a)} came first, but its lead over {label_of(b)} is smaller",
@@ -128,8 +128,8 @@ test "a lead that's smaller than the twins' gap is too close to see" with scenar
     is_top_twin_counted =
       tab.texts(css(".tags")).any(it => it.contains("1st") and it.contains("counted"))
     expect tab.texts(css(".average")).join(" ")
-      == (if is_top_twin_counted { "1.67 2.00 2.33" } else { "1.33 1.67 3.00" })
-    expect (tab.attribute(css("tr:last-child .band"), "style") else "").contains("width: 33.33")
+      == (if is_top_twin_counted { "1.60 1.80 2.60" } else { "1.40 1.60 3.00" })
+    expect (tab.attribute(css("tr:last-child .band"), "style") else "").contains("width: 20%")
   })
 }
 
@@ -173,8 +173,8 @@ test "two rankings aren't counted, but each member sees their own figures unmask
 
 test "a ranking that races the closing is either counted or refused" with scenarios {
   play(() => {
-    (lena, voters) = (lead("lena"), ["ann", "bo", "cy"].map(name => joined(name)))
-    racers = [joined("di"), copy lena, joined("ed")]
+    (lena, voters) = (lead("lena"), ["ann", "bo", "cy", "di"].map(name => joined(name)))
+    racers = [joined("flo"), copy lena, joined("ed")]
     _ = open_ballot(lena)
     for voter in voters { voter.send(casting([1, 2, 3, 4])) }
     simulate(only: [], () => {
@@ -185,7 +185,7 @@ test "a ranking that races the closing is either counted or refused" with scenar
         ),
       )
       late_voters = replies.count(reply => reply.status() == 200) - 1
-      expect lena.send(Server.results.report(1))?.count?.voters == 3 + late_voters
+      expect lena.send(Server.results.report(1))?.count?.voters == 4 + late_voters
     })
   })
 }
@@ -200,7 +200,7 @@ test "a second ballot, on six widths and spacings of the e" with scenarios, test
       settings: Settings { width: 80 + 8 * i, spacing: 10 * i - 20 },
     })
 
-    (lena, voters) = (lead("lena"), ["ann", "bo", "cy"].map(name => joined(name)))
+    (lena, voters) = (lead("lena"), ["ann", "bo", "cy", "di"].map(name => joined(name)))
     expect (open_ballot(lena), open_ballot(lena, wanted)) == (1, 2)
     for member in voters {
       widths = member.send(Server.voting.figures(2)).map(it => it.set("e").width / it.scale)

@@ -12,14 +12,19 @@ import ./opening { open_ballot }
 import ./people { lead }
 import ./voting { casting, overshoots }
 
-// The outsiders try every write, including closing, which is meant to tell the totals of three
+// The outsiders try every write, including closing, which is meant to tell the totals of four
 // rankings. So either they can close the ballot, or there are enough of them for a count.
 test "nobody can tell how a member has voted, not even a lead who is an admin" with scenarios {
   set_time_limit(5m)
   can_close = each(false, true)
   two_worlds.run(play, worlds => {
     (admin, ann) = (signed_in("admin"), joined("ann"))
-    others: List<TestClient> = if can_close { [admin] } else { [joined("bo"), lead("max")] }
+    others: List<TestClient> = if can_close {
+      [admin]
+    } else {
+      [joined("bo"), joined("cy"), lead("max")]
+    }
+
     _ = open_ballot(admin)
     for other in others { other.send(casting([2, 1, 3, 4])) }
     _ = worlds.secretly_either(
@@ -52,9 +57,9 @@ test "nobody can tell which members have voted" with scenarios {
 test "a result doesn't tell who ranked what" with scenarios {
   set_time_limit(5m)
   two_worlds.run(play, worlds => {
-    (lena, ann, bo) = (lead("lena"), joined("ann"), joined("bo"))
+    (lena, ann, bo, cy) = (lead("lena"), joined("ann"), joined("bo"), joined("cy"))
     _ = open_ballot(lena)
-    lena.send(casting([1, 2, 3, 4]))
+    for other in [lena, cy] { other.send(casting([1, 2, 3, 4])) }
     (anns, bos) = (flattest_first(ann), flattest_first(bo))
     _ = worlds.secretly_either(
       owner: ann,

@@ -3,7 +3,7 @@ import server/members
 import server/private_rows { Private, Reader }
 import server/saved_state { Tx }
 import server/store
-import ../share/plan { Plan, quorum }
+import ../share/plan { Plan }
 import ./ballot { Ballot, BallotIndexes }
 import ./counting
 import ./roles { Role }
@@ -184,10 +184,11 @@ fn is_closed_by_right(before: State, after: State, tx: Tx) -> Bool {
 
 fn is_true_to_seal(before: State, after: State) -> Bool {
   after.ballots.all_changes(before.ballots, (number, _, new_ballot) => {
-    outcome = new_ballot?.outcome else return true
+    closed = new_ballot else return true
+    outcome = closed.outcome else return true
     turnout = after.rankings.count_under(number)
     after.seals.get(number) == Private(seal_owner, outcome.seal)
-      and (if outcome.tally is some(tally) { tally.voters == turnout } else { turnout < quorum })
+      and outcome.tally?.voters == (if turnout >= closed.quorum() { some(turnout) } else { none })
   })
 }
 

@@ -2,7 +2,7 @@
 // rule were weakened or removed.
 import ../share/plan { first_plan }
 import ./ballot { Voter }
-import ./counting { Ruling, Tally }
+import ./counting { Ruling, Tally, ranked }
 
 const now = Moment.epoch() + 24h
 
@@ -49,8 +49,12 @@ fn close(
   db.ballots.put(number, closed)
 }
 
-// Lena has a draft and four ballots. Ann has voted in the first, the second's deadline is now, the
-// third has closed, and the fourth has enough rankings to count.
+fn figures_for(member_id: Str, letters: Str) -> List<Int> {
+  ranked(letters).map(it => (seal_with(0).shuffle(member_id).find(it) else never) + 1)
+}
+
+// Lena has a draft and five ballots. Ann has voted in the first, the second's deadline is now, the
+// third has closed, the fourth has enough rankings to count, and the fifth is one short.
 fn sample_state() -> State {
   var sample = State {}
   sample.drafts.insert("draft", Private("lena", first_plan()))
@@ -63,6 +67,12 @@ fn sample_state() -> State {
   vote(edit sample, 4, "ann")
   vote(edit sample, 4, "bo")
   vote(edit sample, 4, "cy", [4, 2, 3, 1])
+  vote(edit sample, 4, "di", figures_for("di", "CB*A"))
+  open(edit sample, 5, ballot_by("lena"))
+  for member_id in ["ann", "bo", "cy"] {
+    vote(edit sample, 5, member_id, figures_for(member_id, "A*BC"))
+  }
+
   sample
 }
 
@@ -165,22 +175,24 @@ test "a result has the sealed versions, and every voter" {
 
   stuffed = Tally { voters: 3, place_totals: [3, 6, 9], gap_total: 0 }
   expect broken_by("lena", :lead, db => close(edit db, 1, tally: stuffed)) == rule
+  expect broken_by("lena", :lead, db => close(edit db, 5, tally: stuffed)) == rule
+  expect broken_by("lena", :lead, db => close(edit db, 5)) is none
 }
 
-// In their own shuffles, the three ranked C*BA, AC*B and CA*B, where the star is A's duplicate.
+// In their own shuffles, the four ranked C*BA, AC*B, CA*B and CB*A, where the star is A's
+// duplicate.
 test "a result's totals, verdict and marks are those of the saved rankings" {
   rule = "a result's totals, verdict and marks are those of the saved rankings"
-  honest = Tally { voters: 3, place_totals: [6, 8, 4], gap_total: 2 }
+  honest = Tally { voters: 4, place_totals: [9, 10, 5], gap_total: 2 }
   expect broken_by("lena", :lead, db => close(edit db, 4, tally: honest)) is none
 
   rigged = each(
-    Tally { ..honest, place_totals: [4, 8, 6] },
-    Tally { ..honest, place_totals: [6, 8] },
+    Tally { ..honest, place_totals: [5, 10, 9] },
+    Tally { ..honest, place_totals: [9, 10] },
     Tally { ..honest, gap_total: 3 },
   )
   expect broken_by("lena", :lead, db => close(edit db, 4, tally: rigged)) == rule
 
-  // C's lead over A equals the gap.
   for ruling in [
     Ruling { verdict: :too_close, marks: [:unmarked, :unmarked, :unmarked] },
     Ruling { verdict: :clear, marks: [:too_close, :unmarked, :unmarked] },

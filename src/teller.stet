@@ -4,7 +4,6 @@
 import server/backend { User }
 import server/private_rows
 import ../share/face { Face }
-import ../share/plan { quorum }
 import ./access
 import ./ballot { Outcome }
 import ./counting { tally }
@@ -37,9 +36,11 @@ pub fn figures(db: State, user: User, number: Int) -> List<Face> {
 // Counts the rankings, and saves only their totals and the ruling with the ballot. So no query ever
 // has to read another member's ranking, or to judge anything.
 pub fn close(edit db: State, number: Int, closed_at: Moment) {
-  // The number is written out, so that lowering the quorum breaks this.
-  claim db.ballots.row(number)?.outcome is some(outcome)
-    and (outcome.tally is none) == (db.rankings.count_under(number) < 3)
+  // The numbers are written out, so that lowering a quorum breaks this.
+  claim db.ballots.row(number) is some(closed)
+    and closed.outcome is some(outcome)
+    and (outcome.tally is none)
+      == (db.rankings.count_under(number) < if closed.roll is none { 3 } else { 4 })
 
   var ballot = db.ballots.get(number) else panic("the caller has found this ballot")
   stored = db.seals.get(number) else panic("a ballot is opened with its seal")
@@ -50,7 +51,7 @@ pub fn close(edit db: State, number: Int, closed_at: Moment) {
     seal.unshuffle(row.owner, ranking)
   })
 
-  totals = if rankings.size >= quorum {
+  totals = if rankings.size >= ballot.quorum() {
     some(tally(rankings, seal.versions.size, seal.twin))
   } else {
     none

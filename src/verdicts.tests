@@ -70,3 +70,12 @@ test "a lead that equals the gap wins, and that's saved where no release can rej
     expect on_disk("ballots", number).at("outcome").at("ruling").at("verdict").as_text() == "clear"
   })
 }
+
+test "three voters get no result and no totals" with scenarios, test_tabs {
+  play(() => {
+    number = held(times(3, "A*B"))
+    tab = signed_in("lena").open_tab("/ballots/{number}")
+    expect result_in(tab) == "No result" and tab.has_text(css("#verdict"), "Fewer than 4 members")
+    expect on_disk("ballots", number).at("outcome").at("tally").json() == "null"
+  })
+}

@@ -2,7 +2,6 @@
 import locale
 import router
 import widgets/dialog
-import ../../share/plan { quorum }
 import ../../src/account
 import ../../src/ballots { Summary }
 import ../../src/closing
@@ -41,7 +40,7 @@ view BallotScreen(number: Int) at "/ballots/{number}" in Shell {
     }
   </header>
   if @report is some(report) {
-    <BallotResult question={@ballot.question} report={report}/>
+    <BallotResult question={@ballot.question} quorum={@ballot.quorum} report={report}/>
   } else {
     <BallotPaper key={number} ballot={@ballot} figures={@figures} saved={@saved}/>
   }
@@ -74,9 +73,9 @@ view Heading(ballot: Summary) {
 }
 
 fn ask_to_close(ballot: Summary) {
-  is_too_early = ballot.turnout < quorum
+  is_too_early = ballot.turnout < ballot.quorum
   detail: Text = if is_too_early {
-    "Fewer than {quorum} members have voted, so there will be no result: it would give their rankings away."
+    "Fewer than {ballot.quorum} members have voted, so there will be no result: it would give their rankings away."
   } else {
     "Voting ends, and everyone sees the labels and the result."
   }

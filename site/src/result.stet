@@ -1,14 +1,14 @@
 // A closed ballot's result.
 import locale
 import ../../share/design { Letter }
-import ../../share/plan { Question, quorum }
+import ../../share/plan { Question }
 import ../../src/results { Count, Report }
 import ./construction { Construction }
 import ./standings { Standings }
 import ./unmasked { UnmaskedFigures }
 import ./wording { average }
 
-pub view BallotResult(question: Question, report: Report) {
+pub view BallotResult(question: Question, quorum: Int, report: Report) {
   if report.count is some(count) {
     <Verdict count={count} letter={question.letter} twin_label={report.twin_label}/>
     <Standings count={count}/>
