@@ -17,7 +17,7 @@ import ./closing
 test "each route keeps users apart" with scenarios {
   set_time_limit(5m)
   access_test.run(play, set_up_users, [
-    :shared("/_calls/reset/* /_calls/ballots/* /_calls/results/* /_calls/rolls/of_ballot"),
+    :shared("/_calls/reset/* /_calls/ballots/* /_calls/results/* /_calls/rolls/*"),
     :shared_input("/_calls/voting/* /_calls/drafts/start_from", "number"),
   ])
 }

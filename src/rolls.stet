@@ -6,7 +6,7 @@ import server/members { Member }
 import ./access
 import ./account
 import ./ballot { Voter }
-import ./state { State }
+import ./state { State, database }
 
 // The roll of a ballot that opened now. It's saved in this order, so that it always reads the same.
 pub fn draw_up(db: State, everyone: [Member]) -> List<Voter> {
@@ -44,4 +44,10 @@ export query of_ballot(_user: User, db: State, number: Int) -> List<Listing>? {
   }
 
   listings(try access.find_ballot(db, number).roll)
+}
+
+// For a lead who is about to open a ballot.
+export query upcoming(user: User) -> List<Listing> {
+  access.check_is_lead(user)
+  listings(draw_up(database.state(), database.members().list().items))
 }

@@ -6,7 +6,7 @@ import ../share/plan { first_plan }
 import ./account { joined, mailed_code, signed_in }
 import ./ballots
 import ./closing
-import ./drafts { save_draft }
+import ./drafts { new_bench, save_draft }
 import ./main { play }
 import ./opening { open_ballot }
 import ./people { id_of, invited, lead }
@@ -161,5 +161,33 @@ test "all of 120 people who are invited are on a roll, unless they're disabled"
     tab = admin.open_tab("/ballots/{open_ballot(admin)}")
     expect tab.texts(css("#roll li"))
       == [Text("Admin")] + List.filled_by(120, i => "Guest {i + 1} (invited)")
+  })
+}
+
+test "a lead sees the roll before opening, and is warned while it has fewer than four"
+    with scenarios, test_tabs {
+  play(() => {
+    (tab, admin, (_, bo)) = (new_bench(), signed_in("admin"), invited("Bo"))
+    tab.click("Save and open…")
+    expect roll_in(tab) == "Admin, Bo, lena" and tab.has_text(css("#roll"), "has 3 people")
+    expect tab.has_text(css("dialog .warning"), "A result needs 4 voters")
+
+    admin.send(Server.people.invite("Cy", "cy@example.com", :member))
+    wait(15s)
+    expect roll_in(tab) == "Admin, Bo, Cy (invited), lena" and tab.count(css(".warning")) == 0
+    admin.send(Server.people.set_disabled(bo, true))
+    wait(15s)
+    expect roll_in(tab) == "Admin, Cy (invited), lena" and tab.count(css("dialog .warning")) == 1
+
+    tab.click("Open the ballot")
+    expect tab.address() == "/ballots/1" and roll_in(tab) == "Admin, Cy (invited), lena"
+  })
+}
+
+test "only a lead sees a roll before it's fixed, and a visitor sees none" with scenarios {
+  play(() => {
+    (ann, _) = (joined("ann"), open_ballot(lead("lena")))
+    expect ann.send(Server.rolls.upcoming()) fails e and e.kind is :forbidden
+    expect anonymous().send(Server.rolls.of_ballot(1)) fails e and e.kind is :signed_out
   })
 }

@@ -13,12 +13,14 @@ import ../../share/plan {
   Plan, Question, free_label, max_versions, min_versions, split_words, usual_words,
 }
 import ../../src/drafts
+import ../../src/rolls
 import ./layout { Field, Shell }
 import ./open_dialog { OpenDialog }
 import ./version_editor { VersionEditor }
 
 view DraftScreen(id: Text) at "/drafts/{id}" in Shell {
   live saved = await Server.drafts.one(id)
+  live roll = await Server.rolls.upcoming()
   live decision = calls.deciding_on(@saved)
   var draft = Draft.of(@saved)
   var wants_to_open = false
@@ -81,7 +83,7 @@ view DraftScreen(id: Text) at "/drafts/{id}" in Shell {
     </footer>
   </form>
   if @is_opening {
-    <OpenDialog id={id} seen={@decision.seen} on.close={@is_opening = false}/>
+    <OpenDialog id={id} seen={@decision.seen} roll={@roll} on.close={@is_opening = false}/>
   }
 }
 

@@ -2,11 +2,13 @@
 import calls { Seen }
 import router
 import widgets/dialog
-import ../../share/plan { Plan }
+import ../../share/plan { Plan, quorum }
 import ../../src/opening
+import ../../src/rolls { Listing }
 import ./layout { Field }
+import ./roll { RollList }
 
-pub view OpenDialog(id: Text, seen: Seen<Plan>, on.close) {
+pub view OpenDialog(id: Text, seen: Seen<Plan>, roll: List<Listing>, on.close) {
   live version_count = seen.value.versions.size
 
   <dialog.Dialog aria-label="Open this ballot?" on.close={on.close()}>
@@ -23,6 +25,18 @@ pub view OpenDialog(id: Text, seen: Seen<Plan>, on.close) {
       <p>
         "After this nothing can be changed, and you'll be as blind as they are until it closes."
       </p>
+      <div id="roll">
+        <p>
+          <b>"The roll has {roll.size.with_noun("person", "people")}."</b>
+          " Nobody who is invited or enabled later can vote."
+        </p>
+        <div class="names"><RollList roll={roll}/></div>
+      </div>
+      if roll.size < quorum {
+        <p class="alert warning" role="status">
+          "A result needs {quorum} voters, so with this roll there can't be one. An admin can invite more people before you open it."
+        </p>
+      }
       <div>
         <Field label="Deadline" name="deadline" type="datetime-local"/>
         <small class="muted">"Optional. You can close the ballot yourself at any time."</small>
