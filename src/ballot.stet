@@ -2,7 +2,8 @@
 import calls
 import server/store
 import ../share/plan { Question }
-import ./counting { Mark, Ruling, Tally, Verdict }
+import ./counting { Mark, Proof, Ruling, Tally, Verdict }
+import ./guessing
 import ./seal { Seal }
 
 const old_quorum = 3
@@ -42,6 +43,10 @@ pub fn Ballot.is_open(self, now: Moment) -> Bool {
 // The fewest rankings that are counted.
 pub fn Ballot.quorum(self) -> Int {
   if @roll is none { old_quorum } else { plan.quorum }
+}
+
+pub fn Ballot.rule(self, totals: Tally, rankings: [List<Proof>]) -> Ruling {
+  if @roll is none { totals.rule_by_gap() } else { guessing.rule(totals, rankings) }
 }
 
 pub fn Ballot.admits(self, member_id: Str) -> Bool {
@@ -95,7 +100,7 @@ pub OutcomeV1 is store.Row
 // This is a record of how those were judged, so it must never change. That's why it shares no code
 // with counting.stet, which may.
 fn ruling_as_first_shown(tally: Tally) -> Ruling {
-  claim result.follows_gap(tally)
+  claim result.follows_gap(tally) and result.ignores_guessing()
 
   totals = tally.place_totals
   best = totals.min() else return Ruling { verdict: :clear, marks: [] }

@@ -30,7 +30,7 @@ pub fn tally(rankings: [List<Proof>], version_count: Size, twin: Int) -> Tally {
 }
 
 // A version's place among the versions, where the best is 1.
-fn place(ranking: [Proof], version: Int) -> Int {
+pub fn place(ranking: [Proof], version: Int) -> Int {
   claim result == 1 + rivals_above(ranking, version)
 
   spec above = ranked_above(ranking, :version(version))
@@ -108,7 +108,7 @@ pub proof fn gap_is_how_far_the_twins_disagree(
   claim place(swapped, twin) - place(ranking, twin) == middle.size
 }
 
-pub type Verdict = clear | too_close | tied
+pub type Verdict = clear | too_close | tied | could_be_luck
 
 // If several tie for first, `winner` is the earliest of them and the lead is 0.
 pub data Decision { winner: Size, lead_total: Int, verdict: Verdict }
@@ -129,6 +129,7 @@ pub fn Tally.decide(self) -> Decision {
   }
 
   claim every earlier in 0..result.winner { totals[earlier] > totals[result.winner] }
+  claim result.verdict is not :could_be_luck
   claim (result.verdict is :tied) == (result.lead_total == 0)
   claim (result.verdict is :too_close) == (0 < result.lead_total < @gap_total)
 
@@ -151,14 +152,16 @@ pub fn Tally.judge(self, lead_total: Int) -> Verdict {
 }
 
 // What the standings say of first place's lead over a version.
-pub type Mark = unmarked | too_close
+pub type Mark = unmarked | too_close | could_be_luck
 
-// What a count was called. It has a mark for each version, in the lead's order.
-pub data Ruling { verdict: Verdict, marks: List<Mark> }
+// What a count was called. It has a mark for each version, in the lead's order. `needed` is how
+// many voters had to prefer first place to each rival, if it had to beat guessing. How many did is
+// never saved.
+pub data Ruling { verdict: Verdict, marks: List<Mark>, needed: Int? = none }
 
 pub fn Tally.rule_by_gap(self) -> Ruling {
   require @place_totals.size >= 2
-  claim result.follows_gap(self)
+  claim result.follows_gap(self) and result.ignores_guessing()
 
   decision = @decide()
   best = @place_totals[decision.winner]
@@ -189,6 +192,10 @@ pub spec fn Ruling.follows_gap(self, totals: Tally) -> Bool {
         }
     }
   }
+}
+
+pub spec fn Ruling.ignores_guessing(self) -> Bool {
+  @verdict is not :could_be_luck and not @marks.has(:could_be_luck) and @needed is none
 }
 
 // Returns the positions of the two lowest totals.

@@ -15,6 +15,7 @@ import server/saved_state
 import ./access
 import ./closing
 import ./counting
+import ./guessing
 import ./people
 import ./routes
 import ./secrecy  // so that its claims are proved
@@ -36,6 +37,7 @@ claim never uses closing.close except [closing.add_routes]
 // A ballot is judged as it closes, and the store checks that. If a query could judge one, the next
 // release could change its result.
 claim never uses counting.Tally.judge except [teller.close, state.State.invariants]
+claim never uses guessing.beats_guessing except [teller.close, state.State.invariants]
 
 fn main() {
   system.private_file_modes()  // so that this machine's other users can't read what it saves

@@ -50,5 +50,6 @@ test "a ballot that was open takes a newcomer's vote, and three agreeing voters 
     expect tab.is_visible("Voting ends, and everyone sees the labels and the result.")
     tab.click("Close it")
     expect result_of(3) == "A wins | 1.00 | 0.00 | A 1.00 | B 2.00"
+    expect not tab.screen().contains("guessing")
   })
 }

@@ -42,6 +42,7 @@ test "nothing spills out of its box on any screen, with the longest text that's 
     (_, _, id) =
       (open_ballot(admin, longest), open_ballot(admin, longest), save_draft(admin, longest))
     for voter in voters { vote_sharply(voter, [0, 1, 2, 3, 4, 5]) }
+    vote_sharply(admin, each([0, 1, 2, 3, 4, 5], [5, 4, 3, 2, 1, 0]))
     admin.send(Server.closing.close(1))
     admin.send(Server.voting.cast(2, [1, 2, 3, 4, 5, 6, 7], calls.Seen.of(List<Int>())))
 

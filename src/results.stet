@@ -10,13 +10,15 @@ import ./state { State }
 // Versions that tie share a place.
 pub data Standing { place: Int, label: Text, settings: Settings, place_total: Int, mark: Mark }
 
-// The standings start with the winner. Divide a total by `voters` for its average.
+// The standings start with the winner. Divide a total by `voters` for its average. `needed` is how
+// many had to prefer it to each rival, unless the ballot is from before there were rolls.
 pub data Count {
   voters: Int,
   standings: List<Standing>,
   lead_total: Int,
   gap_total: Int,
   verdict: Verdict,
+  needed: Int?,
 }
 
 pub type Appearance = only | counted_twin | duplicate
@@ -75,7 +77,7 @@ pub fn count_of(outcome: Outcome) -> Count? {
     count.voters == tally.voters and count.gap_total == tally.gap_total
   }
 
-  claim result?.verdict == outcome.ruling?.verdict
+  claim result?.verdict == outcome.ruling?.verdict and result?.needed == outcome.ruling?.needed
 
   // Each version is listed once, with its own label, settings, total and mark.
   claim if result is some(count) and outcome.tally is some(tally) {
@@ -128,6 +130,7 @@ pub fn count_of(outcome: Outcome) -> Count? {
     lead_total: standings[1].place_total - standings[0].place_total,
     gap_total: totals.gap_total,
     verdict: ruled.verdict,
+    needed: ruled.needed,
   }
 }
 
@@ -148,7 +151,7 @@ spec fn Count.has_right_verdict(self) -> Bool {
   @standings.size >= 2
     and @lead_total == @standings[1].place_total - @standings[0].place_total
     and (@verdict is :tied) == (@lead_total == 0)
-    and (@verdict is :clear) == (@lead_total > 0 and @lead_total >= @gap_total)
+    and (@verdict is :clear | :could_be_luck) == (@lead_total > 0 and @lead_total >= @gap_total)
 }
 
 spec fn Count.marks_close_rivals(self) -> Bool {

@@ -60,12 +60,13 @@ fn measures(tab: BrowserTab) -> List<Text> { tab.texts(css("#verdict .amount b")
 test "sharp eyes give a clear winner, from each member's last ranking" with scenarios, test_tabs {
   play(() => {
     (lena, ann, bo, cy) = (lead("lena"), joined("ann"), joined("bo"), joined("cy"))
+    others = List.filled_by(6, i => joined("voter{i}"))
     tab = ann.open_tab("/ballots/{open_ballot(lena)}")
     vote_sharply(ann, [0, 22, 10])
     vote_sharply(ann, [10, 22, 0])
     vote_sharply(lena, [22, 10, 0])
     vote_sharply(bo, [10, 0, 22])
-    vote_sharply(cy, [10, 22, 0])
+    for voter in others + [cy] { vote_sharply(voter, [10, 22, 0]) }
     lena.send(Server.voting.cast(open_ballot(lena), [1, 2, 3, 4], calls.Seen.of(List<Int>())))
     expect lena.send(Server.results.report(1)) is none
 
@@ -73,14 +74,14 @@ test "sharp eyes give a clear winner, from each member's last ranking" with scen
     admin.send(Server.people.set_disabled(id_of(admin, "cy"), true))
     lena.send(Server.closing.close(1))
     expect becomes_true(15s, () => tab.is_visible("House wins"))
-    expect measures(tab) == ["0.75", "0.00"]
+    expect measures(tab) == ["0.90", "0.00"]
     expect tab.texts(css("#verdict text")) == ["554 units", "+10"]
     expect rows(tab) == [
-      "House | 1st | 10 | 100% | 0 | 1.25",
+      "House | 1st | 10 | 100% | 0 | 1.10",
       "Generous | 2nd | 22 | 100% | 0 | 2.00",
-      "Flat | 3rd | 0 | 100% | 0 | 2.75",
+      "Flat | 3rd | 0 | 100% | 0 | 2.90",
     ]
-    expect tab.attribute(css("tr:last-child .mark"), "style") == "left: 87.5%;"
+    expect tab.attribute(css("tr:last-child .mark"), "style") == "left: 95%;"
     expect tab.has_text(css("#my-gap"), "side by side")
 
     report_before = ann.send(Server.results.report(1))

@@ -235,7 +235,8 @@ fn are_complete(before: State, after: State, read_as: fn(Str) -> Reader) -> Bool
 
 fn is_true_to_rankings(before: State, after: State, read_as: fn(Str) -> Reader) -> Bool {
   after.ballots.all_changes(before.ballots, (number, _, new_ballot) => {
-    outcome = new_ballot?.outcome else return true
+    closed = new_ballot else return true
+    outcome = closed.outcome else return true
     totals = outcome.tally else return true
     rankings = after.rankings.all().under(number).values().map(stored => {
       outcome.seal.unshuffle(
@@ -245,6 +246,6 @@ fn is_true_to_rankings(before: State, after: State, read_as: fn(Str) -> Reader) 
     })
 
     totals == counting.tally(rankings, outcome.seal.versions.size, outcome.seal.twin)
-      and outcome.ruling == totals.rule_by_gap()
+      and outcome.ruling == closed.rule(totals, rankings)
   })
 }

@@ -30,20 +30,27 @@ fn vote(edit db: State, number: Int, member_id: Str, ranking: List<Int> = [1, 2,
   db.rankings.put((number, member_id), Private(member_id, ranking))
 }
 
+// This is the ruling for the fourth ballot of the sample, below.
+const honest_ruling = Ruling {
+  verdict: :could_be_luck,
+  marks: [:could_be_luck, :unmarked, :unmarked],
+  needed: 4,
+}
+
 fn close(
   edit db: State,
   number: Int,
   twin: Size = 0,
   closed_at: Moment = now,
   tally: Tally? = none,
-  ruling: Ruling? = none,
+  ruling: Ruling = honest_ruling,
 ) {
   var closed = db.ballots.get(number) else never
   closed.outcome = ballot.Outcome {
     closed_at,
     seal: seal_with(twin),
     tally,
-    ruling: tally.map(it => ruling else it.rule_by_gap()),
+    ruling: tally.map(_ => copy ruling),
   }
 
   db.ballots.put(number, closed)
@@ -194,8 +201,11 @@ test "a result's totals, verdict and marks are those of the saved rankings" {
   expect broken_by("lena", :lead, db => close(edit db, 4, tally: rigged)) == rule
 
   for ruling in [
-    Ruling { verdict: :too_close, marks: [:unmarked, :unmarked, :unmarked] },
-    Ruling { verdict: :clear, marks: [:too_close, :unmarked, :unmarked] },
+    Ruling { ..honest_ruling, verdict: :too_close },
+    Ruling { ..honest_ruling, verdict: :clear },
+    Ruling { ..honest_ruling, marks: [:too_close, :unmarked, :unmarked] },
+    Ruling { ..honest_ruling, needed: 3 },
+    honest.rule_by_gap(),
   ] {
     expect broken_by("lena", :lead, db => close(edit db, 4, tally: honest, ruling: ruling)) == rule
   }

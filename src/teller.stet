@@ -57,7 +57,7 @@ pub fn close(edit db: State, number: Int, closed_at: Moment) {
     none
   }
 
-  ruling = totals.map(it => it.rule_by_gap())
+  ruling = totals.map(it => ballot.rule(it, rankings))
   ballot.outcome = Outcome { closed_at, seal, tally: totals, ruling }
   db.ballots.put(number, ballot)
 }

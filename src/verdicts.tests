@@ -79,3 +79,46 @@ test "three voters get no result and no totals" with scenarios, test_tabs {
     expect on_disk("ballots", number).at("outcome").at("tally").json() == "null"
   })
 }
+
+test "with two versions, a win takes a margin that beats guessing" with scenarios, test_tabs {
+  set_time_limit(5m)
+  (for_a, for_b, shown, needed) = each(
+    (4, 0, "A wins | 1.00 | 0.00 | A 1.00 | B 2.00", "4 of 4"),
+    (6, 1, "A wins | 0.71 | 0.00 | A 1.14 | B 1.86", "6 of 7"),
+    (9, 3, "A wins | 0.50 | 0.00 | A 1.25 | B 1.75", "9 of 12"),
+    (4, 1, "Could be luck | 0.60 | 0.00 | A 1.20 | B Could be luck 1.80", "5 of 5"),
+    (5, 1, "Could be luck | 0.67 | 0.00 | A 1.17 | B Could be luck 1.83", "6 of 6"),
+    (8, 4, "Could be luck | 0.33 | 0.00 | A 1.33 | B Could be luck 1.67", "9 of 12"),
+    (2, 2, "Too close to see | 0.00 | 0.00 | A 1.50 | B Too close to see 1.50", "4 of 4"),
+  )
+
+  play(() => {
+    number = held(times(for_a, "A*B") + times(for_b, "B*A"))
+    tab = signed_in("lena").open_tab("/ballots/{number}")
+    expect result_in(tab) == shown
+    expect tab.is_visible("To beat guessing, {needed} voters had to prefer A to each rival.")
+    tab.click("Ballots")
+    expect tab.texts(css("#closed .badge")) == [shown.cut_text(" | ").0]
+  })
+}
+
+test "first place has to beat guessing against every rival, and not just the runner-up"
+    with scenarios, test_tabs {
+  play(() => {
+    number = held(times(5, "A*BC") + times(2, "CA*B"))
+    tab = signed_in("lena").open_tab("/ballots/{number}")
+    expect result_in(tab) == "Could be luck | 1.00 | 0.00 | A 1.29 | B 2.29 | C Could be luck 2.43"
+    expect tab.texts(css("#verdict .finding > p")) == [
+      "A came first, but too few voters preferred it to C to rule out guessing.",
+      "To beat guessing, 6 of 7 voters had to prefer A to each rival.",
+    ]
+  })
+}
+
+test "a lead that fails both tests is too close to see" with scenarios, test_tabs {
+  play(() => {
+    number = held(times(4, "AB*") + times(1, "*BA"))
+    expect result_in(signed_in("lena").open_tab("/ballots/{number}"))
+      == "Too close to see | 0.60 | 1.00 | A 1.20 | B Too close to see 1.80"
+  })
+}

@@ -24,14 +24,23 @@ pub view BallotResult(question: Question, quorum: Int, report: Report) {
 }
 
 pub fn headline(count: Count) -> Text {
-  if count.verdict is :clear { "{count.standings[0].label} wins" } else { "Too close to see" }
+  match count.verdict {
+    :clear => "{count.standings[0].label} wins"
+    :too_close | :tied => "Too close to see"
+    :could_be_luck => "Could be luck"
+  }
 }
 
 fn explanation(count: Count) -> Text {
   (winner, runner_up) = (count.standings[0].label, count.standings[1].label)
   match count.verdict {
+    :clear if count.needed is not none => "Its lead over {runner_up} is at least as big as the gap between the identical twins, and it beats guessing against every rival, so it stands."
     :clear => "Its lead over {runner_up} is at least as big as the gap between the identical twins, so it stands."
     :too_close => "{winner} came first, but its lead over {runner_up} is smaller than the gap between the identical twins."
+    :could_be_luck => {
+      rivals = count.standings.filter(it => it.mark is :could_be_luck).map(it => it.label)
+      "{winner} came first, but too few voters preferred it to {locale.list(rivals)} to rule out guessing."
+    }
     :tied => {
       leaders = count.standings.filter(it => it.place == 1).map(it => it.label)
       "{locale.list(leaders)} tied for first."
@@ -46,6 +55,11 @@ view Verdict(count: Count, letter: Letter, twin_label: Str) {
     <div class="finding">
       <h2 class.too-close={count.verdict is not :clear}>{headline(count)}</h2>
       <p>{explanation(count)}</p>
+      if count.needed is some(needed) {
+        <p id="needed">
+          "To beat guessing, {needed} of {count.voters} voters had to prefer {@winner.label} to each rival."
+        </p>
+      }
       <dl>
         <Measure name="Winner's lead" places={average(count.lead_total, count.voters)}>
           "How far its average place is ahead of the next version's."

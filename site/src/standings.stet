@@ -12,6 +12,7 @@ data Row {
   spacing: Int,
   total: Int,
   is_close: Bool,
+  could_be_luck: Bool,
 }
 
 Row is fields.Fields
@@ -25,6 +26,7 @@ fn Row.new(standing: Standing) -> Row {
     spacing: standing.settings.spacing,
     total: standing.place_total,
     is_close: standing.mark is :too_close,
+    could_be_luck: standing.mark is :could_be_luck,
   }
 }
 
@@ -48,6 +50,7 @@ pub view Standings(count: Count) {
             <div class="version">
               <b>{row.label}</b>
               if row.is_close { " " <span class="badge primary">"Too close to see"</span> }
+              if row.could_be_luck { " " <span class="badge warning">"Could be luck"</span> }
             </div>
           }
           "place" => "{ordinal(row.place)}"
