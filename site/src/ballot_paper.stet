@@ -63,7 +63,7 @@ pub view BallotPaper(ballot: Summary, figures: List<Face>, saved: List<Int>) {
           " at display and text sizes, and rank all {figures.size} figures, best first. Two of them are identical. The numbering is yours alone, so your Fig. 1 may not be anyone else's."
         </p>
       } else {
-        <p class="alert" id="onlooker">
+        <p class="alert warning" id="onlooker">
           "You can't vote in this ballot, because you aren't on its roll, which was fixed when it opened. You can look at the figures, and read the result once it closes."
         </p>
       }
