@@ -46,6 +46,13 @@ pub fn Ballot.quorum(self) -> Int {
 }
 
 pub fn Ballot.rule(self, totals: Tally, rankings: [List<Proof>]) -> Ruling {
+  claim result.follows_gap(totals)
+  claim if @roll is none {
+    result.ignores_guessing()
+  } else {
+    guessing.follows_guessing(result, totals, rankings)
+  }
+
   if @roll is none { totals.rule_by_gap() } else { guessing.rule(totals, rankings) }
 }
 

@@ -8,6 +8,19 @@ pub fn rule(totals: Tally, rankings: [List<Proof>]) -> Ruling {
   claim follows_guessing(result, totals, rankings)
   claim result.needed == voters_needed(rankings.size)
 
+  // Nobody is told to act on a version that's as close to a rival as the twins were, or that only
+  // a voter or three put ahead.
+  claim if result.verdict is :clear and rankings.size >= 4 {
+    every first, best in totals.place_totals {
+      every rival, total in totals.place_totals {
+        if totals.is_first(first) and rival != first {
+          total - best >= max(totals.gap_total, 1)
+            and preferring(rankings, first, rival) >= preferring(rankings, rival, first) + 4
+        }
+      }
+    }
+  }
+
   var ruling = totals.rule_by_gap()
   first = totals.decide().winner
   for rival, edit mark in ruling.marks {

@@ -1,5 +1,6 @@
 // What's kept from everyone while a ballot is open, and the shuffle that each member gets from it.
 import sha256
+import server/private_rows { Private, Reader }
 import ../share/design { Version }
 import ../share/plan { Versions }
 import ./counting { Proof }
@@ -44,6 +45,24 @@ pub fn Seal.unshuffle(self, member_id: Str, figures: [Int]) -> List<Proof> {
   meant = figures.map(figure => shown[figure - 1])
   prove every i, it in shown { meant.has(it) or not figures.has(i + 1) }
   meant
+}
+
+// Any query could call a function that made a Reader, so this is given the means to.
+pub fn Seal.unshuffle_all(
+  self,
+  rankings: [Private<List<Int>>],
+  read_as: fn(Str) -> Reader,
+) -> List<List<Proof>> {
+  // Closing and the store's check of it both use this, so it has a claim of its own.
+  claim identical(result, @as_meant(rankings))
+
+  rankings.map(
+    it => @unshuffle(it.owner, it.read(read_as(it.owner)) else panic("that's its owner"))
+  )
+}
+
+spec fn Seal.as_meant(self, rankings: [Private<List<Int>>]) -> [List<Proof>] {
+  rankings.map(it => @unshuffle(it.owner, it.read(private_rows.read_as(it.owner)) else []))
 }
 
 // A member's proofs are put in order by drawing lots, which nobody can predict without the seed.

@@ -46,18 +46,13 @@ pub fn close(edit db: State, number: Int, closed_at: Moment) {
   stored = db.seals.get(number) else panic("a ballot is opened with its seal")
   seal = stored.read(private_rows.read_as(seal_owner)) else panic("the teller owns every seal")
 
-  rankings = db.rankings.all().under(number).values().map(row => {
-    ranking = row.read(private_rows.read_as(row.owner)) else panic("that's its owner")
-    seal.unshuffle(row.owner, ranking)
-  })
-
-  totals = if rankings.size >= ballot.quorum() {
-    some(tally(rankings, seal.versions.size, seal.twin))
+  rankings = seal.unshuffle_all(db.rankings.all().under(number).values(), private_rows.read_as)
+  ballot.outcome = if rankings.size >= ballot.quorum() {
+    totals = tally(rankings, seal.versions.size, seal.twin)
+    Outcome { closed_at, seal, tally: totals, ruling: ballot.rule(totals, rankings) }
   } else {
-    none
+    Outcome { closed_at, seal, tally: none, ruling: none }
   }
 
-  ruling = totals.map(it => ballot.rule(it, rankings))
-  ballot.outcome = Outcome { closed_at, seal, tally: totals, ruling }
   db.ballots.put(number, ballot)
 }
