@@ -1,6 +1,7 @@
 # Notes
 
 ## Open questions
+- **Should a ballot with two versions show its average places?** We say yes, as for any other. The result never states how many preferred first place, but with two versions an average of 1.20 from five voters can only be four to one.
 - **In a tie for first, whom are the other rivals measured against?** We say the tied version that the standings list first, which is the earliest in the lead's draft. That can decide whether a third version is marked "Could be luck", but never the verdict.
 - **Should someone get their place on a roll back if their invitation is deleted, and they're invited again?** We say no, since that's a new account, and an admin could otherwise hand the place to anyone. Their name stays on the roll. Inviting them again without deleting them keeps their place.
 
@@ -27,14 +28,14 @@ Secrets
 - Until closing, nobody is shown an open ballot's labels, slider values, twins or tallies. That includes its lead and the admins.
 - Nobody is ever shown another member's ranking, or whether they voted.
 - Fewer than four rankings are never counted.
-- A result never says how many voters preferred one version to another.
+- A result never states how many voters preferred one version to another.
 
 The count
 - A result counts every saved ranking once, and each place in it counts for the drawing that its member saw.
 - Appearing twice gives a version no advantage: the standings are what they would be if the duplicate had never been shown.
 - The version with the best average place comes first.
 - A lead that's smaller than the twins' gap is called too close to see. So is a tie for first.
-- Otherwise first place wins only if it beats guessing against every rival, and if it doesn't, the verdict is "Could be luck". Its margin is the number of voters who put it above that rival, less the number who put it below, with the duplicate struck out. That has to be positive, and its square at least three times the number of voters.
+- Otherwise first place wins only if it beats guessing against every rival. If it doesn't, the verdict is "Could be luck", on the list of ballots too. Its margin is the number of voters who put it above that rival, less the number who put it below, with the duplicate struck out. That has to be positive, and its square at least three times the number of voters.
 
 Ballots from before there were rolls
 - They keep their rules, whether they're open or closed. They have no roll, so any member can vote. Three rankings are counted, and a win needn't beat guessing.
