@@ -6,7 +6,6 @@ pub fn rule(totals: Tally, rankings: [List<Proof>]) -> Ruling {
   require totals.place_totals.size >= 2
   claim result.follows_gap(totals)
   claim follows_guessing(result, totals, rankings)
-  claim result.needed == voters_needed(rankings.size)
 
   // Nobody is told to act on a version that's as close to a rival as the twins were, or that only
   // a voter or three put ahead.
@@ -77,6 +76,7 @@ pub spec fn beats(rankings: [List<Proof>], version: Int, rival: Int) -> Bool {
 pub spec fn follows_guessing(ruling: Ruling, totals: Tally, rankings: [List<Proof>]) -> Bool {
   (ruling.verdict is :could_be_luck)
       == (ruling.marks.has(:could_be_luck) and not ruling.marks.has(:too_close))
+    and ruling.needed == voters_needed(rankings.size)
     and every first in 0..totals.place_totals.size {
       if totals.is_first(first) {
         every rival, mark in ruling.marks {
