@@ -1,9 +1,7 @@
 # Notes
 
 ## Open questions
-- **Should a ballot with two versions show its average places?** We say yes, as for any other. The result never states how many preferred first place, but with two versions an average of 1.20 from five voters can only be four to one.
-- **In a tie for first, whom are the other rivals measured against?** We say the tied version that the standings list first, which is the earliest in the lead's draft. That can decide whether a third version is marked "Could be luck", but never the verdict.
-- **Should someone get their place on a roll back if their invitation is deleted, and they're invited again?** We say no, since that's a new account, and an admin could otherwise hand the place to anyone. Their name stays on the roll. Inviting them again without deleting them keeps their place.
+None.
 
 ## Rules that always hold
 Who may do what
@@ -17,46 +15,61 @@ The roll
 - The roll never changes. It shows no addresses, and never tells who voted.
 
 The ballot
-- Exactly one version appears twice. The server picks it at random, each as likely as any other, and no two other figures are alike.
-- Once a ballot is open, its question, versions, twins and deadline never change, and it's never deleted.
-- Each member has their own shuffle, which shows every proof once, and is the same whenever they return.
-- A member has one ranking in each ballot. It places every figure once, and only they can cast or change it.
+- A ballot has one sheet for both sizes, or else a Text sheet and a Display sheet. Those share the roll and the deadline, and close together.
+- Exactly one version appears twice, and it's the same one on each sheet. The server picks it at random, each as likely as any other, and no two other figures on a sheet are alike.
+- Once a ballot is open, its question, sheets, versions, twins and deadline never change, and it's never deleted.
+- Each member has their own shuffle of each sheet, which shows every proof once, and is the same whenever they return. One sheet's says nothing about the other's.
+- A member has one ranking on each sheet. It places every figure once, and only they can cast or change it. Doing so leaves their other sheet as it was.
+- A ranking is refused unless it's for a sheet that its ballot has.
 - Nobody votes after closing, or once the deadline has passed.
 - A closed ballot never reopens, and its result never changes, even if a later release judges leads differently.
 
-Secrets
+Secrets, which hold for each sheet
 - Until closing, nobody is shown an open ballot's labels, slider values, twins or tallies. That includes its lead and the admins.
-- Nobody is ever shown another member's ranking, or whether they voted.
-- Fewer than four rankings are never counted.
+- Until closing, nothing but the drawings tells anyone which text figure is which display figure.
+- Nobody is ever shown another member's ranking, or whether they voted. Nor is anyone shown how many voted on either sheet or on both.
+- Fewer than four rankings are never counted. Nothing that depends on them is shown, except to each member their own.
 - A result never states how many voters preferred one version to another.
 
-The count
-- A result counts every saved ranking once, and each place in it counts for the drawing that its member saw.
+The count, which is made for each sheet by itself
+- A ranking at one size never affects the result at the other.
+- A result counts every saved ranking once, and each place in it counts for the drawing that its member saw on that sheet.
 - Appearing twice gives a version no advantage: the standings are what they would be if the duplicate had never been shown.
 - The version with the best average place comes first.
 - A lead that's smaller than the twins' gap is called too close to see. So is a tie for first.
 - Otherwise first place wins only if it beats guessing against every rival. If it doesn't, the verdict is "Could be luck", on the list of ballots too. Its margin is the number of voters who put it above that rival, less the number who put it below, with the duplicate struck out. That has to be positive, and its square at least three times the number of voters.
 
-Ballots from before there were rolls
-- They keep their rules, whether they're open or closed. They have no roll, so any member can vote. Three rankings are counted, and a win needn't beat guessing.
+Older ballots
+- Drafts and ballots from before there was a choice have one ranking for both sizes, and keep their figures, rankings and results.
+- Ballots from before there were rolls keep their rules, whether they're open or closed. They have no roll, so any member can vote. Three rankings are counted, and a win needn't beat guessing.
 
 ## Other rules
 - A ballot has two to six versions, each with its own label and its own settings. Labels that differ only in case or extra spaces are the same.
 - "Add a version" suggests a label that no version on the bench has.
+- The lead chooses "One ranking for both sizes", which is the default, or "A ranking for each size".
 - The sliders change only the letter on trial. The letters around it stay as they are.
 - Each test word contains the letter on trial, and up to ten letters, all of which the page can draw.
 - A deadline is optional, and has to be within the next year. A ballot can be closed before it.
-- A ranking can be changed, but not withdrawn.
+- A ranking can be changed, but not withdrawn. A member may cast just one of two sheets.
+- Text shows its figures, T1, T2…, only as paragraphs at 18, 12 and 9 pt. Display shows its figures, D1, D2…, only as the large word. The page says that T1 needn't be D1.
+- "Your ballot" doesn't show the other size. On Text its samples are at 12 pt, and on Display it has none, since a large word wouldn't fit.
+- The page and the list of ballots tell a member which sheets still need their vote.
+- Before closing a ballot, its lead is warned of each sheet that has too few voters.
 - After "Cast ballot", the keyboard's focus stays within "Your ballot", and not on a control that clears the ranking.
 - The roll gives the names as they were at opening, alphabetically, and marks those who were only invited.
 - Before opening, the lead sees the roll, with a warning if it has fewer than four. They may still open.
-- A member who isn't on the roll sees the figures and the result, and is told why they can't vote.
+- A member who isn't on the roll sees every sheet's figures and the result, and is told why they can't vote.
 - Someone who is disabled later stays on the roll, and their ranking counts.
+- Someone whose invitation is deleted loses their vote in the ballots that are open, even if they're invited again, though their name stays on the roll. Inviting them again without deleting them keeps their place.
 - Twins that are side by side are 0 apart. A lead that exactly equals the twins' gap isn't too close to see.
 - The standings mark each rival that's too close to see, and each other one against which first place doesn't beat guessing. The result says how many voters had to prefer first place to each rival.
-- Everyone sees how many have voted.
-- A member gives one ranking for both sizes.
+- In a tie for first, the other rivals are measured against the tied version that's earliest in the draft.
+- A ballot with two versions shows its average places, like any other.
+- A result speaks of a "winner" only if it has one, and otherwise of "first place".
+- With two sheets, the headline is "A wins at both sizes" if one version wins both, and "No result" if neither was counted. Otherwise it gives both verdicts, as in "Text: Could be luck · Display: B wins". The list of ballots has the same headline.
+- If both sheets were counted, the result lists the versions that are "Not beaten at either size", in the draft's order, or says "No version holds up at both sizes". A version is beaten at a size unless it's first there, or is marked "Too close to see" or "Could be luck".
+- Everyone sees how many have voted on each sheet.
 - Everyone can change their own name.
-- Any lead can copy a closed ballot into a new draft.
-- After closing, each member sees their own figures with their labels, and how far apart they put the twins.
-- An uncast ranking survives a reload of its tab, and unsaved work on a draft stays in that browser. Signing out erases both.
+- Any lead can copy a closed ballot into a new draft, which keeps its choice of one ranking or two.
+- After closing, each member sees their own figures on every sheet with their labels. On each that they cast, they also see their places, and how far apart they put the twins.
+- An uncast ranking survives switching sheets and a reload of its tab, and unsaved work on a draft stays in that browser. Signing out erases both.
