@@ -97,6 +97,17 @@ test "with two versions, a win takes a margin that beats guessing" with scenario
     tab = signed_in("lena").open_tab("/ballots/{number}")
     expect result_in(tab) == shown
     expect tab.is_visible("To beat guessing, {needed} voters had to prefer A to each rival.")
+
+    // Only a win is said to have a winner.
+    has_winner = shown.starts_with("A wins")
+    expect tab.screen().lower_ascii().contains("winner") == has_winner
+    expect tab.texts(css("#verdict dt"))[0]
+      == (if has_winner { "Winner's lead" } else { "First place's lead" })
+    expect tab.has_text(
+      css("#standings figcaption"),
+      if has_winner { "measured from the winner." } else { "measured from first place." },
+    )
+
     tab.click("Ballots")
     expect tab.texts(css("#closed .badge")) == [shown.cut_text(" | ").0]
   })

@@ -49,7 +49,8 @@ fn explanation(count: Count) -> Text {
 }
 
 view Verdict(count: Count, letter: Letter, twin_label: Str) {
-  live winner = count.standings[0]
+  live first = count.standings[0]
+  live lead_name: Text = if count.verdict is :clear { "Winner's lead" } else { "First place's lead" }
 
   <div class="plate verdict" id="verdict">
     <div class="finding">
@@ -57,11 +58,11 @@ view Verdict(count: Count, letter: Letter, twin_label: Str) {
       <p>{explanation(count)}</p>
       if count.needed is some(needed) {
         <p id="needed">
-          "To beat guessing, {needed} of {count.voters} voters had to prefer {@winner.label} to each rival."
+          "To beat guessing, {needed} of {count.voters} voters had to prefer {@first.label} to each rival."
         </p>
       }
       <dl>
-        <Measure name="Winner's lead" places={average(count.lead_total, count.voters)}>
+        <Measure name={@lead_name} places={average(count.lead_total, count.voters)}>
           "How far its average place is ahead of the next version's."
         </Measure>
         <Measure name="Twins' gap" places={average(count.gap_total, count.voters)} class="gap">
@@ -70,10 +71,10 @@ view Verdict(count: Count, letter: Letter, twin_label: Str) {
       </dl>
     </div>
     <figure>
-      <Construction letter={letter} settings={@winner.settings}/>
+      <Construction letter={letter} settings={@first.settings}/>
       <figcaption class="caption">
         if count.verdict is :tied { "Joint first" } else { "First place" }
-        " · {@winner.label}"
+        " · {@first.label}"
       </figcaption>
     </figure>
   </div>

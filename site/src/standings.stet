@@ -64,7 +64,8 @@ pub view Standings(count: Count) {
     <figcaption>
       <span class="figure-number">"Table 1"</span>
       <small class="muted">
-        "Average places with the duplicate struck out, where lower is better. The hatching is the twins' gap, measured from the winner."
+        "Average places with the duplicate struck out, where lower is better. The hatching is the twins' gap, measured from "
+        if count.verdict is :clear { "the winner." } else { "first place." }
       </small>
     </figcaption>
   </figure>
