@@ -24,6 +24,9 @@ fn have_own_ids(versions: [Version]) -> Bool {
   versions.all(version => versions.count(other => other.id == version.id) == 1)
 }
 
+// A set of figures that a member ranks, named for the sizes that it shows.
+pub type Sheet = both | text | display
+
 // The part of a ballot that members see from the start.
 pub data Question { title: Title, note: Note, letter: Letter, words: Words }
 

@@ -50,7 +50,7 @@ export query report(user: User, db: State, number: Int) -> Report? {
     } else {
       shown.my_gap is some(gap)
         and gap
-          == counting.proofs_between_twins(saved.seal.unshuffle(user.id, cast), saved.seal.twin)
+          == counting.proofs_between_twins(saved.seal.unshuffle(:both, user.id, cast), saved.seal.twin)
     }
   }
 
@@ -63,7 +63,7 @@ export query report(user: User, db: State, number: Int) -> Report? {
     my_gap: if ranking.is_empty() {
       none
     } else {
-      twin_gap(broken.unshuffle(user.id, ranking), broken.twin)
+      twin_gap(broken.unshuffle(:both, user.id, ranking), broken.twin)
     },
   }
 }
@@ -163,7 +163,7 @@ spec fn Count.marks_close_rivals(self) -> Bool {
 
 fn unmask(broken: Seal, member_id: Str, ranking: [Int]) -> List<Unmasked> {
   claim result.size == broken.versions.size + 1
-  claim every i, shown in broken.shuffle(member_id) {
+  claim every i, shown in broken.shuffle(:both, member_id) {
     result[i].label == broken.version_in(shown).label
       and result[i].settings == broken.version_in(shown).settings
       and (result[i].appearance is :duplicate) == (shown is :duplicate)
@@ -179,7 +179,7 @@ fn unmask(broken: Seal, member_id: Str, ranking: [Int]) -> List<Unmasked> {
   }
 
   var figures = List<Unmasked>()
-  for i, shown in broken.shuffle(member_id) {
+  for i, shown in broken.shuffle(:both, member_id) {
     version = broken.version_in(shown)
     figures.push(Unmasked {
       label: version.label,

@@ -153,7 +153,7 @@ pub proof fn figures_carry_no_labels(
   require db.sealed(number) == sealed and other_db.sealed(number) == other
   require other.twin == sealed.twin and other.seed == sealed.seed
   require other.versions.map(it => it.settings) == sealed.versions.map(it => it.settings)
-  require sealed.shuffle(user.id) returns _  // as it does whenever `figures` returns
+  require sealed.shuffle(:both, user.id) returns _  // as it does whenever `figures` returns
   claim if voting.figures(user, db, number) returns seen
       and voting.figures(user, other_db, number) returns other_seen {
     seen == other_seen
@@ -161,10 +161,10 @@ pub proof fn figures_carry_no_labels(
 
   prove sealed.versions.size == other.versions.size
   prove every i, it in sealed.versions { it.settings == other.versions[i].settings }
-  prove sealed.shuffle(user.id) == other.shuffle(user.id)
+  prove sealed.shuffle(:both, user.id) == other.shuffle(:both, user.id)
   prove if voting.figures(user, db, number) returns a
       and voting.figures(user, other_db, number) returns b {
-    a.size == b.size and every i, it in sealed.shuffle(user.id) {
+    a.size == b.size and every i, it in sealed.shuffle(:both, user.id) {
       sealed.version_in(it).settings == other.version_in(it).settings and a[i] == b[i]
     }
   }
@@ -182,7 +182,7 @@ pub proof fn figures_hide_the_counted_twin(
   require db.ballots.row(number) == other_db.ballots.row(number)
   require db.sealed(number) == sealed and other_db.sealed(number) == other
   require other.twin == sealed.twin and other.versions == sealed.versions
-  require other.shuffle(user.id) == sealed.shuffle(user.id).map(it => other_twin(it, sealed.twin))
+  require other.shuffle(:both, user.id) == sealed.shuffle(:both, user.id).map(it => other_twin(it, sealed.twin))
   claim if voting.figures(user, db, number) returns seen
       and voting.figures(user, other_db, number) returns other_seen {
     seen == other_seen

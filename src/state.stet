@@ -238,7 +238,7 @@ fn is_true_to_rankings(before: State, after: State, read_as: fn(Str) -> Reader) 
     closed = new_ballot else return true
     outcome = closed.outcome else return true
     totals = outcome.tally else return true
-    rankings = outcome.seal.unshuffle_all(after.rankings.all().under(number).values(), read_as)
+    rankings = outcome.seal.unshuffle_all(:both, after.rankings.all().under(number).values(), read_as)
     totals == counting.tally(rankings, outcome.seal.versions.size, outcome.seal.twin)
       and outcome.ruling == closed.rule(totals, rankings)
   })

@@ -57,7 +57,7 @@ fn close(
 }
 
 fn figures_for(member_id: Str, letters: Str) -> List<Int> {
-  ranked(letters).map(it => (seal_with(0).shuffle(member_id).find(it) else never) + 1)
+  ranked(letters).map(it => (seal_with(0).shuffle(:both, member_id).find(it) else never) + 1)
 }
 
 // Lena has a draft and five ballots. Ann has voted in the first, the second's deadline is now, the

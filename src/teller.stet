@@ -16,7 +16,7 @@ pub fn figures(db: State, user: User, number: Int) -> List<Face> {
     db.ballots.row(number) is some(saved)
       and db.sealed(number) is some(sealed)
       and result.size == sealed.versions.size + 1
-      and every i, shown in sealed.shuffle(user.id) {
+      and every i, shown in sealed.shuffle(:both, user.id) {
         result[i] == Face(saved.question.letter, sealed.version_in(shown).settings, scale: 11 + i)
       }
   }
@@ -26,7 +26,7 @@ pub fn figures(db: State, user: User, number: Int) -> List<Face> {
   seal = stored.read(private_rows.read_as(seal_owner)) else panic("the teller owns every seal")
 
   var faces = List<Face>()
-  for i, shown in seal.shuffle(user.id) {
+  for i, shown in seal.shuffle(:both, user.id) {
     faces.push(Face(letter, seal.version_in(shown).settings, scale: 11 + i))
   }
 
@@ -46,7 +46,7 @@ pub fn close(edit db: State, number: Int, closed_at: Moment) {
   stored = db.seals.get(number) else panic("a ballot is opened with its seal")
   seal = stored.read(private_rows.read_as(seal_owner)) else panic("the teller owns every seal")
 
-  rankings = seal.unshuffle_all(db.rankings.all().under(number).values(), private_rows.read_as)
+  rankings = seal.unshuffle_all(:both, db.rankings.all().under(number).values(), private_rows.read_as)
   ballot.outcome = if rankings.size >= ballot.quorum() {
     totals = tally(rankings, seal.versions.size, seal.twin)
     Outcome { closed_at, seal, tally: totals, ruling: ballot.rule(totals, rankings) }

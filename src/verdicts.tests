@@ -38,7 +38,7 @@ pub fn open_lettered(designer: TestClient, version_count: Size) -> Int {
 }
 
 pub fn vote(name: Str, number: Int, letters: Str) {
-  shown = seal_on_disk(number).shuffle(id_of(signed_in("admin"), name))
+  shown = seal_on_disk(number).shuffle(:both, id_of(signed_in("admin"), name))
   ranking = ranked(letters).map(it => (shown.find(it) else never) + 1)
   signed_in(name).send(Server.voting.cast(number, ranking, Seen.of(List<Int>())))
 }

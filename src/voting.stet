@@ -63,7 +63,7 @@ pub proof fn vote_counts_for_what_was_seen(
   claim if figures(user, db, number) returns seen {
     db.ballots.row(number) is some(saved)
       and db.sealed(number) is some(sealed)
-      and if sealed.unshuffle(user.id, ranking) returns counted {
+      and if sealed.unshuffle(:both, user.id, ranking) returns counted {
         seen.get(ranking[at] - 1) == Face(
           saved.question.letter,
           sealed.version_in(counted[at]).settings,
