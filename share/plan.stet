@@ -27,8 +27,24 @@ fn have_own_ids(versions: [Version]) -> Bool {
 // A set of figures that a member ranks, named for the sizes that it shows.
 pub type Sheet = both | text | display
 
+// Whether members give one ranking for both sizes, or a ranking for each.
+pub type Sizes = together | apart
+
 // The part of a ballot that members see from the start.
-pub data Question { title: Title, note: Note, letter: Letter, words: Words }
+pub data Question {
+  title: Title,
+  note: Note,
+  letter: Letter,
+  words: Words,
+  sizes: Sizes = :together,
+}
+
+pub fn Question.sheets(self) -> List<Sheet> {
+  match @sizes {
+    :together => [:both]
+    :apart => [:text, :display]
+  }
+}
 
 pub data Plan { question: Question, versions: Versions }
 

@@ -3,7 +3,7 @@
 import calls
 import server/backend { User }
 import server/private_rows { Private }
-import ../share/plan { Plan }
+import ../share/plan { Plan, Sheet }
 import ./ballot { Ballot }
 import ./roles { Role }
 import ./state { State }
@@ -65,10 +65,13 @@ pub fn ballot_to_vote_in(db: State, user: User, number: Int) -> Ballot {
 }
 
 // It's empty if they haven't voted.
-pub fn own_ranking(db: State, user: User, number: Int) -> List<Int> {
-  stored = db.rankings.get((number, user.id)) else return []
+pub fn own_ranking(db: State, user: User, number: Int, sheet: Sheet) -> List<Int> {
+  stored = db.rankings.get((number, sheet.name, user.id)) else return []
   own(user, stored) else panic("a ranking is saved under its owner's id")
 }
 
-// Everyone may know how many have voted.
-pub fn turnout(db: State, number: Int) -> Int { db.rankings.count_under(number) }
+// Everyone may know how many have voted on each sheet. With the number who voted on either, they
+// could tell how many voted on both.
+pub fn turnout(db: State, number: Int, sheet: Sheet) -> Int {
+  db.rankings.count_under((number, sheet.name))
+}

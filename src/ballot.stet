@@ -1,7 +1,7 @@
 // A ballot as it's saved. Its secrets are in other tables until it closes.
 import calls
 import server/store
-import ../share/plan { Question }
+import ../share/plan { Question, Sheet }
 import ./counting { Mark, Proof, Ruling, Tally, Verdict }
 import ./guessing
 import ./seal { Seal }
@@ -23,9 +23,10 @@ pub data Ballot {
 // Someone on a roll, as they were at opening.
 pub data Voter { id: Text, name: Text, was_invited: Bool }
 
-// Closing breaks the seal. There's no tally or ruling if too few voted.
-pub data Outcome { closed_at: Moment, seal: Seal, tally: Tally?, ruling: Ruling? }
-  where (tally?.voters else old_quorum) >= old_quorum and (tally is none) == (ruling is none)
+// Closing breaks the seal. A sheet on which too few voted isn't counted.
+pub data Outcome { closed_at: Moment, seal: Seal, counted: Map<Sheet, Counted> }
+
+pub data Counted { tally: Tally, ruling: Ruling } where tally.voters >= old_quorum
 
 pub data BallotIndexes { deadline: store.Due }
 
@@ -40,7 +41,7 @@ pub fn Ballot.is_open(self, now: Moment) -> Bool {
   if @deadline is some(deadline) { now < deadline } else { true }
 }
 
-// The fewest rankings that are counted.
+// The fewest rankings on a sheet that are counted.
 pub fn Ballot.quorum(self) -> Int {
   if @roll is none { old_quorum } else { plan.quorum }
 }
@@ -90,14 +91,32 @@ pub fn Ballot.check_vote(self, ranking: [Int], now: Moment) {
   if not @is_complete(ranking) { fail calls.invalid("Rank every figure exactly once.") }
 }
 
-// ## Outcomes that were saved without a ruling
+// ## Outcomes from before there were sheets
 
 pub Outcome is store.Row {
+  version = 3
+
+  fn upgrade(take was: OutcomeV2) -> Outcome {
+    var counted = Map<Sheet, Counted>()
+    if was.tally is some(tally) and was.ruling is some(ruling) {
+      counted[:both] = Counted { tally, ruling }
+    }
+
+    Outcome { closed_at: was.closed_at, seal: was.seal, counted }
+  }
+}
+
+data OutcomeV2 { closed_at: Moment, seal: Seal, tally: Tally?, ruling: Ruling? }
+  where (tally?.voters else old_quorum) >= old_quorum and (tally is none) == (ruling is none)
+
+// ## Outcomes that were saved without a ruling
+
+pub OutcomeV2 is store.Row {
   version = 2
 
-  fn upgrade(take was: OutcomeV1) -> Outcome {
+  fn upgrade(take was: OutcomeV1) -> OutcomeV2 {
     ruling = was.tally.map(totals => ruling_as_first_shown(totals))
-    Outcome { closed_at: was.closed_at, seal: was.seal, tally: was.tally, ruling }
+    OutcomeV2 { closed_at: was.closed_at, seal: was.seal, tally: was.tally, ruling }
   }
 }
 

@@ -1,6 +1,6 @@
 // What every member can see of a ballot, whether it's open or closed.
 import server/backend { User }
-import ../share/plan { Question }
+import ../share/plan { Question, Sheet }
 import ./access
 import ./account
 import ./results { Count, count_of }
@@ -29,10 +29,14 @@ spec fn Summary.is_true_to(self, db: State, user: User) -> Bool {
     and @closed_at == saved.outcome?.closed_at
     and @may_close == (saved.outcome is none and access.may_close(user, saved))
     and @is_admitted == saved.admits(user.id)
-    and @turnout == db.rankings.count_in(:under(@number))
+    and @turnout == db.rankings.count_in(:under((@number, Sheet.both.name)))
     and @quorum == saved.quorum()
-    and @has_voted == (db.ranking_of(@number, user.id).size > 0)
-    and if saved.outcome is some(outcome) { @count == count_of(outcome) } else { @count is none }
+    and @has_voted == (db.ranking_of(@number, :both, user.id).size > 0)
+    and if saved.outcome is some(outcome) {
+      @count == count_of(outcome, :both)
+    } else {
+      @count is none
+    }
 }
 
 // The newest come first.
@@ -56,9 +60,9 @@ export query summary(user: User, db: State, number: Int) -> Summary {
     closed_at: saved.outcome?.closed_at,
     may_close: saved.outcome is none and access.may_close(user, saved),
     is_admitted: access.is_admitted(user, saved),
-    turnout: access.turnout(db, number),
+    turnout: access.turnout(db, number, :both),
     quorum: saved.quorum(),
-    has_voted: not access.own_ranking(db, user, number).is_empty(),
-    count: if saved.outcome is some(outcome) { count_of(outcome) } else { none },
+    has_voted: not access.own_ranking(db, user, number, :both).is_empty(),
+    count: if saved.outcome is some(outcome) { count_of(outcome, :both) } else { none },
   }
 }

@@ -1,6 +1,7 @@
 // What a member is shown once a ballot has closed.
 import server/backend { User }
 import ../share/design { Settings }
+import ../share/plan { Sheet }
 import ./access
 import ./ballot { Outcome }
 import ./counting { Mark, Verdict, twin_gap }
@@ -37,27 +38,29 @@ export query report(user: User, db: State, number: Int) -> Report? {
   }
 
   claim if succeeds and result is some(shown) and db.ballots.row(number)?.outcome is some(saved) {
-    shown.count == count_of(saved)
+    shown.count == count_of(saved, :both)
       and shown.twin_label == saved.seal.versions[saved.seal.twin].label
-      and shown.figures == unmask(saved.seal, user.id, db.ranking_of(number, user.id))
+      and shown.figures == unmask(saved.seal, user.id, db.ranking_of(number, :both, user.id))
   }
 
   // The gap that they're shown as their own is what their ranking added to the total.
   claim if succeeds and result is some(shown) and db.ballots.row(number)?.outcome is some(saved) {
-    cast = db.ranking_of(number, user.id)
+    cast = db.ranking_of(number, :both, user.id)
     if cast.size == 0 {
       shown.my_gap is none
     } else {
       shown.my_gap is some(gap)
-        and gap
-          == counting.proofs_between_twins(saved.seal.unshuffle(:both, user.id, cast), saved.seal.twin)
+        and gap == counting.proofs_between_twins(
+          saved.seal.unshuffle(:both, user.id, cast),
+          saved.seal.twin,
+        )
     }
   }
 
   outcome = try access.find_ballot(db, number).outcome
-  (broken, ranking) = (outcome.seal, access.own_ranking(db, user, number))
+  (broken, ranking) = (outcome.seal, access.own_ranking(db, user, number, :both))
   Report {
-    count: count_of(outcome),
+    count: count_of(outcome, :both),
     twin_label: broken.version_in(:duplicate).label,
     figures: unmask(broken, user.id, ranking),
     my_gap: if ranking.is_empty() {
@@ -69,25 +72,29 @@ export query report(user: User, db: State, number: Int) -> Report? {
 }
 
 // This only arranges what closing saved.
-pub fn count_of(outcome: Outcome) -> Count? {
-  require if outcome.tally is some(tally) { tally.place_totals.size == outcome.seal.versions.size }
-  require if outcome.ruling is some(ruling) { ruling.marks.size == outcome.seal.versions.size }
-  claim (result is none) == (outcome.tally is none)
-  claim if result is some(count) and outcome.tally is some(tally) {
-    count.voters == tally.voters and count.gap_total == tally.gap_total
+pub fn count_of(outcome: Outcome, sheet: Sheet) -> Count? {
+  require if outcome.counted.get(sheet) is some(saved) {
+    saved.tally.place_totals.size == outcome.seal.versions.size
+      and saved.ruling.marks.size == outcome.seal.versions.size
   }
 
-  claim result?.verdict == outcome.ruling?.verdict and result?.needed == outcome.ruling?.needed
+  claim (result is not none) == outcome.counted.has(sheet)
+  claim if result is some(count) and outcome.counted.get(sheet) is some(saved) {
+    count.voters == saved.tally.voters
+      and count.gap_total == saved.tally.gap_total
+      and count.verdict == saved.ruling.verdict
+      and count.needed == saved.ruling.needed
+  }
 
   // Each version is listed once, with its own label, settings, total and mark.
-  claim if result is some(count) and outcome.tally is some(tally) {
+  claim if result is some(count) and outcome.counted.get(sheet) is some(saved) {
     count.standings.size == outcome.seal.versions.size
       and every i, version in outcome.seal.versions {
         any it in count.standings {
           it.label == version.label
             and it.settings == version.settings
-            and tally.place_totals.get(i) == it.place_total
-            and outcome.ruling?.marks.get(i) == it.mark
+            and saved.tally.place_totals.get(i) == it.place_total
+            and saved.ruling.marks.get(i) == it.mark
         }
       }
   }
@@ -97,13 +104,13 @@ pub fn count_of(outcome: Outcome) -> Count? {
 
   // Every ruling that's saved follows the gap.
   claim if result is some(count)
-      and outcome.tally is some(tally)
-      and outcome.ruling is some(ruling)
-      and ruling.follows_gap(tally) {
+      and outcome.counted.get(sheet) is some(saved)
+      and saved.ruling.follows_gap(saved.tally) {
     count.has_right_verdict() and count.marks_close_rivals()
   }
 
-  (totals, ruled) = (try outcome.tally, try outcome.ruling)
+  counted = try outcome.counted.get(sheet)
+  (totals, ruled) = (counted.tally, counted.ruling)
   var standings = List<Standing>()
   for i, version in outcome.seal.versions {
     place_total = totals.place_totals[i]

@@ -6,6 +6,7 @@ import server/scenarios { TestClient, becomes_true, kill, start }
 import ../share/design { Version }
 import ../share/plan { first_plan }
 import ./account { joined, signed_in }
+import ./ballot { Counted }
 import ./closing
 import ./counting { Tally }
 import ./main { play }
@@ -18,8 +19,9 @@ import ./ballots
 fn standings_from(place_totals: List<Int>, gap_total: Int) -> Text {
   seal = Seal { versions: first_plan().versions, twin: 0, seed: "seed" }
   tally = Tally { voters: 5, place_totals, gap_total }
-  count = count_of(Outcome { closed_at: Moment.epoch(), seal, tally, ruling: tally.rule_by_gap() })
-    else never
+  var outcome = Outcome { closed_at: Moment.epoch(), seal, counted: Map() }
+  outcome.counted[:both] = Counted { tally, ruling: tally.rule_by_gap() }
+  count = count_of(outcome, :both) else never
   count.standings
     .map(it => "{it.place} {it.label}{if it.mark is :too_close { "?" } else { "" }}")
     .join(", ")

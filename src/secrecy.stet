@@ -5,6 +5,7 @@ import error
 import server/backend { Tx, User }
 import server/private_rows { Private }
 import ../share/face { Face }
+import ../share/plan { Sheet }
 import ./ballots { Summary }
 import ./counting { Proof }
 import ./drafts
@@ -53,37 +54,46 @@ pub fn rankings_stay_private(
   edit db: State,
   user: User,
   asked: Int,
-  key: (Int, Text),
+  key: (Int, Text, Text),
   other_ranking: Private<List<Int>>,
 ) -> ProofOnly<Bool> fails nothing {
   claim result
 
-  if key.1 == user.id or not db.rankings.has(key) { return proof_only(true) }
+  if key.2 == user.id or not db.rankings.has(key) { return proof_only(true) }
   before = ask_everything(user, db, asked)
   db.rankings.put(key, other_ranking)
   after = ask_everything(user, db, asked)
   proof_only(identical(before, after))
 }
 
-// No answer depends on which of the other members have voted, but only on how many.
+// No answer depends on which of the other members have voted on a sheet, but only on how many.
 pub fn voters_stay_unnamed(
   edit db: State,
   user: User,
   asked: Int,
   number: Int,
+  sheet: Sheet,
   voter: Text,
   abstainer: Text,
   other_ranking: Private<List<Int>>,
 ) -> ProofOnly<Bool> fails nothing {
   claim result
 
-  if voter == user.id or not db.rankings.has((number, voter)) { return proof_only(true) }
-  if abstainer == user.id or db.rankings.has((number, abstainer)) { return proof_only(true) }
+  if voter == user.id or not db.rankings.has((number, sheet.name, voter)) {
+    return proof_only(true)
+  }
+
+  if abstainer == user.id or db.rankings.has((number, sheet.name, abstainer)) {
+    return proof_only(true)
+  }
+
   before = ask_everything(user, db, asked)
-  db.rankings.remove((number, voter))
-  db.rankings.put((number, abstainer), other_ranking)
+  db.rankings.remove((number, sheet.name, voter))
+  db.rankings.put((number, sheet.name, abstainer), other_ranking)
   prove every n: Int {
-    db.rankings.count_in(:under(n)) == (old db).rankings.count_in(:under(n))
+    every it: Sheet {
+      db.rankings.count_in(:under((n, it.name))) == (old db).rankings.count_in(:under((n, it.name)))
+    }
   }
 
   after = ask_everything(user, db, asked)
@@ -182,7 +192,8 @@ pub proof fn figures_hide_the_counted_twin(
   require db.ballots.row(number) == other_db.ballots.row(number)
   require db.sealed(number) == sealed and other_db.sealed(number) == other
   require other.twin == sealed.twin and other.versions == sealed.versions
-  require other.shuffle(:both, user.id) == sealed.shuffle(:both, user.id).map(it => other_twin(it, sealed.twin))
+  require other.shuffle(:both, user.id)
+    == sealed.shuffle(:both, user.id).map(it => other_twin(it, sealed.twin))
   claim if voting.figures(user, db, number) returns seen
       and voting.figures(user, other_db, number) returns other_seen {
     seen == other_seen

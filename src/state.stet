@@ -3,7 +3,7 @@ import server/members
 import server/private_rows { Private, Reader }
 import server/saved_state { Tx }
 import server/store
-import ../share/plan { Plan }
+import ../share/plan { Plan, Sheet }
 import ./ballot { Ballot, BallotIndexes }
 import ./counting
 import ./roles { Role }
@@ -27,12 +27,15 @@ pub type State {
   pub ballots: store.Table<Int, Ballot, store.InMemory, BallotIndexes> = store.Table(),
   pub seals: store.Table<Int, Private<Seal>> = store.Table(),
 
-  // By ballot and member, so nobody can have two. Each lists that member's figure numbers, best
-  // first.
-  pub rankings: store.Table<(Int, Text), Private<List<Int>>> = store.Table(),
+  // By ballot, sheet's name and member, so nobody can have two on a sheet. Each lists that member's
+  // figure numbers, best first.
+  pub rankings: store.Table<(Int, Text, Text), Private<List<Int>>> = store.Table(),
 }
 
-pub State is store.Tables
+pub State is store.Tables { rankings as store.key_version(2, by: for_both_sizes) }
+
+// Before there were sheets, a ranking's key was its ballot and its member.
+fn for_both_sizes(was: (Int, Text)) -> (Int, Text, Text)? { (was.0, "both", was.1) }
 
 // A claim may look inside any private row. These are never compiled, so no query can.
 pub spec fn State.sealed(self, number: Int) -> Seal? {
@@ -40,8 +43,8 @@ pub spec fn State.sealed(self, number: Int) -> Seal? {
 }
 
 // It's empty if they haven't voted.
-pub spec fn State.ranking_of(self, number: Int, member_id: Text) -> [Int] {
-  stored = @rankings.row((number, member_id)) else return []
+pub spec fn State.ranking_of(self, number: Int, sheet: Sheet, member_id: Text) -> [Int] {
+  stored = @rankings.row((number, sheet.name, member_id)) else return []
   stored.read(private_rows.read_as(member_id)) else []
 }
 
@@ -123,6 +126,10 @@ pub State is saved_state.Stored {
     )
     proved require complete
 
+    on_sheets =
+      checks.keeps_rule("a ranking is for one of its ballot's sheets", are_on_sheets(before, after))
+    proved require on_sheets
+
     admitted =
       checks.keeps_rule("nobody outside a ballot's roll votes in it", are_admitted(before, after))
     proved require admitted
@@ -186,15 +193,17 @@ fn is_true_to_seal(before: State, after: State) -> Bool {
   after.ballots.all_changes(before.ballots, (number, _, new_ballot) => {
     closed = new_ballot else return true
     outcome = closed.outcome else return true
-    turnout = after.rankings.count_under(number)
-    after.seals.get(number) == Private(seal_owner, outcome.seal)
-      and outcome.tally?.voters == (if turnout >= closed.quorum() { some(turnout) } else { none })
+    after.seals.get(number) == Private(seal_owner, outcome.seal) and Sheet.all.all(sheet => {
+      turnout = after.rankings.count_under((number, sheet.name))
+      is_due = closed.question.sheets().has(sheet) and turnout >= closed.quorum()
+      outcome.counted.get(sheet)?.tally.voters == (if is_due { some(turnout) } else { none })
+    })
   })
 }
 
 fn are_own_rankings(before: State, after: State, tx: Tx) -> Bool {
   after.rankings.all_changes(before.rankings, (key, _, ranking) => {
-    key.1 == tx.user_id and ranking?.owner == tx.user_id
+    key.2 == tx.user_id and ranking?.owner == tx.user_id
   })
 }
 
@@ -204,9 +213,16 @@ fn are_cast_in_time(before: State, after: State, tx: Tx) -> Bool {
   })
 }
 
+fn are_on_sheets(before: State, after: State) -> Bool {
+  after.rankings.all_changes(before.rankings, (key, _, _) => {
+    after.ballots.get(key.0) is some(voted_in)
+      and voted_in.question.sheets().any(it => it.name == key.1)
+  })
+}
+
 fn are_admitted(before: State, after: State) -> Bool {
   after.rankings.all_changes(before.rankings, (key, _, _) => {
-    after.ballots.get(key.0) is some(voted_in) and voted_in.admits(key.1)
+    after.ballots.get(key.0) is some(voted_in) and voted_in.admits(key.2)
   })
 }
 
@@ -237,9 +253,12 @@ fn is_true_to_rankings(before: State, after: State, read_as: fn(Str) -> Reader) 
   after.ballots.all_changes(before.ballots, (number, _, new_ballot) => {
     closed = new_ballot else return true
     outcome = closed.outcome else return true
-    totals = outcome.tally else return true
-    rankings = outcome.seal.unshuffle_all(:both, after.rankings.all().under(number).values(), read_as)
-    totals == counting.tally(rankings, outcome.seal.versions.size, outcome.seal.twin)
-      and outcome.ruling == closed.rule(totals, rankings)
+    Sheet.all.all(sheet => {
+      counted = outcome.counted.get(sheet) else return true
+      cast = after.rankings.all().under((number, sheet.name)).values()
+      rankings = outcome.seal.unshuffle_all(sheet, cast, read_as)
+      counted.tally == counting.tally(rankings, outcome.seal.versions.size, outcome.seal.twin)
+        and counted.ruling == closed.rule(counted.tally, rankings)
+    })
   })
 }

@@ -1,7 +1,7 @@
 // These tests break each rule on purpose. The mutations never do, so nothing else would notice if a
 // rule were weakened or removed.
 import ../share/plan { first_plan }
-import ./ballot { Voter }
+import ./ballot { Counted, Voter }
 import ./counting { Ruling, Tally, ranked }
 
 const now = Moment.epoch() + 24h
@@ -26,8 +26,14 @@ fn open(edit db: State, number: Int, opened: Ballot, owner: Str = seal_owner) {
   db.seals.insert(number, Private(owner, seal_with(0)))
 }
 
-fn vote(edit db: State, number: Int, member_id: Str, ranking: List<Int> = [1, 2, 3, 4]) {
-  db.rankings.put((number, member_id), Private(member_id, ranking))
+fn vote(
+  edit db: State,
+  number: Int,
+  member_id: Str,
+  ranking: List<Int> = [1, 2, 3, 4],
+  sheet: Sheet = :both,
+) {
+  db.rankings.put((number, sheet.name, member_id), Private(member_id, ranking))
 }
 
 // This is the ruling for the fourth ballot of the sample, below.
@@ -44,24 +50,22 @@ fn close(
   closed_at: Moment = now,
   tally: Tally? = none,
   ruling: Ruling = honest_ruling,
+  sheet: Sheet = :both,
 ) {
   var closed = db.ballots.get(number) else never
-  closed.outcome = ballot.Outcome {
-    closed_at,
-    seal: seal_with(twin),
-    tally,
-    ruling: tally.map(_ => copy ruling),
-  }
-
+  var counted = Map<Sheet, Counted>()
+  if tally is some(totals) { counted[sheet] = Counted { tally: totals, ruling } }
+  closed.outcome = ballot.Outcome { closed_at, seal: seal_with(twin), counted }
   db.ballots.put(number, closed)
 }
 
-fn figures_for(member_id: Str, letters: Str) -> List<Int> {
-  ranked(letters).map(it => (seal_with(0).shuffle(:both, member_id).find(it) else never) + 1)
+fn figures_for(member_id: Str, letters: Str, sheet: Sheet = :both) -> List<Int> {
+  ranked(letters).map(it => (seal_with(0).shuffle(sheet, member_id).find(it) else never) + 1)
 }
 
-// Lena has a draft and five ballots. Ann has voted in the first, the second's deadline is now, the
-// third has closed, the fourth has enough rankings to count, and the fifth is one short.
+// Lena has a draft and six ballots. Ann has voted in the first, the second's deadline is now, the
+// third has closed, the fourth has enough rankings to count, and the fifth is one short. The sixth
+// is by size. On Text it has the fourth's rankings, and on Display it's one short.
 fn sample_state() -> State {
   var sample = State {}
   sample.drafts.insert("draft", Private("lena", first_plan()))
@@ -78,6 +82,14 @@ fn sample_state() -> State {
   open(edit sample, 5, ballot_by("lena"))
   for member_id in ["ann", "bo", "cy"] {
     vote(edit sample, 5, member_id, figures_for(member_id, "A*BC"))
+  }
+
+  var by_size = ballot_by("lena")
+  by_size.question.sizes = :apart
+  open(edit sample, 6, by_size)
+  for (member_id, letters) in [("ann", "C*BA"), ("bo", "AC*B"), ("cy", "CA*B"), ("di", "CB*A")] {
+    vote(edit sample, 6, member_id, figures_for(member_id, letters, :text), :text)
+    if member_id != "di" { vote(edit sample, 6, member_id, sheet: :display) }
   }
 
   sample
@@ -139,6 +151,10 @@ test "all that can happen to a ballot is that it closes, once" {
   expect broken_by("lena", :admin, db => db.seals.put(1, Private(seal_owner, seal_with(1)))) == rule
   expect broken_by("lena", :admin, db => db.seals.put(1, Private("lena", seal_with(0)))) == rule
 
+  var split = ballot_by("lena")
+  split.question.sizes = :apart
+  expect broken_by("lena", :admin, db => db.ballots.put(1, split)) == rule
+
   packed = Ballot { ..ballot_by("lena"), roll: roll_of(["ann", "bo", "cy", "di", "ed"]) }
   expect broken_by("lena", :admin, db => db.ballots.put(1, packed)) == rule
 }
@@ -147,7 +163,8 @@ test "only its member can cast or change a ranking" {
   rule = "only its member can cast or change a ranking"
   expect broken_by("ann", db => vote(edit db, 1, "ann", [4, 3, 2, 1])) is none
   expect broken_by("lena", :admin, db => vote(edit db, 1, each("ann", "bo"), [4, 3, 2, 1])) == rule
-  expect broken_by(each("ann", "lena"), :admin, db => db.rankings.remove((1, "ann"))) == rule
+  expect broken_by(each("ann", "lena"), :admin, db => db.rankings.remove((1, "both", "ann")))
+    == rule
 }
 
 test "nobody votes after closing" {
@@ -159,6 +176,14 @@ test "nobody outside a ballot's roll votes in it" {
   rule = "nobody outside a ballot's roll votes in it"
   expect broken_by("di", db => vote(edit db, 1, "di")) is none
   expect broken_by("ed", :admin, db => vote(edit db, 1, "ed")) == rule
+}
+
+test "a ranking is for one of its ballot's sheets" {
+  rule = "a ranking is for one of its ballot's sheets"
+  sheet = each(Sheet.text, Sheet.display)
+  expect broken_by("di", db => vote(edit db, 6, "di", sheet: sheet)) is none
+  expect broken_by("di", db => vote(edit db, 6, "di", sheet: :both)) == rule
+  expect broken_by("di", db => vote(edit db, 1, "di", sheet: sheet)) == rule
 }
 
 test "a ranking places every figure once" {
@@ -209,4 +234,19 @@ test "a result's totals, verdict and marks are those of the saved rankings" {
   ] {
     expect broken_by("lena", :lead, db => close(edit db, 4, tally: honest, ruling: ruling)) == rule
   }
+}
+
+test "each sheet's count is of its own voters, and their rankings on it" {
+  honest = Tally { voters: 4, place_totals: [9, 10, 5], gap_total: 2 }
+  expect broken_by("lena", :lead, db => close(edit db, 6, tally: honest, sheet: :text)) is none
+
+  rule = "a result has the sealed versions, and every voter"
+  expect broken_by("lena", :lead, db => close(edit db, 6)) == rule
+  for sheet in [Sheet.both, Sheet.display] {
+    expect broken_by("lena", :lead, db => close(edit db, 6, tally: honest, sheet: sheet)) == rule
+  }
+
+  rigged = Tally { ..honest, place_totals: [5, 10, 9] }
+  expect broken_by("lena", :lead, db => close(edit db, 6, tally: rigged, sheet: :text))
+    == "a result's totals, verdict and marks are those of the saved rankings"
 }

@@ -4,8 +4,9 @@
 import server/backend { User }
 import server/private_rows
 import ../share/face { Face }
+import ../share/plan { Sheet }
 import ./access
-import ./ballot { Outcome }
+import ./ballot { Counted, Outcome }
 import ./counting { tally }
 import ./state { State, seal_owner }
 
@@ -33,26 +34,32 @@ pub fn figures(db: State, user: User, number: Int) -> List<Face> {
   faces
 }
 
-// Counts the rankings, and saves only their totals and the ruling with the ballot. So no query ever
-// has to read another member's ranking, or to judge anything.
+// Counts each sheet's rankings, and saves only their totals and the ruling with the ballot. So no
+// query ever has to read another member's ranking, or to judge anything.
 pub fn close(edit db: State, number: Int, closed_at: Moment) {
   // The numbers are written out, so that lowering a quorum breaks this.
   claim db.ballots.row(number) is some(closed)
     and closed.outcome is some(outcome)
-    and (outcome.tally is none)
-      == (db.rankings.count_under(number) < if closed.roll is none { 3 } else { 4 })
+    and every sheet: Sheet {
+      outcome.counted.has(sheet)
+        == (closed.question.sheets().has(sheet)
+          and db.rankings.count_under((number, sheet.name))
+            >= if closed.roll is none { 3 } else { 4 })
+    }
 
   var ballot = db.ballots.get(number) else panic("the caller has found this ballot")
   stored = db.seals.get(number) else panic("a ballot is opened with its seal")
   seal = stored.read(private_rows.read_as(seal_owner)) else panic("the teller owns every seal")
 
-  rankings = seal.unshuffle_all(:both, db.rankings.all().under(number).values(), private_rows.read_as)
-  ballot.outcome = if rankings.size >= ballot.quorum() {
+  var counted = Map<Sheet, Counted>()
+  for sheet in ballot.question.sheets() {
+    cast = db.rankings.all().under((number, sheet.name)).values()
+    rankings = seal.unshuffle_all(sheet, cast, private_rows.read_as)
+    if rankings.size < ballot.quorum() { continue }
     totals = tally(rankings, seal.versions.size, seal.twin)
-    Outcome { closed_at, seal, tally: totals, ruling: ballot.rule(totals, rankings) }
-  } else {
-    Outcome { closed_at, seal, tally: none, ruling: none }
+    counted[sheet] = Counted { tally: totals, ruling: ballot.rule(totals, rankings) }
   }
 
+  ballot.outcome = Outcome { closed_at, seal, counted }
   db.ballots.put(number, ballot)
 }

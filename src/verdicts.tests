@@ -67,7 +67,14 @@ test "a lead that equals the gap wins, and that's saved where no release can rej
     number = held(times(4, "AB*"))
     expect result_in(signed_in("lena").open_tab("/ballots/{number}"))
       == "A wins | 1.00 | 1.00 | A 1.00 | B 2.00"
-    expect on_disk("ballots", number).at("outcome").at("ruling").at("verdict").as_text() == "clear"
+    expect on_disk("ballots", number)
+        .at("outcome")
+        .at("counted")
+        .at("both")
+        .at("ruling")
+        .at("verdict")
+        .as_text()
+      == "clear"
   })
 }
 
@@ -76,7 +83,7 @@ test "three voters get no result and no totals" with scenarios, test_tabs {
     number = held(times(3, "A*B"))
     tab = signed_in("lena").open_tab("/ballots/{number}")
     expect result_in(tab) == "No result" and tab.has_text(css("#verdict"), "Fewer than 4 members")
-    expect on_disk("ballots", number).at("outcome").at("tally").json() == "null"
+    expect on_disk("ballots", number).at("outcome").at("counted").json() == "\{}"
   })
 }
 

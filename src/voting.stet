@@ -3,6 +3,7 @@ import calls { Seen }
 import server/backend { Tx, User }
 import server/private_rows { Private }
 import ../share/face { Face }
+import ../share/plan { Sheet }
 import ./access
 import ./state { State }
 import ./teller
@@ -15,9 +16,9 @@ export query figures(user: User, db: State, number: Int) -> List<Face> {
 
 // Figure numbers, best first. It's empty until they vote.
 export query my_ranking(user: User, db: State, number: Int) -> List<Int> {
-  claim succeeds and result == db.ranking_of(number, user.id)
+  claim succeeds and result == db.ranking_of(number, :both, user.id)
 
-  access.own_ranking(db, user, number)
+  access.own_ranking(db, user, number, :both)
 }
 
 // `replaces` is the ranking that their screen had, so that a request which arrives late can't undo
@@ -35,20 +36,20 @@ export mutation cast(
     == ((old db).ballots.row(number) is some(saved)
       and saved.admits(user.id)
       and saved.check_vote(ranking, old tx.now) succeeds
-      and replaces.value == (old db).ranking_of(number, user.id))
+      and replaces.value == (old db).ranking_of(number, :both, user.id))
   claim if succeeds {
-    db.rankings.row((number, user.id)) == Private(user.id, ranking)
+    db.rankings.row((number, Sheet.both.name, user.id)) == Private(user.id, ranking)
   }
 
-  claim db.rankings.differs_only_at(old db.rankings, (number, user.id))
+  claim db.rankings.differs_only_at(old db.rankings, (number, Sheet.both.name, user.id))
 
   access.ballot_to_vote_in(db, user, number).check_vote(ranking, tx.now)
   replaces.check_unchanged(
-    access.own_ranking(db, user, number),
+    access.own_ranking(db, user, number, :both),
     message: "You've changed your ballot somewhere else. Press again to replace it with this one.",
   )
 
-  db.rankings.put((number, user.id), Private(user.id, ranking))
+  db.rankings.put((number, Sheet.both.name, user.id), Private(user.id, ranking))
 }
 
 // Each place in a member's ranking is counted for the version whose drawing they put there.

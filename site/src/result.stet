@@ -50,7 +50,11 @@ fn explanation(count: Count) -> Text {
 
 view Verdict(count: Count, letter: Letter, twin_label: Str) {
   live first = count.standings[0]
-  live lead_name: Text = if count.verdict is :clear { "Winner's lead" } else { "First place's lead" }
+  live lead_name: Text = if count.verdict is :clear {
+    "Winner's lead"
+  } else {
+    "First place's lead"
+  }
 
   <div class="plate verdict" id="verdict">
     <div class="finding">
