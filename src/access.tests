@@ -3,10 +3,10 @@ import server/access_test { Customer }
 import server/scenarios { anonymous }
 import server/two_worlds
 import ../share/design { Letter }
-import ../share/plan { first_plan }
+import ../share/plan { Sheet, first_plan }
 import ./account { joined, signed_in }
 import ./main { play }
-import ./opening { open_ballot }
+import ./opening { by_size, open_ballot }
 import ./people { invited }
 import ./drafts { save_draft, titled }
 import ./voting
@@ -57,6 +57,11 @@ fn set_up_users(name: Str) -> Customer {
 
   number = open_ballot(designer, deadline: Clock.now() + 720h)
   user.send(Server.voting.cast(number, [1, 2, 3, 4], Seen.of(List<Int>())))
+  split = open_ballot(designer, by_size())
+  for sheet in [Sheet.text, Sheet.display] {
+    user.send(Server.voting.cast(split, [1, 2, 3, 4], Seen.of(List<Int>()), sheet))
+  }
+
   earlier = open_ballot(designer)
   designer.send(Server.closing.close(earlier))
   _ = designer.send(Server.drafts.start_from(earlier))

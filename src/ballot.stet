@@ -77,15 +77,23 @@ pub fn Ballot.is_complete(self, ranking: [Int]) -> Bool {
 
 // The store's rules would hold if every vote were refused, so this claims exactly when one is
 // accepted.
-pub fn Ballot.check_vote(self, ranking: [Int], now: Moment) {
+pub fn Ballot.check_vote(self, sheet: Sheet, ranking: [Int], now: Moment) {
   claim succeeds
     == ((if @deadline is some(deadline) { now < deadline })
       and @outcome is none
+      and (sheet is :both) == (@question.sizes is :together)
       and ranking.size == @figure_count
       and every figure in 1..=@figure_count { ranking.has(figure) })
 
   if not @is_open(now) {
     fail calls.invalid("This ballot has closed, so that ranking wasn't saved.")
+  }
+
+  if not @question.sheets().has(sheet) {
+    fail calls.invalid(match @question.sizes {
+      :together => "This ballot has one ranking for both sizes."
+      :apart => "This ballot has a ranking for each size, so name a sheet."
+    })
   }
 
   if not @is_complete(ranking) { fail calls.invalid("Rank every figure exactly once.") }

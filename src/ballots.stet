@@ -14,11 +14,11 @@ pub data Summary {
   closed_at: Moment?,
   may_close: Bool,
   is_admitted: Bool,
-  turnout: Int,
   quorum: Int,
-  has_voted: Bool,
-  count: Count?,
+  sheets: List<SheetSummary>,
 }
+
+pub data SheetSummary { key sheet: Sheet, turnout: Int, has_voted: Bool, count: Count? }
 
 // This settles every field, so a summary can't tell anything else.
 spec fn Summary.is_true_to(self, db: State, user: User) -> Bool {
@@ -29,13 +29,16 @@ spec fn Summary.is_true_to(self, db: State, user: User) -> Bool {
     and @closed_at == saved.outcome?.closed_at
     and @may_close == (saved.outcome is none and access.may_close(user, saved))
     and @is_admitted == saved.admits(user.id)
-    and @turnout == db.rankings.count_in(:under((@number, Sheet.both.name)))
     and @quorum == saved.quorum()
-    and @has_voted == (db.ranking_of(@number, :both, user.id).size > 0)
-    and if saved.outcome is some(outcome) {
-      @count == count_of(outcome, :both)
-    } else {
-      @count is none
+    and @sheets.map(it => it.sheet) == saved.question.sheets()
+    and every it in @sheets {
+      it.turnout == db.rankings.count_in(:under((@number, it.sheet.name)))
+        and it.has_voted == (db.ranking_of(@number, it.sheet, user.id).size > 0)
+        and if saved.outcome is some(outcome) {
+          it.count == count_of(outcome, it.sheet)
+        } else {
+          it.count is none
+        }
     }
 }
 
@@ -60,9 +63,12 @@ export query summary(user: User, db: State, number: Int) -> Summary {
     closed_at: saved.outcome?.closed_at,
     may_close: saved.outcome is none and access.may_close(user, saved),
     is_admitted: access.is_admitted(user, saved),
-    turnout: access.turnout(db, number, :both),
     quorum: saved.quorum(),
-    has_voted: not access.own_ranking(db, user, number, :both).is_empty(),
-    count: if saved.outcome is some(outcome) { count_of(outcome, :both) } else { none },
+    sheets: saved.question.sheets().map(sheet => SheetSummary {
+      sheet,
+      turnout: access.turnout(db, number, sheet),
+      has_voted: not access.own_ranking(db, user, number, sheet).is_empty(),
+      count: if saved.outcome is some(outcome) { count_of(outcome, sheet) } else { none },
+    }),
   }
 }

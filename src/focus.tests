@@ -6,7 +6,7 @@ import ./drafts { save_draft }
 import ./main { play }
 import ./opening { open_ballot, plan_with }
 import ./people { lead }
-import ./voting { casting, progress, rank, slip }
+import ./voting { cast_by, casting, progress, rank, slip }
 
 fn is_focus_within(tab: BrowserTab, element: Str) -> Bool {
   tab.count(css("{element}:focus, {element} :focus")) == 1
@@ -24,7 +24,7 @@ test "casting by keyboard leaves the focus on the slip, where Enter changes noth
 
     tab.press("enter")
     expect progress(tab).contains("is cast") and slip(tab) == "Fig. 3, Fig. 1, Fig. 4, Fig. 2"
-    expect lena.send(Server.voting.my_ranking(1)) == [3, 1, 4, 2]
+    expect cast_by(lena) == [3, 1, 4, 2]
   })
 }
 
@@ -52,9 +52,9 @@ test "each button of a slip keeps the focus there, where another Enter doesn't c
     wait(10s)
     expect is_focus_within(tab, ".slip")
 
-    (shown, saved) = (slip(tab), admin.send(Server.voting.my_ranking(1)))
+    (shown, saved) = (slip(tab), cast_by(admin))
     tab.press("enter")
-    expect slip(tab) == shown and admin.send(Server.voting.my_ranking(1)) == saved
+    expect slip(tab) == shown and cast_by(admin) == saved
     expect is_focus_within(tab, ".slip")
   })
 }

@@ -3,7 +3,7 @@ import test_tabs { css }
 import server/backend { fake_user }
 import server/scenarios { TestClient, wait }
 import ../share/design { Settings, Version }
-import ../share/plan { first_plan }
+import ../share/plan { Question, first_plan }
 import ./account { joined, signed_in }
 import ./ballots
 import ./drafts { new_bench, save_draft, titled }
@@ -28,6 +28,10 @@ pub fn plan_with(version_count: Size) -> Plan {
   })
 
   Plan { ..first_plan(), versions }
+}
+
+pub fn by_size(wanted: Plan = first_plan()) -> Plan {
+  Plan { ..wanted, question: Question { ..wanted.question, sizes: :apart } }
 }
 
 // Each version is due 2,000 times, and the limits are about five standard deviations from that.

@@ -12,7 +12,7 @@ import ./counting { Tally }
 import ./main { play }
 import ./opening { open_ballot, plan_with }
 import ./people { id_of, lead }
-import ./voting { casting, overshoots }
+import ./voting { cast_by, casting, overshoots }
 import ./ballots
 
 // The standings of Flat, House and Generous. A question mark is for "too close to see".
@@ -45,7 +45,7 @@ pub fn vote_by_eye(member: TestClient, wanted: [Int]) {
     ranking.push(at + 1)
   }
 
-  member.send(casting(ranking, member.send(Server.voting.my_ranking(1))))
+  member.send(casting(ranking, cast_by(member)))
 }
 
 // Ranks the versions in this order, with the twins side by side.
@@ -163,7 +163,7 @@ test "two rankings aren't counted, but each member sees their own figures unmask
     lena.send(Server.closing.close(1))
     expect lena.send(Server.results.report(1)) is some(shown) and shown.count is none
 
-    (tab, ranking) = (ann.open_tab("/ballots/1"), ann.send(Server.voting.my_ranking(1)))
+    (tab, ranking) = (ann.open_tab("/ballots/1"), cast_by(ann))
     expect tab.is_visible("No result") and tab.has_text(css("#my-gap"), "You put 1 figure between")
     expect tab.texts(css("#unmasked b")) == overshoots(ann).map(it => Text(label_of(it)))
     places = tab.texts(css(".my-place"))
@@ -206,7 +206,7 @@ test "a second ballot, on six widths and spacings of the e" with scenarios, test
     (lena, voters) = (lead("lena"), ["ann", "bo", "cy", "di"].map(name => joined(name)))
     expect (open_ballot(lena), open_ballot(lena, wanted)) == (1, 2)
     for member in voters {
-      widths = member.send(Server.voting.figures(2)).map(it => it.set("e").width / it.scale)
+      widths = member.send(Server.voting.figures(2))[:both].map(it => it.set("e").width / it.scale)
       expect Set.of(widths) == Set.of([404, 460, 516, 572, 628, 684])
       widest_first = [1, 2, 3, 4, 5, 6, 7].sorted_by(figure => -widths[figure - 1])
       member.send(Server.voting.cast(2, widest_first, calls.Seen.of(List<Int>())))
@@ -263,7 +263,7 @@ test "a result agrees with a count of the drawings that were ranked" (
       gap_total += between.size
     }
 
-    count = lena.send(Server.ballots.summary(1)).count else never
+    count = lena.send(Server.ballots.summary(1)).sheets[0].count else never
     expect count.voters == 4 and count.gap_total == gap_total
     expect count.standings.sorted_by(it => it.label).map(it => it.place_total) == totals
   })

@@ -93,7 +93,7 @@ test "someone who is disabled later stays on the roll, and their ranking counts"
     for name in ["Ann", "Bo", "Cy", "Lena"] { signed_in(name).send(casting([1, 2, 3, 4])) }
     admin.send(Server.people.set_disabled(id_of(admin, "Ann"), true))
     admin.send(Server.closing.close(1))
-    expect admin.send(Server.ballots.summary(1)).count?.voters == 4
+    expect admin.send(Server.ballots.summary(1)).sheets[0].count?.voters == 4
     expect roll_of(1) == "Admin, Ann, Bo, Cy (invited), Lena"
   })
 }

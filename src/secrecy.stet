@@ -13,6 +13,7 @@ import ./results { Report }
 import ./rolls { Listing }
 import ./seal { Seal }
 import ./state { State }
+import ./teller
 import ./voting
 
 // A refusal could give a secret away too.
@@ -33,8 +34,8 @@ data Answers {
   summary: Answer<Summary>,
   report: Answer<Report?>,
   roll: Answer<List<Listing>?>,
-  my_ranking: Answer<List<Int>>,
-  figures: Answer<List<Face>>,
+  my_rankings: Answer<Map<Sheet, List<Int>>>,
+  figures: Answer<Map<Sheet, List<Face>>>,
 }
 
 fn ask_everything(user: User, db: State, number: Int) -> Answers fails nothing {
@@ -43,7 +44,7 @@ fn ask_everything(user: User, db: State, number: Int) -> Answers fails nothing {
     summary: answer(() => ballots.summary(user, db, number)),
     report: answer(() => results.report(user, db, number)),
     roll: answer(() => rolls.of_ballot(user, db, number)),
-    my_ranking: answer(() => voting.my_ranking(user, db, number)),
+    my_rankings: answer(() => voting.my_rankings(user, db, number)),
     figures: answer(() => voting.figures(user, db, number)),
   }
 }
@@ -156,6 +157,7 @@ pub proof fn figures_carry_no_labels(
   db: State,
   other_db: State,
   number: Int,
+  sheet: Sheet,
   sealed: Seal,
   other: Seal,
 ) {
@@ -163,18 +165,18 @@ pub proof fn figures_carry_no_labels(
   require db.sealed(number) == sealed and other_db.sealed(number) == other
   require other.twin == sealed.twin and other.seed == sealed.seed
   require other.versions.map(it => it.settings) == sealed.versions.map(it => it.settings)
-  require sealed.shuffle(:both, user.id) returns _  // as it does whenever `figures` returns
+  require sealed.shuffle(sheet, user.id) returns _  // as it does whenever `figures` returns
   claim if voting.figures(user, db, number) returns seen
       and voting.figures(user, other_db, number) returns other_seen {
-    seen == other_seen
+    seen.get(sheet) == other_seen.get(sheet)
   }
 
   prove sealed.versions.size == other.versions.size
   prove every i, it in sealed.versions { it.settings == other.versions[i].settings }
-  prove sealed.shuffle(:both, user.id) == other.shuffle(:both, user.id)
-  prove if voting.figures(user, db, number) returns a
-      and voting.figures(user, other_db, number) returns b {
-    a.size == b.size and every i, it in sealed.shuffle(:both, user.id) {
+  prove sealed.shuffle(sheet, user.id) == other.shuffle(sheet, user.id)
+  prove if teller.figures(db, user, number, sheet) returns a
+      and teller.figures(other_db, user, number, sheet) returns b {
+    a.size == b.size and every i, it in sealed.shuffle(sheet, user.id) {
       sealed.version_in(it).settings == other.version_in(it).settings and a[i] == b[i]
     }
   }
@@ -186,17 +188,18 @@ pub proof fn figures_hide_the_counted_twin(
   db: State,
   other_db: State,
   number: Int,
+  sheet: Sheet,
   sealed: Seal,
   other: Seal,
 ) {
   require db.ballots.row(number) == other_db.ballots.row(number)
   require db.sealed(number) == sealed and other_db.sealed(number) == other
   require other.twin == sealed.twin and other.versions == sealed.versions
-  require other.shuffle(:both, user.id)
-    == sealed.shuffle(:both, user.id).map(it => other_twin(it, sealed.twin))
+  require other.shuffle(sheet, user.id)
+    == sealed.shuffle(sheet, user.id).map(it => other_twin(it, sealed.twin))
   claim if voting.figures(user, db, number) returns seen
       and voting.figures(user, other_db, number) returns other_seen {
-    seen == other_seen
+    seen.get(sheet) == other_seen.get(sheet)
   }
 }
 

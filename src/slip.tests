@@ -6,7 +6,7 @@ import ./drafts { new_bench }
 import ./main { play }
 import ./opening { open_ballot, plan_with }
 import ./people { lead }
-import ./voting { casting, progress, rank, slip }
+import ./voting { cast_by, casting, progress, rank, slip }
 
 test "going back to the earlier ranking while a new one is on its way isn't called cast"
     with scenarios, test_tabs {
@@ -24,7 +24,7 @@ test "going back to the earlier ranking while a new one is on its way isn't call
     wait(3s)
     expect slip(tab) == "Fig. 1, Fig. 2, Fig. 3, Fig. 4" and not progress(tab).contains("is cast")
     tab.click("Cast ballot")
-    expect lena.send(Server.voting.my_ranking(1)) == [1, 2, 3, 4]
+    expect cast_by(lena) == [1, 2, 3, 4]
   })
 }
 
@@ -66,7 +66,7 @@ test "a browser that can store nothing still opens a ballot, and votes in it"
     rank(tab, [2, 3, 1])
     tab.click("Cast ballot")
     expect progress(tab).contains("is cast")
-    expect signed_in("lena").send(Server.voting.my_ranking(1)) == [2, 3, 1]
+    expect cast_by(signed_in("lena")) == [2, 3, 1]
     expect tab.texts(role(:alert)).all(it => it.is_blank())
   })
 }
@@ -117,7 +117,7 @@ test "only its member changes a slip, and one that says it's cast is the one tha
           was_called_cast = progress(tab).contains("is cast")
           wait(3s)
           is_on_its_way = false
-          is_counted = admin.send(Server.voting.my_ranking(1)) == made
+          is_counted = cast_by(admin) == made
           expect figures_on_slip(tab) == made
           expect progress(tab).contains("is cast") == is_counted
           expect is_counted or not was_called_cast

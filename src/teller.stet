@@ -10,15 +10,20 @@ import ./ballot { Counted, Outcome }
 import ./counting { tally }
 import ./state { State, seal_owner }
 
-// The user's figures, starting with Fig. 1. These are bare outlines, and each figure's are at a
-// different scale, so the twins' numbers don't match in a reply or in the page's source.
-pub fn figures(db: State, user: User, number: Int) -> List<Face> {
+// The figures on one of the user's sheets, starting with the first. These are bare outlines, and
+// each figure's are at a different scale from any other's on either sheet. So the numbers in a
+// reply or in the page's source match neither for the twins, nor for one version at its two sizes.
+pub fn figures(db: State, user: User, number: Int, sheet: Sheet) -> List<Face> {
   claim if succeeds {
     db.ballots.row(number) is some(saved)
       and db.sealed(number) is some(sealed)
       and result.size == sealed.versions.size + 1
-      and every i, shown in sealed.shuffle(:both, user.id) {
-        result[i] == Face(saved.question.letter, sealed.version_in(shown).settings, scale: 11 + i)
+      and every i, shown in sealed.shuffle(sheet, user.id) {
+        result[i] == Face(
+          saved.question.letter,
+          sealed.version_in(shown).settings,
+          scale: first_scale(sheet) + i,
+        )
       }
   }
 
@@ -27,11 +32,16 @@ pub fn figures(db: State, user: User, number: Int) -> List<Face> {
   seal = stored.read(private_rows.read_as(seal_owner)) else panic("the teller owns every seal")
 
   var faces = List<Face>()
-  for i, shown in seal.shuffle(:both, user.id) {
-    faces.push(Face(letter, seal.version_in(shown).settings, scale: 11 + i))
+  for i, shown in seal.shuffle(sheet, user.id) {
+    faces.push(Face(letter, seal.version_in(shown).settings, scale: first_scale(sheet) + i))
   }
 
   faces
+}
+
+pub table first_scale(sheet: Sheet) -> Int {
+  :both or :text => 11
+  :display       => 21
 }
 
 // Counts each sheet's rankings, and saves only their totals and the ruling with the ballot. So no

@@ -9,16 +9,26 @@ import ./opening { open_ballot }
 import ./people { lead }
 
 // A member with a ruler. In the usual plan, Flat overshoots by 0, House by 10 and Generous by 22.
-pub fn overshoots(member: TestClient, number: Int = 1) -> List<Int> {
-  member.send(Server.voting.figures(number))
+pub fn overshoots(member: TestClient, number: Int = 1, sheet: Sheet = :both) -> List<Int> {
+  member.send(Server.voting.figures(number))[sheet]
     .map(it => -ink_of(it.set("o").glyphs[0].path).bottom / it.scale)
 }
 
-pub fn casting(ranking: List<Int>, replaces: List<Int> = []) -> calls.ExportCall<()> {
-  Server.voting.cast(1, ranking, Seen.of(replaces))
+pub fn casting(
+  ranking: List<Int>,
+  replaces: List<Int> = [],
+  sheet: Sheet = :both,
+) -> calls.ExportCall<()> {
+  Server.voting.cast(1, ranking, Seen.of(replaces), sheet)
 }
 
-pub fn turnout(member: TestClient) -> Int { member.send(Server.ballots.summary(1)).turnout }
+pub fn cast_by(member: TestClient, sheet: Sheet = :both) -> List<Int> {
+  member.send(Server.voting.my_rankings(1))[sheet]
+}
+
+pub fn turnout(member: TestClient) -> Int {
+  member.send(Server.ballots.summary(1)).sheets[0].turnout
+}
 
 test "everyone gets the same versions and twins, in their own order, which survives a restart"
     with scenarios {
@@ -33,7 +43,7 @@ test "everyone gets the same versions and twins, in their own order, which survi
     kill()
     start([])
     expect names.map(name => overshoots(signed_in(name))) == orders
-    expect signed_in("ann").send(Server.voting.my_ranking(1)) == [2, 4, 1, 3]
+    expect cast_by(signed_in("ann")) == [2, 4, 1, 3]
   })
 }
 
@@ -51,7 +61,7 @@ test "any version may be the one that appears twice, and each ballot is shuffled
 test "no outline or width in a reply is the same for two figures" with scenarios {
   play(() => {
     lena = lead("lena")
-    words = lena.send(Server.voting.figures(open_ballot(lena))).map(it => it.set("o"))
+    words = lena.send(Server.voting.figures(open_ballot(lena)))[:both].map(it => it.set("o"))
     expect Set.of(words.map(it => it.width)).size == 4
     expect Set.of(words.map(it => it.glyphs[0].path)).size == 4
   })
@@ -64,7 +74,7 @@ test "a second ranking replaces the first, unless it was made without seeing it"
     ann.send(casting([4, 3, 2, 1], replaces: [1, 2, 3, 4]))
     expect ann.send(casting([2, 1, 3, 4], replaces: [1, 2, 3, 4])) fails e
       and e.message.contains("somewhere else")
-    expect ann.send(Server.voting.my_ranking(1)) == [4, 3, 2, 1] and turnout(ann) == 1
+    expect cast_by(ann) == [4, 3, 2, 1] and turnout(ann) == 1
   })
 }
 
@@ -126,7 +136,7 @@ test "a ranking is saved once, even if the server crashes or its disk fails" wit
     same_call = ann.with_header("idempotency-key", "first-vote")
     _ = simulate(() => same_call.post_call(casting([3, 1, 2, 4])))
     same_call.send(casting([3, 1, 2, 4]))
-    expect ann.send(Server.voting.my_ranking(1)) == [3, 1, 2, 4] and turnout(ann) == 1
+    expect cast_by(ann) == [3, 1, 2, 4] and turnout(ann) == 1
   })
 }
 
@@ -184,7 +194,7 @@ test "a member ranks the figures, casts, and changes their mind later" with scen
     tab.press("space")
     expect progress(tab) == "Not cast yet. Your earlier ranking still counts."
     tab.click("Cast ballot")
-    expect ann.send(Server.voting.my_ranking(1)) == [1, 3, 4, 2]
+    expect cast_by(ann) == [1, 3, 4, 2]
 
     tab.reload()
     tab.click("Start over")
@@ -222,10 +232,9 @@ test "a member is warned before replacing a ranking from their other device"
     ann.send(casting([1, 2, 3, 4]))
     wait(15s)
     tab.click("Cast ballot")
-    expect tab.has_text(css("body"), "changed")
-      and ann.send(Server.voting.my_ranking(1)) == [1, 2, 3, 4]
+    expect tab.has_text(css("body"), "changed") and cast_by(ann) == [1, 2, 3, 4]
     tab.click("Cast ballot")
-    expect ann.send(Server.voting.my_ranking(1)) == [4, 3, 2, 1]
+    expect cast_by(ann) == [4, 3, 2, 1]
   })
 }
 

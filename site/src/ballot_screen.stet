@@ -13,12 +13,13 @@ import ./ballot_paper { BallotPaper }
 import ./layout { Shell }
 import ./result { BallotResult }
 import ./roll { RollList }
+import ./wording { turnouts }
 
 view BallotScreen(number: Int) at "/ballots/{number}" in Shell {
   live me = await Server.account.me()
   live ballot = await Server.ballots.summary(number)
   live figures = await Server.voting.figures(number)
-  live saved = await Server.voting.my_ranking(number)
+  live saved = await Server.voting.my_rankings(number)
   live report = await Server.results.report(number)
   live roll = await Server.rolls.of_ballot(number)
 
@@ -42,7 +43,7 @@ view BallotScreen(number: Int) at "/ballots/{number}" in Shell {
   if @report is some(report) {
     <BallotResult question={@ballot.question} quorum={@ballot.quorum} report={report}/>
   } else {
-    <BallotPaper key={number} ballot={@ballot} figures={@figures} saved={@saved}/>
+    <BallotPaper key={number} ballot={@ballot} figures={@figures[:both]} saved={@saved[:both]}/>
   }
   if @roll is some(roll) {
     <section id="roll">
@@ -60,7 +61,7 @@ view BallotScreen(number: Int) at "/ballots/{number}" in Shell {
 view Heading(ballot: Summary) {
   <hgroup>
     <p class="caption" id="facts">
-      "Ballot No. {ballot.number} · Set by {ballot.lead_name} · {ballot.turnout} voted"
+      "Ballot No. {ballot.number} · Set by {ballot.lead_name} · {turnouts(ballot)}"
       if ballot.closed_at is some(closed_at) {
         " · Closed {locale.date_time(closed_at)}"
       } else if ballot.deadline is some(deadline) {
@@ -73,7 +74,7 @@ view Heading(ballot: Summary) {
 }
 
 fn ask_to_close(ballot: Summary) {
-  is_too_early = ballot.turnout < ballot.quorum
+  is_too_early = ballot.sheets.all(it => it.turnout < ballot.quorum)
   detail: Text = if is_too_early {
     "Fewer than {ballot.quorum} members have voted, so there will be no result: it would give their rankings away."
   } else {

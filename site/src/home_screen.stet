@@ -5,12 +5,13 @@ import router
 import widgets/relative_time { RelativeTime }
 import ../../share/design { Settings }
 import ../../share/face { Face }
-import ../../share/plan { Question }
+import ../../share/plan { Question, Sheet }
 import ../../src/ballots { Summary }
 import ../../src/drafts
 import ./layout { Shell }
 import ./result { headline }
 import ./specimen { Word }
+import ./wording { sheet_name, turnouts }
 import ../../src/account
 
 view HomeScreen() at "/" in Shell {
@@ -73,29 +74,39 @@ view HomeScreen() at "/" in Shell {
 }
 
 view OpenEntry(ballot: Summary) {
+  live uncast = ballot.sheets.filter(it => not it.has_voted).map(it => it.sheet)
+
   <Entry question={ballot.question} href="/ballots/{ballot.number}">
     view details() {
-      "No. {ballot.number} · {ballot.lead_name} · {ballot.turnout} voted"
+      "No. {ballot.number} · {ballot.lead_name} · {turnouts(ballot)}"
       if ballot.deadline is some(deadline) { " · Closes " <RelativeTime at={deadline}/> }
     }
-    if ballot.has_voted {
+    if @uncast.is_empty() {
       <span class="badge success">"You've voted"</span>
     } else if ballot.is_admitted {
-      <span class="badge warning">"Needs your vote"</span>
+      <span class="badge warning">{call_to_vote(@uncast)}</span>
     } else {
       <span class="badge">"You aren't on its roll"</span>
     }
   </Entry>
 }
 
+fn call_to_vote(uncast: [Sheet]) -> Text {
+  match uncast {
+    [:both] => "Needs your vote"
+    [only] => "{sheet_name(only)} needs your vote"
+    else => "Text and Display need your vote"
+  }
+}
+
 view ClosedEntry(ballot: Summary) {
   <Entry question={ballot.question} href="/ballots/{ballot.number}">
     view details() {
-      "No. {ballot.number} · {ballot.lead_name} · {ballot.turnout} voted"
+      "No. {ballot.number} · {ballot.lead_name} · {turnouts(ballot)}"
       if ballot.closed_at is some(closed_at) { " · {locale.moment_date(closed_at)}" }
     }
     <span class="badge">
-      if ballot.count is some(count) { {headline(count)} } else { "No result" }
+      if ballot.sheets[0].count is some(count) { {headline(count)} } else { "No result" }
     </span>
   </Entry>
 }

@@ -1,4 +1,6 @@
-// How numbers are written.
+// How numbers and sheets are written.
+import ../../share/plan { Sheet }
+import ../../src/ballots { Summary }
 
 pub fn signed(number: Int) -> Text {
   if number > 0 { "+{number}" } else if number < 0 { "−{-number}" } else { "0" }
@@ -15,3 +17,18 @@ pub fn ordinal(place: Int) -> Text {
 }
 
 pub fn average(total: Int, voters: Int) -> Text { (F64(total) / F64(voters)).to_fixed(2) }
+
+pub table sheet_name(sheet: Sheet) -> Str {
+  :both    => "Both sizes"
+  :text    => "Text"
+  :display => "Display"
+}
+
+// Says which sheet something is about, if there are two.
+pub fn about(sheet: Sheet, said: Str) -> Text {
+  if sheet is :both { said } else { "{sheet_name(sheet)}: {said}" }
+}
+
+pub fn turnouts(ballot: Summary) -> Text {
+  ballot.sheets.map(it => about(it.sheet, "{it.turnout} voted")).join(" · ")
+}
