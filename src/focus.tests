@@ -4,7 +4,7 @@ import server/scenarios { wait }
 import ./account { signed_in }
 import ./drafts { save_draft }
 import ./main { play }
-import ./opening { open_ballot, plan_with }
+import ./opening { by_size, open_ballot, plan_with }
 import ./people { lead }
 import ./voting { cast_by, casting, progress, rank, slip }
 
@@ -56,6 +56,28 @@ test "each button of a slip keeps the focus there, where another Enter doesn't c
     tab.press("enter")
     expect slip(tab) == shown and cast_by(admin) == saved
     expect is_focus_within(tab, ".slip")
+  })
+}
+
+test "both sheets can be cast by keyboard" with scenarios, test_tabs {
+  play(() => {
+    lena = lead("lena")
+    tab = lena.open_tab("/ballots/{open_ballot(lena, by_size(plan_with(2)))}")
+    for (letter, other) in [("T", "Display"), ("D", "Text")] {
+      for i, place in ["1st", "2nd", "3rd"] {
+        tab.press_in("{letter}{3 - i}: Rank {place}", "enter")
+      }
+
+      tab.press_in("Cast ballot", "enter")
+      wait(1s)
+      expect is_focus_within(tab, ".slip")
+      tab.press_in("Go to {other}", "enter")
+      expect tab.texts(css("[role=tab][aria-selected=true]:focus b")) == [other]
+    }
+
+    tab.press("right")
+    expect slip(tab) == "D3, D2, D1"
+    expect cast_by(lena, :text) == [3, 2, 1] and cast_by(lena, :display) == [3, 2, 1]
   })
 }
 

@@ -1,15 +1,16 @@
 // The screens in narrow windows.
 import calls { Edit }
-import test_tabs { css }
+import test_tabs { BrowserTab, css }
 import server/scenarios
+import ../share/plan { Plan }
 import ./account { joined, signed_in }
 import ./closing
 import ./drafts { save_draft }
 import ./main { play }
-import ./opening { open_ballot, plan_with }
+import ./opening { by_size, open_ballot, plan_with }
 import ./people { lead }
 import ./results { vote_sharply }
-import ./voting
+import ./voting { rank }
 
 test "a phone shows all of each average place" with scenarios, test_tabs {
   play(() => {
@@ -28,15 +29,26 @@ test "a phone shows all of each average place" with scenarios, test_tabs {
 const boxes =
   "html, main, header, section, form, li, figure, figcaption, aside, tbody tr, td, .badge"
 
+fn longest_plan() -> Plan {
+  var longest = plan_with(6)
+  (longest.question.title, longest.question.note) = ("W".repeat(100), "W".repeat(500))
+  longest.question.words = "mmmmmmmmmo ".repeat(5)
+  for i, edit version in longest.versions { version.label = "{"W".repeat(39)}{i}" }
+  longest
+}
+
+fn spills_in(tab: BrowserTab, selectors: Str) -> List<Text> {
+  selectors.split_text(", ")
+    .list()
+    .filter(box => tab.count(css(box)) > 0 and tab.overflows_horizontally(css(box)))
+    .map(box => Text(box))
+}
+
 test "nothing spills out of its box on any screen, with the longest text that's allowed"
     with scenarios, test_tabs {
   set_time_limit(5m)
   play(() => {
-    var longest = plan_with(6)
-    (longest.question.title, longest.question.note) = ("W".repeat(100), "W".repeat(500))
-    longest.question.words = "mmmmmmmmmo ".repeat(5)
-    for i, edit version in longest.versions { version.label = "{"W".repeat(39)}{i}" }
-
+    longest = longest_plan()
     (admin, voters) = (signed_in("admin"), ["ann", "bo", "cy", "di"].map(name => joined(name)))
     _ = admin.send(Server.account.rename(Edit.of("Admin", "W".repeat(100))))
     (_, _, id) =
@@ -53,12 +65,7 @@ test "nothing spills out of its box on any screen, with the longest text that's 
       tab.visit(screen)
       for width in [320, 360, 390, 600, 768, 780, 900, 1280] {
         tab.resize(width, 800)
-        for box in boxes.split_text(", ") {
-          if tab.count(css(box)) > 0 and tab.overflows_horizontally(css(box)) {
-            spills.push("{box} on {screen} at {width}")
-          }
-        }
-
+        spills += spills_in(tab, boxes).map(box => "{box} on {screen} at {width}")
         if screen == "/ballots/1" {
           expect tab.bounding_box(css("table")).width < tab.bounding_box(css("#standings")).width
         }
@@ -66,5 +73,20 @@ test "nothing spills out of its box on any screen, with the longest text that's 
     }
 
     expect spills.join("; ") == ""
+  })
+}
+
+test "nothing spills out of either sheet, with the longest text that's allowed"
+    with scenarios, test_tabs {
+  set_time_limit(5m)
+  sheet = each("text", "display")
+  play(() => {
+    admin = signed_in("admin")
+    tab = admin.open_tab("/ballots/{open_ballot(admin, by_size(longest_plan()))}?sheet={sheet}")
+    rank(tab, [1, 2])
+    for width in [320, 390, 600, 900] {
+      tab.resize(width, 800)
+      expect spills_in(tab, "{boxes}, [role=tablist]") == []
+    }
   })
 }

@@ -1,15 +1,16 @@
 // Voting in a ballot that has a ranking for each size.
 import calls { Seen }
 import tasks
-import test_tabs { css }
+import test_tabs { BrowserTab, css }
 import server/scenarios { TestClient, kill, start, wait }
+import ../share/face { ink_of }
 import ../share/plan { Sheet, first_plan }
 import ./account { joined, signed_in }
 import ./ballots
 import ./main { play }
 import ./opening { by_size, open_ballot, plan_with }
 import ./people { lead }
-import ./voting { cast_by, casting, overshoots }
+import ./voting { cast_by, casting, overshoots, progress, rank, slip }
 
 fn turnouts(member: TestClient) -> List<Int> {
   member.send(Server.ballots.summary(1)).sheets.map(it => it.turnout)
@@ -118,5 +119,141 @@ test "two members who each cast both sheets at once leave four rankings" with sc
         expect cast_by(voter, :text) == [1, 2, 3, 4] and cast_by(voter, :display) == [4, 3, 2, 1]
       }
     })
+  })
+}
+
+// ## Through the page
+
+pub fn switch_to(tab: BrowserTab, sheet: Str) { tab.click(css("[role=tab] b", text: sheet)) }
+
+fn tabs_in(tab: BrowserTab) -> List<Text> { tab.texts(css("[role=tab]")) }
+
+fn overshoot_drawn(tab: BrowserTab, path: Str) -> Int {
+  ink = ink_of(tab.attribute(css(path), "d") else never)
+  -ink.bottom * 500 / (ink.top + ink.bottom)
+}
+
+test "each sheet draws its own figures, at its own size alone" with scenarios, test_tabs {
+  play(() => {
+    lena = lead("lena")
+    tab = lena.open_tab("/ballots/{open_ballot(lena, by_size())}")
+    expect tab.has_text(css("#two-sheets"), "T1 needn't be D1.")
+    expect tab.has_text(css("#facts"), "Text: 0 voted · Display: 0 voted")
+
+    rank(tab, [1, 2, 3, 4])
+    expect tab.texts(css(".plate .figure-number")) == ["T1", "T2", "T3", "T4"]
+    expect tab.texts(css("#figure-1 .points")) == ["18 pt", "12 pt", "9 pt"]
+    expect tab.count(css("#figure-1 .text svg")) == 15
+      and tab.count(css(".display, .segmented")) == 0
+    for first_o in ["#figure-N .text:last-child svg:first-child", ".ranked li:nth-child(N) .word"] {
+      expect [1, 2, 3, 4].map(
+        it => overshoot_drawn(tab, "{first_o.replace("N", "{it}")} path:nth-child(2)")
+      ) == overshoots(lena, 1, :text)
+    }
+
+    expect tab.attribute(css(".ranked li:first-child .sample"), "style") == "font-size: 16px;"
+
+    switch_to(tab, "Display")
+    rank(tab, [1, 2, 3, 4])
+    expect tab.texts(css(".plate .figure-number")) == ["D1", "D2", "D3", "D4"]
+    expect tab.count(css(".text, .running-text, .slip .word")) == 0
+    expect [1, 2, 3, 4].map(it => overshoot_drawn(tab, "#figure-{it} .display path:nth-child(2)"))
+      == overshoots(lena, 1, :display)
+    expect not tab.received_text().contains("Generous")
+  })
+}
+
+test "uncast work survives a switch and a reload, and two tabs each cast a sheet"
+    with scenarios, test_tabs {
+  play(() => {
+    (ann, _) = (joined("ann"), open_ballot(lead("lena"), by_size()))
+    tab = ann.open_tab("/ballots/1")
+    expect tabs_in(tab) == ["Text Needs your vote", "Display Needs your vote"]
+    rank(tab, [4, 2])
+    switch_to(tab, "Display")
+    rank(tab, [3, 1, 2, 4])
+    tab.click("Cast ballot")
+    expect tab.browser_messages().is_empty()
+
+    tab.reload()
+    expect progress(tab).starts_with("Display is cast.") and slip(tab) == "D3, D1, D2, D4"
+    expect tabs_in(tab) == ["Text Needs your vote", "Display Cast"]
+    expect tab.is_visible("Text still needs your vote.")
+    tab.click("Go to Text")
+    expect slip(tab) == "T4, T2" and progress(tab) == "2 figures left to rank."
+
+    other = ann.open_tab("/ballots/1")
+    switch_to(other, "Display")
+    rank(other, [3, 3])
+    rank(tab, [1, 3])
+    tab.click("Cast ballot")
+    wait(each(0s, 15s))
+    other.click("Cast ballot")
+    wait(15s)
+    expect cast_by(ann, :text) == [4, 2, 1, 3] and cast_by(ann, :display) == [1, 2, 4, 3]
+    expect progress(tab).starts_with("Text is cast.") and slip(tab) == "T4, T2, T1, T3"
+    expect progress(other).starts_with("Display is cast.") and slip(other) == "D1, D2, D4, D3"
+    expect tabs_in(other) == ["Text Cast", "Display Cast"]
+  })
+}
+
+test "a sheet that's on its way is seen through while its member casts the other"
+    with scenarios, test_tabs {
+  play(() => {
+    lena = lead("lena")
+    tab = lena.open_tab("/ballots/{open_ballot(lena, by_size())}")
+    rank(tab, [4, 3, 2, 1])
+    tab.set_network(each(:late_request(1500ms), :late_reply(1500ms), :lost_reply(1)))
+    tab.click("Cast ballot")
+    switch_to(tab, "Display")
+    expect progress(tab) == "4 figures left to rank."
+    rank(tab, [2, 1, 3, 4])
+    tab.click("Cast ballot")
+    wait(30s)
+    expect cast_by(lena, :text) == [4, 3, 2, 1] and cast_by(lena, :display) == [2, 1, 3, 4]
+
+    // Nothing uncast is left behind, to hide a change from another device.
+    lena.send(casting([1, 2, 3, 4], replaces: [4, 3, 2, 1], sheet: :text))
+    wait(15s)
+    switch_to(tab, "Text")
+    expect slip(tab) == "T1, T2, T3, T4" and progress(tab).starts_with("Text is cast.")
+  })
+}
+
+test "a member is asked once before leaving uncast work, even on the sheet that isn't shown"
+    with scenarios, test_tabs {
+  play(() => {
+    lena = lead("lena")
+    tab = lena.open_tab("/ballots/{open_ballot(lena, by_size())}")
+    tab.set_allowed(:dialogs, true)
+    rank(tab, [4])
+    switch_to(tab, "Display")
+    if each(false, true) { rank(tab, [2]) }
+    tab.click("Ballots")
+    expect tab.browser_messages().count(it => it.contains("hasn't been cast")) == 1
+    expect tab.address() == "/"
+  })
+}
+
+test "someone who isn't on the roll can look at both sheets" with scenarios, test_tabs {
+  play(() => {
+    _ = open_ballot(lead("lena"), by_size())
+    tab = joined("eve").open_tab("/ballots/1")
+    expect tabs_in(tab) == ["Text", "Display"]
+    for (sheet, first) in [("Text", "T1"), ("Display", "D1")] {
+      switch_to(tab, sheet)
+      expect tab.is_visible(first) and tab.has_text(css("#onlooker"), "you aren't on its roll")
+      expect tab.count(css(".plate")) == 4 and tab.count(css(".place, .slip")) == 0
+    }
+  })
+}
+
+test "a ballot with one ranking has no sheets to choose, whatever its address says"
+    with scenarios, test_tabs {
+  play(() => {
+    lena = lead("lena")
+    tab = lena.open_tab("/ballots/{open_ballot(lena)}?sheet=display")
+    expect tabs_in(tab).is_empty() and tab.is_visible("Fig. 1")
+    expect tab.count(css("#figure-1 .display")) == 1 and tab.count(css("#figure-1 .text svg")) == 5
   })
 }

@@ -1,30 +1,44 @@
-// An open ballot: a member's figures, beside the slip on which they rank them.
+// One sheet of an open ballot: a member's figures, beside the slip on which they rank them.
 import calls
 import json { Json }
 import router
 import storage
 import ../../share/face { Face }
-import ../../share/plan { split_words }
+import ../../share/plan { Sheet, split_words }
 import ../../src/ballots { Summary }
 import ../../src/voting
 import ./proof_plate { ProofPlate, display_size }
 import ./ranking_slip { RankingSlip }
-import ./wording { ordinal }
+import ./wording { figure_name, ordinal }
 
 // There's no ranking while the slip shows the saved one.
 data Unsaved { ranking: List<Int>? = none }
 Unsaved is Json
 
-pub view BallotPaper(ballot: Summary, figures: List<Face>, saved: List<Int>) {
+fn slot_name(number: Int, sheet: Sheet) -> Text {
+  if sheet is :both { "ranking {number}" } else { "ranking {number} {sheet.name}" }
+}
+
+// A sheet that isn't shown draws nothing, but still sees its cast through and guards its uncast
+// work. The children go on its slip.
+pub view BallotPaper(
+  ballot: Summary,
+  sheet: Sheet,
+  figures: List<Face>,
+  saved: List<Int>,
+  is_shown: Bool,
+  edit is_reversed: Bool,
+  children: view(),
+) {
   var word_index = 0
-  var is_reversed = false
 
   // A ranking is a secret, so only this tab keeps it, and a sign-out erases it. A notice that it
   // couldn't be kept would read as if the vote had failed.
   live unsaved =
-    storage.slot("ranking {ballot.number}", Unsaved {}, area: :session, shows_notice: false)
+    storage.slot(slot_name(ballot.number, sheet), Unsaved {}, area: :session, shows_notice: false)
   live ranking = @unsaved.value.ranking else saved
-  live is_casting = Server.voting.cast.pending_for(ballot.number) is not none
+  live is_casting =
+    Server.voting.cast.pending.any(it => it.args.number == ballot.number and it.args.sheet == sheet)
   live decision = calls.deciding_on(saved)
   live words = split_words(ballot.question.words)
   live word = @words[@word_index]
@@ -49,18 +63,19 @@ pub view BallotPaper(ballot: Summary, figures: List<Face>, saved: List<Int>) {
 
   fn cast() {
     sent = @ranking
-    await Server.voting.cast(ballot.number, sent, @decision.seen)
+    await Server.voting.cast(ballot.number, sent, @decision.seen, sheet)
 
     // They may have moved a figure while that was on its way.
     if @unsaved.value.ranking == sent { @unsaved.set(Unsaved {}) }
   }
 
+  if not is_shown { return }
   <div class="paper" class.with-slip={ballot.is_admitted}>
     <div class="stack">
       if ballot.is_admitted {
         <p class="instructions">
           "Look at the " <b>{ballot.question.letter.name}</b>
-          " at display and text sizes, and rank all {figures.size} figures, best first. Two of them are identical. The numbering is yours alone, so your Fig. 1 may not be anyone else's."
+          " at {sizes_on(sheet)}, and rank all {figures.size} figures, best first. Two of them are identical. The numbering is yours alone, so your {figure_name(sheet, 1)} may not be anyone else's."
         </p>
       } else {
         <p class="alert warning" id="onlooker">
@@ -68,11 +83,13 @@ pub view BallotPaper(ballot: Summary, figures: List<Face>, saved: List<Int>) {
         </p>
       }
       <div class="row">
-        <div class="segmented" role="group" aria-label="Display word">
-          for i, choice in @words key i {
-            <button aria-pressed={i == @word_index} on.click={@word_index = i}>{choice}</button>
-          }
-        </div>
+        if sheet is not :text {
+          <div class="segmented" role="group" aria-label="Display word">
+            for i, choice in @words key i {
+              <button aria-pressed={i == @word_index} on.click={@word_index = i}>{choice}</button>
+            }
+          </div>
+        }
         <label class="end">
           <input type="checkbox" role="switch" checked={edit @is_reversed}/>"White on black"
         </label>
@@ -80,6 +97,7 @@ pub view BallotPaper(ballot: Summary, figures: List<Face>, saved: List<Int>) {
       <div class="plates">
         for i, drawn in figures key i {
           <ProofPlate
+            sheet={sheet}
             number={i + 1}
             face={drawn}
             word={@word}
@@ -88,7 +106,12 @@ pub view BallotPaper(ballot: Summary, figures: List<Face>, saved: List<Int>) {
             is_reversed={@is_reversed}
           >
             if ballot.is_admitted {
-              <PlaceButton figure={i + 1} ranking={@ranking} on.toggle={toggle(i + 1)}/>
+              <PlaceButton
+                sheet={sheet}
+                figure={i + 1}
+                ranking={@ranking}
+                on.toggle={toggle(i + 1)}
+              />
             }
           </ProofPlate>
         }
@@ -96,6 +119,7 @@ pub view BallotPaper(ballot: Summary, figures: List<Face>, saved: List<Int>) {
     </div>
     if ballot.is_admitted {
       <RankingSlip
+        sheet={sheet}
         figures={figures}
         word={@word}
         ranking={@ranking}
@@ -103,13 +127,21 @@ pub view BallotPaper(ballot: Summary, figures: List<Face>, saved: List<Int>) {
         is_casting={@is_casting}
         on.change={change(value)}
         on.cast={await cast()}
-      />
+      >
+        children()
+      </RankingSlip>
     }
   </div>
 }
 
+table sizes_on(sheet: Sheet) -> Str {
+  :both    => "display and text sizes"
+  :text    => "text sizes"
+  :display => "display size"
+}
+
 // Gives a figure the next free place, or takes back the place that it has.
-view PlaceButton(figure: Int, ranking: List<Int>, on.toggle) {
+view PlaceButton(sheet: Sheet, figure: Int, ranking: List<Int>, on.toggle) {
   live is_ranked = ranking.has(figure)
   live place = ordinal((ranking.find(figure) else ranking.size) + 1)
   live label: Text = if @is_ranked { "Ranked {@place}" } else { "Rank {@place}" }
@@ -117,7 +149,7 @@ view PlaceButton(figure: Int, ranking: List<Int>, on.toggle) {
   <button
     class="place end"
     aria-pressed={@is_ranked}
-    aria-label="Fig. {figure}: {@label}"
+    aria-label="{figure_name(sheet, figure)}: {@label}"
     on.click={on.toggle()}
   >
     {@label}

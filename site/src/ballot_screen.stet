@@ -2,6 +2,7 @@
 import locale
 import router
 import widgets/dialog
+import ../../share/plan { Sheet }
 import ../../src/account
 import ../../src/ballots { Summary }
 import ../../src/closing
@@ -9,13 +10,14 @@ import ../../src/drafts
 import ../../src/results
 import ../../src/rolls
 import ../../src/voting
-import ./ballot_paper { BallotPaper }
 import ./layout { Shell }
 import ./result { BallotResult }
 import ./roll { RollList }
+import ./sheets { Sheets }
 import ./wording { turnouts }
 
-view BallotScreen(number: Int) at "/ballots/{number}" in Shell {
+// The sheet is in the address, so that a reload stays on it.
+view BallotScreen(number: Int, edit sheet: Sheet = :both) at "/ballots/{number}" in Shell {
   live me = await Server.account.me()
   live ballot = await Server.ballots.summary(number)
   live figures = await Server.voting.figures(number)
@@ -43,7 +45,7 @@ view BallotScreen(number: Int) at "/ballots/{number}" in Shell {
   if @report is some(report) {
     <BallotResult question={@ballot.question} quorum={@ballot.quorum} report={report}/>
   } else {
-    <BallotPaper key={number} ballot={@ballot} figures={@figures[:both]} saved={@saved[:both]}/>
+    <Sheets key={number} ballot={@ballot} figures={@figures} saved={@saved} chosen={edit @sheet}/>
   }
   if @roll is some(roll) {
     <section id="roll">

@@ -1,12 +1,23 @@
 // The slip that lists a member's ranking. They can drag its rows, and then cast it.
 import extra/sortable { Sortable }
 import ../../share/face { Face }
+import ../../share/plan { Sheet }
 import ./specimen { Word, widest }
-import ./wording { ordinal }
+import ./wording { figure_name, ordinal, sheet_name }
 
 const sample_width = 128.0
 
+// In pixels. On Text that's 12 pt. Display has no samples, since a large word wouldn't fit.
+fn sample_size_on(sheet: Sheet, figures: [Face], word: Str) -> F64? {
+  match sheet {
+    :both => min(28.0, sample_width / widest(figures, word))
+    :text => 16.0
+    :display => none
+  }
+}
+
 pub view RankingSlip(
+  sheet: Sheet,
   figures: List<Face>,
   word: Str,
   ranking: List<Int>,
@@ -14,9 +25,10 @@ pub view RankingSlip(
   is_casting: Bool,
   on.change: List<Int>,
   on.cast,
+  children: view(),
 ) {
   live left_to_rank = figures.size - ranking.size
-  live sample_size = min(28.0, sample_width / widest(figures, word))
+  live sample_size = sample_size_on(sheet, figures, word)
   live has_voted = not saved.is_empty()
   live is_saved = @has_voted and ranking == saved and not is_casting
 
@@ -29,7 +41,12 @@ pub view RankingSlip(
   // A `disabled` button drops the focus, so one that's spent by its own press is `aria-disabled`.
   // One that's removed hands the focus to the slip.
   <aside class="slip stack" aria-label="Your ballot" tabindex="-1">
-    <hgroup><h2>"Your ballot"</h2><p class="caption">"Best first · Drag to reorder"</p></hgroup>
+    <hgroup>
+      <h2>
+        "Your ballot" if sheet is not :both { " · {sheet_name(sheet)}" }
+      </h2>
+      <p class="caption">"Best first · Drag to reorder"</p>
+    </hgroup>
     <div class="places">
       <div aria-hidden="true">
         for place in 1..=figures.size { <div class="blank">{ordinal(place)}</div> }
@@ -38,21 +55,24 @@ pub view RankingSlip(
         class="ranked"
         items={ranking}
         id={figure => figure}
-        name={figure => "Fig. {figure}"}
+        name={figure => figure_name(sheet, figure)}
         label="Your ranking"
         on.move={reorder(value)}
       >
         view row(figure) {
-          <span class="figure-number">"Fig. {figure}"</span>
-          <span class="sample" style.font-size="{@sample_size}px" aria-hidden="true">
-            <Word face={figures[figure - 1]} word={word}/>
-          </span>
+          <span class="figure-number">{figure_name(sheet, figure)}</span>
+          if @sample_size is some(size) {
+            <span class="sample" style.font-size="{size}px" aria-hidden="true">
+              <Word face={figures[figure - 1]} word={word}/>
+            </span>
+          }
         }
       </Sortable>
     </div>
     <p id="progress" role="status" class.success={@is_saved}>
       if @is_saved {
-        "Your ballot is cast. You can change it until closing."
+        if sheet is :both { "Your ballot" } else { {sheet_name(sheet)} }
+        " is cast. You can change it until closing."
       } else if is_casting {
         "Casting your ballot…"
       } else {
@@ -81,6 +101,7 @@ pub view RankingSlip(
         </button>
       }
     </div>
+    children()
     <small class="muted">
       "Nobody else is shown your ranking. Labels and totals are sealed until closing, even from the lead."
     </small>

@@ -24,6 +24,12 @@ pub table sheet_name(sheet: Sheet) -> Str {
   :display => "Display"
 }
 
+pub table figure_name(sheet: Sheet, number: Int) -> Text {
+  :both    | _ => "Fig. {number}"
+  :text    | _ => "T{number}"
+  :display | _ => "D{number}"
+}
+
 // Says which sheet something is about, if there are two.
 pub fn about(sheet: Sheet, said: Str) -> Text {
   if sheet is :both { said } else { "{sheet_name(sheet)}: {said}" }

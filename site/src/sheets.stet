@@ -1,0 +1,81 @@
+// An open ballot's sheets. If there are two, a member switches between them.
+import widgets/tabs
+import ../../share/face { Face }
+import ../../share/plan { Sheet }
+import ../../src/ballots { Summary }
+import ./ballot_paper { BallotPaper }
+import ./wording { sheet_name }
+
+// If the ballot has no sheet like the one that's chosen, it shows its first.
+pub view Sheets(
+  ballot: Summary,
+  figures: Map<Sheet, List<Face>>,
+  saved: Map<Sheet, List<Int>>,
+  edit chosen: Sheet,
+) {
+  var is_reversed = false
+  live sheets = ballot.question.sheets()
+  live shown = if @sheets.has(@chosen) { @chosen } else { @sheets[0] }
+
+  // On a phone the slip is far below the tabs, so this goes back up to them.
+  fn go_to(sheet: Sheet) {
+    @chosen = sheet
+    Window.focus_match("#sheet-tabs [role=tab]", if sheet is :text { 0 } else { 1 })
+    Window.scroll_to("sheet-tabs")
+  }
+
+  if ballot.question.sizes is :together {
+    <BallotPaper
+      ballot={ballot}
+      sheet={:both}
+      figures={figures[:both]}
+      saved={saved[:both]}
+      is_shown={true}
+      is_reversed={edit @is_reversed}
+    />
+  } else {
+    <div id="sheet-tabs" class="stack">
+      <tabs.Tabs
+        id="sheets"
+        aria-label="Sheets"
+        items={@sheets}
+        selected={@shown}
+        on.select={@chosen = value}
+      >
+        view label(sheet) {
+          <b>{sheet_name(sheet)}</b>
+          if not saved[sheet].is_empty() {
+            " " <span class="badge success">"Cast"</span>
+          } else if ballot.is_admitted {
+            " " <span class="badge warning">"Needs your vote"</span>
+          }
+        }
+      </tabs.Tabs>
+      <p id="two-sheets" class="muted">
+        "Each size has a sheet of its own, which is shuffled, cast and counted by itself. T1 needn't be D1."
+      </p>
+    </div>
+    <tabs.Panel id="sheets">
+      for sheet in @sheets {
+        <BallotPaper
+          ballot={ballot}
+          sheet={sheet}
+          figures={figures[sheet]}
+          saved={saved[sheet]}
+          is_shown={sheet == @shown}
+          is_reversed={edit @is_reversed}
+        >
+          for other in @sheets if other != sheet {
+            <div class="row other-sheet">
+              <span>
+                {sheet_name(other)}
+                if saved[other].is_empty() { " still needs your vote." } else { " is cast." }
+              </span>
+              <button class="end" on.click={go_to(other)}>"Go to {sheet_name(other)}"</button>
+            </div>
+          }
+        </BallotPaper>
+      }
+    </tabs.Panel>
+  }
+}
