@@ -57,7 +57,7 @@ test "the twins have nothing in their markup in common that another figure lacks
 
     lena.send(Server.closing.close(1))
     told = lena.send(Server.results.report(1)) else never
-    other = twins.remove(told.figures.find_where(it => it.appearance is :only) else never)
+    other = twins.remove(told.sheets[0].figures.find_where(it => it.appearance is :only) else never)
     for i, value in other { expect twins[0][i] != twins[1][i] or twins[0][i] == value }
   })
 }

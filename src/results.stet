@@ -27,8 +27,11 @@ pub type Appearance = only | counted_twin | duplicate
 // One of the user's own figures.
 pub data Unmasked { label: Text, settings: Settings, appearance: Appearance, my_place: Int? }
 
-// There's no count if too few voted. `my_gap` is how many figures the user put between the twins.
-pub data Report { count: Count?, twin_label: Text, figures: List<Unmasked>, my_gap: Int? }
+// There's no count if too few voted on it. `my_gap` is how many figures the user put between the
+// twins.
+pub data SheetReport { key sheet: Sheet, count: Count?, figures: List<Unmasked>, my_gap: Int? }
+
+pub data Report { twin_label: Text, sheets: List<SheetReport> }
 
 // It's none while the ballot is open.
 export query report(user: User, db: State, number: Int) -> Report? {
@@ -37,36 +40,52 @@ export query report(user: User, db: State, number: Int) -> Report? {
     (result is none) == (db.ballots.row(number)?.outcome is none)
   }
 
-  claim if succeeds and result is some(shown) and db.ballots.row(number)?.outcome is some(saved) {
-    shown.count == count_of(saved, :both)
-      and shown.twin_label == saved.seal.versions[saved.seal.twin].label
-      and shown.figures == unmask(saved.seal, user.id, db.ranking_of(number, :both, user.id))
+  claim if succeeds
+      and result is some(shown)
+      and db.ballots.row(number) is some(closed)
+      and closed.outcome is some(saved) {
+    shown.twin_label == saved.seal.versions[saved.seal.twin].label
+      and shown.sheets.map(it => it.sheet) == closed.question.sheets()
+      and every it in shown.sheets {
+        it.is_true_to(saved, user.id, db.ranking_of(number, it.sheet, user.id))
+      }
   }
 
-  // The gap that they're shown as their own is what their ranking added to the total.
-  claim if succeeds and result is some(shown) and db.ballots.row(number)?.outcome is some(saved) {
-    cast = db.ranking_of(number, :both, user.id)
-    if cast.size == 0 {
-      shown.my_gap is none
+  closed = access.find_ballot(db, number)
+  outcome = try closed.outcome
+  Report {
+    twin_label: outcome.seal.version_in(:duplicate).label,
+    sheets: closed.question.sheets().map(sheet => {
+      report_on(outcome, sheet, user.id, access.own_ranking(db, user, number, sheet))
+    }),
+  }
+}
+
+// The gap that they're shown as their own is what their ranking added to the total.
+spec fn SheetReport.is_true_to(self, saved: Outcome, member_id: Str, cast: [Int]) -> Bool {
+  @count == count_of(saved, @sheet)
+    and @figures == unmask(saved.seal, @sheet, member_id, cast)
+    and if cast.size == 0 {
+      @my_gap is none
     } else {
-      shown.my_gap is some(gap)
+      @my_gap is some(gap)
         and gap == counting.proofs_between_twins(
-          saved.seal.unshuffle(:both, user.id, cast),
+          saved.seal.unshuffle(@sheet, member_id, cast),
           saved.seal.twin,
         )
     }
-  }
+}
 
-  outcome = try access.find_ballot(db, number).outcome
-  (broken, ranking) = (outcome.seal, access.own_ranking(db, user, number, :both))
-  Report {
-    count: count_of(outcome, :both),
-    twin_label: broken.version_in(:duplicate).label,
-    figures: unmask(broken, user.id, ranking),
+fn report_on(outcome: Outcome, sheet: Sheet, member_id: Str, ranking: [Int]) -> SheetReport {
+  broken = outcome.seal
+  SheetReport {
+    sheet,
+    count: count_of(outcome, sheet),
+    figures: unmask(broken, sheet, member_id, ranking),
     my_gap: if ranking.is_empty() {
       none
     } else {
-      twin_gap(broken.unshuffle(:both, user.id, ranking), broken.twin)
+      twin_gap(broken.unshuffle(sheet, member_id, ranking), broken.twin)
     },
   }
 }
@@ -168,9 +187,9 @@ spec fn Count.marks_close_rivals(self) -> Bool {
   }
 }
 
-fn unmask(broken: Seal, member_id: Str, ranking: [Int]) -> List<Unmasked> {
+fn unmask(broken: Seal, sheet: Sheet, member_id: Str, ranking: [Int]) -> List<Unmasked> {
   claim result.size == broken.versions.size + 1
-  claim every i, shown in broken.shuffle(:both, member_id) {
+  claim every i, shown in broken.shuffle(sheet, member_id) {
     result[i].label == broken.version_in(shown).label
       and result[i].settings == broken.version_in(shown).settings
       and (result[i].appearance is :duplicate) == (shown is :duplicate)
@@ -186,7 +205,7 @@ fn unmask(broken: Seal, member_id: Str, ranking: [Int]) -> List<Unmasked> {
   }
 
   var figures = List<Unmasked>()
-  for i, shown in broken.shuffle(:both, member_id) {
+  for i, shown in broken.shuffle(sheet, member_id) {
     version = broken.version_in(shown)
     figures.push(Unmasked {
       label: version.label,

@@ -161,7 +161,7 @@ test "two rankings aren't counted, but each member sees their own figures unmask
     vote_by_eye(lena, [twin, twin, b, a])
     vote_by_eye(ann, [a, twin, b, twin])
     lena.send(Server.closing.close(1))
-    expect lena.send(Server.results.report(1)) is some(shown) and shown.count is none
+    expect lena.send(Server.results.report(1)) is some(shown) and shown.sheets[0].count is none
 
     (tab, ranking) = (ann.open_tab("/ballots/1"), cast_by(ann))
     expect tab.is_visible("No result") and tab.has_text(css("#my-gap"), "You put 1 figure between")
@@ -188,7 +188,7 @@ test "a ranking that races the closing is either counted or refused" with scenar
         ),
       )
       late_voters = replies.count(reply => reply.status() == 200) - 1
-      expect lena.send(Server.results.report(1))?.count?.voters == 4 + late_voters
+      expect lena.send(Server.results.report(1))?.sheets[0].count?.voters == 4 + late_voters
     })
   })
 }
@@ -250,7 +250,7 @@ test "a result agrees with a count of the drawings that were ranked" (
     var totals = List.filled(version_count, 0), gap_total = 0
     for i, (measured, ranking) in papers {
       told = voters[i].send(Server.results.report(1)) else never
-      struck = told.figures.find_where(it => it.appearance is :duplicate) else never
+      struck = told.sheets[0].figures.find_where(it => it.appearance is :duplicate) else never
       for above, figure in ranking.filter(it => it != struck + 1) {
         totals[measured[figure - 1]] += above + 1
       }
@@ -259,7 +259,7 @@ test "a result agrees with a count of the drawings that were ranked" (
         .map(figure => if measured[figure - 1] == measured[struck] { "T" } else { "." })
         .join("")
       [_, between, _] = marks.split('T').list() else panic("exactly two figures are twins")
-      expect told.my_gap == between.size and told.twin_label == "Cut {measured[struck]}"
+      expect told.sheets[0].my_gap == between.size and told.twin_label == "Cut {measured[struck]}"
       gap_total += between.size
     }
 

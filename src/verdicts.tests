@@ -3,6 +3,7 @@ import calls { Seen }
 import json
 import test_tabs { BrowserTab, css }
 import server/scenarios { TestClient, stored_rows }
+import ../share/plan { Sheet, Sizes }
 import ./account { joined, signed_in }
 import ./closing
 import ./counting { ranked }
@@ -28,8 +29,9 @@ fn seal_on_disk(number: Int) -> Seal {
 }
 
 // Opens ballots until A is the twin, and returns that one's number.
-pub fn open_lettered(designer: TestClient, version_count: Size) -> Int {
+pub fn open_lettered(designer: TestClient, version_count: Size, sizes: Sizes = :together) -> Int {
   var wanted = plan_with(version_count)
+  wanted.question.sizes = sizes
   for i, edit version in wanted.versions { version.label = "ABCDEF"[i..i + 1] }
   loop {
     number = open_ballot(designer, wanted)
@@ -37,10 +39,10 @@ pub fn open_lettered(designer: TestClient, version_count: Size) -> Int {
   }
 }
 
-pub fn vote(name: Str, number: Int, letters: Str) {
-  shown = seal_on_disk(number).shuffle(:both, id_of(signed_in("admin"), name))
+pub fn vote(name: Str, number: Int, letters: Str, sheet: Sheet = :both) {
+  shown = seal_on_disk(number).shuffle(sheet, id_of(signed_in("admin"), name))
   ranking = ranked(letters).map(it => (shown.find(it) else never) + 1)
-  signed_in(name).send(Server.voting.cast(number, ranking, Seen.of(List<Int>())))
+  signed_in(name).send(Server.voting.cast(number, ranking, Seen.of(List<Int>()), sheet))
 }
 
 // Holds a ballot with a new member for each ranking, and returns its number.
@@ -53,12 +55,13 @@ fn held(rankings: [Text]) -> Int {
   number
 }
 
-fn times(count: Size, letters: Str) -> List<Text> { List.filled(count, Text(letters)) }
+pub fn times(count: Size, letters: Str) -> List<Text> { List.filled(count, Text(letters)) }
 
 // The verdict, the lead and the gap, and then each version's average place and any mark.
-pub fn result_in(tab: BrowserTab) -> Text {
-  cells = tab.texts(css("#standings tbody td")).chunks(6).map(it => "{it[0]} {it[5]}")
-  (tab.texts(css("#verdict h2, #verdict .amount b")) + cells).join(" | ")
+pub fn result_in(tab: BrowserTab, sheet: Sheet = :both) -> Text {
+  at: Text = if sheet is :both { "#" } else { "#{sheet.name}-" }
+  cells = tab.texts(css("{at}standings tbody td")).chunks(6).map(it => "{it[0]} {it[5]}")
+  (tab.texts(css("{at}verdict h2, {at}verdict .amount b")) + cells).join(" | ")
 }
 
 test "a lead that equals the gap wins, and that's saved where no release can rejudge it"

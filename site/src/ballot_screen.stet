@@ -14,7 +14,7 @@ import ./layout { Shell }
 import ./result { BallotResult }
 import ./roll { RollList }
 import ./sheets { Sheets }
-import ./wording { turnouts }
+import ./wording { sheet_name, turnouts }
 
 // The sheet is in the address, so that a reload stays on it.
 view BallotScreen(number: Int, edit sheet: Sheet = :both) at "/ballots/{number}" in Shell {
@@ -76,11 +76,12 @@ view Heading(ballot: Summary) {
 }
 
 fn ask_to_close(ballot: Summary) {
-  is_too_early = ballot.sheets.all(it => it.turnout < ballot.quorum)
-  detail: Text = if is_too_early {
-    "Fewer than {ballot.quorum} members have voted, so there will be no result: it would give their rankings away."
-  } else {
-    "Voting ends, and everyone sees the labels and the result."
+  short = ballot.sheets.filter(it => it.turnout < ballot.quorum).map(it => sheet_name(it.sheet))
+  detail: Text = match short {
+    [] => "Voting ends, and everyone sees the labels and the result."
+    [_] if ballot.sheets.size == 1 => "Fewer than {ballot.quorum} members have voted, so there will be no result: it would give their rankings away."
+    [size] => "Fewer than {ballot.quorum} members have voted on {size}, so that size will have no result: it would give their rankings away."
+    else => "Fewer than {ballot.quorum} members have voted on each sheet, so there will be no result: it would give their rankings away."
   }
 
   is_sure = await dialog.confirm(
@@ -88,7 +89,7 @@ fn ask_to_close(ballot: Summary) {
     detail: detail,
     accept: "Close it",
     decline: "Keep it open",
-    is_destructive: is_too_early,
+    is_destructive: not short.is_empty(),
   )
   if is_sure { await Server.closing.close(ballot.number) }
 }

@@ -105,9 +105,7 @@ view ClosedEntry(ballot: Summary) {
       "No. {ballot.number} · {ballot.lead_name} · {turnouts(ballot)}"
       if ballot.closed_at is some(closed_at) { " · {locale.moment_date(closed_at)}" }
     }
-    <span class="badge">
-      if ballot.sheets[0].count is some(count) { {headline(count)} } else { "No result" }
-    </span>
+    <span class="badge">{headline(ballot.sheets.map(it => it.count))}</span>
   </Entry>
 }
 

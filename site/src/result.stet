@@ -1,29 +1,81 @@
 // A closed ballot's result.
 import locale
 import ../../share/design { Letter }
-import ../../share/plan { Question }
-import ../../src/results { Count, Report }
+import ../../share/plan { Question, Sheet }
+import ../../src/results { Count, Report, SheetReport }
 import ./construction { Construction }
 import ./standings { Standings }
 import ./unmasked { UnmaskedFigures }
-import ./wording { average }
+import ./wording { about, average, id_prefix, sheet_name }
 
 pub view BallotResult(question: Question, quorum: Int, report: Report) {
-  if report.count is some(count) {
-    <Verdict count={count} letter={question.letter} twin_label={report.twin_label}/>
-    <Standings count={count}/>
+  if report.sheets is [only] {
+    <SheetResult
+      letter={question.letter}
+      quorum={quorum}
+      twin_label={report.twin_label}
+      shown={only}
+    />
   } else {
-    <div class="plate withheld" id="verdict">
-      <h2>"No result"</h2>
+    <div class="plate ruling" id="headline">
+      <div class="finding"><h2>{headline(report.sheets.map(it => it.count))}</h2></div>
+    </div>
+    for shown in report.sheets {
+      <section id="{id_prefix(shown.sheet)}result">
+        <h2>{sheet_name(shown.sheet)}</h2>
+        <SheetResult
+          letter={question.letter}
+          quorum={quorum}
+          twin_label={report.twin_label}
+          shown={shown}
+        />
+      </section>
+    }
+  }
+  for shown in report.sheets { <UnmaskedFigures question={question} report={shown}/> }
+}
+
+view SheetResult(letter: Letter, quorum: Int, twin_label: Str, shown: SheetReport) {
+  if shown.count is some(count) {
+    <Verdict sheet={shown.sheet} count={count} letter={letter} twin_label={twin_label}/>
+    <Standings sheet={shown.sheet} count={count}/>
+  } else {
+    <div class="plate ruling withheld" id="{id_prefix(shown.sheet)}verdict">
+      <h2 aria-level={level_of(shown.sheet)}>"No result"</h2>
       <p>
-        "Fewer than {quorum} members voted. Totals would give their rankings away, so nothing was counted."
+        if shown.sheet is :both {
+          "Fewer than {quorum} members voted. Totals would give their rankings away, so nothing was counted."
+        } else {
+          "Fewer than {quorum} members voted on {sheet_name(shown.sheet)}. Totals would give their rankings away, so it wasn't counted."
+        }
       </p>
     </div>
   }
-  <UnmaskedFigures question={question} report={report}/>
 }
 
-pub fn headline(count: Count) -> Text {
+// A size's verdict comes under its name.
+fn level_of(sheet: Sheet) -> Int {
+  if sheet is :both { 2 } else { 3 }
+}
+
+// There's a count for each of the ballot's sheets. No two of its versions have the same label.
+pub fn headline(counts: [Count?]) -> Text {
+  [text, display] = counts else return verdict_of(counts[0])
+  if text is none and display is none { return "No result" }
+  if winner_of(text) is some(winner) and winner_of(display) == winner {
+    return "{winner} wins at both sizes"
+  }
+
+  "{about(:text, verdict_of(text))} · {about(:display, verdict_of(display))}"
+}
+
+fn winner_of(counted: read Count?) -> Text? {
+  count = try counted
+  if count.verdict is :clear { count.standings[0].label } else { none }
+}
+
+fn verdict_of(counted: read Count?) -> Text {
+  count = counted else return "No result"
   match count.verdict {
     :clear => "{count.standings[0].label} wins"
     :too_close | :tied => "Too close to see"
@@ -48,7 +100,7 @@ fn explanation(count: Count) -> Text {
   }
 }
 
-view Verdict(count: Count, letter: Letter, twin_label: Str) {
+view Verdict(sheet: Sheet, count: Count, letter: Letter, twin_label: Str) {
   live first = count.standings[0]
   live lead_name: Text = if count.verdict is :clear {
     "Winner's lead"
@@ -56,12 +108,14 @@ view Verdict(count: Count, letter: Letter, twin_label: Str) {
     "First place's lead"
   }
 
-  <div class="plate verdict" id="verdict">
+  <div class="plate ruling verdict" id="{id_prefix(sheet)}verdict">
     <div class="finding">
-      <h2 class.too-close={count.verdict is not :clear}>{headline(count)}</h2>
+      <h2 class.too-close={count.verdict is not :clear} aria-level={level_of(sheet)}>
+        {verdict_of(count)}
+      </h2>
       <p>{explanation(count)}</p>
       if count.needed is some(needed) {
-        <p id="needed">
+        <p id="{id_prefix(sheet)}needed">
           "To beat guessing, {needed} of {count.voters} voters had to prefer {@first.label} to each rival."
         </p>
       }

@@ -1,8 +1,9 @@
 // The standings, with a scale that shows each average place against the twins' gap.
 import fields
 import extra/data_table
+import ../../share/plan { Sheet }
 import ../../src/results { Count, Standing }
-import ./wording { average, ordinal, signed }
+import ./wording { about, average, id_prefix, ordinal, signed }
 
 data Row {
   place: Int,
@@ -30,7 +31,7 @@ fn Row.new(standing: Standing) -> Row {
   }
 }
 
-pub view Standings(count: Count) {
+pub view Standings(sheet: Sheet, count: Count) {
   live columns = [
     data_table.column("label", "Version"),
     data_table.column("place", "Place"),
@@ -42,8 +43,8 @@ pub view Standings(count: Count) {
   live rows = count.standings.map(standing => Row(standing))
   live table = data_table.table(@rows, row => row.label, @columns, default_sort: "place")
 
-  <figure class="plate" id="standings">
-    <data_table.Table table={@table} label="Standings" class="standings">
+  <figure class="plate" id="{id_prefix(sheet)}standings">
+    <data_table.Table table={@table} label={about(sheet, "Standings")} class="standings">
       view cell(row, field) {
         match field {
           "label" => {
@@ -62,7 +63,9 @@ pub view Standings(count: Count) {
       }
     </data_table.Table>
     <figcaption>
-      <span class="figure-number">"Table 1"</span>
+      <span class="figure-number">
+        if sheet is :display { "Table 2" } else { "Table 1" }
+      </span>
       <small class="muted">
         "Average places with the duplicate struck out, where lower is better. The hatching is the twins' gap, measured from "
         if count.verdict is :clear { "the winner." } else { "first place." }

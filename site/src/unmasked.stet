@@ -1,26 +1,33 @@
 // A member's own figures after closing, with their labels and the places that they gave them.
 import ../../share/face { Face }
 import ../../share/plan { Question, split_words }
-import ../../src/results { Report, Unmasked }
+import ../../src/results { SheetReport, Unmasked }
 import ./construction { Construction }
 import ./specimen { RunningText }
-import ./wording { ordinal }
+import ./wording { about, figure_name, id_prefix, ordinal, sheet_name }
 
-pub view UnmaskedFigures(question: Question, report: Report) {
-  <section id="unmasked">
+pub view UnmaskedFigures(question: Question, report: SheetReport) {
+  live prefix = id_prefix(report.sheet)
+
+  <section id="{@prefix}unmasked">
     <hgroup>
-      <h2>"Your figures, unmasked"</h2><p id="my-gap">{describe_gap(report.my_gap)}</p>
+      <h2>{about(report.sheet, "Your figures, unmasked")}</h2>
+      <p id="{@prefix}my-gap">{describe_gap(report)}</p>
     </hgroup>
     <div class="plates">
       for i, figure in report.figures key i {
-        <Figure number={i + 1} figure={figure} question={question}/>
+        <Figure name={figure_name(report.sheet, i + 1)} figure={figure} question={question}/>
       }
     </div>
   </section>
 }
 
-fn describe_gap(my_gap: Int?) -> Text {
-  gap = my_gap else return "You didn't vote in this ballot."
+fn describe_gap(report: SheetReport) -> Text {
+  gap = report.my_gap else {
+    if report.sheet is :both { return "You didn't vote in this ballot." }
+    return "You didn't vote on {sheet_name(report.sheet)}."
+  }
+
   if gap == 0 {
     return "You ranked the twins side by side. Only you can see this."
   }
@@ -28,7 +35,7 @@ fn describe_gap(my_gap: Int?) -> Text {
   "You put {gap.with_noun("figure", "figures")} between the twins. Only you can see this."
 }
 
-view Figure(number: Int, figure: Unmasked, question: Question) {
+view Figure(name: Str, figure: Unmasked, question: Question) {
   <figure class="plate">
     <div class="tags caption">
       <span class="my-place">
@@ -48,6 +55,6 @@ view Figure(number: Int, figure: Unmasked, question: Question) {
         lines={1}
       />
     </div>
-    <figcaption><span class="figure-number">"Fig. {number}"</span><b>{figure.label}</b></figcaption>
+    <figcaption><span class="figure-number">{name}</span><b>{figure.label}</b></figcaption>
   </figure>
 }

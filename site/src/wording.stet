@@ -30,6 +30,13 @@ pub table figure_name(sheet: Sheet, number: Int) -> Text {
   :display | _ => "D{number}"
 }
 
+// Keeps the ids of two sheets' results apart.
+pub table id_prefix(sheet: Sheet) -> Literal {
+  :both    => ""
+  :text    => "text-"
+  :display => "display-"
+}
+
 // Says which sheet something is about, if there are two.
 pub fn about(sheet: Sheet, said: Str) -> Text {
   if sheet is :both { said } else { "{sheet_name(sheet)}: {said}" }
