@@ -90,3 +90,28 @@ test "nothing spills out of either sheet, with the longest text that's allowed"
     }
   })
 }
+
+test "nothing spills out of a result by size, with the longest text that's allowed"
+    with scenarios, test_tabs {
+  set_time_limit(5m)
+  play(() => {
+    (admin, voters) = (signed_in("admin"), ["ann", "bo", "cy"].map(name => joined(name)))
+    _ = open_ballot(admin, by_size(longest_plan()))
+    for i, voter in voters + [copy admin] {
+      vote_sharply(voter, [0, 1, 2, 3, 4, 5], :text)
+      vote_sharply(voter, if i == 0 { [0, 1, 2, 3, 4, 5] } else { [1, 0, 2, 3, 4, 5] }, :display)
+    }
+
+    admin.send(Server.closing.close(1))
+    tab = admin.open_tab("/")
+    for screen in ["/", "/ballots/1"] {
+      tab.visit(screen)
+      for width in [320, 390, 600, 900] {
+        tab.resize(width, 800)
+        expect spills_in(tab, "{boxes}, .plate") == []
+      }
+    }
+
+    expect tab.count(css("#unbeaten li")) == 1
+  })
+}

@@ -3,8 +3,9 @@ import server/backend { User }
 import ../share/design { Settings }
 import ../share/plan { Sheet }
 import ./access
-import ./ballot { Outcome }
-import ./counting { Mark, Verdict, twin_gap }
+import ./ballot { Counted, Outcome }
+import ./counting { Mark, Proof, Verdict, twin_gap }
+import ./guessing
 import ./seal { Seal }
 import ./state { State }
 
@@ -31,7 +32,9 @@ pub data Unmasked { label: Text, settings: Settings, appearance: Appearance, my_
 // twins.
 pub data SheetReport { key sheet: Sheet, count: Count?, figures: List<Unmasked>, my_gap: Int? }
 
-pub data Report { twin_label: Text, sheets: List<SheetReport> }
+// `unbeaten` has the labels of the versions that weren't beaten at either size, in the draft's
+// order. It's none unless both sizes were counted.
+pub data Report { twin_label: Text, sheets: List<SheetReport>, unbeaten: List<Text>? }
 
 // It's none while the ballot is open.
 export query report(user: User, db: State, number: Int) -> Report? {
@@ -45,6 +48,7 @@ export query report(user: User, db: State, number: Int) -> Report? {
       and db.ballots.row(number) is some(closed)
       and closed.outcome is some(saved) {
     shown.twin_label == saved.seal.versions[saved.seal.twin].label
+      and shown.unbeaten == unbeaten_in(saved)
       and shown.sheets.map(it => it.sheet) == closed.question.sheets()
       and every it in shown.sheets {
         it.is_true_to(saved, user.id, db.ranking_of(number, it.sheet, user.id))
@@ -58,6 +62,7 @@ export query report(user: User, db: State, number: Int) -> Report? {
     sheets: closed.question.sheets().map(sheet => {
       report_on(outcome, sheet, user.id, access.own_ranking(db, user, number, sheet))
     }),
+    unbeaten: unbeaten_in(outcome),
   }
 }
 
@@ -185,6 +190,53 @@ spec fn Count.marks_close_rivals(self) -> Bool {
     (it.mark is :too_close)
       == (i > 0 and it.place_total - @standings[0].place_total < max(@gap_total, 1))
   }
+}
+
+// This too only reads what closing saved.
+fn unbeaten_in(outcome: Outcome) -> List<Text>? {
+  claim (result is not none) == (outcome.counted.has(:text) and outcome.counted.has(:display))
+  claim if result is some(labels)
+      and outcome.counted.get(:text) is some(text)
+      and outcome.counted.get(:display) is some(display) {
+    labels
+      == range_list(0, outcome.seal.versions.size)
+        .filter(i => not is_beaten(text, i) and not is_beaten(display, i))
+        .map(i => outcome.seal.versions[i].label)
+  }
+
+  (text, display) = (try outcome.counted.get(:text), try outcome.counted.get(:display))
+  var labels = List<Text>()
+  for i, version in outcome.seal.versions {
+    if not is_beaten(text, i) and not is_beaten(display, i) { labels.push(version.label) }
+  }
+
+  labels
+}
+
+fn is_beaten(counted: Counted, version: Size) -> Bool {
+  claim result
+    == not (counted.tally.place_totals.all(it => counted.tally.place_totals[version] <= it)
+      or counted.ruling.marks[version] is :too_close | :could_be_luck)
+
+  totals = counted.tally.place_totals
+  counted.ruling.marks[version] is :unmarked and totals.any(it => it < totals[version])
+}
+
+// Nobody is told to give up a version unless first place led it by as much as the twins' gap, and
+// beat guessing against it. Nor is one that did lose like that said to hold up.
+pub proof fn only_a_real_loss_beats_a_version(
+  counted: Counted,
+  rankings: [List<Proof>],
+  first: Size,
+  version: Size,
+) {
+  require version < counted.tally.place_totals.size and counted.tally.is_first(first)
+  require counted.ruling.follows_gap(counted.tally)
+  require guessing.follows_guessing(counted.ruling, counted.tally, rankings)
+  claim is_beaten(counted, version)
+    == (counted.tally.place_totals[version] - counted.tally.place_totals[first]
+        >= max(counted.tally.gap_total, 1)
+      and guessing.beats(rankings, first, version))
 }
 
 fn unmask(broken: Seal, sheet: Sheet, member_id: Str, ranking: [Int]) -> List<Unmasked> {

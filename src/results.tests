@@ -37,20 +37,24 @@ test standings_from {
 }
 
 // Casts a ranking by what the figures look like, so the twins' overshoot is listed twice.
-pub fn vote_by_eye(member: TestClient, wanted: [Int]) {
-  var unranked = overshoots(member), ranking = List<Int>()
+pub fn vote_by_eye(member: TestClient, wanted: [Int], sheet: Sheet = :both) {
+  var unranked = overshoots(member, 1, sheet), ranking = List<Int>()
   for overshoot in wanted {
     at = unranked.find(overshoot) else panic("no such figure is left")
     unranked[at] = -1
     ranking.push(at + 1)
   }
 
-  member.send(casting(ranking, cast_by(member)))
+  member.send(casting(ranking, cast_by(member, sheet), sheet))
 }
 
 // Ranks the versions in this order, with the twins side by side.
-pub fn vote_sharply(member: TestClient, order: [Int]) {
-  vote_by_eye(member, overshoots(member).sorted_by(it => order.find(it) else never))
+pub fn vote_sharply(member: TestClient, order: [Int], sheet: Sheet = :both) {
+  vote_by_eye(
+    member,
+    overshoots(member, 1, sheet).sorted_by(it => order.find(it) else never),
+    sheet,
+  )
 }
 
 fn rows(tab: BrowserTab) -> List<Text> {

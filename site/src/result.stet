@@ -18,7 +18,10 @@ pub view BallotResult(question: Question, quorum: Int, report: Report) {
     />
   } else {
     <div class="plate ruling" id="headline">
-      <div class="finding"><h2>{headline(report.sheets.map(it => it.count))}</h2></div>
+      <div class="finding">
+        <h2>{headline(report.sheets.map(it => it.count))}</h2>
+        if report.unbeaten is some(labels) { <Unbeaten labels={labels}/> }
+      </div>
     </div>
     for shown in report.sheets {
       <section id="{id_prefix(shown.sheet)}result">
@@ -33,6 +36,22 @@ pub view BallotResult(question: Question, quorum: Int, report: Report) {
     }
   }
   for shown in report.sheets { <UnmaskedFigures question={question} report={shown}/> }
+}
+
+view Unbeaten(labels: List<Text>) {
+  <div id="unbeaten">
+    if labels.is_empty() {
+      <p><b>"No version holds up at both sizes"</b></p>
+    } else {
+      <h3 class="caption">"Not beaten at either size"</h3>
+      <ul>
+        for label in labels { <li>{label}</li> }
+      </ul>
+    }
+    <small class="muted">
+      "A version is beaten at a size unless it's first there, or is marked “Too close to see” or “Could be luck”."
+    </small>
+  </div>
 }
 
 view SheetResult(letter: Letter, quorum: Int, twin_label: Str, shown: SheetReport) {
