@@ -138,6 +138,30 @@ test "a lead can draft another round from a ballot, but only once it has closed"
   })
 }
 
+test "a lead chooses a ranking for each size, and another round keeps that"
+    with scenarios, test_tabs {
+  play(() => {
+    tab = new_bench()
+    expect tab.is_checked("One ranking for both sizes")
+    tab.click("A ranking for each size")
+    tab.reload()
+    expect tab.is_checked("A ranking for each size")
+    tab.click("Save and open…")
+    expect tab.has_text(css("dialog"), "at text and display sizes apart")
+    tab.click("Open the ballot")
+    expect tab.texts(css("[role=tab] b")) == ["Text", "Display"]
+
+    tab.click("Close the ballot…")
+    tab.click("Close it")
+    tab.click("Draft another round")
+    expect tab.is_checked("A ranking for each size")
+    tab.press_in("A ranking for each size", "up")
+    tab.click("Save and open…")
+    tab.click("Open the ballot")
+    expect tab.count(css("[role=tab]")) == 0 and tab.is_visible("Fig. 1")
+  })
+}
+
 pub fn labels(tab: BrowserTab) -> List<Text> {
   List.filled_by(tab.count(css(".plate")), i => tab.value("Label of version {i + 1}"))
 }

@@ -62,8 +62,19 @@ test "an open ballot shows the same figures, and counts its two votes with two m
   })
 }
 
-test "a draft is as it was saved" with scenarios {
+test "a draft is as it was saved, and has one ranking, as does another round"
+    with scenarios, test_tabs {
   play_on_saved_data(() => {
-    expect signed_in("lena").send(Server.drafts.mine())[0].plan == titled("Saved earlier")
+    lena = signed_in("lena")
+    draft = copy lena.send(Server.drafts.mine())[0]
+    expect draft.plan == titled("Saved earlier")
+    expect lena.open_tab("/drafts/{draft.id}").is_checked("One ranking for both sizes")
+
+    lena.send(Server.closing.close(26))
+    for number in [1, 3, 20, 26] {
+      tab = lena.open_tab("/ballots/{number}")
+      tab.click("Draft another round")
+      expect tab.is_checked("One ranking for both sizes")
+    }
   })
 }

@@ -70,6 +70,8 @@ test "one version may win both sizes, or each its own, and Text's count is the s
     expect totals(number) == ["A 5, B 10, C 15", display_totals] and headline_in(tab) == headline
     expect result_in(tab, :text) == "A wins | 1.00 | 0.00 | A 1.00 | B 2.00 | C 3.00"
     expect unbeaten_in(tab) == unbeaten
+    tab.click("Draft another round")
+    expect tab.is_checked("A ranking for each size")
   })
 }
 

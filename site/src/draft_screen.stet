@@ -114,6 +114,16 @@ view QuestionFields(edit question: Draft<Question>) {
       <Field label="Test words" value={edit @question.words} autocapitalize="none"/>
       <small class="muted">"Spelled with " <span class="alphabet">{alphabet}</span></small>
     </div>
+    <fieldset>
+      <legend>"Text and display sizes"</legend>
+      <label>
+        <input type="radio" value="together" checked={edit @question.sizes}/>
+        "One ranking for both sizes"
+      </label>
+      <label>
+        <input type="radio" value="apart" checked={edit @question.sizes}/>"A ranking for each size"
+      </label>
+    </fieldset>
   </div>
 }
 

@@ -21,6 +21,9 @@ pub view OpenDialog(id: Text, seen: Seen<Plan>, roll: List<Listing>, on.close) {
       <h2>"Open this ballot?"</h2>
       <p>
         "Members will rank {@version_count + 1} unlabeled figures: your {@version_count} versions, and a duplicate of one that's picked at random."
+        if seen.value.question.sizes is :apart {
+          " They'll rank them at text and display sizes apart, and each size needs {quorum} voters."
+        }
       </p>
       <p>
         "After this nothing can be changed, and you'll be as blind as they are until it closes."
