@@ -8,7 +8,7 @@ import ./account { joined, signed_in }
 import ./closing
 import ./drafts
 import ./main { play }
-import ./opening { open_ballot }
+import ./opening { by_size, open_ballot, plan_with }
 import ./people { lead }
 import ./voting { casting, overshoots }
 
@@ -50,6 +50,40 @@ test "nobody can tell which members have voted" with scenarios {
       () => ann.post_call(casting([1, 2, 3, 4])),
       () => bo.post_call(casting([1, 2, 3, 4])),
     )
+  })
+}
+
+test "nobody can tell whether one member cast both sheets, or two cast one each" with scenarios {
+  set_time_limit(5m)
+  two_worlds.run(play, worlds => {
+    (lena, ann, bo) = (lead("lena"), joined("ann"), joined("bo"))
+    _ = open_ballot(lena, by_size(plan_with(2)))
+    ann.send(casting([1, 2, 3], sheet: :text))
+    _ = worlds.secretly_either(
+      owner: ann,
+      outsiders: [lena],
+      () => ann.post_call(casting([1, 2, 3], sheet: :display)),
+      () => bo.post_call(casting([1, 2, 3], sheet: :display)),
+    )
+  })
+}
+
+test "nothing depends on a ranking at a size that isn't counted, though the other is"
+    with scenarios {
+  set_time_limit(5m)
+  two_worlds.run(play, worlds => {
+    (lena, ann, bo, cy) = (lead("lena"), joined("ann"), joined("bo"), joined("cy"))
+    _ = open_ballot(lena, by_size(plan_with(2)))
+    for voter in [lena, ann, bo, cy] { voter.send(casting([1, 2, 3], sheet: :display)) }
+    for voter in [lena, bo] { voter.send(casting([1, 2, 3], sheet: :text)) }
+    _ = worlds.secretly_either(
+      owner: ann,
+      outsiders: [lena, bo],
+      () => ann.post_call(casting([1, 2, 3], sheet: :text)),
+      () => ann.post_call(casting([3, 1, 2], sheet: :text)),
+    )
+
+    lena.send(Server.closing.close(1))
   })
 }
 
