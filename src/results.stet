@@ -1,10 +1,10 @@
 // What a member is shown once a ballot has closed.
 import server/backend { User }
 import ../share/design { Settings }
-import ../share/plan { Sheet }
+import ../share/plan { Sheet, Versions }
 import ./access
 import ./ballot { Counted, Outcome }
-import ./counting { Mark, Proof, Verdict, twin_gap }
+import ./counting { Mark, Proof, Ruling, Tally, Verdict, twin_gap }
 import ./guessing
 import ./seal { Seal }
 import ./state { State }
@@ -95,48 +95,41 @@ fn report_on(outcome: Outcome, sheet: Sheet, member_id: Str, ranking: [Int]) -> 
   }
 }
 
-// This only arranges what closing saved.
 pub fn count_of(outcome: Outcome, sheet: Sheet) -> Count? {
-  require if outcome.counted.get(sheet) is some(saved) {
-    saved.tally.place_totals.size == outcome.seal.versions.size
-      and saved.ruling.marks.size == outcome.seal.versions.size
-  }
-
-  claim (result is not none) == outcome.counted.has(sheet)
-  claim if result is some(count) and outcome.counted.get(sheet) is some(saved) {
-    count.voters == saved.tally.voters
-      and count.gap_total == saved.tally.gap_total
-      and count.verdict == saved.ruling.verdict
-      and count.needed == saved.ruling.needed
-  }
-
-  // Each version is listed once, with its own label, settings, total and mark.
-  claim if result is some(count) and outcome.counted.get(sheet) is some(saved) {
-    count.standings.size == outcome.seal.versions.size
-      and every i, version in outcome.seal.versions {
-        any it in count.standings {
-          it.label == version.label
-            and it.settings == version.settings
-            and saved.tally.place_totals.get(i) == it.place_total
-            and saved.ruling.marks.get(i) == it.mark
-        }
-      }
-  }
-
-  claim if result is some(count) { count.is_in_order() }
-  claim if result is some(count) { count.has_right_places() }
-
-  // Every ruling that's saved follows the gap.
-  claim if result is some(count)
-      and outcome.counted.get(sheet) is some(saved)
-      and saved.ruling.follows_gap(saved.tally) {
-    count.has_right_verdict() and count.marks_close_rivals()
+  claim if outcome.counted.get(sheet) is some(saved) {
+    result == arrange(outcome.seal.versions, saved.tally, saved.ruling)
+  } else {
+    result is none
   }
 
   counted = try outcome.counted.get(sheet)
-  (totals, ruled) = (counted.tally, counted.ruling)
+  arrange(outcome.seal.versions, counted.tally, counted.ruling)
+}
+
+// This only arranges what closing saved.
+fn arrange(versions: Versions, totals: Tally, ruled: Ruling) -> Count {
+  require totals.place_totals.size == versions.size and ruled.marks.size == versions.size
+  claim result.voters == totals.voters and result.gap_total == totals.gap_total
+  claim result.verdict == ruled.verdict and result.needed == ruled.needed
+
+  // Each version is listed once, with its own label, settings, total and mark.
+  claim result.standings.size == versions.size and every i, version in versions {
+    any it in result.standings {
+      it.label == version.label
+        and it.settings == version.settings
+        and totals.place_totals.get(i) == it.place_total
+        and ruled.marks.get(i) == it.mark
+    }
+  }
+
+  claim result.is_in_order()
+  claim result.has_right_places()
+
+  // Every ruling that's saved follows the gap.
+  claim if ruled.follows_gap(totals) { result.has_right_verdict() and result.marks_close_rivals() }
+
   var standings = List<Standing>()
-  for i, version in outcome.seal.versions {
+  for i, version in versions {
     place_total = totals.place_totals[i]
     standings.push(Standing {
       place: 1 + totals.place_totals.count(other => other < place_total),
@@ -154,6 +147,7 @@ pub fn count_of(outcome: Outcome, sheet: Sheet) -> Count? {
 
   // The sort is stable, so in a tie the earliest comes first, as it does in the ruling.
   standings.sort_by(standing => standing.place_total)
+  prove any first, it in unsorted { totals.is_first(first) and standings[0] == it }
 
   Count {
     voters: totals.voters,
@@ -214,6 +208,7 @@ fn unbeaten_in(outcome: Outcome) -> List<Text>? {
 }
 
 fn is_beaten(counted: Counted, version: Size) -> Bool {
+  require version < counted.tally.place_totals.size and version < counted.ruling.marks.size
   claim result
     == not (counted.tally.place_totals.all(it => counted.tally.place_totals[version] <= it)
       or counted.ruling.marks[version] is :too_close | :could_be_luck)

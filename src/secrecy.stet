@@ -13,7 +13,6 @@ import ./results { Report }
 import ./rolls { Listing }
 import ./seal { Seal }
 import ./state { State }
-import ./teller
 import ./voting
 
 // A refusal could give a secret away too.
@@ -60,10 +59,16 @@ pub fn rankings_stay_private(
 ) -> ProofOnly<Bool> fails nothing {
   claim result
 
+  proof maps_go_by_entries()
   if key.2 == user.id or not db.rankings.has(key) { return proof_only(true) }
   before = ask_everything(user, db, asked)
   db.rankings.put(key, other_ranking)
   after = ask_everything(user, db, asked)
+  prove identical(before.list, after.list)
+  prove identical(before.summary, after.summary)
+  prove identical(before.report, after.report)
+  prove identical(before.my_rankings, after.my_rankings)
+  prove identical(before.figures, after.figures)
   proof_only(identical(before, after))
 }
 
@@ -80,6 +85,7 @@ pub fn voters_stay_unnamed(
 ) -> ProofOnly<Bool> fails nothing {
   claim result
 
+  proof maps_go_by_entries()
   if voter == user.id or not db.rankings.has((number, sheet.name, voter)) {
     return proof_only(true)
   }
@@ -97,7 +103,16 @@ pub fn voters_stay_unnamed(
     }
   }
 
+  prove every it: Sheet {
+    db.ranking_of(asked, it, user.id) == (old db).ranking_of(asked, it, user.id)
+  }
+
   after = ask_everything(user, db, asked)
+  prove identical(before.my_rankings, after.my_rankings)
+  prove identical(before.list, after.list)
+  prove identical(before.summary, after.summary)
+  prove identical(before.report, after.report)
+  prove identical(before.figures, after.figures)
   proof_only(identical(before, after))
 }
 
@@ -112,6 +127,7 @@ pub fn seals_stay_sealed(
 ) -> ProofOnly<Bool> fails nothing {
   claim result
 
+  proof maps_go_by_entries()
   before = ask_everything(user, db, asked)
   db.seals.put(number, other_seal)
   after = ask_everything(user, db, asked)
@@ -120,6 +136,8 @@ pub fn seals_stay_sealed(
   prove identical(before.list, after.list)
   prove identical(before.summary, after.summary)
   prove identical(before.report, after.report)
+  prove identical(before.my_rankings, after.my_rankings)
+  prove asked == number or identical(before.figures, after.figures)
   proof_only(
     identical(before, Answers { ..after, figures: before.figures })
       and (asked == number or identical(before.figures, after.figures))
@@ -174,8 +192,10 @@ pub proof fn figures_carry_no_labels(
   prove sealed.versions.size == other.versions.size
   prove every i, it in sealed.versions { it.settings == other.versions[i].settings }
   prove sealed.shuffle(sheet, user.id) == other.shuffle(sheet, user.id)
-  prove if teller.figures(db, user, number, sheet) returns a
-      and teller.figures(other_db, user, number, sheet) returns b {
+  prove if voting.figures(user, db, number) returns seen
+      and voting.figures(user, other_db, number) returns other_seen
+      and seen.get(sheet) is some(a)
+      and other_seen.get(sheet) is some(b) {
     a.size == b.size and every i, it in sealed.shuffle(sheet, user.id) {
       sealed.version_in(it).settings == other.version_in(it).settings and a[i] == b[i]
     }

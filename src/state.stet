@@ -193,12 +193,17 @@ fn is_true_to_seal(before: State, after: State) -> Bool {
   after.ballots.all_changes(before.ballots, (number, _, new_ballot) => {
     closed = new_ballot else return true
     outcome = closed.outcome else return true
-    after.seals.get(number) == Private(seal_owner, outcome.seal) and Sheet.all.all(sheet => {
-      turnout = after.rankings.count_under((number, sheet.name))
-      is_due = closed.question.sheets().has(sheet) and turnout >= closed.quorum()
-      outcome.counted.get(sheet)?.tally.voters == (if is_due { some(turnout) } else { none })
-    })
+    after.seals.get(number) == Private(seal_owner, outcome.seal)
   })
+    and after.ballots.all_changes(before.ballots, (number, _, new_ballot) => {
+      closed = new_ballot else return true
+      outcome = closed.outcome else return true
+      Sheet.all.all(sheet => {
+        turnout = after.rankings.count_under((number, sheet.name))
+        is_due = closed.question.sheets().has(sheet) and turnout >= closed.quorum()
+        outcome.counted.get(sheet)?.tally.voters == (if is_due { some(turnout) } else { none })
+      })
+    })
 }
 
 fn are_own_rankings(before: State, after: State, tx: Tx) -> Bool {

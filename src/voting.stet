@@ -11,8 +11,7 @@ import ./teller
 export query figures(user: User, db: State, number: Int) -> Map<Sheet, List<Face>> {
   claim succeeds == db.ballots.has(number)
 
-  sheets = access.find_ballot(db, number).question.sheets()
-  Map.of(sheets, sheet => (sheet, teller.figures(db, user, number, sheet)))
+  teller.figures(db, user, number)
 }
 
 // Figure numbers, best first. A sheet's is empty until they cast it.
@@ -24,7 +23,7 @@ export query my_rankings(user: User, db: State, number: Int) -> Map<Sheet, List<
   }
 
   sheets = access.find_ballot(db, number).question.sheets()
-  Map.of(sheets, sheet => (sheet, access.own_ranking(db, user, number, sheet)))
+  Map.of(sheets.map(sheet => (sheet, access.own_ranking(db, user, number, sheet))), it => it)
 }
 
 // `replaces` is the ranking that their screen had, so that a request which arrives late can't undo
