@@ -30,6 +30,13 @@ export mutation start(user: User, edit db: State, edit tx: Tx) -> Text {
 
 // Copies a closed ballot into a new draft, as for a second round with bigger differences.
 export mutation start_from(user: User, edit db: State, edit tx: Tx, number: Int) -> Text {
+  claim if succeeds {
+    db.ballots.row(number) is some(closed)
+      and closed.outcome is some(saved)
+      and db.drafts.row(result)
+        == Private(user.id, Plan { question: closed.question, versions: saved.seal.versions })
+  }
+
   earlier = access.find_ballot(db, number)
   outcome = earlier.outcome else fail calls.forbidden("Its versions are sealed until it closes.")
   add(user, edit db, edit tx, Plan { question: earlier.question, versions: outcome.seal.versions })

@@ -43,9 +43,11 @@ fn draw(seal: Seal, letter: Letter, sheet: Sheet, member_id: Str) -> List<Face> 
 }
 
 spec fn are_drawn(faces: [Face], seal: Seal, letter: Letter, sheet: Sheet, member_id: Str) -> Bool {
-  faces.size == seal.versions.size + 1 and every i, shown in seal.shuffle(sheet, member_id) {
-    faces[i] == Face(letter, seal.version_in(shown).settings, scale: first_scale(sheet) + i)
-  }
+  faces.size == seal.versions.size + 1
+    and every i, shown in seal.shuffle(sheet, member_id) {
+      faces[i] == Face(letter, seal.version_in(shown).settings, scale: first_scale(sheet) + i)
+    }
+    and every i, it in faces { it.scale == first_scale(sheet) + i }
 }
 
 pub table first_scale(sheet: Sheet) -> Int {
