@@ -65,6 +65,8 @@ pub fn rankings_stay_private(
   before = ask_everything(user, db, asked)
   db.rankings.put(key, other_ranking)
   after = ask_everything(user, db, asked)
+
+  // The proof is quicker if it takes the queries one at a time.
   prove identical(before.list, after.list)
   prove identical(before.summary, after.summary)
   prove identical(before.report, after.report)
@@ -109,6 +111,8 @@ pub fn voters_stay_unnamed(
   }
 
   after = ask_everything(user, db, asked)
+
+  // The proof is quicker if it takes the queries one at a time.
   prove identical(before.my_rankings, after.my_rankings)
   prove identical(before.list, after.list)
   prove identical(before.summary, after.summary)
@@ -138,7 +142,6 @@ pub fn seals_stay_sealed(
   prove identical(before.summary, after.summary)
   prove identical(before.report, after.report)
   prove identical(before.my_rankings, after.my_rankings)
-  prove asked == number or identical(before.figures, after.figures)
   proof_only(
     identical(before, Answers { ..after, figures: before.figures })
       and (asked == number or identical(before.figures, after.figures))
