@@ -27,10 +27,10 @@ pub view BallotPaper(
   figures: List<Face>,
   saved: List<Int>,
   is_shown: Bool,
-  edit is_reversed: Bool,
   children: view(),
 ) {
   var word_index = 0
+  var is_reversed = false
 
   // A ranking is a secret, so only this tab keeps it, and a sign-out erases it. A notice that it
   // couldn't be kept would read as if the vote had failed.

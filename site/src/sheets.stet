@@ -13,7 +13,6 @@ pub view Sheets(
   saved: Map<Sheet, List<Int>>,
   edit chosen: Sheet,
 ) {
-  var is_reversed = false
   live sheets = ballot.question.sheets()
   live shown = if @sheets.has(@chosen) { @chosen } else { @sheets[0] }
 
@@ -31,7 +30,6 @@ pub view Sheets(
       figures={figures[:both]}
       saved={saved[:both]}
       is_shown={true}
-      is_reversed={edit @is_reversed}
     />
   } else {
     <div id="sheet-tabs" class="stack">
@@ -63,7 +61,6 @@ pub view Sheets(
           figures={figures[sheet]}
           saved={saved[sheet]}
           is_shown={sheet == @shown}
-          is_reversed={edit @is_reversed}
         >
           for other in @sheets if other != sheet {
             <div class="row other-sheet">
