@@ -27,7 +27,7 @@ The ballot
 Secrets, which hold for each sheet
 - Until closing, nobody is shown an open ballot's labels, slider values, twins or tallies. That includes its lead and the admins.
 - Until closing, nothing but the drawings tells anyone which text figure is which display figure.
-- Nobody is ever shown another member's ranking, or whether they voted. Nor is anyone shown how many voted on either sheet or on both.
+- Nobody is ever shown another member's ranking, or whether they voted. Nor is anyone shown a turnout that combines the two sheets.
 - Fewer than four rankings are never counted. Nothing that depends on them is shown, except to each member their own.
 - A result never states how many voters preferred one version to another.
 
@@ -54,7 +54,7 @@ Older ballots
 - Text shows its figures, T1, T2…, only as paragraphs at 18, 12 and 9 pt. Display shows its figures, D1, D2…, only as the large word. The page says that T1 needn't be D1.
 - "Your ballot" doesn't show the other size. On Text its samples are at 12 pt, and on Display it has none, since a large word wouldn't fit.
 - The page and the list of ballots tell a member which sheets still need their vote.
-- Before closing a ballot, its lead is warned of each sheet that has too few voters.
+- Whoever closes a ballot is first warned of each sheet that has too few voters.
 - After "Cast ballot", the keyboard's focus stays within "Your ballot", and not on a control that clears the ranking.
 - The roll gives the names as they were at opening, alphabetically, and marks those who were only invited.
 - Before opening, the lead sees the roll, with a warning if it has fewer than four. They may still open.

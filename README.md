@@ -4,48 +4,54 @@ A secret ballot for a type foundry. A lead designer makes two to six versions of
 
 At closing, the duplicate is struck out of every ranking, and the best average place comes first. The *twins' gap* is how many figures people put between the two identical ones, on average. A smaller lead than that is called too close to see. A bigger one could still be luck, so first place only wins if enough voters preferred it to each rival, such as 5 of 5, 6 of 7 or 9 of 12.
 
-Only those on a ballot's *roll* can vote in it. That's fixed at opening, and every member can read it. NOTES.md has all the rules, and the open questions.
+Members give one ranking for both sizes, unless the lead chooses a ranking for each. The ballot then has two *sheets*, Text and Display, which are shuffled, cast and counted apart. Its result gives both verdicts, and the versions that weren't beaten at either size.
+
+Only those on a ballot's *roll* can vote in it. That's fixed at opening, and every member can read it. NOTES.md has all the rules.
 
 ## Starting it
 
     ADMIN_EMAIL=you@example.com ADMIN_PASSWORD='a long password' stet run --watch
 
-That needs Node 22.15 or later. Sign in at http://127.0.0.1:8081, and invite the others under People. `stet run` prints their links in the terminal, and so does a built server that has SMTP=log. An admin can also do all that a lead can, and can demote or disable any other admin. Invite them before you open a ballot. A result needs four voters.
+That needs Node 22.15 or later. Sign in at http://127.0.0.1:8081, and invite the others under People. `stet run` prints their links in the terminal, and so does a built server that has SMTP=log. An admin can also do all that a lead can, and can demote or disable any other admin. Invite them before you open a ballot. A result needs four voters on its sheet.
 
 ## What's proved
-The proofs are about the server, and about calls that return or are refused. They don't rule out a panic, and they trust Stet's store, sign-in and random numbers.
+The proofs are about the server, and about calls that return or are refused. They don't rule out a panic, and they trust Stet's store, sign-in and random numbers. A ballot with one ranking has one sheet, and what's said of rankings, figures and counts holds for each sheet.
 
 **For every mutation and job** (src/state.stet). Each of these is also checked on every write:
 - Only its member can cast or change a ranking, and never after closing or the deadline.
 - Every new ballot has a roll, and nobody outside a ballot's roll votes in it.
 - Only its lead can change a draft, only a lead or an admin can open a ballot, and only an admin can set someone else's name.
-- Once a ballot is open, its question, deadline, roll, versions, twins and shuffling seed never change. It closes at most once, by its lead, an admin or its deadline, and its totals, verdict and marks never change.
-- A ballot is opened with its seal, which holds its secrets, and has one more figure than it has versions. A saved ranking places every figure once.
-- A result has the sealed versions, and its totals are those of all the saved rankings, each read through its own member's shuffle. Its verdict and marks are what its ballot's rules make of those.
+- Once a ballot is open, its question, sheets, deadline, roll, versions, twins and shuffling seed never change. It closes at most once, by its lead, an admin or its deadline, and its totals, verdict and marks never change.
+- A ballot is opened with its seal, which holds its secrets, and has one more figure than it has versions. A saved ranking is for one of its ballot's sheets, and places every figure once.
+- A result has the sealed versions, and a sheet's totals are those of all the rankings saved for it, each read through its own member's shuffle of that sheet. Its verdict and marks are what its ballot's rules make of those.
 
 A release that changes the code behind the last two also checks them on the rows that are already saved. So one that would give a closed ballot different totals, a different verdict or different marks doesn't start. To change how ballots are judged, keep the old rules for those that are already open or closed, as `Ballot.rule` does. Until some ballot has been counted, only the examples in src/seal.tests stop a release from reshuffling an open one.
 
-**From opening to closing** (src/opening.stet, rolls.stet, seal.stet, voting.stet, teller.stet and closing.stet):
+**From opening to closing** (src/opening.stet, rolls.stet, seal.stet, voting.stet, teller.stet, closing.stet and drafts.stet):
 - The twin is one even draw among all the versions. It's sealed as it was drawn, with a fresh seed and the versions that the lead's page sent, and the draft is removed.
 - A draft opens exactly when its lead sends it as it's saved, it has no problems, and any deadline is within the coming year. Finding its problems is only tested.
 - Its roll has each account that Stet lists at that moment, unless it's disabled, with its name and whether it's only invited. Members are sent those names and marks in their saved order, and nothing else. That the order is alphabetical is only tested.
 - A member's figures show each version once, and the twin once more. Drawing a version from its settings is only tested.
-- A ranking is accepted exactly when the ballot is open, its member is on the roll or there is none, it places every figure once, and it replaces the one that its member last saw. It's saved as it was sent, and each place in it counts for the version whose drawing they put there.
-- Its lead, while they have that role, or an admin can always close an open ballot, and that closes no other. There are totals exactly when four or more have voted, or three in a ballot that has no roll. That the server wakes to close one at its deadline is only tested.
+- A ranking is accepted exactly when the ballot is open, its member is on the roll or there is none, it's for a sheet that the ballot has, it places every figure once, and it replaces the one that its member last saw there. It's saved as it was sent, it changes no other ranking, and each place in it counts for the version whose drawing they put there on that sheet.
+- Its lead, while they have that role, or an admin can always close an open ballot, and that closes no other. A sheet has totals exactly when four or more have voted on it, or three in a ballot that has no roll. That the server wakes to close one at its deadline is only tested.
+- Another round's draft has the closed ballot's question, its choice of one ranking or two, and its versions.
 
 **The count** (src/counting.stet, guessing.stet, ballot.stet and results.stet):
+- The count that closing saves for one size is the same whoever ranked the other, and however they did (src/secrecy.stet).
 - A version's place is one more than the number of rivals above it, so it's the same wherever the duplicate is ranked.
 - The twins' gap is the number of figures between them. That's also how far their version would move if the other twin were counted.
 - The standings that the page is sent list each version once, best first, with its own label, settings, total and saved mark. Ties share a place, and the verdict is the saved one.
 - It's too close to see exactly when the lead is zero, or less than the twins' gap. A rival is marked so exactly when first place's lead over it is.
 - In a ballot that has a roll, any other rival is marked "Could be luck" exactly when first place doesn't beat guessing against it. First place wins exactly when no rival is marked, so at least four more voters put it above each rival than below. The number that's said to be needed is the fewest that would do.
 - A ballot that has no roll is judged by the gap alone, including one that closed before verdicts were saved.
+- The page is sent the versions that weren't beaten at either size exactly when both were counted, in the draft's order. A version is beaten exactly when it isn't first and has no mark, which is when first place leads it by at least the gap, and beats guessing against it. The page words the headline, so "wins at both sizes" is only tested.
 - A member's unmasked figures have the right labels, and name the counted twin. The places and the gap that they're sent as their own are those of their saved ranking.
 
-**Secrets** (src/secrecy.stet). This covers the answers and refusals of all six queries about ballots, whoever asks: the list, a summary, the roll, the figures, one's own ranking and the result.
-- None depends on what's in another member's saved ranking, or on which of the others have voted. They tell only how many did, and the totals and the ruling that closing saved.
+**Secrets** (src/secrecy.stet). This covers the answers and refusals of all six queries about ballots, whoever asks: the list, a summary, the roll, the figures, one's own rankings and the result.
+- None depends on what's in another member's saved ranking, or on which of the others have voted on a sheet. They tell only how many did on each, and the totals and the rulings that closing saved.
 - Apart from its own figures, none depends on what an open ballot has sealed. Nor does drafting another round.
 - The figures are the same whatever the labels are, and whichever twin is the counted one.
+- No text figure is sent at the same scale as a display figure. That one sheet's shuffle says nothing about the other's is only tested.
 
 Both queries about drafts send only the asker's own (src/drafts.stet). A suggested label differs from all those that it's given, in more than case or spaces (share/plan.stet).
 
@@ -55,9 +61,9 @@ The compiler also checks that only four functions can get a reader for a draft, 
 - **Checked at run time:** no two sealed versions have the same settings, and a result that's read has one total and one mark for each version.
 - **By tests alone:**
   - The letters, including that different settings give different drawings, and all that the page shows.
-  - That shuffles are even, over some thousands of members, and are the same in every release.
+  - That shuffles are even, and a member's two are independent, over some thousands of members, and that they're the same in every release.
   - All about accounts and invitations, and the roll that a lead is shown before opening.
-  - That data from before there were rolls still opens, and reads as it did (src/old_ballots.tests).
+  - That data from before there were rolls or sheets still opens, and reads as it did (src/old_ballots.tests and one_ranking.tests).
   - That no other route tells who voted or how. Nothing checks how long a reply takes.
   - Races, lost replies and restarts.
 
@@ -69,15 +75,16 @@ Run it all with `stet prove --thorough` and `stet test --thorough --scripts`. A 
 
 ## What it can't hide
 - **A drawing can be measured.** The browser gets bare outlines, at a different scale for each figure, so the twins' numbers don't match in a reply or in the markup. But a little arithmetic, or the inspector's ruler, finds the twins and the slider values. In a ballot on width or spacing, the twins' lines of text also end at the same letter. A lead may also know their own versions by sight. Until closing, nobody is told which twin is counted.
+- **Someone who measures the drawings can still match the sheets up.** Nothing else tells which text figure is which display figure, but each sheet has the same outlines at other scales.
 - **Unanimous totals show everyone's choice.** An average place of 1.00 says that every voter put that version first. With four to six voters, every win is like that.
 - **Other totals say something too.** With two versions, they give the split of the vote. And if all the other voters pool their rankings, they can work out the last one's.
-- **So does the turnout.** If it's the whole roll, everyone has voted, and someone who watches it rise may guess who just did.
+- **So does the turnout.** If it's the whole roll, everyone has voted on that sheet, and someone who watches it rise may guess who just did.
 - **Whoever runs the server** can read the rankings on its disk, and its log says who voted.
 
 ## The code
 - share/ builds the letters, and says what a draft needs. The page and the server both use it.
 - src/ is the server. Start with state.stet, access.stet and teller.stet.
-- site/src/ is the page. It uses Stet's look, sortable list, data table, dialogs, menus, toasts and icons. It leaves out extra/zoomable, since a proof is to be judged at its set size, and widgets/tabs, since the row of test words only changes one word in each figure. A roll is a plain numbered list, since it has one column and one order.
+- site/src/ is the page. It uses Stet's look, sortable list, data table, tabs, dialogs, menus, toasts and icons. It leaves out extra/zoomable, since a proof is to be judged at its set size. The sheets are tabs, but the row of test words isn't, since it only changes one word in each figure. A roll is a plain numbered list, since it has one column and one order.
 
 ## Putting it online
 Stet's pages are experimental, and `stet doc KNOWN.pages` lists their known bugs.
@@ -89,4 +96,4 @@ For a hosting service, run `stet release --verify --target x86_64-linux-gnu` and
 - ADMIN_EMAIL and ADMIN_PASSWORD add an admin. Use an address that's yours, since its mail can reset the password. If no admin can sign in, a new address adds another.
 - SMTP is the mail relay's HOST:PORT, and SMTP_LOGIN is user:password@HOST if it needs a login. MAIL_FROM is the sender's address, and SITE_URL is where a mail's links lead.
 
-Take a backup before you upgrade from a release that had no rolls, since going back to one needs it.
+Take a backup before you upgrade from a release that had no sheets, since going back to one needs it. A page that was open before that upgrade has to be reloaded.
