@@ -1,7 +1,9 @@
 # Notes
 
 ## Open questions
-None.
+"3 still to vote" can't be the number of people who get a reminder in two cases, since it would break a rule under Secrets. Those rules were kept. Is that what you want?
+- **In a ballot by size, there's a number for each sheet,** as in "Text: 1 still to vote · Display: 3 still to vote". One number for both would be a turnout that combines the sheets.
+- **Someone who is disabled and hasn't voted is still counted,** though they get no email, and the button stays for them. Otherwise an admin could disable a member, watch the number, and learn whether they had voted.
 
 ## Rules that always hold
 Who may do what
@@ -39,6 +41,13 @@ The count, which is made for each sheet by itself
 - A lead that's smaller than the twins' gap is called too close to see. So is a tie for first.
 - Otherwise first place wins only if it beats guessing against every rival. If it doesn't, the verdict is "Could be luck", on the list of ballots too. Its margin is the number of voters who put it above that rival, less the number who put it below, with the duplicate struck out. That has to be positive, and its square at least three times the number of voters.
 
+Reminders
+- Only someone who may close a ballot can send a reminder of it, or see anything about its reminders. It has to be open, and have a roll.
+- Nobody is reminded of a sheet that they had cast before the button was pressed.
+- A ballot never has two reminders less than 24 hours apart, whoever sends them.
+- A reminder changes no ranking, roll, deadline or result.
+- Its sender isn't told who gets an email, or how many do.
+
 Older ballots
 - Drafts and ballots from before there was a choice have one ranking for both sizes, and keep their figures, rankings and results.
 - Ballots from before there were rolls keep their rules, whether they're open or closed. They have no roll, so any member can vote. Three rankings are counted, and a win needn't beat guessing.
@@ -63,12 +72,18 @@ Older ballots
 - Someone whose invitation is deleted loses their vote in the ballots that are open, even if they're invited again, though their name stays on the roll. Inviting them again without deleting them keeps their place.
 - Twins that are side by side are 0 apart. A lead that exactly equals the twins' gap isn't too close to see.
 - The standings mark each rival that's too close to see, and each other one against which first place doesn't beat guessing. The result says how many voters had to prefer first place to each rival.
-- In a tie for first, the other rivals are measured against the tied version that's earliest in the draft.
+- In a tie for first, the other rivals are measured against the tied version that's earliest in the draft, even where that decides which are listed as not beaten.
 - A ballot with two versions shows its average places, like any other.
 - A result speaks of a "winner" only if it has one, and otherwise of "first place".
 - With two sheets, the headline is "A wins at both sizes" if one version wins both, and "No result" if neither was counted. Otherwise it gives both verdicts, as in "Text: Could be luck · Display: B wins". The list of ballots has the same headline.
 - If both sheets were counted, the result lists the versions that are "Not beaten at either size", in the draft's order, or says "No version holds up at both sizes". A version is beaten at a size unless it's first there, or is marked "Too close to see" or "Could be luck".
 - Everyone sees how many have voted on each sheet.
+- A reminder is one email to each person on the roll who has a sheet to cast, even if they're only invited. Someone who is disabled, or whose invitation was deleted, gets none.
+- Its subject is "Ballot No. 3 needs your vote". It gives the question, a link, any deadline in UTC, and in a ballot by size, the sheets that its reader has to cast.
+- Each email is written as it goes out. So one that a mail outage has held up leaves out what was cast since, and is dropped if the ballot has closed or a newer reminder has been sent. It's tried for three days.
+- Once a reminder has been sent, the open ballot's page says when the last was, and how many are still to vote on each sheet. That's everyone on the roll who hasn't cast it, except those whose invitation was deleted.
+- When nobody is still to vote, "Send a reminder" is gone, and a reminder is refused.
+- A reminder that's too soon is refused with the time from which it's allowed, in UTC. One that's refused, as when the site can't send email, doesn't start the 24 hours.
 - Everyone can change their own name.
 - Any lead can copy a closed ballot into a new draft, which keeps its choice of one ranking or two.
 - After closing, each member sees their own figures on every sheet with their labels. On each that they cast, they also see their places, and how far apart they put the twins.
