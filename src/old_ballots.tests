@@ -9,7 +9,7 @@ import ./verdicts { result_in, vote }
 
 const journal: [u8] = embed "old_ballots.journal.gz"
 
-fn play_on_old_data(scene: fn()) {
+pub fn play_on_old_data(scene: fn()) {
   play_on([("data/state.1", gzip.decompress(journal, max_output: 1_000_000))], () => {
     wait(72h)  // Every scene sends the same idempotency keys, so the journal's have to expire.
     scene()

@@ -8,6 +8,8 @@ import ./closing
 import ./drafts
 import ./opening
 import ./people
+import ./reminder_mail
+import ./reminders
 import ./reset
 import ./results
 import ./rolls
@@ -29,6 +31,7 @@ pub fn add(edit router: backend.Router) {
   drafts.add_routes(edit router)
   opening.add_routes(edit router)
   people.add_routes(edit router)
+  reminders.add_routes(edit router)
   reset.add_routes(edit router)
   results.add_routes(edit router)
   rolls.add_routes(edit router)
@@ -36,6 +39,7 @@ pub fn add(edit router: backend.Router) {
   backend.add_sign_out(edit router, database)
   router.background(() => account_mail.send_links(database))
   router.background(() => closing.watch_deadlines())
+  router.background(() => reminder_mail.send_queued())
 }
 
 // Says who sent each request.

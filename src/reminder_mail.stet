@@ -1,0 +1,84 @@
+// A reminder's emails. Each is written as it goes out, since a mail outage may have held it up.
+import error
+import json { Json }
+import smtp
+import time
+import server/jobs
+import server/mail
+import server/members { Member }
+import server/saved_state { Tx }
+import ../share/plan { Sheet }
+import ./account_mail
+import ./ballot { Ballot, Voter }
+import ./mail_settings { Mailer }
+import ./state { State, database }
+
+data Addressee { number: Int, member_id: Text }
+Addressee is Json { is_saved = true }
+
+data Outbox {}
+
+Outbox is jobs.Queue {
+  name = "reminders"
+  Value = Addressee
+}
+
+// Everyone on the roll gets a job, whether or not they've voted. An open page hears of each job
+// that ends, and could otherwise count the emails.
+pub fn queue(edit tx: Tx, number: Int, roll: [Voter]) {
+  for voter in roll { Outbox {}.add(edit tx, "{number}", Addressee { number, member_id: voter.id }) }
+}
+
+// This runs until the server stops. If mail can't be sent, account_mail.send_links logs why.
+pub fn send_queued() {
+  (mailer, site_url) = account_mail.read_settings() catch _ { return }
+  Outbox {}.run_calls(database, :one_peer, job => deliver(job, mailer, site_url))
+}
+
+fn deliver(job: jobs.Job<Addressee>, mailer: Mailer, site_url: Href) {
+  number = job.value.number
+  member = database.members().get(job.value.member_id) else return  // Their invitation was deleted.
+  sheets = sheets_to_ask_for(database.state(), number, member, Clock.now())
+  if sheets.is_empty() { return }
+
+  saved = database.state().ballots.get(number) else panic("a ballot is never deleted")
+  address = smtp.Address.parse_international(member.name)
+    else fail jobs.give_up(error.other("a member's address can't be mailed"))
+  email = smtp.Mail {
+    sender: smtp.Mailbox { name: "", address: mailer.sender },
+    to: [smtp.Mailbox { name: "", address }],
+    subject: "Ballot No. {number} needs your vote",
+    text: email_text(saved, sheets, "{site_url}/ballots/{number}"),
+  }
+
+  // A later try may name fewer sheets. It's still the same reminder, so a mailbox may hide it.
+  jobs.require_sent(mail.try_send_smtp(mailer.relay, job.idempotency_key, email))
+}
+
+// This tells whether someone has voted, so it's only for an email to them.
+fn sheets_to_ask_for(db: State, number: Int, member: Member, now: Moment) -> List<Sheet> {
+  saved = db.ballots.get(number) else return []
+  if member.disabled or not saved.is_open(now) { return [] }
+  saved.question.sheets().filter(sheet => not db.rankings.has((number, sheet.name, member.id)))
+}
+
+fn email_text(saved: Ballot, sheets: [Sheet], link: Href) -> Text {
+  var text: Text = "{saved.question.title}\n\n{link}\n"
+  for sheet in sheets {
+    match sheet {
+      :both => {}
+      :text => text.add("\nThe Text sheet needs your vote.")
+      :display => text.add("\nThe Display sheet needs your vote.")
+    }
+  }
+
+  if saved.deadline is some(deadline) { text.add("\nVoting closes on {in_utc(deadline)}.") }
+  "{text.trim()}\n"
+}
+
+// As in "5 March 2027 at 17:00 UTC". It has seconds only if there are some.
+pub fn in_utc(at: Moment) -> Text {
+  (day, clock) = (time.date(at), time.time_of_day(at))
+  seconds: Text = if clock.second == 0 { "" } else { ":{clock.second.zero_pad(2)}" }
+  "{day.day} {time.month_names[day.month - 1]} {day.year} at {clock.hour.zero_pad(2)}:{clock.minute.zero_pad(2)}{seconds} UTC"
+}
