@@ -26,6 +26,7 @@ Outbox is jobs.Queue {
 // Everyone on the roll gets a job, whether or not they've voted. An open page hears of each job
 // that ends, and could otherwise count the emails.
 pub fn queue(edit tx: Tx, number: Int, roll: [Voter]) {
+  Outbox {}.remove_for(edit tx, "{number}")  // Or else two could come together, after an outage.
   for voter in roll { Outbox {}.add(edit tx, "{number}", Addressee { number, member_id: voter.id }) }
 }
 

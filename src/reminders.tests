@@ -1,4 +1,6 @@
+import tasks
 import time
+import server/scenarios { set_peer }
 import server/scenarios {
   Checkpoint, TestClient, anonymous, checkpoint, kill, move_clock, start, wait,
 }
@@ -143,5 +145,108 @@ test "there's no reminder for a ballot from before there were rolls" with scenar
     expect signed_in(each("lena", "admin")).send(reminding(3)) fails e
       and e.message == "This ballot has no roll, so there's nobody to remind."
     expect mailed(since) == []
+  })
+}
+
+// ## Once in 24 hours
+
+pub fn wait_until(day_and_time: Str) { wait(march(day_and_time) - Clock.now()) }
+
+test "a ballot's next reminder waits 24 hours, whoever sends it, and across a restart"
+    with scenarios {
+  play(() => {
+    lena = lena_opens()
+    _ = open_ballot(lena)
+    wait_until("01T09:00:20.400")
+    lena.send(reminding())
+    wait(10s)
+    kill()
+    start([])
+    wait_until("01T09:05:00")
+    lena.send(reminding(2))
+
+    wait_until("02T08:59:00")
+    (senders, since) = ([signed_in("lena"), signed_in("admin")], checkpoint())
+    for moment in ["02T08:59:30", "02T09:00:20"] {
+      wait_until(moment)
+      for sender in senders {
+        expect sender.send(reminding()) fails e
+          and e.message.ends_with("Another is allowed from 2 March 2027 at 09:00:21 UTC.")
+      }
+    }
+
+    wait_until("02T09:00:21")
+    expect since.outgoing_calls("MAIL").is_empty()
+    senders[each(0, 1)].send(reminding())
+    expect mailed(since) == everyone
+  })
+}
+
+test "setting the clock back doesn't allow another reminder" with scenarios {
+  play(() => {
+    lena = lena_opens()
+    lena.send(reminding())
+    move_clock(-48h)
+    expect lena.send(reminding()) fails e and e.message.contains("allowed from 2 March 2027")
+  })
+}
+
+test "of two who send a reminder at the same moment, one is refused" with scenarios {
+  play(() => {
+    (senders, since) = ([lena_opens(), signed_in("admin")], checkpoint())
+    simulate(only: [], () => {
+      replies = tasks.map_index(2, i => senders[i].post_call(reminding()))
+      expect replies.count(it => it.status() == 200) == 1
+      expect replies.count(it => it.contains("Another is allowed from")) == 1
+      expect mailed(since) == everyone
+    })
+  })
+}
+
+// ## When the relay is down
+
+test "emails outlast an outage and a restart, and go only to those who then need them"
+    with scenarios {
+  play(() => {
+    (lena, admin, since) = (lena_opens(by_size()), signed_in("admin"), checkpoint())
+    set_peer("smtp", :down)
+    lena.send(reminding())
+    vote(["ann", "bo"], :display)
+    vote(["ann"], :text)
+    admin.send(Server.people.set_disabled(id_of(admin, "cy"), true))
+    kill()
+    start([])
+    set_peer("smtp", :ok)
+    wait(15m)
+    expect mailed(since) == ["admin", "bo", "lena"]
+    expect emails_to("bo", since) == ["{usual_email}\nThe Text sheet needs your vote.\n"]
+  })
+}
+
+test "an email that's held up is dropped if its ballot closes, or has a newer reminder"
+    with scenarios {
+  play(() => {
+    (lena, since) = (lena_opens(), checkpoint())
+    _ = open_ballot(lena)
+    set_peer("smtp", :down)
+    for number in [1, 2] { lena.send(reminding(number)) }
+    wait(25h)
+    signed_in("lena").send(reminding())
+    signed_in("lena").send(Server.closing.close(2))
+    set_peer("smtp", :ok)
+    wait(1h)
+    expect mailed(since) == everyone and emails_to("bo", since) == [usual_email]
+  })
+}
+
+test "any question can be mailed" with scenarios {
+  play(() => {
+    var wanted = first_plan()
+    wanted.question.title =
+      each("“Ø” & <b>?", ".\r\nBcc: eve@example.com\n.\nx", "a\u{0}b\rc", "𝕎".repeat(100))
+    (lena, since) = (lena_opens(wanted), checkpoint())
+    lena.send(reminding())
+    expect mailed(since) == everyone
+    expect emails_to("bo", since)[0].contains("\n\nhttps://app.example/ballots/1\n")
   })
 }

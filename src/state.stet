@@ -30,6 +30,9 @@ pub type State {
   // By ballot, sheet's name and member, so nobody can have two on a sheet. Each lists that member's
   // figure numbers, best first.
   pub rankings: store.Table<(Int, Text, Text), Private<List<Int>>> = store.Table(),
+
+  // When each ballot's last reminder was sent, by the ballot's number.
+  pub reminders: store.Table<Int, Moment> = store.Table(),
 }
 
 pub State is store.Tables { rankings as store.key_version(2, by: for_both_sizes) }
@@ -68,7 +71,7 @@ pub State is saved_state.Stored {
   // job.
   fn rules(before: State, after: State, edit tx: Tx) {
     // A new table won't compile until it's listed here.
-    State { names: _, drafts: _, seals: _, ballots: _, rankings: _ } = after
+    State { names: _, drafts: _, seals: _, ballots: _, rankings: _, reminders: _ } = after
 
     own_drafts =
       tx.keeps_rule("only its lead can change a draft", are_own_drafts(before, after, tx))
@@ -107,6 +110,18 @@ pub State is saved_state.Stored {
     naming =
       tx.keeps_rule("only an admin can set someone else's name", may_set_names(before, after, tx))
     proved require naming
+
+    reminding = tx.keeps_rule(
+      "only its lead or an admin sends a reminder, of an open ballot with a roll",
+      is_reminded_by_right(before, after, tx),
+    )
+    proved require reminding
+
+    spaced = tx.keeps_rule(
+      "a ballot's reminders are at least 24 hours apart",
+      are_reminders_spaced(before, after, tx),
+    )
+    proved require spaced
   }
 
   // These say how the tables agree. A release that changes them, or any code that they call, also
@@ -186,6 +201,23 @@ fn is_closed_by_right(before: State, after: State, tx: Tx) -> Bool {
       or saved.lead_id == tx.user_id
       or tx.role >= Role.admin.rank()
       or (saved.deadline is some(deadline) and deadline <= tx.now)
+  })
+}
+
+fn is_reminded_by_right(before: State, after: State, tx: Tx) -> Bool {
+  after.reminders.all_changes(before.reminders, (number, _, _) => {
+    saved = after.ballots.get(number) else return false
+    is_its_lead = saved.lead_id == tx.user_id and tx.role >= Role.lead.rank()
+    (is_its_lead or tx.role >= Role.admin.rank())
+      and saved.is_open(tx.now)
+      and saved.roll is not none
+  })
+}
+
+// Removing a reminder's time, or backdating it, would let the next one come sooner.
+fn are_reminders_spaced(before: State, after: State, tx: Tx) -> Bool {
+  after.reminders.all_changes(before.reminders, (_, last, latest) => {
+    latest == tx.now and (if last is some(sent_at) { sent_at + 24h <= tx.now } else { true })
   })
 }
 

@@ -63,9 +63,10 @@ fn figures_for(member_id: Str, letters: Str, sheet: Sheet = :both) -> List<Int> 
   ranked(letters).map(it => (seal_with(0).shuffle(sheet, member_id).find(it) else never) + 1)
 }
 
-// Lena has a draft and six ballots. Ann has voted in the first, the second's deadline is now, the
+// Lena has a draft and seven ballots. Ann has voted in the first, the second's deadline is now, the
 // third has closed, the fourth has enough rankings to count, and the fifth is one short. The sixth
-// is by size. On Text it has the fourth's rankings, and on Display it's one short.
+// is by size. On Text it has the fourth's rankings, and on Display it's one short. The seventh has
+// no roll. The fourth had a reminder 24 hours ago, and the fifth just after that.
 fn sample_state() -> State {
   var sample = State {}
   sample.drafts.insert("draft", Private("lena", first_plan()))
@@ -92,6 +93,9 @@ fn sample_state() -> State {
     if member_id != "di" { vote(edit sample, 6, member_id, sheet: :display) }
   }
 
+  open(edit sample, 7, Ballot { ..ballot_by("lena"), roll: none })
+  sample.reminders.insert(4, now - 24h)
+  sample.reminders.insert(5, now - 24h + 1ms)
   sample
 }
 
@@ -249,4 +253,21 @@ test "each sheet's count is of its own voters, and their rankings on it" {
   rigged = Tally { ..honest, place_totals: [5, 10, 9] }
   expect broken_by("lena", :lead, db => close(edit db, 6, tally: rigged, sheet: :text))
     == "a result's totals, verdict and marks are those of the saved rankings"
+}
+
+test "only its lead or an admin sends a reminder, of an open ballot with a roll" {
+  rule = "only its lead or an admin sends a reminder, of an open ballot with a roll"
+  expect broken_by("lena", :lead, db => db.reminders.put(1, now)) is none
+  expect broken_by("max", :admin, db => db.reminders.put(1, now)) is none
+  expect broken_by("max", :lead, db => db.reminders.put(1, now)) == rule
+  expect broken_by("lena", db => db.reminders.put(1, now)) == rule
+  expect broken_by("lena", :lead, db => db.reminders.put(each(2, 3, 7, 9), now)) == rule
+}
+
+test "a ballot's reminders are at least 24 hours apart" {
+  rule = "a ballot's reminders are at least 24 hours apart"
+  expect broken_by("lena", :lead, db => db.reminders.put(4, now)) is none
+  expect broken_by("max", :admin, db => db.reminders.put(5, now)) == rule
+  expect broken_by("lena", :lead, db => db.reminders.remove(5)) == rule
+  expect broken_by("lena", :lead, db => db.reminders.put(1, now - 1h)) == rule
 }
