@@ -1,12 +1,38 @@
 // Reminding those who haven't voted.
 import calls
 import server/backend { After, Tx, User }
+import ../share/plan { Sheet }
 import ./access
 import ./account_mail
+import ./ballot { Voter }
 import ./reminder_mail
 import ./state { State }
 
 const shortest_gap = 24h
+
+// What those who may close a ballot are told, so that they know whether to wait.
+pub data Progress { reminded_at: Moment?, sheets: List<Outstanding> }
+
+// Each sheet has its own number. One for both would tell how many had cast both.
+pub data Outstanding { key sheet: Sheet, still_to_vote: Int }
+
+// It's none unless they may close the ballot, and it has a roll.
+export query progress(user: User, db: State, number: Int) -> Progress? {
+  saved = access.find_ballot(db, number)
+  if saved.outcome is not none or not access.may_close(user, saved) { return none }
+  roll = try saved.roll
+  Progress {
+    reminded_at: db.reminders.get(number),
+    sheets: saved.question.sheets()
+      .map(sheet => Outstanding { sheet, still_to_vote: still_to_vote(db, number, roll, sheet) }),
+  }
+}
+
+// Deleting an invitation removes its name, and is only possible before its owner can vote. Someone
+// who is disabled still counts, or else an admin could disable a member to see if they had voted.
+fn still_to_vote(db: State, number: Int, roll: [Voter], sheet: Sheet) -> Int {
+  roll.count(voter => db.names.has(voter.id)) - access.turnout(db, number, sheet)
+}
 
 // Checking the mail settings needs a port, which a transaction can't use.
 export mutation send(_user: User, number: Int) -> After<Reminder, ()> {
@@ -26,6 +52,10 @@ Reminder is backend.Change {
     if not saved.is_open(tx.now) { fail calls.invalid("This ballot has already closed.") }
     roll =
       saved.roll else fail calls.invalid("This ballot has no roll, so there's nobody to remind.")
+    if saved.question.sheets().all(sheet => still_to_vote(db, @number, roll, sheet) == 0) {
+      fail calls.invalid("Nobody is left to vote.")
+    }
+
     if db.reminders.get(@number) is some(last) and tx.now < last + shortest_gap {
       fail too_soon(last + shortest_gap)
     }

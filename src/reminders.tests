@@ -148,6 +148,50 @@ test "there's no reminder for a ballot from before there were rolls" with scenar
   })
 }
 
+// ## How many are still to vote
+
+fn outstanding(client: TestClient) -> List<Int>? {
+  client.send(Server.reminders.progress(1))?.sheets.map(it => it.still_to_vote)
+}
+
+test "only those who may close an open ballot are told how many are still to vote" with scenarios {
+  play(() => {
+    (lena, admin) = (lena_opens(), signed_in("admin"))
+    vote(["ann", "lena"])
+    expect outstanding(lena) == [3] and outstanding(admin) == [3]
+    expect outstanding(signed_in("ann")) is none and outstanding(lead("Max")) is none
+    lena.send(Server.closing.close(1))
+    expect outstanding(lena) is none
+  })
+}
+
+test "each sheet has its own number, and a reminder is refused once both are zero" with scenarios {
+  play(() => {
+    (lena, since) = (lena_opens(by_size()), checkpoint())
+    vote(everyone, :display)
+    vote(["ann", "bo"], :text)
+    expect outstanding(lena) == [3, 0]
+    vote(["admin", "cy", "lena"], :text)
+    expect outstanding(lena) == [0, 0]
+    expect lena.send(reminding()) fails e and e.message == "Nobody is left to vote."
+    expect mailed(since) == []
+  })
+}
+
+test "a deleted invitation isn't waited for, and disabling someone doesn't change the number"
+    with scenarios {
+  play(() => {
+    (lena, admin) = (lena_opens_and_members_change(), signed_in("admin"))
+    expect outstanding(lena) == [6]
+    vote(["ann"])
+    expect admin.send(Server.people.withdraw(id_of(admin, "ann"))) fails e and e.code == "in_use"
+    for name in ["ann", "bo"] {
+      admin.send(Server.people.set_disabled(id_of(admin, name), true))
+      expect outstanding(lena) == [5]
+    }
+  })
+}
+
 // ## Once in 24 hours
 
 pub fn wait_until(day_and_time: Str) { wait(march(day_and_time) - Clock.now()) }

@@ -9,6 +9,7 @@ import ../share/plan { Sheet }
 import ./ballots { Summary }
 import ./counting { Proof }
 import ./drafts
+import ./reminders { Progress }
 import ./results { Report }
 import ./rolls { Listing }
 import ./seal { Seal }
@@ -34,6 +35,7 @@ data Answers {
   summary: Answer<Summary>,
   report: Answer<Report?>,
   roll: Answer<List<Listing>?>,
+  progress: Answer<Progress?>,
   my_rankings: Answer<Map<Sheet, List<Int>>>,
   figures: Answer<Map<Sheet, List<Face>>>,
 }
@@ -44,6 +46,7 @@ fn ask_everything(user: User, db: State, number: Int) -> Answers fails nothing {
     summary: answer(() => ballots.summary(user, db, number)),
     report: answer(() => results.report(user, db, number)),
     roll: answer(() => rolls.of_ballot(user, db, number)),
+    progress: answer(() => reminders.progress(user, db, number)),
     my_rankings: answer(() => voting.my_rankings(user, db, number)),
     figures: answer(() => voting.figures(user, db, number)),
   }

@@ -9,7 +9,8 @@ import ./closing
 import ./drafts
 import ./main { play }
 import ./opening { by_size, open_ballot, plan_with }
-import ./people { lead }
+import ./people { id_of, lead }
+import ./reminders { reminding }
 import ./voting { casting, overshoots }
 
 // The outsiders try every write, including closing, which is meant to tell the totals of four
@@ -65,6 +66,27 @@ test "nobody can tell whether one member cast both sheets, or two cast one each"
       () => ann.post_call(casting([1, 2, 3], sheet: :display)),
       () => bo.post_call(casting([1, 2, 3], sheet: :display)),
     )
+  })
+}
+
+test "an admin can't tell whether a member has voted by disabling them and sending a reminder"
+    with scenarios {
+  set_time_limit(5m)
+  two_worlds.run(play, worlds => {
+    (admin, ann, bo) = (signed_in("admin"), joined("ann"), joined("bo"))
+    admin.send(Server.voting.cast(open_ballot(admin), [1, 2, 3, 4], calls.Seen.of(List<Int>())))
+    _ = worlds.secretly_either(
+      owner: ann,
+      outsiders: [copy admin],
+      () => ann.post_call(casting([1, 2, 3, 4])),
+      () => bo.post_call(casting([1, 2, 3, 4])),
+    )
+
+    bo_id = id_of(admin, "bo")
+    expect admin.send(Server.people.withdraw(bo_id)) fails e and e.code == "in_use"
+    admin.send(Server.people.set_disabled(bo_id, true))
+    admin.send(reminding())
+    expect admin.send(Server.reminders.progress(1))?.sheets[0].still_to_vote == 1
   })
 }
 
