@@ -83,6 +83,7 @@ test "nothing spills out of either sheet, with the longest text that's allowed"
   play(() => {
     admin = signed_in("admin")
     tab = admin.open_tab("/ballots/{open_ballot(admin, by_size(longest_plan()))}?sheet={sheet}")
+    tab.click("Send a reminder")
     rank(tab, [1, 2])
     for width in [320, 390, 600, 900] {
       tab.resize(width, 800)

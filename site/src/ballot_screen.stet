@@ -2,11 +2,13 @@
 import locale
 import router
 import widgets/dialog
+import widgets/relative_time { RelativeTime }
 import ../../share/plan { Sheet }
 import ../../src/account
 import ../../src/ballots { Summary }
 import ../../src/closing
 import ../../src/drafts
+import ../../src/reminders { Progress }
 import ../../src/results
 import ../../src/rolls
 import ../../src/voting
@@ -14,7 +16,7 @@ import ./layout { Shell }
 import ./result { BallotResult }
 import ./roll { RollList }
 import ./sheets { Sheets }
-import ./wording { sheet_name, turnouts }
+import ./wording { about, sheet_name, turnouts }
 
 // The sheet is in the address, so that a reload stays on it.
 view BallotScreen(number: Int, edit sheet: Sheet = :both) at "/ballots/{number}" in Shell {
@@ -24,10 +26,14 @@ view BallotScreen(number: Int, edit sheet: Sheet = :both) at "/ballots/{number}"
   live saved = await Server.voting.my_rankings(number)
   live report = await Server.results.report(number)
   live roll = await Server.rolls.of_ballot(number)
+  live progress = await Server.reminders.progress(number)
 
   <title>"Ballot No. {number}"</title>
   <header tabindex="-1">
-    <Heading ballot={@ballot}/>
+    <Heading ballot={@ballot} progress={@progress}/>
+    if @progress is some(progress) and progress.sheets.any(it => it.still_to_vote > 0) {
+      <button on.click={await Server.reminders.send(number)}>"Send a reminder"</button>
+    }
     if @ballot.may_close {
       <button on.click={await ask_to_close(@ballot)}>"Close the ballot…"</button>
     }
@@ -60,7 +66,7 @@ view BallotScreen(number: Int, edit sheet: Sheet = :both) at "/ballots/{number}"
   }
 }
 
-view Heading(ballot: Summary) {
+view Heading(ballot: Summary, progress: Progress?) {
   <hgroup>
     <p class="caption" id="facts">
       "Ballot No. {ballot.number} · Set by {ballot.lead_name} · {turnouts(ballot)}"
@@ -72,7 +78,18 @@ view Heading(ballot: Summary) {
     </p>
     <h1>{ballot.question.title}</h1>
     if not ballot.question.note.is_blank() { <p class="note">{ballot.question.note}</p> }
+    if progress is some(known) { <ReminderLine progress={known}/> }
   </hgroup>
+}
+
+// It's there while it's empty, so that a screen reader announces the first reminder.
+view ReminderLine(progress: Progress) {
+  <p id="reminder" role="status">
+    if progress.reminded_at is some(sent_at) {
+      "Reminder sent " <RelativeTime at={sent_at} is_past={true} aria-live="off"/>
+      for it in progress.sheets { " · {about(it.sheet, "{it.still_to_vote} still to vote")}" }
+    }
+  </p>
 }
 
 fn ask_to_close(ballot: Summary) {
