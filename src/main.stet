@@ -17,6 +17,7 @@ import ./closing
 import ./counting
 import ./guessing
 import ./people
+import ./reminder_mail
 import ./routes
 import ./secrecy  // so that its claims are proved
 import ./state { database }
@@ -33,6 +34,9 @@ claim never uses private_rows.read_as except [
 // Otherwise a call could close a copy of the store, and show a running tally.
 claim never uses teller.close except [closing.close, closing.close_if_due]
 claim never uses closing.close except [closing.add_routes]
+
+// Otherwise a call could tell who hasn't voted.
+claim never uses reminder_mail.sheets_to_ask_for except [reminder_mail.send_queued]
 
 // A ballot is judged as it closes, and the store checks that. If a query could judge one, the next
 // release could change its result.

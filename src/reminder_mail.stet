@@ -27,7 +27,9 @@ Outbox is jobs.Queue {
 // that ends, and could otherwise count the emails.
 pub fn queue(edit tx: Tx, number: Int, roll: [Voter]) {
   Outbox {}.remove_for(edit tx, "{number}")  // Or else two could come together, after an outage.
-  for voter in roll { Outbox {}.add(edit tx, "{number}", Addressee { number, member_id: voter.id }) }
+  for voter in roll {
+    Outbox {}.add(edit tx, "{number}", Addressee { number, member_id: voter.id })
+  }
 }
 
 // This runs until the server stops. If mail can't be sent, account_mail.send_links logs why.
@@ -37,6 +39,20 @@ pub fn send_queued() {
 }
 
 fn deliver(job: jobs.Job<Addressee>, mailer: Mailer, site_url: Href) {
+  // An email is only sent if its reader has a sheet to cast, and is written from just those sheets.
+  claim mail.try_send_smtp.calls.size <= 1
+  claim before mail.try_send_smtp(_, _, sent) {
+    any sheets_to_ask_for(_, asked, reader, _) returned uncast {
+      asked == job.value.number
+        and not uncast.is_empty()
+        and sent.to.size == 1
+        and smtp.Address.parse_international(reader.name) == sent.to[0].address
+        and any email_text(_, named, _) returned written {
+          named == uncast and sent.text == written
+        }
+    }
+  }
+
   number = job.value.number
   member = database.members().get(job.value.member_id) else return  // Their invitation was deleted.
   sheets = sheets_to_ask_for(database.state(), number, member, Clock.now())
@@ -58,6 +74,17 @@ fn deliver(job: jobs.Job<Addressee>, mailer: Mailer, site_url: Href) {
 
 // This tells whether someone has voted, so it's only for an email to them.
 fn sheets_to_ask_for(db: State, number: Int, member: Member, now: Moment) -> List<Sheet> {
+  // A ranking is never removed, so this covers all that were cast before the button was pressed.
+  claim every sheet in result { not db.rankings.has((number, sheet.name, member.id)) }
+  claim every sheet: Sheet {
+    result.has(sheet)
+      == (db.ballots.row(number) is some(found)
+        and found.is_open(now)
+        and found.question.sheets().has(sheet)
+        and not member.disabled
+        and not db.rankings.has((number, sheet.name, member.id)))
+  }
+
   saved = db.ballots.get(number) else return []
   if member.disabled or not saved.is_open(now) { return [] }
   saved.question.sheets().filter(sheet => not db.rankings.has((number, sheet.name, member.id)))

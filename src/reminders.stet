@@ -4,8 +4,9 @@ import server/backend { After, Tx, User }
 import ../share/plan { Sheet }
 import ./access
 import ./account_mail
-import ./ballot { Voter }
+import ./ballot { Ballot, Voter }
 import ./reminder_mail
+import ./roles { Role }
 import ./state { State }
 
 const shortest_gap = 24h
@@ -16,8 +17,35 @@ pub data Progress { reminded_at: Moment?, sheets: List<Outstanding> }
 // Each sheet has its own number. One for both would tell how many had cast both.
 pub data Outstanding { key sheet: Sheet, still_to_vote: Int }
 
+// The claims use these, and share no test of the user or count with the code.
+spec fn is_in_charge(user: User, saved: Ballot) -> Bool {
+  user.role >= Role.admin.rank() or (user.role >= Role.lead.rank() and user.id == saved.lead_id)
+}
+
+spec fn roll_less_turnout(db: State, number: Int, roll: [Voter], sheet: Sheet) -> Int {
+  roll.count(it => db.names.has(it.id)) - db.rankings.count_in(:under((number, sheet.name)))
+}
+
 // It's none unless they may close the ballot, and it has a roll.
 export query progress(user: User, db: State, number: Int) -> Progress? {
+  claim succeeds == db.ballots.has(number)
+  claim if succeeds and db.ballots.row(number) is some(found) {
+    (result is not none)
+      == (is_in_charge(user, found) and found.outcome is none and found.roll is not none)
+  }
+
+  // This settles every field, so it can't tell anything else.
+  claim if succeeds
+      and result is some(told)
+      and db.ballots.row(number) is some(found)
+      and found.roll is some(voters) {
+    told.reminded_at == db.reminders.row(number)
+      and told.sheets.map(it => it.sheet) == found.question.sheets()
+      and every it in told.sheets {
+        it.still_to_vote == roll_less_turnout(db, number, voters, it.sheet)
+      }
+  }
+
   saved = access.find_ballot(db, number)
   if saved.outcome is not none or not access.may_close(user, saved) { return none }
   roll = try saved.roll
@@ -36,6 +64,10 @@ fn still_to_vote(db: State, number: Int, roll: [Voter], sheet: Sheet) -> Int {
 
 // Checking the mail settings needs a port, which a transaction can't use.
 export mutation send(_user: User, number: Int) -> After<Reminder, ()> {
+  claim if succeeds {
+    account_mail.check_can_send() returned _ and result.value.number == number
+  }
+
   account_mail.check_can_send()
   After(Reminder { number })
 }
@@ -44,6 +76,24 @@ data Reminder { number: Int }
 
 Reminder is backend.Change {
   fn save(self, user: User, edit db: State, edit tx: Tx) {
+    // The store's rules would hold if every reminder were refused, so this claims exactly when one
+    // is accepted. That depends on how many have voted, and not on who has.
+    claim succeeds
+      == ((old db).ballots.row(@number) is some(was)
+        and is_in_charge(user, was)
+        and was.outcome is none
+        and (if was.deadline is some(due) { old tx.now < due })
+        and (if (old db).reminders.row(@number) is some(sent_at) { sent_at + 24h <= old tx.now })
+        and was.roll is some(voters)
+        and any sheet in was.question.sheets() {
+          roll_less_turnout(old db, @number, voters, sheet) != 0
+        })
+
+    // It saves its time, and changes no ranking, roll, deadline or result.
+    claim if succeeds { db.reminders.row(@number) == old tx.now }
+    claim db.reminders.differs_only_at(old db.reminders, @number)
+    claim identical(db, State { ..old db, reminders: db.reminders })
+
     saved = access.find_ballot(db, @number)
     if not access.may_close(user, saved) {
       fail calls.forbidden("Only the ballot's lead designer or an admin can send a reminder.")
