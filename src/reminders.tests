@@ -247,7 +247,7 @@ test "of two who send a reminder at the same moment, one is refused" with scenar
   })
 }
 
-// ## When the relay is down
+// ## When things fail
 
 test "emails outlast an outage and a restart, and go only to those who then need them"
     with scenarios {
@@ -292,5 +292,25 @@ test "any question can be mailed" with scenarios {
     lena.send(reminding())
     expect mailed(since) == everyone
     expect emails_to("bo", since)[0].contains("\n\nhttps://app.example/ballots/1\n")
+  })
+}
+
+// The relay may get an email twice, if it took one without the server hearing so.
+test "whatever fails, a reminder reaches just those who haven't voted, under one id each"
+    with scenarios {
+  set_time_limit(5m)
+  play(() => {
+    lena = lena_opens().with_header("idempotency-key", "one-press")
+    vote(["ann", "bo", "lena"])
+    since = checkpoint()
+    simulate(() => {
+      _ = lena.post_call(reminding())
+      wait(1s)
+    })
+
+    lena.send(reminding())
+    wait(30m)
+    expect Set.of(mailed(since)) == Set.of(["admin", "cy"])
+    expect Set.of(since.outgoing_calls("MAIL").map(it => it.header("message-id"))).size == 2
   })
 }
