@@ -23,8 +23,7 @@ Outbox is jobs.Queue {
   Value = Addressee
 }
 
-// Everyone on the roll gets a job, whether or not they've voted. An open page hears of each job
-// that ends, and could otherwise count the emails.
+// Everyone on the roll gets a job, so nothing that the sender waits for depends on who has voted.
 pub fn queue(edit tx: Tx, number: Int, roll: [Voter]) {
   Outbox {}.remove_for(edit tx, "{number}")  // Or else two could come together, after an outage.
   for voter in roll {
