@@ -6,7 +6,7 @@ At closing, the duplicate is struck out of every ranking, and the best average p
 
 Members give one ranking for both sizes, unless the lead chooses a ranking for each. The ballot then has two *sheets*, Text and Display, which are shuffled, cast and counted apart. Its result gives both verdicts, and the versions that weren't beaten at either size.
 
-Only those on a ballot's *roll* can vote in it. That's fixed at opening, and every member can read it. NOTES.md has all the rules.
+Only those on a ballot's *roll* can vote in it. That's fixed at opening, and every member can read it. Once in 24 hours, whoever may close a ballot can email a reminder to those who haven't voted, without learning who they are. NOTES.md has all the rules.
 
 ## Starting it
 
@@ -21,6 +21,7 @@ The proofs are about the server, and about calls that return or are refused. The
 - Only its member can cast or change a ranking, and never after closing or the deadline.
 - Every new ballot has a roll, and nobody outside a ballot's roll votes in it.
 - Only its lead can change a draft, only a lead or an admin can open a ballot, and only an admin can set someone else's name.
+- A reminder is only recorded for an open ballot with a roll, by its lead or an admin, and at least 24 hours after its last.
 - Once a ballot is open, its question, sheets, deadline, roll, versions, twins and shuffling seed never change. It closes at most once, by its lead, an admin or its deadline, and its totals, verdict and marks never change.
 - A ballot is opened with its seal, which holds its secrets, and has one more figure than it has versions. A saved ranking is for one of its ballot's sheets, and places every figure once.
 - A result has the sealed versions, and a sheet's totals are those of all the rankings saved for it, each read through its own member's shuffle of that sheet. Its verdict and marks are what its ballot's rules make of those.
@@ -36,6 +37,11 @@ A release that changes the code behind the last two also checks them on the rows
 - Its lead, while they have that role, or an admin can always close an open ballot, and that closes no other. A sheet has totals exactly when four or more have voted on it, or three in a ballot that has no roll. That the server wakes to close one at its deadline is only tested.
 - Another round's draft has the closed ballot's question, its choice of one ranking or two, and its versions.
 
+**Reminders** (src/reminders.stet and reminder_mail.stet):
+- Once the mail settings have been checked, a reminder is accepted exactly when its sender may close the ballot, it's open and has a roll, some sheet's number still to vote isn't zero, and it has had none for 24 hours. That saves the time, and changes no ranking, roll, deadline, result or other table of the app's.
+- The time and the numbers still to vote are sent exactly to those who may close the ballot, until it closes, if it has a roll. A sheet's number is the roll, less deleted invitations, less its turnout. That a deleted invitation can't have voted is only tested.
+- Someone is asked for a sheet exactly when the ballot is open and has that sheet, they aren't disabled, and they haven't cast it. An email is only sent if there's such a sheet. It goes to that person alone, and is written from just those sheets. Its wording is only tested, as is that everyone on the roll is looked up once, in the latest saved data.
+
 **The count** (src/counting.stet, guessing.stet, ballot.stet and results.stet):
 - The count that closing saves for one size is the same whoever ranked the other, and however they did (src/secrecy.stet).
 - A version's place is one more than the number of rivals above it, so it's the same wherever the duplicate is ranked.
@@ -47,7 +53,7 @@ A release that changes the code behind the last two also checks them on the rows
 - The page is sent the versions that weren't beaten at either size exactly when both were counted, in the draft's order. A version is beaten exactly when it isn't first and has no mark, which is when first place leads it by at least the gap, and beats guessing against it. The page words the headline, so "wins at both sizes" is only tested.
 - A member's unmasked figures have the right labels, and name the counted twin. The places and the gap that they're sent as their own are those of their saved ranking.
 
-**Secrets** (src/secrecy.stet). This covers the answers and refusals of all six queries about ballots, whoever asks: the list, a summary, the roll, the figures, one's own rankings and the result.
+**Secrets** (src/secrecy.stet). This covers the answers and refusals of all seven queries about ballots, whoever asks: the list, a summary, the roll, how many are still to vote, the figures, one's own rankings and the result.
 - None depends on what's in another member's saved ranking, or on which of the others have voted on a sheet. They tell only how many did on each, and the totals and the rulings that closing saved.
 - Apart from its own figures, none depends on what an open ballot has sealed. Nor does drafting another round.
 - The figures are the same whatever the labels are, and whichever twin is the counted one.
@@ -55,7 +61,7 @@ A release that changes the code behind the last two also checks them on the rows
 
 Both queries about drafts send only the asker's own (src/drafts.stet). A suggested label differs from all those that it's given, in more than case or spaces (share/plan.stet).
 
-The compiler also checks that only four functions can get a reader for a draft, a seal or a ranking (src/main.stet). Only closing, by hand or at a deadline, can have the teller count a ballot, and no other query or mutation can call the one that closes. No query can call the code that judges a lead, and `stet check` refuses an edit that would change how older results are upgraded.
+The compiler also checks that only four functions can get a reader for a draft, a seal or a ranking (src/main.stet). Only closing, by hand or at a deadline, can have the teller count a ballot, and no other query or mutation can call the one that closes. Only the code that mails reminders can call the function that lists someone's uncast sheets. No query can call the code that judges a lead, and `stet check` refuses an edit that would change how older results are upgraded.
 
 ## What's only tested
 - **Checked at run time:** no two sealed versions have the same settings, and a result that's read has one total and one mark for each version.
@@ -63,15 +69,16 @@ The compiler also checks that only four functions can get a reader for a draft, 
   - The letters, including that different settings give different drawings, and all that the page shows.
   - That shuffles are even, and a member's two are independent, over some thousands of members, and that they're the same in every release.
   - All about accounts and invitations, and the roll that a lead is shown before opening.
-  - That data from before there were rolls or sheets still opens, and reads as it did (src/old_ballots.tests and one_ranking.tests).
+  - That data from before there were rolls, sheets or reminders still opens, and reads as it did (src/old_ballots.tests, one_ranking.tests and before_reminders.tests).
   - That no other route tells who voted or how. Nothing checks how long a reply takes.
-  - Races, lost replies and restarts.
+  - Races, lost replies, restarts and mail outages.
 
 Run it all with `stet prove --thorough` and `stet test --thorough --scripts`. A few tests need Chromium.
 
 ## What it can't prevent
 - **Luck can still win sometimes.** If everyone ranks two versions at random, four voters get a winner one time in eight, and five one time in sixteen. More voters don't make that go away.
 - **The roll exposes a made-up member, but can't prevent one.** An admin can invite any address under any name, and vote with it. With two of those, they can close after one real vote and work out that member's order. The names are there for everyone to see, so read the roll before you vote.
+- **"Reminder sent" means that its emails are queued.** If the relay is down or refuses one, that's only in the server's log. An email can also come twice, if the server stops just as the relay takes it. Both copies have the same id, so many mailboxes show one.
 
 ## What it can't hide
 - **A drawing can be measured.** The browser gets bare outlines, at a different scale for each figure, so the twins' numbers don't match in a reply or in the markup. But a little arithmetic, or the inspector's ruler, finds the twins and the slider values. In a ballot on width or spacing, the twins' lines of text also end at the same letter. A lead may also know their own versions by sight. Until closing, nobody is told which twin is counted.
@@ -79,12 +86,14 @@ Run it all with `stet prove --thorough` and `stet test --thorough --scripts`. A 
 - **Unanimous totals show everyone's choice.** An average place of 1.00 says that every voter put that version first. With four to six voters, every win is like that.
 - **Other totals say something too.** With two versions, they give the split of the vote. And if all the other voters pool their rankings, they can work out the last one's.
 - **So does the turnout.** If it's the whole roll, everyone has voted on that sheet, and someone who watches it rise may guess who just did.
+- **The number still to vote shows how many invitations were deleted,** so a lead may guess which of the roll's invited names has lost their vote.
+- **A reminder's emails show who hasn't voted,** to whoever can read the mail relay's log, or the bounces and automatic replies that reach MAIL_FROM. Use an address for that which no member reads.
 - **Whoever runs the server** can read the rankings on its disk, and its log says who voted.
 
 ## The code
 - share/ builds the letters, and says what a draft needs. The page and the server both use it.
 - src/ is the server. Start with state.stet, access.stet and teller.stet.
-- site/src/ is the page. It uses Stet's look, sortable list, data table, tabs, dialogs, menus, toasts and icons. It leaves out extra/zoomable, since a proof is to be judged at its set size. The sheets are tabs, but the row of test words isn't, since it only changes one word in each figure. A roll is a plain numbered list, since it has one column and one order.
+- site/src/ is the page. It uses Stet's look, sortable list, data table, tabs, dialogs, menus, toasts, relative times and icons. It leaves out extra/zoomable, since a proof is to be judged at its set size. The sheets are tabs, but the row of test words isn't, since it only changes one word in each figure. A roll is a plain numbered list, since it has one column and one order.
 
 ## Putting it online
 Stet's pages are experimental, and `stet doc KNOWN.pages` lists their known bugs.
@@ -96,4 +105,4 @@ For a hosting service, run `stet release --verify --target x86_64-linux-gnu` and
 - ADMIN_EMAIL and ADMIN_PASSWORD add an admin. Use an address that's yours, since its mail can reset the password. If no admin can sign in, a new address adds another.
 - SMTP is the mail relay's HOST:PORT, and SMTP_LOGIN is user:password@HOST if it needs a login. MAIL_FROM is the sender's address, and SITE_URL is where a mail's links lead.
 
-Take a backup before you upgrade from a release that had no sheets, since going back to one needs it. A page that was open before that upgrade has to be reloaded.
+Take a backup before you upgrade from a release that had no sheets or no reminders, since the earlier one won't start on the newer data. A page that was open before there were sheets has to be reloaded.
