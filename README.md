@@ -15,53 +15,60 @@ Only those on a ballot's *roll* can vote in it. That's fixed at opening, and eve
 That needs Node 22.15 or later. Sign in at http://127.0.0.1:8081, and invite the others under People. `stet run` prints their links in the terminal, and so does a built server that has SMTP=log. An admin can also do all that a lead can, and can demote or disable any other admin. Invite them before you open a ballot. A result needs four voters on its sheet.
 
 ## What's proved
-The proofs are about the server, and about calls that return or are refused. They don't rule out a panic, and they trust Stet's store, sign-in and random numbers. A ballot with one ranking has one sheet, and what's said of rankings, figures and counts holds for each sheet.
+The proofs are about the server, and about calls that return or are refused. They don't rule out a panic, and they trust Stet's store, sign-in and random numbers. What's said of rankings, figures and counts holds for each sheet, and a ballot with one ranking has one sheet. A ballot's *seal* holds its secrets: the versions, which of them is the twin, and the seed that its shuffles come from. A *mark* is the "Too close to see" or "Could be luck" beside a version in the standings.
 
-**For every mutation and job** (src/state.stet). Each of these is also checked on every write:
+**For every change to the saved data** (src/state.stet). Each of these is also checked as the change is saved:
 - Only its member can cast or change a ranking, and never after closing or the deadline.
 - Every new ballot has a roll, and nobody outside a ballot's roll votes in it.
 - Only its lead can change a draft, only a lead or an admin can open a ballot, and only an admin can set someone else's name.
 - A reminder is only recorded for an open ballot with a roll, by its lead or an admin, and at least 24 hours after its last.
 - Once a ballot is open, its question, sheets, deadline, roll, versions, twins and shuffling seed never change. It closes at most once, by its lead, an admin or its deadline, and its totals, verdict and marks never change.
-- A ballot is opened with its seal, which holds its secrets, and has one more figure than it has versions. A saved ranking is for one of its ballot's sheets, and places every figure once.
+- A ballot is opened with its seal, and has one more figure than it has versions. A saved ranking is for one of its ballot's sheets, and places every figure once.
 - A result has the sealed versions, and a sheet's totals are those of all the rankings saved for it, each read through its own member's shuffle of that sheet. Its verdict and marks are what its ballot's rules make of those.
 
-A release that changes the code behind the last two also checks them on the rows that are already saved. So one that would give a closed ballot different totals, a different verdict or different marks doesn't start. To change how ballots are judged, keep the old rules for those that are already open or closed, as `Ballot.rule` does. Until some ballot has been counted, only the examples in src/seal.tests stop a release from reshuffling an open one.
+A release that changes the code behind the last two rules also checks them on the rows that are already saved. So one that would give a closed ballot different totals, a different verdict or different marks doesn't start. To change how ballots are judged, keep the old rules for those that are already open or closed, as `Ballot.rule` does. Until some ballot has been counted, only the examples in src/seal.tests stop a release from reshuffling an open one.
 
 **From opening to closing** (src/opening.stet, rolls.stet, seal.stet, voting.stet, teller.stet, closing.stet and drafts.stet):
 - The twin is one even draw among all the versions. It's sealed as it was drawn, with a fresh seed and the versions that the lead's page sent, and the draft is removed.
-- A draft opens exactly when its lead sends it as it's saved, it has no problems, and any deadline is within the coming year. Finding its problems is only tested.
-- Its roll has each account that Stet lists at that moment, unless it's disabled, with its name and whether it's only invited. Members are sent those names and marks in their saved order, and nothing else. That the order is alphabetical is only tested.
+- A draft opens exactly when its lead sends it as it's saved, it has no problems, and any deadline is within the coming year. Finding its problems is only tested, as is that the deadline which is checked and saved is the one that the lead chose.
+- A ballot's roll has every account that isn't disabled when it opens, with its name and whether it's only invited. Members are sent just those two things about each, in the saved order. That the order is alphabetical is only tested.
 - A member's figures show each version once, and the twin once more. Drawing a version from its settings is only tested.
-- A ranking is accepted exactly when the ballot is open, its member is on the roll or there is none, it's for a sheet that the ballot has, it places every figure once, and it replaces the one that its member last saw there. It's saved as it was sent, it changes no other ranking, and each place in it counts for the version whose drawing they put there on that sheet.
-- Its lead, while they have that role, or an admin can always close an open ballot, and that closes no other. A sheet has totals exactly when four or more have voted on it, or three in a ballot that has no roll. That the server wakes to close one at its deadline is only tested.
+- A ranking is accepted exactly when the ballot is open and has that sheet, its member is on the roll (if there is one), it places every figure once, and it replaces the ranking that they last saw there.
+- A ranking is saved as it was sent, and changes no other ranking. Each place in it counts for the version whose drawing its member put there.
+- An admin can always close an open ballot, and so can its lead while they have that role. Doing so closes no other. A sheet has totals exactly when four or more have voted on it, or three in a ballot that has no roll. That the server wakes to close a ballot at its deadline is only tested.
 - Another round's draft has the closed ballot's question, its choice of one ranking or two, and its versions.
 
 **Reminders** (src/reminders.stet and reminder_mail.stet):
-- Once the mail settings have been checked, a reminder is accepted exactly when its sender may close the ballot, it's open and has a roll, some sheet's number still to vote isn't zero, and it has had none for 24 hours. That saves the time, and changes no ranking, roll, deadline, result or other table of the app's.
-- The time and the numbers still to vote are sent exactly to those who may close the ballot, until it closes, if it has a roll. A sheet's number is the roll, less deleted invitations, less its turnout. That a deleted invitation can't have voted is only tested.
-- Someone is asked for a sheet exactly when the ballot is open and has that sheet, they aren't disabled, and they haven't cast it. An email is only sent if there's such a sheet. It goes to that person alone, and is written from just those sheets. Its wording is only tested, as is that everyone on the roll is looked up once, in the latest saved data.
+- A reminder is accepted exactly when its sender may close the ballot, the ballot is open and has a roll, someone is still to vote, and 24 hours have passed since any earlier reminder was accepted. The site's mail settings are checked first, and that check is only tested.
+- A reminder changes no ranking, roll, deadline or result.
+- Those who may close an open ballot with a roll, and nobody else, are told when its last reminder was accepted, and how many are still to vote on each sheet. That number is the roll, less deleted invitations, less those who have voted. Finding the deleted invitations is only tested, as is that none of them had voted.
+- An email goes to one person, who isn't disabled and has a sheet to cast in an open ballot. It's written from exactly the sheets that they haven't cast. That this goes by the latest rankings and the right time is only tested, as are its wording and its link.
+- Everyone on the roll who needs an email should get one, and nobody off the roll. That's only tested: the proofs would still hold if no email were ever sent.
 
 **The count** (src/counting.stet, guessing.stet, ballot.stet and results.stet):
 - The count that closing saves for one size is the same whoever ranked the other, and however they did (src/secrecy.stet).
 - A version's place is one more than the number of rivals above it, so it's the same wherever the duplicate is ranked.
 - The twins' gap is the number of figures between them. That's also how far their version would move if the other twin were counted.
 - The standings that the page is sent list each version once, best first, with its own label, settings, total and saved mark. Ties share a place, and the verdict is the saved one.
-- It's too close to see exactly when the lead is zero, or less than the twins' gap. A rival is marked so exactly when first place's lead over it is.
-- In a ballot that has a roll, any other rival is marked "Could be luck" exactly when first place doesn't beat guessing against it. First place wins exactly when no rival is marked, so at least four more voters put it above each rival than below. The number that's said to be needed is the fewest that would do.
+- A rival is marked "Too close to see" exactly when it ties with first place, or is behind by less than the twins' gap. That's the verdict exactly when some rival is marked so.
+- In a ballot that has a roll, any other rival is marked "Could be luck" exactly when first place doesn't *beat guessing* against it, which is when too few voters preferred first place (NOTES.md has the formula). First place wins exactly when no rival is marked, so at least four more voters put it above each rival than below. The number that's said to be needed is the fewest that would do.
 - A ballot that has no roll is judged by the gap alone, including one that closed before verdicts were saved.
-- The page is sent the versions that weren't beaten at either size exactly when both were counted, in the draft's order. A version is beaten exactly when it isn't first and has no mark, which is when first place leads it by at least the gap, and beats guessing against it. The page words the headline, so "wins at both sizes" is only tested.
+- If both sizes were counted, and only then, the page is sent the versions that weren't beaten at either, in the draft's order. A version is beaten exactly when first place is ahead of it by at least the twins' gap, and beats guessing against it. The page words the headline, so "wins at both sizes" is only tested.
 - A member's unmasked figures have the right labels, and name the counted twin. The places and the gap that they're sent as their own are those of their saved ranking.
 
 **Secrets** (src/secrecy.stet). This covers the answers and refusals of all seven queries about ballots, whoever asks: the list, a summary, the roll, how many are still to vote, the figures, one's own rankings and the result.
-- None depends on what's in another member's saved ranking, or on which of the others have voted on a sheet. They tell only how many did on each, and the totals and the rulings that closing saved.
+- None depends on what's in another member's saved ranking, or on which of the others have voted on a sheet. They tell only how many did on each, and the totals, verdicts and marks that closing saved.
 - Apart from its own figures, none depends on what an open ballot has sealed. Nor does drafting another round.
 - The figures are the same whatever the labels are, and whichever twin is the counted one.
-- No text figure is sent at the same scale as a display figure. That one sheet's shuffle says nothing about the other's is only tested.
+- No text figure is sent at the same scale as a display figure, which would let their outlines be matched at a glance. That one sheet's shuffle says nothing about the other's is only tested.
 
-Both queries about drafts send only the asker's own (src/drafts.stet). A suggested label differs from all those that it's given, in more than case or spaces (share/plan.stet).
+Both queries about drafts send only the asker's own (src/drafts.stet). A suggested label differs from all those that it's given (share/plan.stet). That case and extra spaces don't count as a difference is only tested.
 
-The compiler also checks that only four functions can get a reader for a draft, a seal or a ranking (src/main.stet). Only closing, by hand or at a deadline, can have the teller count a ballot, and no other query or mutation can call the one that closes. Only the code that mails reminders can call the function that lists someone's uncast sheets. No query can call the code that judges a lead, and `stet check` refuses an edit that would change how older results are upgraded.
+**The compiler also checks these** (src/main.stet):
+- Only four functions can unlock a saved draft, seal or ranking. Who has voted isn't locked away like that, so a new query could tell it.
+- Only closing, by hand or at a deadline, can count a ballot, and no other call can close one.
+- Only the code that mails reminders can call the function that lists someone's uncast sheets.
+- No query can call the code that gives a verdict, and `stet check` refuses an edit that would change how older results are upgraded.
 
 ## What's only tested
 - **Checked at run time:** no two sealed versions have the same settings, and a result that's read has one total and one mark for each version.
@@ -78,7 +85,7 @@ Run it all with `stet prove --thorough` and `stet test --thorough --scripts`. A 
 ## What it can't prevent
 - **Luck can still win sometimes.** If everyone ranks two versions at random, four voters get a winner one time in eight, and five one time in sixteen. More voters don't make that go away.
 - **The roll exposes a made-up member, but can't prevent one.** An admin can invite any address under any name, and vote with it. With two of those, they can close after one real vote and work out that member's order. The names are there for everyone to see, so read the roll before you vote.
-- **"Reminder sent" means that its emails are queued.** If the relay is down or refuses one, that's only in the server's log. An email can also come twice, if the server stops just as the relay takes it. Both copies have the same id, so many mailboxes show one.
+- **"Reminder sent" means that its emails are queued.** If the relay is down or refuses one, that's only in the server's log. An email can also come twice, if the server stops just as the relay takes it. Both copies have the same id, so many mailboxes show one. The 24 hours is between presses of the button, so an email that an outage has held up can arrive just before the next.
 
 ## What it can't hide
 - **A drawing can be measured.** The browser gets bare outlines, at a different scale for each figure, so the twins' numbers don't match in a reply or in the markup. But a little arithmetic, or the inspector's ruler, finds the twins and the slider values. In a ballot on width or spacing, the twins' lines of text also end at the same letter. A lead may also know their own versions by sight. Until closing, nobody is told which twin is counted.
@@ -86,6 +93,7 @@ Run it all with `stet prove --thorough` and `stet test --thorough --scripts`. A 
 - **Unanimous totals show everyone's choice.** An average place of 1.00 says that every voter put that version first. With four to six voters, every win is like that.
 - **Other totals say something too.** With two versions, they give the split of the vote. And if all the other voters pool their rankings, they can work out the last one's.
 - **So does the turnout.** If it's the whole roll, everyone has voted on that sheet, and someone who watches it rise may guess who just did.
+- **Someone who hasn't accepted their invitation can't have voted,** and an admin sees who they are under People.
 - **The number still to vote shows how many invitations were deleted,** so a lead may guess which of the roll's invited names has lost their vote.
 - **A reminder's emails show who hasn't voted,** to whoever can read the mail relay's log, or the bounces and automatic replies that reach MAIL_FROM. Use an address for that which no member reads.
 - **Whoever runs the server** can read the rankings on its disk, and its log says who voted.
