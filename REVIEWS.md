@@ -23,3 +23,32 @@ These were all seen. Each follows from a rule or a gap that README.md or NOTES.m
 - **Mail,** through a local relay: odd addresses, missing and wrong settings, deferred and refused addresses among good ones, and a kill with mail queued. Long outages and the expired invitation were tried in scenes.
 - **The page,** in Chromium: two unsaved drafts, a save or a cast from another device, a half-typed deadline and one in a clock change, dragging while someone else votes, a reload during a cast, a server that's down, a session that ends, signing out with other tabs open and then Back, odd labels, a phone, and the sliders' extremes. The twins were compared pixel by pixel, and differ only in their smoothing and by a pixel in where a line sits.
 - **Not tried:** other browsers, a relay with TLS, damaged data files, and upgrades from older data.
+
+## 2027-01-08, a second review, at 2edc44b
+This looked where the one above didn't. The code is the same, so that one's findings stand. There are two more small bugs, both in what the page shows. Nothing was found that loses a vote or miscounts one.
+
+### Bugs
+**1. A lead whose name is written right to left seems to have voted.**
+- **Input:** a lead saves their name as `ليلى حداد`, and opens a ballot with one ranking. Four members vote, and one of them looks at the ballot, or at the list of ballots, in Chromium.
+- **Right answer:** "Set by NAME · 4 voted". NOTES.md says that everyone sees how many have voted, and that nobody is shown whether another member did.
+- **What it did:** the number and the name changed places on the screen. From left to right, the ballot read "Ballot No. 6 · Set by 4 · NAME voted", and the list "No. 6 · 4 · NAME voted". It takes a picture to see, since the page's text is in the right order.
+
+**2. "White on black" proofs print blank.**
+- **Input:** a member turns on "White on black" in an open ballot, and prints the page from Chromium with its usual settings, which leave out backgrounds.
+- **Right answer:** letters that can be seen, in either color. The spec doesn't mention printing, but proofs are often judged on paper.
+- **What it did:** in the PDF, each figure had its frame, its number and its point sizes, but its letters were off-white on white.
+
+### For the owner to decide
+These were all seen. Each follows from a rule or a gap that README.md or NOTES.md gives, and could hurt someone.
+1. **A version can be likelier to win when it's the one that appears twice.** In 600 ballots with six versions, all eight voters put A first and B second, and guessed among C to F, which were nearly alike. A won all 92 in which it was the twin, and all 103 in which B was. It won only 229 of the other 405, and the rest were "Too close to see". The twin gets no advantage in the standings, but the gap only measures how hard its own version was to place. The spec asks both for that gap and for no advantage.
+2. **One voter can work out everyone else's ranking, with no help.** All six on a roll voted on two versions, and only Cy preferred B. A's average of 1.17 told Cy that each of the other five had put A first. README.md speaks only of unanimous totals, the split, and voters who pool their rankings, and the slip gives voters no warning. Likewise, a twins' gap of 0.00 says that every voter put the twins side by side, while the same page tells each of them "Only you can see this".
+3. **An admin can shut voters out, and the ballot shows no sign of it.** An admin opened a ballot with a roll of six, disabled two of them, closed it after four votes, and enabled them again. It had a winner, and its roll read just as before, so to the others those two simply hadn't voted.
+4. **One click on "Delete" costs an invitee their vote in every open ballot.** It's beside "Disable", doesn't ask first, and doesn't mention ballots. Di was invited again and joined, and was told "you aren't on its roll", above a roll that listed "Di (invited)".
+
+### What was tried
+- **Upgrades,** from built servers of 3765a8f, 77e95e2, 4a6a84d and 88f9a3a, each directly and all in a chain, after clean stops and kills. In 240 ballots, open, closed and falling due meanwhile, no figure, ranking, total or verdict changed. Tabs left open from the last three kept their uncast rankings and unsaved drafts.
+- **The data:** 64 copies with a file removed, emptied, cut short or with a bit flipped. Each was refused or read the same, except a journal that was cut short after a kill, which lost its end and said so in the log. Also a full disk, a linked folder, a missing one, two servers on one folder, and changed ADMIN settings.
+- **Mail over TLS,** by STARTTLS and on port 465, with a login. Nothing went to a relay that had an untrusted certificate or no TLS.
+- **Size and races:** 300 ballots by size with 56 voters and a roll of 206, which listed in 27 ms and restarted in 0.3 s. In 15 closings while 56 were casting, exactly the accepted votes were counted.
+- **The page,** in Chromium: reordering by keyboard and by touch, another account's cookie under an open ballot, losing a role with People or the bench open, a draft that changes under its dialog, Back during a confirmation, a deadline passing mid-vote, no script, forced colors, and markup or control characters in names, questions and labels.
+- **Not tried:** other browsers, and `stet deploy docker`, out/backup and the verifying in `stet release --verify`, whose tools aren't in this copy of Stet. The release itself passed.
