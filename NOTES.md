@@ -1,9 +1,7 @@
 # Notes
 
 ## Open questions
-"3 still to vote" can't be the number of people who get a reminder in two cases, since it would break a rule under Secrets. Those rules were kept. Is that what you want?
-- **In a ballot by size, there's a number for each sheet,** as in "Text: 1 still to vote · Display: 3 still to vote". One number for both would be a turnout that combines the sheets.
-- **Someone who is disabled and hasn't voted is still counted,** though they get no email, and the button stays for them. Otherwise an admin could disable a member, watch the number, and learn whether they had voted.
+None.
 
 ## Rules that always hold
 Who may do what
@@ -47,6 +45,8 @@ Reminders
 - A ballot never has two reminders less than 24 hours apart, whoever sends them.
 - A reminder changes no ranking, roll, deadline or result.
 - Its sender isn't told who gets an email, or how many do.
+- In a ballot by size, each sheet has its own number still to vote, as in "Text: 1 still to vote · Display: 3 still to vote". One number for both would be a turnout that combines the sheets.
+- Someone who is disabled and hasn't voted still counts in that number, and keeps the button there, though they get no email. Otherwise an admin could disable a member, watch the number, and learn whether they had voted.
 
 Older ballots
 - Drafts and ballots from before there was a choice have one ranking for both sizes, and keep their figures, rankings and results.
