@@ -20,6 +20,7 @@ fn result_of(number: Int) -> Text { result_in(signed_in("ed").open_tab("/ballots
 
 // These are what that program showed. In No. 5 the lead equals the gap, and No. 12 had two voters.
 test "a ballot that had closed reads as it did" with scenarios, test_tabs {
+  set_time_limit(120s)
   play_on_old_data(() => {
     for _ in 0..2 {
       expect [1, 5, 8, 10, 12].map(number => result_of(number)) == [

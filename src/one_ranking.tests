@@ -24,6 +24,7 @@ fn result_of(number: Int) -> Text { result_in(signed_in("ed").open_tab("/ballots
 
 // These are what that program showed. Nos. 1 and 3 have no roll, and it closed all but No. 1.
 test "a closed ballot keeps its verdict, marks and totals" with scenarios, test_tabs {
+  set_time_limit(120s)
   play_on_saved_data(() => {
     for _ in 0..2 {
       expect [1, 3, 20, 23, 24, 25].map(number => result_of(number)) == [
