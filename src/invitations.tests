@@ -3,10 +3,12 @@ import calls { Seen }
 import test_tabs { BrowserTab, css }
 import server/scenarios { TestClient, anonymous, checkpoint, wait }
 import ./account { joined, mailed_code, signed_in }
+import ./ballots
 import ./closing
 import ./main { play }
+import ./old_ballots { play_on_old_data }
 import ./opening { open_ballot }
-import ./people
+import ./people { id_of }
 import ./reset
 import ./voting
 
@@ -83,5 +85,104 @@ test "an admin is asked about someone who is on no roll, with no word of a vote"
     expect is_listed(tab, "Ed")
     tab.click("Delete it")
     expect is_listed(tab, "Di") and not is_listed(tab, "Ed")
+  })
+}
+
+test "a ballot from before there were rolls isn't named, since a deletion costs no vote in it"
+    with scenarios, test_tabs {
+  set_time_limit(120s)
+  play_on_old_data(() => {
+    admin = signed_in("admin")
+    (_, tab) = (invite(admin, "Eve"), admin.open_tab("/people"))
+    tab.click("Delete eve@example.com")
+    expect question_in(tab) == "Delete the invitation for Eve? Their link will stop working."
+    tab.click("Delete it")
+    vote_in(joined("Eve"), 3)
+  })
+}
+
+// ## Whatever has happened before
+
+type Step = open | open_for_an_hour | close_oldest | wait_two_hours | invite_di | disable_or_enable
+type Steps = List<Step> where it.size <= 8
+
+// The ballots that are open, and those of them in which Di would vote if she joined.
+data Story { open: List<Int> = [], hers: List<Int> = [], is_disabled: Bool = false }
+
+// Di is invited before these steps, or at the first `invite_di`.
+fn act_out(admin: TestClient, steps: [Step]) -> Story {
+  var story = Story {}, timed = List<Int>(), is_invited = not steps.has(:invite_di)
+  if is_invited { _ = invite(admin, "Di") }
+  for step in steps {
+    match step {
+      :open | :open_for_an_hour => {
+        number = open_ballot(admin, deadline: if step is :open { none } else { Clock.now() + 1h })
+        story.open.push(number)
+        if step is :open_for_an_hour { timed.push(number) }
+        if is_invited and not story.is_disabled { story.hers.push(number) }
+      }
+      :close_oldest => if not story.open.is_empty() {
+        admin.send(Server.closing.close(story.open.remove(0)))
+      }
+      :wait_two_hours => {
+        wait(2h)
+        story.open.retain(it => not timed.has(it))
+      }
+      :invite_di => if not story.is_disabled {
+        _ = invite(admin, "Di")
+        is_invited = true
+      }
+      :disable_or_enable => if is_invited {
+        story.is_disabled = not story.is_disabled
+        admin.send(Server.people.set_disabled(id_of(admin, "Di"), story.is_disabled))
+      }
+    }
+  }
+
+  Story { ..story, hers: story.hers.filter(it => story.open.has(it)) }
+}
+
+fn numbers_in(text: Str) -> List<Int> {
+  text.split(' ').list().filter_map(word => word.replace(",", "").to_int())
+}
+
+// A scene is only drawn a few times, so this has each kind of step. She's left with Nos. 4 and 6.
+const busy_week: List<Step> = [
+  :open, :invite_di, :open, :open_for_an_hour, :open, :close_oldest, :close_oldest,
+  :disable_or_enable, :open, :disable_or_enable, :wait_two_hours, :invite_di, :open_for_an_hour,
+]
+
+test "any button on an invitee's row costs them exactly the votes that the admin agreed to" (
+  drawn: Steps,
+) with scenarios, test_tabs {
+  set_time_limit(5m)
+  steps = if each(true, false) { busy_week } else { drawn }
+  (button, opens_meanwhile) = (each(0..4), each(false, true))
+  play(() => {
+    admin = signed_in("admin")
+    var story = act_out(admin, steps), agreed_to = List<Int>()
+    tab = admin.open_tab("/people")
+    pressed = css(".list button:nth-last-of-type({button + 1})")
+    expect tab.count(css(".list button")) == 4
+    tab.click(pressed)
+    if opens_meanwhile and tab.count(css("dialog")) > 0 and not story.is_disabled {
+      story.hers.push(open_ballot(admin))
+    }
+
+    // If the question is out of date, they may have to press again.
+    for is_retry in [false, true] {
+      if tab.count(css("dialog")) == 0 { break }
+      agreed_to = numbers_in(question_in(tab))
+      tab.click("Delete it")
+      if is_listed(tab, "Di") and not is_retry { tab.click(pressed) }
+    }
+
+    if is_listed(tab, "Di") {
+      admin.send(Server.people.set_disabled(id_of(admin, "Di"), false))
+    }
+
+    di = joined("Di")
+    lost = story.hers.filter(it => not di.send(Server.ballots.summary(it)).is_admitted)
+    expect lost == agreed_to
   })
 }
