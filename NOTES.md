@@ -67,9 +67,11 @@ Older ballots
 - After "Cast ballot", the keyboard's focus stays within "Your ballot", and not on a control that clears the ranking.
 - The roll gives the names as they were at opening, alphabetically, and marks those who were only invited.
 - Before opening, the lead sees the roll, with a warning if it has fewer than four. They may still open.
-- A member who isn't on the roll sees every sheet's figures and the result, and is told why they can't vote.
+- A member who isn't on the roll sees every sheet's figures and the result, and is told why they can't vote. They're also told that a deleted invitation loses its place, though its name stays listed.
 - Someone who is disabled later stays on the roll, and their ranking counts.
 - Someone whose invitation is deleted loses their vote in the ballots that are open, even if they're invited again, though their name stays on the roll. Inviting them again without deleting them keeps their place.
+- "Delete" asks first, naming the person. If they're on the roll of any open ballots, it gives those ballots' numbers, and says that they lose their vote in them for good, and that inviting them again keeps their place. Declining changes nothing.
+- If another ballot opens with them on its roll while the question is up, nothing is deleted, and the admin has to press "Delete" again.
 - Twins that are side by side are 0 apart. A lead that exactly equals the twins' gap isn't too close to see.
 - The standings mark each rival that's too close to see, and each other one against which first place doesn't beat guessing. The result says how many voters had to prefer first place to each rival.
 - In a tie for first, the other rivals are measured against the tied version that's earliest in the draft, even where that decides which are listed as not beaten.

@@ -93,7 +93,7 @@ test "no other button that goes away, or is disabled, takes the focus with it"
       (bench, ["Save draft", "Save and open…", "Not yet", "Add a version"]),
       (bench, [5, 1, 1, 1].map(it => "Remove version {it}")),
       ("/people", ["Make ann@example.com lead", "Disable ann@example.com"]),
-      ("/people", ["Delete ann@example.com"]),
+      ("/people", ["Delete ann@example.com", "Keep it", "Delete ann@example.com", "Delete it"]),
     ]
 
     var dropped = List<Text>()

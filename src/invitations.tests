@@ -1,16 +1,20 @@
 // Deleting an invitation, which can cost its owner their vote.
 import calls { Seen }
+import tasks
 import test_tabs { BrowserTab, css }
 import server/scenarios { TestClient, anonymous, checkpoint, wait }
+import ../share/plan { first_plan }
 import ./account { joined, mailed_code, signed_in }
 import ./ballots
 import ./closing
+import ./drafts { save_draft }
 import ./main { play }
 import ./old_ballots { play_on_old_data }
 import ./opening { open_ballot }
 import ./people { id_of }
 import ./reset
 import ./voting
+import ./rolls
 
 // Returns the code in their link.
 fn invite(admin: TestClient, name: Str) -> Text {
@@ -97,7 +101,60 @@ test "a ballot from before there were rolls isn't named, since a deletion costs 
     tab.click("Delete eve@example.com")
     expect question_in(tab) == "Delete the invitation for Eve? Their link will stop working."
     tab.click("Delete it")
-    vote_in(joined("Eve"), 3)
+    joined("Eve").send(Server.voting.cast(3, [1, 2, 3], Seen.of(List<Int>())))
+  })
+}
+
+test "someone who is disabled can't be invited again, so the question says to enable them"
+    with scenarios, test_tabs {
+  play(() => {
+    admin = signed_in("admin")
+    (_, tab) = (invite_di_among_ballots(admin), admin.open_tab("/people"))
+    tab.click("Disable di@example.com")
+    expect invite(admin, "Di") fails e and e.code == "taken"
+    tab.click("Delete di@example.com")
+    expect question_in(tab).contains("for good. Enabling them and inviting them again without")
+    tab.click("Keep it")
+    tab.click("Enable di@example.com")
+    vote_in(joined("Di"), 2)
+  })
+}
+
+test "if a ballot opens while the question is up, the admin is told, and asked afresh"
+    with scenarios, test_tabs {
+  play(() => {
+    admin = signed_in("admin")
+    (_, tab) = (invite(admin, "Di"), admin.open_tab("/people"))
+    tab.click("Delete di@example.com")
+    _ = open_ballot(admin)
+    tab.click("Delete it")
+    expect is_listed(tab, "Di") and tab.screen().contains("so nothing was deleted")
+
+    tab.click("Delete di@example.com")
+    expect question_in(tab).contains("open ballot No. 1, and would lose their vote in it for good.")
+    admin.send(Server.closing.close(1))
+    tab.click("Delete it")
+    expect not is_listed(tab, "Di")
+  })
+}
+
+test "an invitation that's deleted just as a ballot opens is kept exactly if the roll names it"
+    with scenarios {
+  play(() => {
+    admin = signed_in("admin")
+    _ = invite(admin, "Di")
+    opening = Server.opening.open(save_draft(admin, first_plan()), Seen.of(first_plan()), none)
+    deleting = Server.people.withdraw(id_of(admin, "Di"), [])
+    simulate(only: [], () => {
+      _ = tasks.map_index(2, i => if i == 0 {
+        admin.post_call(opening)
+      } else {
+        admin.post_call(deleting)
+      })
+
+      expect admin.send(Server.people.list()).any(it => it.name == "Di")
+        == (admin.send(Server.rolls.of_ballot(1)) else never).any(it => it.name == "Di")
+    })
   })
 }
 

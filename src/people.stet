@@ -3,7 +3,8 @@
 //
 // Nothing here sets a password or an address, since whoever can do that can sign in as anyone, and
 // read what's private to them. People choose their own passwords, by a link that's mailed to them.
-import server/backend { After, Staff, Tx }
+import calls
+import server/backend { After, Now, Staff, Tx }
 import server/members
 import server/password_reset
 import ./account
@@ -65,9 +66,54 @@ Invitation is backend.Change {
   }
 }
 
-// Removes someone who hasn't accepted, which ends their link and frees their address.
-export mutation withdraw(staff: Staff, edit db: State, edit tx: Tx, id: Text) {
+// The ballots in which deleting someone's invitation would cost them their vote, oldest first.
+export query votes_at_stake(_: Staff, db: State, now: Now, id: Text) -> List<Int> {
+  claim succeeds and every number: Int { result.has(number) == has_place(db, id, number, now) }
+
+  open_with_place(db, id, now)
+}
+
+// A ballot with no roll would take their vote under a new invitation too, so it isn't listed.
+fn open_with_place(db: State, id: Str, now: Moment) -> List<Int> {
+  db.ballots.all().keys().filter(number => {
+    db.ballots.get(number) is some(saved)
+      and saved.is_open(now)
+      and saved.roll is not none
+      and saved.admits(id)
+  })
+}
+
+// The claims use this, which shares nothing with the code.
+spec fn has_place(db: State, id: Str, number: Int, now: Moment) -> Bool {
+  db.ballots.row(number) is some(saved)
+    and saved.outcome is none
+    and (if saved.deadline is some(due) { now < due })
+    and saved.roll is some(voters)
+    and any it in voters { it.id == id }
+}
+
+// Removes someone who hasn't accepted, which ends their link and frees their address. `warned_of`
+// has the ballots that the admin was asked about, since another may have opened meanwhile.
+export mutation withdraw(
+  staff: Staff,
+  edit db: State,
+  edit tx: Tx,
+  id: Text,
+  warned_of: List<Int>,
+) {
+  claim if succeeds {
+    every number: Int {
+      warned_of.has(number) or not has_place(old db, id, number, old tx.now)
+    }
+  }
+
+  claim identical(db, State { ..old db, names: db.names })
+
   members.withdraw_invitation(edit tx, id, members.as_staff(staff), database)
+  if open_with_place(db, id, tx.now).any(number => not warned_of.has(number)) {
+    fail calls.invalid("A ballot has just opened with them on its roll, so nothing was deleted.")
+  }
+
   db.names.remove(id)
 }
 

@@ -97,7 +97,7 @@ pub fn lena_opens_and_members_change() -> TestClient {
 
   lena = lena_opens()
   admin.send(Server.people.set_disabled(id_of(admin, "cy"), true))
-  admin.send(Server.people.withdraw(id_of(admin, "ed")))
+  admin.send(Server.people.withdraw(id_of(admin, "ed"), [1]))
   _ = joined("Fay")
   lena
 }
@@ -184,7 +184,8 @@ test "a deleted invitation isn't waited for, and disabling someone doesn't chang
     (lena, admin) = (lena_opens_and_members_change(), signed_in("admin"))
     expect outstanding(lena) == [6]
     vote(["ann"])
-    expect admin.send(Server.people.withdraw(id_of(admin, "ann"))) fails e and e.code == "in_use"
+    expect admin.send(Server.people.withdraw(id_of(admin, "ann"), [1])) fails e
+      and e.code == "in_use"
     for name in ["ann", "bo"] {
       admin.send(Server.people.set_disabled(id_of(admin, name), true))
       expect outstanding(lena) == [5]

@@ -107,7 +107,7 @@ test "a place on the roll survives a second invitation, but not a deleted one" w
 
     _ = open_ballot(admin)
     wait(1h)
-    admin.send(Server.people.withdraw(id_of(admin, "bo")))
+    admin.send(Server.people.withdraw(id_of(admin, "bo"), [1]))
     joined("ann").send(casting([1, 2, 3, 4]))
     expect joined("bo").send(casting([1, 2, 3, 4])) fails e and e.kind is :forbidden
     expect admin.send(Server.rolls.of_ballot(1))?.size == 3

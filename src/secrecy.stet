@@ -2,13 +2,14 @@
 // any user, changes a secret, asks again, and claims that the answers are the same.
 import calls { CallError }
 import error
-import server/backend { Tx, User }
+import server/backend { Now, Staff, Tx, User }
 import server/private_rows { Private }
 import ../share/face { Face }
 import ../share/plan { Sheet }
 import ./ballots { Summary }
 import ./counting { Proof }
 import ./drafts
+import ./people
 import ./reminders { Progress }
 import ./results { Report }
 import ./rolls { Listing }
@@ -36,17 +37,23 @@ data Answers {
   report: Answer<Report?>,
   roll: Answer<List<Listing>?>,
   progress: Answer<Progress?>,
+  at_stake: Answer<List<Int>>,
   my_rankings: Answer<Map<Sheet, List<Int>>>,
   figures: Answer<Map<Sheet, List<Face>>>,
 }
 
-fn ask_everything(user: User, db: State, number: Int) -> Answers fails nothing {
+// The ballot that's asked about, and the person whom an admin asks about.
+pub data Inquiry { number: Int, admin: Staff, now: Now, person_id: Text }
+
+fn ask_everything(user: User, db: State, asked: Inquiry) -> Answers fails nothing {
+  number = asked.number
   Answers {
     list: answer(() => ballots.list(user, db)),
     summary: answer(() => ballots.summary(user, db, number)),
     report: answer(() => results.report(user, db, number)),
     roll: answer(() => rolls.of_ballot(user, db, number)),
     progress: answer(() => reminders.progress(user, db, number)),
+    at_stake: answer(() => people.votes_at_stake(asked.admin, db, asked.now, asked.person_id)),
     my_rankings: answer(() => voting.my_rankings(user, db, number)),
     figures: answer(() => voting.figures(user, db, number)),
   }
@@ -57,7 +64,7 @@ fn ask_everything(user: User, db: State, number: Int) -> Answers fails nothing {
 pub fn rankings_stay_private(
   edit db: State,
   user: User,
-  asked: Int,
+  asked: Inquiry,
   key: (Int, Text, Text),
   other_ranking: Private<List<Int>>,
 ) -> ProofOnly<Bool> fails nothing {
@@ -82,7 +89,7 @@ pub fn rankings_stay_private(
 pub fn voters_stay_unnamed(
   edit db: State,
   user: User,
-  asked: Int,
+  asked: Inquiry,
   number: Int,
   sheet: Sheet,
   voter: Text,
@@ -110,7 +117,7 @@ pub fn voters_stay_unnamed(
   }
 
   prove every it: Sheet {
-    db.ranking_of(asked, it, user.id) == (old db).ranking_of(asked, it, user.id)
+    db.ranking_of(asked.number, it, user.id) == (old db).ranking_of(asked.number, it, user.id)
   }
 
   after = ask_everything(user, db, asked)
@@ -129,7 +136,7 @@ pub fn voters_stay_unnamed(
 pub fn seals_stay_sealed(
   edit db: State,
   user: User,
-  asked: Int,
+  asked: Inquiry,
   number: Int,
   other_seal: Private<Seal>,
 ) -> ProofOnly<Bool> fails nothing {
@@ -147,7 +154,7 @@ pub fn seals_stay_sealed(
   prove identical(before.my_rankings, after.my_rankings)
   proof_only(
     identical(before, Answers { ..after, figures: before.figures })
-      and (asked == number or identical(before.figures, after.figures))
+      and (asked.number == number or identical(before.figures, after.figures))
   )
 }
 

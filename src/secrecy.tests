@@ -83,7 +83,7 @@ test "an admin can't tell whether a member has voted by disabling them and sendi
     )
 
     bo_id = id_of(admin, "bo")
-    expect admin.send(Server.people.withdraw(bo_id)) fails e and e.code == "in_use"
+    expect admin.send(Server.people.withdraw(bo_id, [1])) fails e and e.code == "in_use"
     admin.send(Server.people.set_disabled(bo_id, true))
     admin.send(reminding())
     expect admin.send(Server.reminders.progress(1))?.sheets[0].still_to_vote == 1

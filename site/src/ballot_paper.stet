@@ -79,7 +79,7 @@ pub view BallotPaper(
         </p>
       } else {
         <p class="alert warning" id="onlooker">
-          "You can't vote in this ballot, because you aren't on its roll, which was fixed when it opened. You can look at the figures, and read the result once it closes."
+          "You can't vote in this ballot, because you aren't on its roll, which was fixed when it opened. A deleted invitation loses its place on the roll, though its name stays listed. You can look at the figures, and read the result once it closes."
         </p>
       }
       <div class="row">

@@ -1,4 +1,6 @@
 // The admins' list of accounts. For anyone else the query is refused, and they get the error page.
+import locale
+import widgets/dialog
 import ../../src/people { Person }
 import ../../src/roles { Role }
 import ./layout { Field, Shell }
@@ -78,11 +80,31 @@ view PersonRow(person: Person) {
         <button
           class="small"
           aria-label="Delete {person.email}"
-          on.click={await Server.people.withdraw(person.id)}
+          on.click={await ask_to_delete(person)}
         >
           "Delete"
         </button>
       }
     }
   </li>
+}
+
+fn ask_to_delete(person: Person) {
+  at_stake = await Server.people.votes_at_stake(person.id)
+  is_sure = await dialog.confirm(
+    "Delete the invitation for {person.name}?",
+    detail: cost_of_deleting(at_stake, person.is_disabled),
+    accept: "Delete it",
+    decline: "Keep it",
+    is_destructive: true,
+  )
+  if is_sure { await Server.people.withdraw(person.id, at_stake) }
+}
+
+fn cost_of_deleting(at_stake: [Int], is_disabled: Bool) -> Text {
+  if at_stake.is_empty() { return "Their link will stop working." }
+  (ballots, them) = if at_stake.size == 1 { ("ballot", "it") } else { ("ballots", "them") }
+  numbers = locale.list(at_stake.map(number => "No. {number}"))
+  inviting = if is_disabled { "Enabling them and inviting" } else { "Inviting" }
+  "They're on the roll of open {ballots} {numbers}, and would lose their vote in {them} for good. {inviting} them again without deleting sends a new link and keeps their place."
 }
