@@ -203,18 +203,7 @@ fn numbers_in(text: Str) -> List<Int> {
   text.split(' ').list().filter_map(word => word.replace(",", "").to_int())
 }
 
-// A scene is only drawn a few times, so this has each kind of step. She's left with Nos. 4 and 6.
-const busy_week: List<Step> = [
-  :open, :invite_di, :open, :open_for_an_hour, :open, :close_oldest, :close_oldest,
-  :disable_or_enable, :open, :disable_or_enable, :wait_two_hours, :invite_di, :open_for_an_hour,
-]
-
-test "any button on an invitee's row costs them exactly the votes that the admin agreed to" (
-  drawn: Steps,
-) with scenarios, test_tabs {
-  set_time_limit(5m)
-  steps = if each(true, false) { busy_week } else { drawn }
-  (button, opens_meanwhile) = (each(0..4), each(false, true))
+fn press_after(steps: [Step], button: Int, opens_meanwhile: Bool) {
   play(() => {
     admin = signed_in("admin")
     var story = act_out(admin, steps), agreed_to = List<Int>()
@@ -242,4 +231,26 @@ test "any button on an invitee's row costs them exactly the votes that the admin
     lost = story.hers.filter(it => not di.send(Server.ballots.summary(it)).is_admitted)
     expect lost == agreed_to
   })
+}
+
+type RowButton = Int where 0 <= it < 4
+
+test "any button on an invitee's row costs them exactly the votes that the admin agreed to" (
+  steps: Steps,
+  button: RowButton,
+  opens_meanwhile: Bool,
+) with scenarios, test_tabs {
+  set_time_limit(5m)
+  press_after(steps, button, opens_meanwhile)
+}
+
+// A quick run only draws a few scenes. After this one, Di has a place in Nos. 4 and 6.
+test "each button does so after every kind of step" with scenarios, test_tabs {
+  set_time_limit(5m)
+  steps: List<Step> = [
+    :open, :invite_di, :open, :open_for_an_hour, :open, :close_oldest, :close_oldest,
+    :disable_or_enable, :open, :disable_or_enable, :wait_two_hours, :invite_di, :open_for_an_hour,
+  ]
+
+  press_after(steps, each(0..4), each(false, true))
 }
