@@ -2,8 +2,8 @@ import tasks
 import test_tabs { css }
 import server/backend { fake_user }
 import server/scenarios { TestClient, wait }
-import ../share/design { Settings, Version }
-import ../share/plan { Question, first_plan }
+import ../share/design { Overshoot, Settings, Spacing, Version }
+import ../share/plan { Question, Words, first_plan }
 import ./account { joined, signed_in }
 import ./ballots
 import ./drafts { new_bench, save_draft, titled }
@@ -106,6 +106,55 @@ test "a lead can't slip in a duplicate of their own" with scenarios, test_tabs {
     expect lena.open_tab("/drafts/{save_draft(lena, rigged)}").is_disabled("Save and open…")
     expect open_ballot(lena, rigged) fails e
       and e.message == "Versions 1 and 3 are identical. Move a slider on one."
+  })
+}
+
+// A draft by size on the o, whose versions have these overshoots and spacings.
+fn spaced(words: Words, settings: [(Overshoot, Spacing)]) -> Plan {
+  var wanted = by_size(plan_with(settings.size))
+  wanted.question.words = words
+  for i, (overshoot, spacing) in settings {
+    wanted.versions[i].settings = Settings { overshoot, spacing }
+  }
+
+  wanted
+}
+
+const advice = "differ only in spacing, which one letter can't show on Display. Add a longer test word, ideally as the first."
+
+test "a draft by size that's only about spacing is saved, but needs a longer word to open"
+    with scenarios, test_tabs {
+  play(() => {
+    (lena, words) = (lead("lena"), each("o", "o o"))
+    wanted = spaced(words, [(10, -30), (10, 0), (10, 30)])
+    tab = lena.open_tab("/drafts/{save_draft(lena, wanted)}")
+    expect tab.texts(css("#problems li")) == ["Versions 1, 2 and 3 {advice}"]
+    expect tab.is_disabled("Save and open…")
+    tab.click("Save draft")
+    expect tab.is_visible("The draft is saved.")
+    expect open_ballot(lena, wanted) fails e and e.message == "Versions 1, 2 and 3 {advice}"
+
+    if each(false, true) {
+      tab.type("Test words", "o no")
+    } else {
+      tab.click("One ranking for both sizes")
+    }
+
+    tab.click("Save and open…")
+    tab.click("Open the ballot")
+    expect tab.address() == "/ballots/1"
+  })
+}
+
+test "only the versions that would look alike are named" with scenarios, test_tabs {
+  play(() => {
+    lena = lead("lena")
+    tab = lena.open_tab("/drafts/{save_draft(lena, spaced("o", [(0, 0), (10, 0), (10, 30)]))}")
+    expect tab.texts(css("#problems li")) == ["Versions 2 and 3 {advice}"]
+    tab.type("Overshoot of version 3", "11")
+    tab.click("Save and open…")
+    tab.click("Open the ballot")
+    expect tab.address() == "/ballots/1"
   })
 }
 
