@@ -1,7 +1,7 @@
 # Notes
 
 ## Open questions
-None.
+- **Should Display start on its first word of two or more letters?** With the test words "o no" and versions that differ only in spacing, a ballot opens, as you asked. But Display starts on "o", so its figures look alike until a member picks "no". Changing where it starts would also change ballots that are already open, so for now the bench only advises putting the longer word first.
 
 ## Rules that always hold
 Who may do what
@@ -17,6 +17,7 @@ The roll
 The ballot
 - A ballot has one sheet for both sizes, or else a Text sheet and a Display sheet. Those share the roll and the deadline, and close together.
 - Exactly one version appears twice, and it's the same one on each sheet. The server picks it at random, each as likely as any other, and no two other figures on a sheet are alike.
+- So a draft by size doesn't open if two of its versions differ only in spacing, and none of its test words has two or more letters. A ballot that had already opened like that stays as it is.
 - Once a ballot is open, its question, sheets, versions, twins and deadline never change, and it's never deleted.
 - Each member has their own shuffle of each sheet, which shows every proof once, and is the same whenever they return. One sheet's says nothing about the other's.
 - A member has one ranking on each sheet. It places every figure once, and only they can cast or change it. Doing so leaves their other sheet as it was.
@@ -58,6 +59,7 @@ Older ballots
 - The lead chooses "One ranking for both sizes", which is the default, or "A ranking for each size".
 - The sliders change only the letter on trial. The letters around it stay as they are.
 - Each test word contains the letter on trial, and up to ten letters, all of which the page can draw.
+- The bench names any versions that Display couldn't tell apart, and says to add a longer word. A draft that has such a problem can still be saved.
 - A deadline is optional, and has to be within the next year. A ballot can be closed before it.
 - A ranking can be changed, but not withdrawn. A member may cast just one of two sheets.
 - Text shows its figures, T1, T2…, only as paragraphs at 18, 12 and 9 pt. Display shows its figures, D1, D2…, only as the large word. The page says that T1 needn't be D1.

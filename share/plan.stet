@@ -82,7 +82,9 @@ pub fn split_words(words: Str) -> List<Text> {
 }
 
 // Why a plan can't be put to a ballot yet. An unfinished one can still be saved.
-pub fn Plan.problems(self) -> List<Text> { word_problems(@question) + version_problems(@versions) }
+pub fn Plan.problems(self) -> List<Text> {
+  word_problems(@question) + version_problems(@versions) + display_problems(@question, @versions)
+}
 
 const longest_word = 10
 
@@ -125,6 +127,29 @@ fn version_problems(versions: [Version]) -> List<Text> {
     if versions[..i].find_where(it => it.settings == version.settings) is some(earlier) {
       problems.push("Versions {earlier + 1} and {i + 1} are identical. Move a slider on one.")
     }
+  }
+
+  problems
+}
+
+// Display shows one word at a time, and spacing can only be seen between letters.
+fn display_problems(question: Question, versions: [Version]) -> List<Text> {
+  has_long_word = split_words(question.words).any(word => word.char_count() >= 2)
+  if question.sizes is :together or has_long_word { return [] }
+
+  var by_shape = Map<Settings, List<Size>>()
+  for i, version in versions {
+    by_shape.get_or_insert(Settings { ..version.settings, spacing: 0 }, []).push(i)
+  }
+
+  var problems = List<Text>()
+  for _, alike in by_shape {
+    if alike.all(i => versions[i].settings == versions[alike[0]].settings) { continue }
+    numbers = alike.map(i => "{i + 1}")
+    last = numbers.size - 1
+    problems.push(
+      "Versions {numbers[..last].join(", ")} and {numbers[last]} differ only in spacing, which one letter can't show on Display. Add a longer test word, ideally as the first."
+    )
   }
 
   problems

@@ -41,6 +41,21 @@ test "no two versions share an id, which the bench tells them apart by" {
   expect Versions.of([version, version]) is none
 }
 
+test "each set of versions that would look alike on Display has a problem of its own" {
+  versions = List.filled_by(6, i => Version {
+    id: i,
+    label: "Cut {i}",
+    settings: Settings { width: 100 + i % 3, spacing: if i == 5 { 2 } else { i } },
+  })
+
+  question = Question { ..first_plan().question, words: "o", sizes: :apart }
+  expect Plan { question, versions }.problems().map(it => Text(it.cut_text(" in spacing").0)) == [
+    "Versions 3 and 6 are identical. Move a slider on one.",
+    "Versions 1 and 4 differ only",
+    "Versions 2 and 5 differ only",
+  ]
+}
+
 // ## Only the twins are alike
 
 // The edges of each letter's ink, from where the first begins. Nobody can see the space around

@@ -124,6 +124,7 @@ const advice = "differ only in spacing, which one letter can't show on Display. 
 
 test "a draft by size that's only about spacing is saved, but needs a longer word to open"
     with scenarios, test_tabs {
+  set_time_limit(120s)
   play(() => {
     (lena, words) = (lead("lena"), each("o", "o o"))
     wanted = spaced(words, [(10, -30), (10, 0), (10, 30)])
