@@ -1,0 +1,49 @@
+// What voters are told about their own secrecy.
+import test_tabs { BrowserTab, css }
+import server/scenarios
+import ./account { joined, signed_in }
+import ./closing
+import ./main { play }
+import ./opening { by_size, open_ballot }
+import ./people { lead }
+import ./verdicts { open_lettered, result_in, vote }
+import ./voting { progress, rank }
+
+const caution =
+  "With few voters, or when nearly all agree, the totals can still give your choices away."
+
+const only_you = "Only you are shown this, though the totals may give it away."
+
+test "every slip says that the totals can give a ranking away, before and after casting"
+    with scenarios, test_tabs {
+  sheet = each("both", "text", "display")
+  play(() => {
+    (lena, ann) = (lead("lena"), joined("ann"))
+    number = if sheet == "both" { open_ballot(lena) } else { open_ballot(lena, by_size()) }
+    tab = ann.open_tab("/ballots/{number}?sheet={sheet}")
+    expect tab.has_text(css(".slip"), caution)
+    rank(tab, [1, 2, 3, 4])
+    tab.click("Cast ballot")
+    expect progress(tab).contains(" is cast.") and tab.has_text(css(".slip"), caution)
+  })
+}
+
+test "a result that tells a lone dissenter every ranking keeps its totals, and promises no more"
+    with scenarios, test_tabs {
+  set_time_limit(120s)
+  play(() => {
+    names = ["ann", "bo", "cy", "di", "ed", "flo"]
+    (lena, voters) = (lead("lena"), names.map(name => joined(name)))
+    number = open_lettered(lena, 2)
+    for name in names {
+      vote(name, number, if name == "cy" { "BA*" } else { "A*B" })
+    }
+
+    lena.send(Server.closing.close(number))
+    for voter in voters {
+      tab = voter.open_tab("/ballots/{number}")
+      expect result_in(tab) == "Could be luck | 0.67 | 0.00 | A 1.17 | B Could be luck 1.83"
+      expect tab.texts(css("#my-gap")) == ["You ranked the twins side by side. {only_you}"]
+    }
+  })
+}
