@@ -1,13 +1,14 @@
 // What voters are told about their own secrecy.
 import test_tabs { BrowserTab, css }
 import server/scenarios
+import ../share/plan { Sizes }
 import ./account { joined, signed_in }
 import ./closing
 import ./main { play }
-import ./opening { by_size, open_ballot }
+import ./opening { by_size, open_ballot, plan_with }
 import ./people { lead }
 import ./verdicts { open_lettered, result_in, vote }
-import ./voting { progress, rank }
+import ./voting { casting, progress, rank }
 
 const caution =
   "With few voters, or when nearly all agree, the totals can still give your choices away."
@@ -44,6 +45,51 @@ test "a result that tells a lone dissenter every ranking keeps its totals, and p
       tab = voter.open_tab("/ballots/{number}")
       expect result_in(tab) == "Could be luck | 0.67 | 0.00 | A 1.17 | B Could be luck 1.83"
       expect tab.texts(css("#my-gap")) == ["You ranked the twins side by side. {only_you}"]
+    }
+  })
+}
+
+// Each paragraph that says who can see something, from where it begins to say so.
+fn promises_in(tab: BrowserTab) -> List<Text> {
+  tab.texts(css("p, small")).filter_map(text => {
+    at = try ["Only you", "Nobody else"].filter_map(it => text.bytes.find_bytes(it)).min()
+    Text(text[at..])
+  })
+}
+
+// A ranking of three figures.
+const orders: List<List<Int>> = [[1, 2, 3], [2, 3, 1], [3, 1, 2]]
+type Order = Int where 0 <= it < 3
+type Votes = List<Order> where it.size <= 2
+
+test "every promise of secrecy comes with its limit, in the same words however anyone voted" (
+  more_votes: Votes,
+  sizes: Sizes,
+) with scenarios, test_tabs {
+  set_time_limit(5m)
+  play(() => {
+    var wanted = plan_with(2)
+    wanted.question.sizes = sizes
+    (lena, sheets) = (lead("lena"), wanted.question.sheets())
+    votes = more_votes + [0, 1, 2]
+    voters = List.filled_by(votes.size, i => joined("voter{i}"))
+    _ = open_ballot(lena, wanted)
+
+    tabs = voters.map(it => it.open_tab("/ballots/1"))
+    for i, voter in voters {
+      for sheet in sheets { voter.send(casting(orders[votes[i]], sheet: sheet)) }
+    }
+
+    for tab in tabs + [lena.open_tab("/ballots/1")] {
+      tab.reload()
+      promises = promises_in(tab)
+      expect promises.size == 1 and promises[0].contains(caution)
+    }
+
+    lena.send(Server.closing.close(1))
+    for tab in tabs {
+      tab.reload()
+      expect promises_in(tab) == sheets.map(_ => Text(only_you))
     }
   })
 }
