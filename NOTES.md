@@ -31,6 +31,7 @@ Secrets, which hold for each sheet
 - Nobody is ever shown another member's ranking, or whether they voted. Nor is anyone shown a turnout that combines the two sheets.
 - Fewer than four rankings are never counted. Nothing that depends on them is shown, except to each member their own.
 - A result never states how many voters preferred one version to another.
+- The totals can still give choices away, and the page says so wherever it promises a voter secrecy: in "Your ballot", before and after casting, and beside their own twins in a result. Those words never depend on how anyone voted.
 
 The count, which is made for each sheet by itself
 - A ranking at one size never affects the result at the other.

@@ -91,6 +91,7 @@ Run it all with `stet prove --thorough` and `stet test --thorough --scripts`. A 
 - **A drawing can be measured.** The browser gets bare outlines, at a different scale for each figure, so the twins' numbers don't match in a reply or in the markup. But a little arithmetic, or the inspector's ruler, finds the twins and the slider values. In a ballot on width or spacing, the twins' lines of text also end at the same letter. A lead may also know their own versions by sight. Until closing, nobody is told which twin is counted.
 - **Someone who measures the drawings can still match the sheets up.** Nothing else tells which text figure is which display figure, but each sheet has the same outlines at other scales.
 - **Unanimous totals show everyone's choice.** An average place of 1.00 says that every voter put that version first. With four to six voters, every win is like that.
+- **One voter alone can sometimes work out all the others' rankings.** If six vote on two versions and only Cy prefers B, A's average of 1.17 tells Cy that the other five put A first. Likewise, a twins' gap of 0.00 shows that everyone put the twins side by side. The page warns voters that the totals can give their choices away.
 - **Other totals say something too.** With two versions, they give the split of the vote. And if all the other voters pool their rankings, they can work out the last one's.
 - **So does the turnout.** If it's the whole roll, everyone has voted on that sheet, and someone who watches it rise may guess who just did.
 - **Someone who hasn't accepted their invitation can't have voted,** and an admin sees who they are under People.

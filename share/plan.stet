@@ -7,7 +7,7 @@ import ./letters { alphabet }
 pub const min_versions = 2
 pub const max_versions = 6
 
-// With fewer rankings than this, a voter could work out the others' from the totals.
+// With fewer rankings than this, the totals would often give them away. They still can with more.
 pub const quorum = 4
 
 pub type Title = Text

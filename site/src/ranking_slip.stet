@@ -103,7 +103,7 @@ pub view RankingSlip(
     </div>
     children()
     <small class="muted">
-      "Nobody else is shown your ranking. Labels and totals are sealed until closing, even from the lead."
+      "Nobody else is shown your ranking. Labels and totals are sealed until closing, even from the lead. With few voters, or when nearly all agree, the totals can still give your choices away."
     </small>
   </aside>
 }

@@ -28,11 +28,13 @@ fn describe_gap(report: SheetReport) -> Text {
     return "You didn't vote on {sheet_name(report.sheet)}."
   }
 
-  if gap == 0 {
-    return "You ranked the twins side by side. Only you can see this."
+  placing: Text = if gap == 0 {
+    "You ranked the twins side by side."
+  } else {
+    "You put {gap.with_noun("figure", "figures")} between the twins."
   }
 
-  "You put {gap.with_noun("figure", "figures")} between the twins. Only you can see this."
+  "{placing} Only you are shown this, though the totals may give it away."
 }
 
 view Figure(name: Str, figure: Unmasked, question: Question) {
