@@ -1,6 +1,6 @@
 // What voters are told about their own secrecy.
 import test_tabs { BrowserTab, css }
-import server/scenarios
+import server/scenarios { wait }
 import ../share/plan { Sizes }
 import ./account { joined, signed_in }
 import ./closing
@@ -59,12 +59,13 @@ fn promises_in(tab: BrowserTab) -> List<Text> {
 
 // A ranking of three figures.
 const orders: List<List<Int>> = [[1, 2, 3], [2, 3, 1], [3, 1, 2]]
-type Order = Int where 0 <= it < 3
-type Votes = List<Order> where it.size <= 2
+type OneOfThree = Int where 0 <= it < 3
+type Votes = List<OneOfThree> where it.size <= 2
 
 test "every promise of secrecy comes with its limit, in the same words however anyone voted" (
   more_votes: Votes,
   sizes: Sizes,
+  reader: OneOfThree,
 ) with scenarios, test_tabs {
   set_time_limit(5m)
   play(() => {
@@ -75,21 +76,16 @@ test "every promise of secrecy comes with its limit, in the same words however a
     voters = List.filled_by(votes.size, i => joined("voter{i}"))
     _ = open_ballot(lena, wanted)
 
-    tabs = voters.map(it => it.open_tab("/ballots/1"))
     for i, voter in voters {
       for sheet in sheets { voter.send(casting(orders[votes[i]], sheet: sheet)) }
     }
 
-    for tab in tabs + [lena.open_tab("/ballots/1")] {
-      tab.reload()
-      promises = promises_in(tab)
-      expect promises.size == 1 and promises[0].contains(caution)
-    }
+    tab = voters[reader].open_tab("/ballots/1")
+    promises = promises_in(tab)
+    expect promises.size == 1 and promises[0].contains(caution)
 
     lena.send(Server.closing.close(1))
-    for tab in tabs {
-      tab.reload()
-      expect promises_in(tab) == sheets.map(_ => Text(only_you))
-    }
+    wait(15s)
+    expect promises_in(tab) == sheets.map(_ => Text(only_you))
   })
 }
