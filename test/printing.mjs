@@ -25,9 +25,47 @@ async function checkFigures(tab, sheet, colors) {
   assert.ok(new Set(letters.map((it) => it.ground)).size >= 4, `${sheet} lacks a figure on paper`);
 }
 
-await play(async ({ admin, tab }) => {
+const brightness = ([red, green, blue]) => 0.3 * red + 0.6 * green + 0.1 * blue;
+
+// Any screen that draws letters, on any device, has to print them so that they can be seen.
+async function checkEveryScreen(tab, draft) {
+  const faint = [];
+  async function check(view) {
+    const letters = await printLetters(tab);
+    const isFaint = (it) => Math.abs(brightness(it.ink) - brightness(it.ground.color)) < 128;
+    if (letters.length === 0 || letters.some(isFaint)) faint.push(view);
+  }
+
+  for (const value of ["light", "dark"]) {
+    await tab.send("Emulation.setEmulatedMedia", { features: [{ name: "prefers-color-scheme", value }] });
+    for (const screen of ["/", `/drafts/${draft}`, ...sheets, "/ballots/3", "/ballots/4"]) {
+      await tab.visit(screen, "main svg path[transform]");
+      await check(`${screen} (${value})`);
+      if (await tab.run(() => !!document.querySelector("[role=switch]"))) {
+        await reverse(tab);
+        await check(`${screen} (${value}, reversed)`);
+      }
+    }
+  }
+
+  assert.ok(faint.length === 0, `letters can't be seen on paper: ${faint.join("; ")}`);
+}
+
+await play(async ({ admin, joined, tab }) => {
+  const voters = [admin, await joined("ann"), await joined("bo"), await joined("cy")];
   await admin.openBallot();
   await admin.openBallot((plan) => (plan.question.sizes = "apart"));
+  await admin.openBallot();
+  for (const voter of voters) await voter.vote(3);
+  await admin.call("closing/close", { number: 3 });
+
+  // No. 4 runs over several pages, and has samples on its slip.
+  await admin.openBallot((plan) => {
+    for (const id of [4, 5, 6]) plan.versions.push({ id, label: `Cut ${id}`, settings: { overshoot: id } });
+  });
+  await admin.vote(4, "both", [1, 2, 3, 4, 5, 6, 7]);
+  await checkEveryScreen(tab, await admin.call("drafts/start"));
+
   for (const sheet of sheets) {
     await tab.visit(sheet, ".proof");
     await reverse(tab);

@@ -38,7 +38,7 @@ class Member {
     return reply.json();
   }
 
-  // The ballot has four figures on each sheet. Returns its number.
+  // Returns the ballot's number. The usual plan gives four figures.
   async openBallot(change = (plan) => {}) {
     const id = await this.call("drafts/start");
     const was = await this.call("drafts/one", { id });
