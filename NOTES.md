@@ -64,6 +64,7 @@ Older ballots
 - A deadline is optional, and has to be within the next year. A ballot can be closed before it.
 - A ranking can be changed, but not withdrawn. A member may cast just one of two sheets.
 - Text shows its figures, T1, T2…, only as paragraphs at 18, 12 and 9 pt. Display shows its figures, D1, D2…, only as the large word. The page says that T1 needn't be D1.
+- Every sheet's figures print in the colors that they have on the screen, even if the browser leaves out backgrounds.
 - "Your ballot" doesn't show the other size. On Text its samples are at 12 pt, and on Display it has none, since a large word wouldn't fit.
 - The page and the list of ballots tell a member which sheets still need their vote.
 - Whoever closes a ballot is first warned of each sheet that has too few voters.

@@ -7,9 +7,13 @@ import { printLetters } from "./browser/paper.mjs";
 const [light, dark] = ["255,254,251", "17,17,17"];
 const sheets = ["/ballots/1", "/ballots/2?sheet=text", "/ballots/2?sheet=display"];
 
-async function reverse(tab) {
+// It's turned off again, since the switch would survive a reload.
+async function whileReversed(tab, check) {
   await tab.click("[role=switch]");
   await tab.waitFor(".proof.reversed");
+  await check();
+  await tab.click("[role=switch]");
+  await tab.waitFor(".proof:not(.reversed)");
 }
 
 async function checkFigures(tab, sheet, colors) {
@@ -42,8 +46,7 @@ async function checkEveryScreen(tab, draft) {
       await tab.visit(screen, "main svg path[transform]");
       await check(`${screen} (${value})`);
       if (await tab.run(() => !!document.querySelector("[role=switch]"))) {
-        await reverse(tab);
-        await check(`${screen} (${value}, reversed)`);
+        await whileReversed(tab, () => check(`${screen} (${value}, reversed)`));
       }
     }
   }
@@ -68,9 +71,7 @@ await play(async ({ admin, joined, tab }) => {
 
   for (const sheet of sheets) {
     await tab.visit(sheet, ".proof");
-    await reverse(tab);
-    await checkFigures(tab, sheet, `${light} on ${dark}`);
-    await tab.visit(sheet, ".proof");
+    await whileReversed(tab, () => checkFigures(tab, sheet, `${light} on ${dark}`));
     await checkFigures(tab, sheet, `${dark} on ${light}`);
   }
 });

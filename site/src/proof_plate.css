@@ -1,5 +1,5 @@
-/* Everyone judges the same ink on the same paper, whatever their device's theme. */
-.proof { container-type: inline-size; padding-bottom: 0.375rem; background: #fffefb; color: #111 }
+/* Everyone judges the same ink on the same paper, whatever their device's theme, and in print. */
+.proof { container-type: inline-size; padding-bottom: 0.375rem; background: #fffefb; color: #111; print-color-adjust: exact }
 .proof.reversed { background: #111; color: #fffefb }
 
 .display { display: grid; place-content: center; height: 38cqi }
