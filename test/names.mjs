@@ -14,21 +14,25 @@ function paragraphsWith(names) {
   for (let node; (node = walker.nextNode()); ) {
     let block = node.parentElement;
     while (/^(inline|contents)/.test(getComputedStyle(block).display)) block = block.parentElement;
-    if (!blocks.has(block)) blocks.set(block, []);
-    for (let at = 0; at < node.length; at++) {
-      const range = new Range();
+    blocks.set(block, [...(blocks.get(block) ?? []), node]);
+  }
+
+  const range = new Range();
+  const charactersOf = (node) =>
+    node.data.split("").flatMap((text, at) => {
       range.setStart(node, at);
       range.setEnd(node, at + 1);
       const box = [...range.getClientRects()].find((it) => it.width > 0);
-      if (box && !/\p{Cf}/u.test(node.data[at])) blocks.get(block).push({ text: node.data[at], box });
-    }
-  }
+      return box && !/\p{Cf}/u.test(text) ? { text, box } : [];
+    });
 
   const read = (characters) => characters.map((it) => it.text).join("");
   const shortened = (characters) => read(characters).replace(/(<\d>)\1+/g, "$1");
-  return [...blocks.values()].flatMap((characters) => {
+  const hasName = (nodes) => patterns.some((it) => nodes.map((node) => node.data).join("").match(it));
+  return [...blocks.values()].filter(hasName).flatMap((nodes) => {
+    const characters = nodes.flatMap(charactersOf);
+    if (characters.length === 0) return [];
     const written = read(characters);
-    if (!patterns.some((it) => written.search(it) >= 0)) return [];
     patterns.forEach((pattern, i) => {
       for (const { index, 0: name } of written.matchAll(pattern)) {
         for (const it of characters.slice(index, index + name.length)) it.text = `<${i + 1}>`;
@@ -51,15 +55,84 @@ async function rename(member, now) {
   await member.call("account/rename", { name: { was, now } });
 }
 
+// Each makes a name from a word that runs right to left. A name that's pasted in can bring unseen
+// characters, which turn the text around, open or close an isolate, or end the paragraph.
+const spellings = {
+  plain: (word) => word,
+  "after a digit": (word) => `7 ${word}`,
+  "after a Latin word": (word) => `Al ${word}`,
+  overridden: (word) => `\u202e${word}`,
+  "left open": (word) => `\u2067\u2067${word}`,
+  "closed early": (word) => `\u2069\u202e${word}`,
+  "two paragraphs": (word) => `Al\u2029\u202e${word}`,
+};
+
+// Holds a ballot by size, in which that many put the flattest first, and the rest put it last.
+async function hold(admin, voters, labels, forFlattest) {
+  const number = await admin.openBallot((plan) => {
+    plan.question.sizes = "apart";
+    plan.versions.forEach((it, i) => (it.label = labels[i]));
+  });
+  for (const [i, voter] of voters.entries()) {
+    for (const [sheet, faces] of await voter.call("voting/figures", { number })) {
+      const depths = faces.map(({ glyphs, scale }) => {
+        const heights = glyphs.find((it) => it.letter === "o").path.match(/(?<=,)-?\d+/g);
+        return Math.max(...heights) / scale;
+      });
+      const ranking = [1, 2, 3, 4].sort((a, b) => depths[a - 1] - depths[b - 1]);
+      await voter.vote(number, sheet, i < forFlattest[sheet] ? ranking : ranking.reverse());
+    }
+  }
+
+  await admin.call("closing/close", { number });
+  return number;
+}
+
+// Every paragraph that has a person's name or a version's label has to be seen as it's written.
+async function checkEveryScreen(admin, voters, tab) {
+  const moved = [];
+  for (const [i, [spelling, spell]] of Object.entries(spellings).entries()) {
+    // The last letter tells these from the earlier rounds' names.
+    const names = ["ليلى حداد", "דנה כהן", "קל", "רחב", "עגול"].map((it) => spell(it + "אבגדהוז"[i]));
+    const [lead, invitee, ...labels] = names;
+    async function check(screen) {
+      const found = await tab.run(paragraphsWith, names);
+      assert.ok(found.length > 0, `${screen} shows no name`);
+      for (const it of found) if (it.seen !== it.written) moved.push(`${spelling}: ${it.seen}`);
+    }
+
+    const email = `guest${i}@example.com`;
+    await rename(admin, lead);
+    await admin.call("people/invite", { name: invitee, email, role: "member" });
+    const ballots = [
+      await admin.openBallot(),
+      await hold(admin, voters, labels, { text: 4, display: 4 }), // a win at both sizes
+      await hold(admin, voters, labels, { text: 4, display: 2 }), // a win, and a tie of three
+      await hold(admin, voters, labels, { text: 3, display: 0 }), // luck, and a win
+    ];
+    for (const screen of ["/", ...ballots.map((it) => `/ballots/${it}`), "/people"]) {
+      await tab.visit(screen, "main li");
+      await check(screen);
+    }
+
+    await tab.click(`[aria-label="Delete ${email}"]`);
+    await tab.waitFor("dialog[open]");
+    await check("the question");
+  }
+
+  assert.ok(moved.length === 0, `a name moves other text:\n${[...new Set(moved)].join("\n")}`);
+}
+
 await play(async ({ admin, joined, tab }) => {
   const voters = [];
   for (const name of ["ann", "bo", "cy", "di"]) voters.push(await joined(name));
   await admin.openBallot();
   for (const voter of voters) await voter.vote(1);
+  await checkEveryScreen(admin, voters, tab);
 
   async function expectStart(screen, name, start) {
     await tab.visit(screen, "main .caption");
-    const [{ seen }] = (await tab.run(paragraphsWith, [name])).filter((it) => it.seen.includes("No. 1"));
+    const [{ seen }] = (await tab.run(paragraphsWith, [name])).filter((it) => it.seen.includes("No. 1 "));
     assert.ok(seen.startsWith(start), `with <1> for ${name}, ${screen} reads "${seen}"`);
   }
 

@@ -113,12 +113,18 @@ async function openTab(browser, member) {
 // Runs a scene on a new server. It's skipped if there's no Chromium.
 export async function play(scene) {
   const folder = mkdtempSync(join(tmpdir(), "foundry-"));
-  const flags = ["--headless", "--no-sandbox", "--disable-background-networking"];
-  const chromium = spawn(
-    "chromium",
-    [...flags, "--remote-debugging-pipe", "--window-size=1280,900", `--user-data-dir=${folder}/profile`],
-    { stdio: ["ignore", "ignore", "ignore", "pipe", "pipe"], timeout: 300_000 },
-  );
+  const flags = [
+    "--headless",
+    "--no-sandbox",
+    "--disable-background-networking",
+    "--remote-debugging-pipe",
+    "--window-size=1280,900",
+    `--user-data-dir=${folder}/profile`,
+  ];
+  const chromium = spawn("chromium", flags, {
+    stdio: ["ignore", "ignore", "ignore", "pipe", "pipe"],
+    timeout: 300_000,
+  });
   if (!chromium.pid) {
     writeFileSync(SKIP_FILE, "this needs Chromium");
     rmSync(folder, { recursive: true });
