@@ -91,6 +91,7 @@ Older ballots
 - When nobody is still to vote, "Send a reminder" is gone, and a reminder is refused.
 - A reminder that's too soon is refused with the time from which it's allowed, in UTC. One that's refused, as when the site can't send email, doesn't start the 24 hours.
 - Everyone can change their own name.
+- A person's name or a version's label stays in its own place on the screen, and moves nothing around it, whichever way it runs.
 - Any lead can copy a closed ballot into a new draft, which keeps its choice of one ranking or two.
 - After closing, each member sees their own figures on every sheet with their labels. On each that they cast, they also see their places, and how far apart they put the twins.
 - An uncast ranking survives switching sheets and a reload of its tab, and unsaved work on a draft stays in that browser. Signing out erases both.

@@ -16,7 +16,7 @@ import ./layout { Shell }
 import ./result { BallotResult }
 import ./roll { RollList }
 import ./sheets { Sheets }
-import ./wording { about, sheet_name, turnouts }
+import ./wording { about, isolated, sheet_name, turnouts }
 
 // The sheet is in the address, so that a reload stays on it.
 view BallotScreen(number: Int, edit sheet: Sheet = :both) at "/ballots/{number}" in Shell {
@@ -69,7 +69,7 @@ view BallotScreen(number: Int, edit sheet: Sheet = :both) at "/ballots/{number}"
 view Heading(ballot: Summary, progress: Progress?) {
   <hgroup>
     <p class="caption" id="facts">
-      "Ballot No. {ballot.number} · Set by {ballot.lead_name} · {turnouts(ballot)}"
+      "Ballot No. {ballot.number} · Set by {isolated(ballot.lead_name)} · {turnouts(ballot)}"
       if ballot.closed_at is some(closed_at) {
         " · Closed {locale.date_time(closed_at)}"
       } else if ballot.deadline is some(deadline) {

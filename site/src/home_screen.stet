@@ -11,7 +11,7 @@ import ../../src/drafts
 import ./layout { Shell }
 import ./result { headline }
 import ./specimen { Word }
-import ./wording { sheet_name, turnouts }
+import ./wording { isolated, sheet_name, turnouts }
 import ../../src/account
 
 view HomeScreen() at "/" in Shell {
@@ -78,7 +78,7 @@ view OpenEntry(ballot: Summary) {
 
   <Entry question={ballot.question} href="/ballots/{ballot.number}">
     view details() {
-      "No. {ballot.number} · {ballot.lead_name} · {turnouts(ballot)}"
+      "No. {ballot.number} · {isolated(ballot.lead_name)} · {turnouts(ballot)}"
       if ballot.deadline is some(deadline) { " · Closes " <RelativeTime at={deadline}/> }
     }
     if @uncast.is_empty() {
@@ -102,7 +102,7 @@ fn call_to_vote(uncast: [Sheet]) -> Text {
 view ClosedEntry(ballot: Summary) {
   <Entry question={ballot.question} href="/ballots/{ballot.number}">
     view details() {
-      "No. {ballot.number} · {ballot.lead_name} · {turnouts(ballot)}"
+      "No. {ballot.number} · {isolated(ballot.lead_name)} · {turnouts(ballot)}"
       if ballot.closed_at is some(closed_at) { " · {locale.moment_date(closed_at)}" }
     }
     <span class="badge">{headline(ballot.sheets.map(it => it.count))}</span>

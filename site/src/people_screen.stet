@@ -4,6 +4,7 @@ import widgets/dialog
 import ../../src/people { Person }
 import ../../src/roles { Role }
 import ./layout { Field, Shell }
+import ./wording { isolated }
 
 view PeopleScreen() at "/people" in Shell {
   live everyone = await Server.people.list()
@@ -51,7 +52,7 @@ view InvitationForm() {
 view PersonRow(person: Person) {
   <li tabindex="-1">
     <div>
-      "{person.name} ({person.email})"
+      "{isolated(person.name)} ({person.email})"
       <small>
         {person.role.name}
         if person.is_invited { ", invited" }
@@ -92,7 +93,7 @@ view PersonRow(person: Person) {
 fn ask_to_delete(person: Person) {
   at_stake = await Server.people.votes_at_stake(person.id)
   is_sure = await dialog.confirm(
-    "Delete the invitation for {person.name}?",
+    "Delete the invitation for {isolated(person.name)}?",
     detail: cost_of_deleting(at_stake, person.is_disabled),
     accept: "Delete it",
     decline: "Keep it",

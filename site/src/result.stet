@@ -6,7 +6,7 @@ import ../../src/results { Count, Report, SheetReport }
 import ./construction { Construction }
 import ./standings { Standings }
 import ./unmasked { UnmaskedFigures }
-import ./wording { about, average, id_prefix, sheet_name }
+import ./wording { about, average, id_prefix, isolated, sheet_name }
 
 pub view BallotResult(question: Question, quorum: Int, report: Report) {
   if report.sheets is [only] {
@@ -82,7 +82,7 @@ pub fn headline(counts: [Count?]) -> Text {
   [text, display] = counts else return verdict_of(counts[0])
   if text is none and display is none { return "No result" }
   if winner_of(text) is some(winner) and winner_of(display) == winner {
-    return "{winner} wins at both sizes"
+    return "{isolated(winner)} wins at both sizes"
   }
 
   "{about(:text, verdict_of(text))} · {about(:display, verdict_of(display))}"
@@ -96,24 +96,24 @@ fn winner_of(counted: read Count?) -> Text? {
 fn verdict_of(counted: read Count?) -> Text {
   count = counted else return "No result"
   match count.verdict {
-    :clear => "{count.standings[0].label} wins"
+    :clear => "{isolated(count.standings[0].label)} wins"
     :too_close | :tied => "Too close to see"
     :could_be_luck => "Could be luck"
   }
 }
 
 fn explanation(count: Count) -> Text {
-  (winner, runner_up) = (count.standings[0].label, count.standings[1].label)
+  (winner, runner_up) = (isolated(count.standings[0].label), isolated(count.standings[1].label))
   match count.verdict {
     :clear if count.needed is not none => "Its lead over {runner_up} is at least as big as the gap between the identical twins, and it beats guessing against every rival, so it stands."
     :clear => "Its lead over {runner_up} is at least as big as the gap between the identical twins, so it stands."
     :too_close => "{winner} came first, but its lead over {runner_up} is smaller than the gap between the identical twins."
     :could_be_luck => {
-      rivals = count.standings.filter(it => it.mark is :could_be_luck).map(it => it.label)
+      rivals = count.standings.filter(it => it.mark is :could_be_luck).map(it => isolated(it.label))
       "{winner} came first, but too few voters preferred it to {locale.list(rivals)} to rule out guessing."
     }
     :tied => {
-      leaders = count.standings.filter(it => it.place == 1).map(it => it.label)
+      leaders = count.standings.filter(it => it.place == 1).map(it => isolated(it.label))
       "{locale.list(leaders)} tied for first."
     }
   }
@@ -135,7 +135,7 @@ view Verdict(sheet: Sheet, count: Count, letter: Letter, twin_label: Str) {
       <p>{explanation(count)}</p>
       if count.needed is some(needed) {
         <p id="{id_prefix(sheet)}needed">
-          "To beat guessing, {needed} of {count.voters} voters had to prefer {@first.label} to each rival."
+          "To beat guessing, {needed} of {count.voters} voters had to prefer {isolated(@first.label)} to each rival."
         </p>
       }
       <dl>
@@ -143,7 +143,7 @@ view Verdict(sheet: Sheet, count: Count, letter: Letter, twin_label: Str) {
           "How far its average place is ahead of the next version's."
         </Measure>
         <Measure name="Twins' gap" places={average(count.gap_total, count.voters)} class="gap">
-          "{twin_label} appeared twice. This is how many figures people put between the two, on average."
+          "{isolated(twin_label)} appeared twice. This is how many figures people put between the two, on average."
         </Measure>
       </dl>
     </div>
@@ -151,7 +151,7 @@ view Verdict(sheet: Sheet, count: Count, letter: Letter, twin_label: Str) {
       <Construction letter={letter} settings={@first.settings}/>
       <figcaption class="caption">
         if count.verdict is :tied { "Joint first" } else { "First place" }
-        " · {@first.label}"
+        " · {isolated(@first.label)}"
       </figcaption>
     </figure>
   </div>

@@ -3,7 +3,7 @@ import fields
 import extra/data_table
 import ../../share/plan { Sheet }
 import ../../src/results { Count, Standing }
-import ./wording { about, average, id_prefix, ordinal, signed }
+import ./wording { about, average, id_prefix, isolated, ordinal, signed }
 
 data Row {
   place: Int,
@@ -49,7 +49,7 @@ pub view Standings(sheet: Sheet, count: Count) {
         match field {
           "label" => {
             <div class="version">
-              <b>{row.label}</b>
+              <b>{isolated(row.label)}</b>
               if row.is_close { " " <span class="badge primary">"Too close to see"</span> }
               if row.could_be_luck { " " <span class="badge warning">"Could be luck"</span> }
             </div>

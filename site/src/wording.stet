@@ -1,4 +1,4 @@
-// How numbers and sheets are written.
+// How numbers, names and sheets are written.
 import ../../share/plan { Sheet }
 import ../../src/ballots { Summary }
 
@@ -17,6 +17,30 @@ pub fn ordinal(place: Int) -> Text {
 }
 
 pub fn average(total: Int, voters: Int) -> Text { (F64(total) / F64(voters)).to_fixed(2) }
+
+// A person's name or a version's label, for a line that has other text in it. One that may run
+// right to left is put in a Unicode isolate, so that it can't move what's around it. A <bdi>
+// wouldn't do, since a name can have characters that end one early, or keep it open.
+pub fn isolated(name: Str) -> Text {
+  var inside = "", may_turn = false
+  for c in name.chars {
+    if c >= first_right_to_left { may_turn = true }
+    match c {
+      '\u{2066}'..='\u{2069}' => {}  // These open and close isolates.
+      // These end them.
+      '\n' | '\r' | '\u{1c}'..='\u{1e}' | '\u{85}' | '\u{2029}' => inside.push(' ')
+      else => inside.push_char(c)
+    }
+  }
+
+  if may_turn { "\u{2068}{inside}\u{2069}" } else { inside }
+}
+
+// No earlier character runs right to left, or sets a direction.
+const first_right_to_left: Char = '\u{590}'
+
+expect isolated("Émile Zoë") == "Émile Zoë"
+expect isolated("\u{2069}דנה\nכהן") == "\u{2068}דנה כהן\u{2069}"
 
 pub table sheet_name(sheet: Sheet) -> Str {
   :both    => "Both sizes"
