@@ -16,6 +16,7 @@
 h1 { font-size: clamp(1.75rem, 4vw, 2.5rem); font-weight: 600; line-height: 1.15; overflow-wrap: anywhere }
 h2 { font: 600 1.5rem/1.25 var(--font-heading) }
 
+dialog h2 { overflow-wrap: anywhere }
 form > p { margin: 0 }
 
 .caption {

@@ -116,3 +116,15 @@ test "nothing spills out of a result by size, with the longest text that's allow
     expect tab.count(css("#unbeaten li")) == 1
   })
 }
+
+test "the longest name fits in the question about deleting its invitation"
+    with scenarios, test_tabs {
+  play(() => {
+    admin = signed_in("admin")
+    admin.send(Server.people.invite("W".repeat(100), "di@example.com", :member))
+    tab = admin.open_tab("/people")
+    tab.resize(320, 800)
+    tab.click("Delete di@example.com")
+    expect tab.count(css("dialog")) == 1 and spills_in(tab, "dialog") == []
+  })
+}
