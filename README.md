@@ -38,6 +38,10 @@ A release that changes the code behind the last two rules also checks them on th
 - An admin can always close an open ballot, and so can its lead while they have that role. Doing so closes no other. A sheet has totals exactly when four or more have voted on it, or three in a ballot that has no roll. That the server wakes to close a ballot at its deadline is only tested.
 - Another round's draft has the closed ballot's question, its choice of one ranking or two, and its versions.
 
+**Deleting an invitation** (src/people.stet):
+- The numbers that the admin's page is sent are exactly those of the open ballots that have the person on their roll.
+- An invitation is only deleted if the request names every such ballot, and deleting it changes no ballot, roll or ranking. That the page asks first and shows those numbers is only tested, as is that the deletion then goes through.
+
 **Reminders** (src/reminders.stet and reminder_mail.stet):
 - A reminder is accepted exactly when its sender may close the ballot, the ballot is open and has a roll, someone is still to vote, and 24 hours have passed since any earlier reminder was accepted. The site's mail settings are checked first, and that check is only tested.
 - A reminder changes no ranking, roll, deadline or result.
@@ -56,7 +60,7 @@ A release that changes the code behind the last two rules also checks them on th
 - If both sizes were counted, and only then, the page is sent the versions that weren't beaten at either, in the draft's order. A version is beaten exactly when first place is ahead of it by at least the twins' gap, and beats guessing against it. The page words the headline, so "wins at both sizes" is only tested.
 - A member's unmasked figures have the right labels, and name the counted twin. The places and the gap that they're sent as their own are those of their saved ranking.
 
-**Secrets** (src/secrecy.stet). This covers the answers and refusals of all seven queries about ballots, whoever asks: the list, a summary, the roll, how many are still to vote, the figures, one's own rankings and the result.
+**Secrets** (src/secrecy.stet). This covers the answers and refusals of all eight queries about ballots, whoever asks: the list, a summary, the roll, how many are still to vote, the votes that a deletion would cost, the figures, one's own rankings and the result.
 - None depends on what's in another member's saved ranking, or on which of the others have voted on a sheet. They tell only how many did on each, and the totals, verdicts and marks that closing saved.
 - Apart from its own figures, none depends on what an open ballot has sealed. Nor does drafting another round.
 - The figures are the same whatever the labels are, and whichever twin is the counted one.
@@ -74,8 +78,10 @@ Both queries about drafts send only the asker's own (src/drafts.stet). A suggest
 - **Checked at run time:** no two sealed versions have the same settings, and a result that's read has one total and one mark for each version.
 - **By tests alone:**
   - The letters, including that different settings give different drawings, and all that the page shows.
+  - That a draft only opens if its versions look different on every sheet, in at least one test word.
+  - That proofs print in their own colors, and that a name which runs right to left moves nothing around it. Those are only tried in Chromium (test/printing.mjs and names.mjs).
   - That shuffles are even, and a member's two are independent, over some thousands of members, and that they're the same in every release.
-  - All about accounts and invitations, and the roll that a lead is shown before opening.
+  - All else about accounts and invitations, and the roll that a lead is shown before opening.
   - That data from before there were rolls, sheets or reminders still opens, and reads as it did (src/old_ballots.tests, one_ranking.tests and before_reminders.tests).
   - That no other route tells who voted or how. Nothing checks how long a reply takes.
   - Races, lost replies, restarts and mail outages.
@@ -101,6 +107,7 @@ Run it all with `stet prove --thorough` and `stet test --thorough --scripts`. A 
 
 ## The code
 - share/ builds the letters, and says what a draft needs. The page and the server both use it.
+- test/ has scripts that run the built server in Chromium.
 - src/ is the server. Start with state.stet, access.stet and teller.stet.
 - site/src/ is the page. It uses Stet's look, sortable list, data table, tabs, dialogs, menus, toasts, relative times and icons. It leaves out extra/zoomable, since a proof is to be judged at its set size. The sheets are tabs, but the row of test words isn't, since it only changes one word in each figure. A roll is a plain numbered list, since it has one column and one order.
 
@@ -114,4 +121,4 @@ For a hosting service, run `stet release --verify --target x86_64-linux-gnu` and
 - ADMIN_EMAIL and ADMIN_PASSWORD add an admin. Use an address that's yours, since its mail can reset the password. If no admin can sign in, a new address adds another.
 - SMTP is the mail relay's HOST:PORT, and SMTP_LOGIN is user:password@HOST if it needs a login. MAIL_FROM is the sender's address, and SITE_URL is where a mail's links lead.
 
-Take a backup before you upgrade from a release that had no sheets or no reminders, since the earlier one won't start on the newer data. A page that was open before there were sheets has to be reloaded.
+Take a backup before you upgrade from a release that had no sheets or no reminders, since the earlier one won't start on the newer data. A page that was open before there were sheets has to be reloaded, and so does one whose "Delete" doesn't ask first.
