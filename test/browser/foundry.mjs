@@ -4,6 +4,7 @@ import { spawn } from "node:child_process";
 import { randomUUID } from "node:crypto";
 import { once } from "node:events";
 import { mkdtempSync, rmSync, writeFileSync } from "node:fs";
+import { rm } from "node:fs/promises";
 import { tmpdir } from "node:os";
 import { join } from "node:path";
 import { setTimeout as sleep } from "node:timers/promises";
@@ -112,6 +113,10 @@ async function openTab(browser, member) {
 
 // Runs a scene on a new server. It's skipped if there's no Chromium.
 export async function play(scene) {
+  // play.sh starts beside this, and takes a second or two. On a busy machine it can fail as it
+  // removes its Chromium's profile, so it goes first.
+  await sleep(10_000);
+
   const folder = mkdtempSync(join(tmpdir(), "foundry-"));
   const flags = [
     "--headless",
@@ -159,6 +164,6 @@ export async function play(scene) {
     server.kill();
     browser("Browser.close");
     await Promise.all(ended);
-    rmSync(folder, { recursive: true, maxRetries: 5 });
+    await rm(folder, { recursive: true, maxRetries: 10 });
   }
 }
