@@ -4,13 +4,13 @@ import server/scenarios { anonymous }
 import server/two_worlds
 import ../share/design { Letter }
 import ../share/plan { Sheet, first_plan }
-import ./account { joined, signed_in }
+import ./closing
+import ./drafts { save_draft, titled }
+import ./helpers/accounts { id_of, joined, lead, signed_in }
 import ./main { play }
 import ./opening { by_size, open_ballot }
-import ./people { invited }
-import ./drafts { save_draft, titled }
+import ./people
 import ./voting
-import ./closing
 
 // This fails if a user can see or change what's another's, or use what's only for admins. It finds
 // each export by itself.
@@ -27,8 +27,7 @@ test "each route keeps users apart" with scenarios {
 test "only an admin can tell what a member's email address is" with scenarios {
   set_time_limit(5m)
   two_worlds.run(play, worlds => {
-    (admin, (bo, _)) = (signed_in("admin"), invited("bo"))
-    lena = invited("lena", :lead).0
+    (admin, bo, lena) = (signed_in("admin"), joined("bo"), lead("lena"))
     _ = worlds.secretly_either(
       owner: admin,
       outsiders: [bo, copy lena, anonymous()],
@@ -47,8 +46,8 @@ test "only an admin can tell what a member's email address is" with scenarios {
 fn set_up_users(name: Str) -> Customer {
   (user, signed_out, admin) = (joined(name), joined("old-{name}"), signed_in("admin"))
   expect signed_out.post("/_calls/sign_out", "").status() == 204
-  ((designer, _), (leaver, leaver_id)) =
-    (invited("designer-{name}", :lead), invited("left-{name}", :lead))
+  (designer, leaver) = (lead("designer-{name}"), lead("left-{name}"))
+  leaver_id = id_of(admin, "left-{name}")
   for letter in Letter.all {
     var wanted = titled("For {name}")
     wanted.question.letter = letter

@@ -2,7 +2,7 @@
 // Lena leads No. 1, whose roll is Admin, Ann, Bo, Cy and Lena. She and Ann have voted.
 import gzip
 import server/scenarios { checkpoint, wait }
-import ./account { signed_in }
+import ./helpers/accounts { signed_in }
 import ./main { play_on }
 import ./reminders { mailed, reminding }
 import ./voting { cast_by, overshoots }

@@ -1,8 +1,8 @@
 // Nothing that a lead does on the bench is lost.
 import test_tabs { BrowserTab, css }
 import server/scenarios { wait }
-import ./account { sign_in_by_form, signed_in }
 import ./drafts { labels, new_bench }
+import ./helpers/accounts { sign_in_by_form, signed_in }
 import ./main { play }
 
 fn on_bench(tab: BrowserTab) -> List<Text> {

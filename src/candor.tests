@@ -2,11 +2,10 @@
 import test_tabs { BrowserTab, css }
 import server/scenarios { wait }
 import ../share/plan { Sizes }
-import ./account { joined, signed_in }
 import ./closing
+import ./helpers/accounts { joined, lead }
 import ./main { play }
 import ./opening { by_size, open_ballot, plan_with }
-import ./people { lead }
 import ./verdicts { open_lettered, result_in, vote }
 import ./voting { casting, progress, rank }
 

@@ -1,10 +1,9 @@
 import test_tabs { css }
 import server/scenarios { becomes_true, kill, start, wait }
-import ./account { joined, signed_in }
 import ./ballots
+import ./helpers/accounts { joined, lead, signed_in }
 import ./main { play }
 import ./opening { open_ballot }
-import ./people { lead }
 import ./voting { casting, rank, turnout }
 
 test "only its lead or an admin can close a ballot, and then nobody votes"

@@ -2,11 +2,10 @@ import test_tabs { BrowserTab, css, role }
 import server/scenarios { TestClient }
 import ../share/design { Settings }
 import ../share/face { Ink, ink_of }
-import ./account { joined, signed_in }
 import ./closing
+import ./helpers/accounts { joined, lead, signed_in }
 import ./main { play }
 import ./opening { open_ballot }
-import ./people { lead }
 
 pub fn titled(title: Str) -> Plan {
   var changed = first_plan()

@@ -1,11 +1,11 @@
 // Someone who uses the keyboard never loses their place.
 import test_tabs { BrowserTab, css }
 import server/scenarios { wait }
-import ./account { signed_in }
 import ./drafts { save_draft }
+import ./helpers/accounts { lead, signed_in }
 import ./main { play }
 import ./opening { by_size, open_ballot, plan_with }
-import ./people { lead }
+import ./people
 import ./voting { cast_by, casting, progress, rank, slip }
 
 fn is_focus_within(tab: BrowserTab, element: Str) -> Bool {

@@ -1,5 +1,5 @@
 import random
-import ./counting { Mark, Verdict, ranked, tally }
+import ./counting { Mark, ranked, tally }
 
 test voters_needed {
   4   => 4

@@ -2,31 +2,24 @@
 import calls { Seen }
 import tasks
 import test_tabs { BrowserTab, css }
-import server/scenarios { TestClient, anonymous, checkpoint, wait }
+import server/scenarios { TestClient, anonymous, wait }
 import ../share/plan { first_plan }
-import ./account { joined, mailed_code, signed_in }
 import ./ballots
 import ./closing
 import ./drafts { save_draft }
+import ./helpers/accounts { accept_invitation, id_of, invite, joined, signed_in }
 import ./main { play }
 import ./old_ballots { play_on_old_data }
 import ./opening { open_ballot }
-import ./people { id_of }
+import ./people
 import ./reset
-import ./voting
 import ./rolls
-
-// Returns the code in their link.
-fn invite(admin: TestClient, name: Str) -> Text {
-  since = checkpoint()
-  admin.send(Server.people.invite(name, "{name.lower_ascii()}@example.com", :member))
-  mailed_code(name, since)
-}
+import ./voting
 
 // Di is invited after No. 1 opens, and before Nos. 2 to 4. No. 3 has closed. Returns her code.
 fn invite_di_among_ballots(admin: TestClient) -> Text {
   _ = open_ballot(admin)
-  code = invite(admin, "Di")
+  code = invite("Di")
   for _ in 2..=4 { _ = open_ballot(admin) }
   admin.send(Server.closing.close(3))
   code
@@ -53,7 +46,7 @@ test "an admin is told which votes a deletion would cost, and declining changes 
     if each(false, true) { tab.press("escape") } else { tab.click("Keep it") }
     expect tab.has_text(css(".list li", showing: "di@example.com"), "member, invited")
 
-    anonymous().send(Server.reset.set_password(code, "a-password"))
+    accept_invitation(code)
     for number in [2, 4] { vote_in(signed_in("Di"), number) }
   })
 }
@@ -83,7 +76,7 @@ test "an admin is asked about someone who is on no roll, with no word of a vote"
     with scenarios, test_tabs {
   play(() => {
     admin = signed_in("admin")
-    (_, _, tab) = (invite_di_among_ballots(admin), invite(admin, "Ed"), admin.open_tab("/people"))
+    (_, _, tab) = (invite_di_among_ballots(admin), invite("Ed"), admin.open_tab("/people"))
     tab.click("Delete ed@example.com")
     expect question_in(tab) == "Delete the invitation for Ed? Their link will stop working."
     expect is_listed(tab, "Ed")
@@ -97,7 +90,7 @@ test "a ballot from before there were rolls isn't named, since a deletion costs 
   set_time_limit(120s)
   play_on_old_data(() => {
     admin = signed_in("admin")
-    (_, tab) = (invite(admin, "Eve"), admin.open_tab("/people"))
+    (_, tab) = (invite("Eve"), admin.open_tab("/people"))
     tab.click("Delete eve@example.com")
     expect question_in(tab) == "Delete the invitation for Eve? Their link will stop working."
     tab.click("Delete it")
@@ -111,7 +104,7 @@ test "someone who is disabled can't be invited again, so the question says to en
     admin = signed_in("admin")
     (_, tab) = (invite_di_among_ballots(admin), admin.open_tab("/people"))
     tab.click("Disable di@example.com")
-    expect invite(admin, "Di") fails e and e.code == "taken"
+    expect invite("Di") fails e and e.code == "taken"
     tab.click("Delete di@example.com")
     expect question_in(tab).contains("for good. Enabling them and inviting them again without")
     tab.click("Keep it")
@@ -124,7 +117,7 @@ test "if a ballot opens while the question is up, the admin is told, and asked a
     with scenarios, test_tabs {
   play(() => {
     admin = signed_in("admin")
-    (_, tab) = (invite(admin, "Di"), admin.open_tab("/people"))
+    (_, tab) = (invite("Di"), admin.open_tab("/people"))
     tab.click("Delete di@example.com")
     _ = open_ballot(admin)
     tab.click("Delete it")
@@ -142,7 +135,7 @@ test "an invitation that's deleted just as a ballot opens is kept exactly if the
     with scenarios {
   play(() => {
     admin = signed_in("admin")
-    _ = invite(admin, "Di")
+    _ = invite("Di")
     opening = Server.opening.open(save_draft(admin, first_plan()), Seen.of(first_plan()), none)
     deleting = Server.people.withdraw(id_of(admin, "Di"), [])
     simulate(only: [], () => {
@@ -169,7 +162,7 @@ data Story { open: List<Int> = [], hers: List<Int> = [], is_disabled: Bool = fal
 // Di is invited before these steps, or at the first `invite_di`.
 fn act_out(admin: TestClient, steps: [Step]) -> Story {
   var story = Story {}, timed = List<Int>(), is_invited = not steps.has(:invite_di)
-  if is_invited { _ = invite(admin, "Di") }
+  if is_invited { _ = invite("Di") }
   for step in steps {
     match step {
       :open | :open_for_an_hour => {
@@ -186,7 +179,7 @@ fn act_out(admin: TestClient, steps: [Step]) -> Story {
         story.open.retain(it => not timed.has(it))
       }
       :invite_di => if not story.is_disabled {
-        _ = invite(admin, "Di")
+        _ = invite("Di")
         is_invited = true
       }
       :disable_or_enable => if is_invited {

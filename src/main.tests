@@ -1,6 +1,6 @@
 // Scenes run the real main on a simulated network, disk and clock. voting.tests has examples.
 import server/scenarios
-import ./account { joined }  // so that stet eval has it
+import ./helpers/accounts { joined }  // so that stet eval has it
 
 // Starts a new server and runs a scene.
 pub fn play(scene: fn()) { play_on([], scene) }

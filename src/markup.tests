@@ -4,9 +4,9 @@ import server/scenarios
 import ../share/design { Settings }
 import ../share/plan { first_plan }
 import ./closing
+import ./helpers/accounts { lead }
 import ./main { play }
 import ./opening { open_ballot, plan_with }
-import ./people { lead }
 import ./results
 import ./voting { rank }
 

@@ -3,7 +3,7 @@
 import gzip
 import test_tabs { css }
 import server/scenarios { kill, start, wait }
-import ./account { joined, signed_in }
+import ./helpers/accounts { joined, signed_in }
 import ./main { play_on }
 import ./verdicts { result_in, vote }
 

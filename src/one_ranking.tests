@@ -4,9 +4,9 @@ import calls { Seen }
 import gzip
 import test_tabs { css }
 import server/scenarios { kill, start, wait }
-import ./account { signed_in }
 import ./closing
 import ./drafts { titled }
+import ./helpers/accounts { signed_in }
 import ./main { play_on }
 import ./verdicts { result_in }
 import ./voting { overshoots }

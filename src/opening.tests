@@ -4,11 +4,10 @@ import server/backend { fake_user }
 import server/scenarios { TestClient, wait }
 import ../share/design { Overshoot, Settings, Spacing, Version }
 import ../share/plan { Question, Words, first_plan }
-import ./account { joined, signed_in }
 import ./ballots
 import ./drafts { new_bench, save_draft, titled }
+import ./helpers/accounts { joined, lead, signed_in }
 import ./main { play }
-import ./people { lead }
 import ./voting { overshoots }
 
 // Returns the ballot's number. The usual plan's versions are Flat, House and Generous.

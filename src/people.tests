@@ -1,26 +1,7 @@
 import test_tabs { open_tab }
-import server/scenarios { TestClient, anonymous, checkpoint }
-import ./account { mailed_code, signed_in }
+import server/scenarios { checkpoint }
+import ./helpers/accounts { accept_invitation, id_of, joined, lead, mailed_code, signed_in }
 import ./main { play }
-import ./people
-import ./reset
-import ./roles { Role }
-
-// Returns someone whom the admin has invited, and their account's id.
-pub fn invited(name: Str, role: Role = :member) -> (TestClient, Text) {
-  (admin, since) = (signed_in("admin"), checkpoint())
-  admin.send(Server.people.invite(name, "{name.lower_ascii()}@example.com", role))
-  anonymous().send(Server.reset.set_password(mailed_code(name, since), "a-password"))
-  (signed_in(name), id_of(admin, name))
-}
-
-pub fn lead(name: Str) -> TestClient { invited(name, :lead).0 }
-
-pub fn id_of(admin: TestClient, name: Str) -> Text {
-  everyone = admin.send(Server.people.list())
-  copy (everyone.first_where(it => it.email == "{name.lower_ascii()}@example.com")
-    else panic("not listed")).id
-}
 
 test "an admin invites someone as an admin, demotes them, and disables them"
     with scenarios, test_tabs {
@@ -31,7 +12,7 @@ test "an admin invites someone as an admin, demotes them, and disables them"
     office.type("Their email", "ann@example.com")
     office.type("Their role", "admin")
     office.click("Invite")
-    anonymous().send(Server.reset.set_password(mailed_code("ann", since), "a-password"))
+    accept_invitation(mailed_code("ann", since))
 
     ann = signed_in("ann")
     expect ann.send(Server.people.list()).size == 2
@@ -44,7 +25,8 @@ test "an admin invites someone as an admin, demotes them, and disables them"
 
 test "a lead can't choose their voters" with scenarios {
   play(() => {
-    (lena, (_, bo_id)) = (lead("lena"), invited("bo"))
+    (lena, _) = (lead("lena"), joined("bo"))
+    bo_id = id_of(signed_in("admin"), "bo")
     inviting = Server.people.invite("cy", "cy@example.com", :member)
     expect lena.send(inviting) fails e and e.kind is :forbidden
     expect lena.send(Server.people.set_disabled(bo_id, true)) fails e and e.kind is :forbidden
@@ -54,7 +36,8 @@ test "a lead can't choose their voters" with scenarios {
 
 test "an admin can disable another, even the first, but not themselves" with scenarios {
   play(() => {
-    ((ann, ann_id), first) = (invited("ann", :admin), signed_in("admin"))
+    (ann, first) = (joined("ann", :admin), signed_in("admin"))
+    ann_id = id_of(ann, "ann")
     ann.send(Server.people.set_disabled(id_of(ann, "admin"), true))
     expect first.send(Server.people.list()) fails e and e.kind is :signed_out
     expect ann.send(Server.people.set_disabled(ann_id, true)) fails e and e.kind is :forbidden

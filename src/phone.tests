@@ -3,12 +3,13 @@ import calls { Edit }
 import test_tabs { BrowserTab, css }
 import server/scenarios
 import ../share/plan { Plan }
-import ./account { joined, signed_in }
+import ./account
 import ./closing
 import ./drafts { save_draft }
+import ./helpers/accounts { joined, lead, signed_in }
 import ./main { play }
 import ./opening { by_size, open_ballot, plan_with }
-import ./people { lead }
+import ./people
 import ./results { vote_sharply }
 import ./voting { rank }
 

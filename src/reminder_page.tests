@@ -1,12 +1,11 @@
 // Reminders, as a ballot's page shows them.
 import test_tabs { BrowserTab, css, open_tab }
 import server/scenarios { checkpoint, start, wait }
-import ./account { sign_in_by_form, signed_in }
 import ./closing
+import ./helpers/accounts { lead, sign_in_by_form, signed_in }
 import ./main { play }
 import ./old_ballots { play_on_old_data }
 import ./opening { by_size }
-import ./people { lead }
 import ./reminders { emails_to, everyone, lena_opens, mailed, reminding, vote }
 
 fn line_in(tab: BrowserTab) -> Text { tab.texts(css("#reminder")).join("") }

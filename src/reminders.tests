@@ -1,17 +1,15 @@
 import tasks
 import time
-import server/scenarios { set_peer }
 import server/scenarios {
-  Checkpoint, TestClient, anonymous, checkpoint, kill, move_clock, start, wait,
+  Checkpoint, TestClient, anonymous, checkpoint, kill, move_clock, set_peer, start, wait,
 }
 import ../share/plan { Plan, Sheet, first_plan }
-import ./account { joined, signed_in }
 import ./closing
+import ./helpers/accounts { id_of, joined, lead, signed_in }
 import ./main { play }
 import ./old_ballots { play_on_old_data }
 import ./opening { by_size, open_ballot }
-import ./people { id_of, lead }
-import ./reminders
+import ./people
 import ./voting { casting }
 
 pub const everyone: List<Text> = ["admin", "ann", "bo", "cy", "lena"]

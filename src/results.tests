@@ -5,15 +5,15 @@ import test_tabs { BrowserTab, css }
 import server/scenarios { TestClient, becomes_true, kill, start }
 import ../share/design { Version }
 import ../share/plan { first_plan }
-import ./account { joined, signed_in }
 import ./ballot { Counted }
+import ./ballots
 import ./closing
 import ./counting { Tally }
+import ./helpers/accounts { id_of, joined, lead, signed_in }
 import ./main { play }
 import ./opening { open_ballot, plan_with }
-import ./people { id_of, lead }
+import ./people
 import ./voting { cast_by, casting, overshoots }
-import ./ballots
 
 // The standings of Flat, House and Generous. A question mark is for "too close to see".
 fn standings_from(place_totals: List<Int>, gap_total: Int) -> Text {

@@ -3,14 +3,14 @@ import tasks
 import test_tabs { BrowserTab, css }
 import server/scenarios { anonymous, checkpoint, kill, start, wait }
 import ../share/plan { first_plan }
-import ./account { joined, mailed_code, signed_in }
+import ./account
 import ./ballots
 import ./closing
 import ./drafts { new_bench, save_draft }
+import ./helpers/accounts { accept_invitation, id_of, joined, lead, mailed_code, signed_in }
 import ./main { play }
 import ./opening { open_ballot }
-import ./people { id_of, invited, lead }
-import ./reset
+import ./people
 import ./results { vote_sharply }
 import ./voting { casting, turnout }
 
@@ -28,7 +28,7 @@ fn open_and_change_members() {
   admin.send(Server.people.set_disabled(id_of(admin, "Di"), true))
   _ = open_ballot(lena)
 
-  anonymous().send(Server.reset.set_password(mailed_code("cy", since), "a-password"))
+  accept_invitation(mailed_code("cy", since))
   admin.send(Server.people.set_disabled(id_of(admin, "Di"), false))
   _ = joined("Eve")
   _ = ann.send(Server.account.rename(Edit.of("Ann", "Zoe")))
@@ -117,7 +117,8 @@ test "a place on the roll survives a second invitation, but not a deleted one" w
 test "someone who is enabled just as a ballot opens can vote exactly if the roll names them"
     with scenarios {
   play(() => {
-    (admin, lena, (_, di)) = (signed_in("admin"), lead("Lena"), invited("Di"))
+    (admin, lena, _) = (signed_in("admin"), lead("Lena"), joined("Di"))
+    di = id_of(admin, "Di")
     admin.send(Server.people.set_disabled(di, true))
     opening = Server.opening.open(save_draft(lena, first_plan()), Seen.of(first_plan()), none)
     enabling = Server.people.set_disabled(di, false)
@@ -167,7 +168,7 @@ test "all of 120 people who are invited are on a roll, unless they're disabled"
 test "a lead sees the roll before opening, and is warned while it has fewer than four"
     with scenarios, test_tabs {
   play(() => {
-    (tab, admin, (_, bo)) = (new_bench(), signed_in("admin"), invited("Bo"))
+    (tab, admin, _) = (new_bench(), signed_in("admin"), joined("Bo"))
     tab.click("Save and open…")
     expect roll_in(tab) == "Admin, Bo, lena" and tab.has_text(css("#roll"), "has 3 people")
     expect tab.has_text(css("dialog .warning"), "A result needs 4 voters")
@@ -175,7 +176,7 @@ test "a lead sees the roll before opening, and is warned while it has fewer than
     admin.send(Server.people.invite("Cy", "cy@example.com", :member))
     wait(15s)
     expect roll_in(tab) == "Admin, Bo, Cy (invited), lena" and tab.count(css(".warning")) == 0
-    admin.send(Server.people.set_disabled(bo, true))
+    admin.send(Server.people.set_disabled(id_of(admin, "Bo"), true))
     wait(15s)
     expect roll_in(tab) == "Admin, Cy (invited), lena" and tab.count(css("dialog .warning")) == 1
 

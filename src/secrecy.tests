@@ -4,12 +4,12 @@ import calls
 import server/scenarios { TestClient, anonymous }
 import server/two_worlds
 import ../share/plan { first_plan }
-import ./account { joined, signed_in }
 import ./closing
 import ./drafts
+import ./helpers/accounts { id_of, joined, lead, signed_in }
 import ./main { play }
 import ./opening { by_size, open_ballot, plan_with }
-import ./people { id_of, lead }
+import ./people
 import ./reminders { reminding }
 import ./voting { casting, overshoots }
 

@@ -5,11 +5,10 @@ import test_tabs { BrowserTab, css }
 import server/scenarios { TestClient, kill, start, wait }
 import ../share/face { ink_of }
 import ../share/plan { Sheet, first_plan }
-import ./account { joined, signed_in }
 import ./ballots
+import ./helpers/accounts { joined, lead, signed_in }
 import ./main { play }
 import ./opening { by_size, open_ballot, plan_with }
-import ./people { lead }
 import ./voting { cast_by, casting, overshoots, progress, rank, slip }
 
 fn turnouts(member: TestClient) -> List<Int> {

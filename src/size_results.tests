@@ -3,12 +3,11 @@ import random
 import test_tabs { BrowserTab, css }
 import server/scenarios { wait }
 import ../share/plan { Sheet }
-import ./account { joined, signed_in }
 import ./ballots
 import ./closing
+import ./helpers/accounts { joined, lead, signed_in }
 import ./main { play }
 import ./opening { by_size, open_ballot, plan_with }
-import ./people { lead }
 import ./results
 import ./verdicts { open_lettered, result_in, times, vote }
 import ./voting { casting, overshoots }

@@ -1,11 +1,10 @@
 // Nothing that a member does to their ranking is lost.
 import test_tabs { BrowserTab, css, role }
 import server/scenarios { wait }
-import ./account { sign_in_by_form, signed_in }
 import ./drafts { new_bench }
+import ./helpers/accounts { lead, sign_in_by_form, signed_in }
 import ./main { play }
 import ./opening { open_ballot, plan_with }
-import ./people { lead }
 import ./voting { cast_by, casting, progress, rank, slip }
 
 test "going back to the earlier ranking while a new one is on its way isn't called cast"

@@ -4,12 +4,11 @@ import json
 import test_tabs { BrowserTab, css }
 import server/scenarios { TestClient, stored_rows }
 import ../share/plan { Sheet, Sizes }
-import ./account { joined, signed_in }
 import ./closing
 import ./counting { ranked }
+import ./helpers/accounts { id_of, joined, lead, signed_in }
 import ./main { play }
 import ./opening { open_ballot, plan_with }
-import ./people { id_of, lead }
 import ./seal { Seal }
 import ./voting
 

@@ -2,11 +2,10 @@ import tasks
 import test_tabs { BrowserTab, css }
 import server/scenarios { TestClient, anonymous, kill, start, wait }
 import ../share/face { ink_of }
-import ./account { joined, signed_in }
 import ./ballots
+import ./helpers/accounts { joined, lead, signed_in }
 import ./main { play }
 import ./opening { open_ballot }
-import ./people { lead }
 
 // A member with a ruler. In the usual plan, Flat overshoots by 0, House by 10 and Generous by 22.
 pub fn overshoots(member: TestClient, number: Int = 1, sheet: Sheet = :both) -> List<Int> {
