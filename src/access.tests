@@ -5,10 +5,11 @@ import server/two_worlds
 import ../share/design { Letter }
 import ../share/plan { Sheet, first_plan }
 import ./closing
-import ./drafts { save_draft, titled }
+import ./drafts
 import ./helpers/accounts { id_of, joined, lead, signed_in }
+import ./helpers/ballot_calls { open_ballot, save_draft }
+import ./helpers/samples { by_size, titled }
 import ./main { play }
-import ./opening { by_size, open_ballot }
 import ./people
 import ./voting
 

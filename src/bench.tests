@@ -1,8 +1,9 @@
 // Nothing that a lead does on the bench is lost.
 import test_tabs { BrowserTab, css }
 import server/scenarios { wait }
-import ./drafts { labels, new_bench }
+import ./drafts
 import ./helpers/accounts { sign_in_by_form, signed_in }
+import ./helpers/pages { labels, new_bench }
 import ./main { play }
 
 fn on_bench(tab: BrowserTab) -> List<Text> {

@@ -4,10 +4,12 @@ import server/scenarios { wait }
 import ../share/plan { Sizes }
 import ./closing
 import ./helpers/accounts { joined, lead }
+import ./helpers/ballot_calls { open_ballot }
+import ./helpers/pages { progress, rank, result_in }
+import ./helpers/samples { by_size, plan_with }
 import ./main { play }
-import ./opening { by_size, open_ballot, plan_with }
-import ./verdicts { open_lettered, result_in, vote }
-import ./voting { casting, progress, rank }
+import ./verdicts { open_lettered, vote }
+import ./voting { casting }
 
 const caution =
   "With few voters, or when nearly all agree, the totals can still give your choices away."

@@ -2,9 +2,10 @@ import test_tabs { css }
 import server/scenarios { becomes_true, kill, start, wait }
 import ./ballots
 import ./helpers/accounts { joined, lead, signed_in }
+import ./helpers/ballot_calls { open_ballot }
+import ./helpers/pages { rank }
 import ./main { play }
-import ./opening { open_ballot }
-import ./voting { casting, rank, turnout }
+import ./voting { casting, turnout }
 
 test "only its lead or an admin can close a ballot, and then nobody votes"
     with scenarios, test_tabs {

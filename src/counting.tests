@@ -1,9 +1,5 @@
 import random
-
-// Reads a ranking such as "B*AC", in which the star is the duplicate.
-pub fn ranked(letters: Str) -> List<Proof> {
-  letters.bytes.map(it => if it == '*' { Proof.duplicate } else { Proof.version(Int(it - 'A')) })
-}
+import ./helpers/samples { VersionCount, ranked }
 
 test "a count that was worked out by hand" {
   rankings = ["B*AC", "*ACB", "CB*A"].map(it => ranked(it))
@@ -33,8 +29,6 @@ expect decided([13, 10, 7], 2) == Decision { winner: 2, lead_total: 3, verdict: 
 expect decided([13, 10, 7], 3).verdict is :clear
 expect decided([13, 10, 7], 4).verdict is :too_close
 expect decided([12, 9, 9], 0) == Decision { winner: 1, lead_total: 0, verdict: :tied }
-
-type VersionCount = Int where 2 <= it <= 6
 
 // A version's place is also one more than the number of rivals that beat it.
 test "the count agrees with one made of head-to-head contests" (seed: u64, count: VersionCount) {

@@ -1,24 +1,13 @@
-import test_tabs { BrowserTab, css, role }
-import server/scenarios { TestClient }
+import test_tabs { css, role }
+import server/scenarios
 import ../share/design { Settings }
 import ../share/face { Ink, ink_of }
 import ./closing
 import ./helpers/accounts { joined, lead, signed_in }
+import ./helpers/ballot_calls { open_ballot, save_draft }
+import ./helpers/pages { labels, new_bench }
+import ./helpers/samples { titled }
 import ./main { play }
-import ./opening { open_ballot }
-
-pub fn titled(title: Str) -> Plan {
-  var changed = first_plan()
-  changed.question.title = title
-  changed
-}
-
-// Returns the draft's id.
-pub fn save_draft(designer: TestClient, wanted: Plan) -> Text {
-  id = designer.send(Server.drafts.start())
-  _ = designer.send(Server.drafts.save(id, Edit.of(first_plan(), wanted)))
-  id
-}
 
 test "only a lead starts a draft" with scenarios, test_tabs {
   play(() => {
@@ -39,12 +28,6 @@ test "not even an admin can read, change or delete someone else's draft" with sc
     expect admin.send(Server.drafts.delete(id, Seen.of(first_plan()))) fails e
       and e.kind is :not_found
   })
-}
-
-pub fn new_bench() -> BrowserTab {
-  tab = lead("lena").open_tab("/")
-  tab.click("New ballot")
-  tab
 }
 
 test "the drawing follows the sliders, and what's saved is what was drawn"
@@ -159,10 +142,6 @@ test "a lead chooses a ranking for each size, and another round keeps that"
     tab.click("Open the ballot")
     expect tab.count(css("[role=tab]")) == 0 and tab.is_visible("Fig. 1")
   })
-}
-
-pub fn labels(tab: BrowserTab) -> List<Text> {
-  List.filled_by(tab.count(css(".plate")), i => tab.value("Label of version {i + 1}"))
 }
 
 test "a version that's added after another was removed gets a label of its own"

@@ -1,12 +1,13 @@
 // Someone who uses the keyboard never loses their place.
 import test_tabs { BrowserTab, css }
 import server/scenarios { wait }
-import ./drafts { save_draft }
 import ./helpers/accounts { lead, signed_in }
+import ./helpers/ballot_calls { open_ballot, save_draft }
+import ./helpers/pages { progress, rank, slip }
+import ./helpers/samples { by_size, plan_with }
 import ./main { play }
-import ./opening { by_size, open_ballot, plan_with }
 import ./people
-import ./voting { cast_by, casting, progress, rank, slip }
+import ./voting { cast_by, casting }
 
 fn is_focus_within(tab: BrowserTab, element: Str) -> Bool {
   tab.count(css("{element}:focus, {element} :focus")) == 1

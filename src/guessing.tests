@@ -1,5 +1,6 @@
 import random
-import ./counting { Mark, ranked, tally }
+import ./counting { Mark, tally }
+import ./helpers/samples { VersionCount, ranked }
 
 test voters_needed {
   4   => 4
@@ -32,7 +33,6 @@ test "a ruling doesn't tell how many preferred first place to a rival" {
     == ruled([(9, "A*BC"), (1, "A*CB"), (1, "CBA*"), (1, "BA*C")])
 }
 
-type VersionCount = Int where 2 <= it <= 6
 type VoterCount = Int where 4 <= it <= 30
 
 // Each voter makes a few slips in the order A*BCDEF, so that every

@@ -6,11 +6,11 @@ import server/scenarios { TestClient, anonymous, wait }
 import ../share/plan { first_plan }
 import ./ballots
 import ./closing
-import ./drafts { save_draft }
 import ./helpers/accounts { accept_invitation, id_of, invite, joined, signed_in }
+import ./helpers/ballot_calls { open_ballot, save_draft }
 import ./main { play }
 import ./old_ballots { play_on_old_data }
-import ./opening { open_ballot }
+import ./opening
 import ./people
 import ./reset
 import ./rolls

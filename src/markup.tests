@@ -5,10 +5,11 @@ import ../share/design { Settings }
 import ../share/plan { first_plan }
 import ./closing
 import ./helpers/accounts { lead }
+import ./helpers/ballot_calls { open_ballot }
+import ./helpers/pages { rank }
+import ./helpers/samples { plan_with }
 import ./main { play }
-import ./opening { open_ballot, plan_with }
 import ./results
-import ./voting { rank }
 
 test "in a ballot on widths, the twins aren't the two words with the same style"
     with scenarios, test_tabs {

@@ -4,8 +4,9 @@ import gzip
 import test_tabs { css }
 import server/scenarios { kill, start, wait }
 import ./helpers/accounts { joined, signed_in }
+import ./helpers/pages { result_in }
 import ./main { play_on }
-import ./verdicts { result_in, vote }
+import ./verdicts { vote }
 
 const journal: [u8] = embed "old_ballots.journal.gz"
 

@@ -5,10 +5,11 @@ import gzip
 import test_tabs { css }
 import server/scenarios { kill, start, wait }
 import ./closing
-import ./drafts { titled }
+import ./drafts
 import ./helpers/accounts { signed_in }
+import ./helpers/pages { result_in }
+import ./helpers/samples { titled }
 import ./main { play_on }
-import ./verdicts { result_in }
 import ./voting { overshoots }
 
 const journal: [u8] = embed "one_ranking.journal.gz"

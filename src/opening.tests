@@ -1,37 +1,16 @@
 import tasks
 import test_tabs { css }
 import server/backend { fake_user }
-import server/scenarios { TestClient, wait }
-import ../share/design { Overshoot, Settings, Spacing, Version }
+import server/scenarios { wait }
+import ../share/design { Overshoot, Settings, Spacing }
 import ../share/plan { Question, Words, first_plan }
 import ./ballots
-import ./drafts { new_bench, save_draft, titled }
 import ./helpers/accounts { joined, lead, signed_in }
+import ./helpers/ballot_calls { open_ballot, save_draft }
+import ./helpers/pages { new_bench }
+import ./helpers/samples { by_size, plan_with, titled }
 import ./main { play }
 import ./voting { overshoots }
-
-// Returns the ballot's number. The usual plan's versions are Flat, House and Generous.
-pub fn open_ballot(
-  designer: TestClient,
-  wanted: Plan = first_plan(),
-  deadline: Moment? = none,
-) -> Int {
-  designer.send(Server.opening.open(save_draft(designer, wanted), Seen.of(wanted), deadline))
-}
-
-pub fn plan_with(version_count: Size) -> Plan {
-  versions = List.filled_by(version_count, i => Version {
-    id: i,
-    label: "Cut {i}",
-    settings: Settings { overshoot: i },
-  })
-
-  Plan { ..first_plan(), versions }
-}
-
-pub fn by_size(wanted: Plan = first_plan()) -> Plan {
-  Plan { ..wanted, question: Question { ..wanted.question, sizes: :apart } }
-}
 
 // Each version is due 2,000 times, and the limits are about five standard deviations from that.
 test "each version is about as likely to be the twin, and no two ballots share a seed" {

@@ -5,13 +5,14 @@ import server/scenarios
 import ../share/plan { Plan }
 import ./account
 import ./closing
-import ./drafts { save_draft }
 import ./helpers/accounts { joined, lead, signed_in }
+import ./helpers/ballot_calls { open_ballot, save_draft }
+import ./helpers/pages { rank }
+import ./helpers/samples { by_size, plan_with }
 import ./main { play }
-import ./opening { by_size, open_ballot, plan_with }
 import ./people
 import ./results { vote_sharply }
-import ./voting { rank }
+import ./voting
 
 test "a phone shows all of each average place" with scenarios, test_tabs {
   play(() => {

@@ -3,9 +3,9 @@ import test_tabs { BrowserTab, css, open_tab }
 import server/scenarios { checkpoint, start, wait }
 import ./closing
 import ./helpers/accounts { lead, sign_in_by_form, signed_in }
+import ./helpers/samples { by_size }
 import ./main { play }
 import ./old_ballots { play_on_old_data }
-import ./opening { by_size }
 import ./reminders { emails_to, everyone, lena_opens, mailed, reminding, vote }
 
 fn line_in(tab: BrowserTab) -> Text { tab.texts(css("#reminder")).join("") }

@@ -1,14 +1,13 @@
 import tasks
 import time
-import server/scenarios {
-  Checkpoint, TestClient, anonymous, checkpoint, kill, move_clock, set_peer, start, wait,
-}
+import server/scenarios { Checkpoint, TestClient, anonymous, checkpoint, kill, move_clock, set_peer, start, wait }
 import ../share/plan { Plan, Sheet, first_plan }
 import ./closing
 import ./helpers/accounts { id_of, joined, lead, signed_in }
+import ./helpers/ballot_calls { open_ballot }
+import ./helpers/samples { by_size }
 import ./main { play }
 import ./old_ballots { play_on_old_data }
-import ./opening { by_size, open_ballot }
 import ./people
 import ./voting { casting }
 

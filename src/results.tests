@@ -10,8 +10,9 @@ import ./ballots
 import ./closing
 import ./counting { Tally }
 import ./helpers/accounts { id_of, joined, lead, signed_in }
+import ./helpers/ballot_calls { open_ballot }
+import ./helpers/samples { VersionCount, plan_with }
 import ./main { play }
-import ./opening { open_ballot, plan_with }
 import ./people
 import ./voting { cast_by, casting, overshoots }
 
@@ -227,10 +228,7 @@ test "a second ballot, on six widths and spacings of the e" with scenarios, test
   })
 }
 
-type VersionCount = Int where 2 <= it <= 6
-
-// The model knows only what the members measured, and which twin each is told was struck out. In
-// this plan, a version's overshoot is also its number.
+// The model knows only what the members measured, and which twin each is told was struck out.
 test "a result agrees with a count of the drawings that were ranked" (
   seed: u64,
   version_count: VersionCount,

@@ -6,10 +6,11 @@ import ../share/plan { first_plan }
 import ./account
 import ./ballots
 import ./closing
-import ./drafts { new_bench, save_draft }
 import ./helpers/accounts { accept_invitation, id_of, joined, lead, mailed_code, signed_in }
+import ./helpers/ballot_calls { open_ballot, save_draft }
+import ./helpers/pages { new_bench }
 import ./main { play }
-import ./opening { open_ballot }
+import ./opening
 import ./people
 import ./results { vote_sharply }
 import ./voting { casting, turnout }

@@ -1,5 +1,5 @@
 import ../share/plan { first_plan }
-import ./opening { plan_with }
+import ./helpers/samples { plan_with }
 
 fn sealed(seed: Str) -> Seal { Seal { versions: first_plan().versions, twin: 1, seed } }
 

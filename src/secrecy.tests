@@ -7,8 +7,9 @@ import ../share/plan { first_plan }
 import ./closing
 import ./drafts
 import ./helpers/accounts { id_of, joined, lead, signed_in }
+import ./helpers/ballot_calls { open_ballot }
+import ./helpers/samples { by_size, plan_with }
 import ./main { play }
-import ./opening { by_size, open_ballot, plan_with }
 import ./people
 import ./reminders { reminding }
 import ./voting { casting, overshoots }

@@ -7,9 +7,11 @@ import ../share/face { ink_of }
 import ../share/plan { Sheet, first_plan }
 import ./ballots
 import ./helpers/accounts { joined, lead, signed_in }
+import ./helpers/ballot_calls { open_ballot }
+import ./helpers/pages { progress, rank, slip, switch_to }
+import ./helpers/samples { by_size, plan_with }
 import ./main { play }
-import ./opening { by_size, open_ballot, plan_with }
-import ./voting { cast_by, casting, overshoots, progress, rank, slip }
+import ./voting { cast_by, casting, overshoots }
 
 fn turnouts(member: TestClient) -> List<Int> {
   member.send(Server.ballots.summary(1)).sheets.map(it => it.turnout)
@@ -122,8 +124,6 @@ test "two members who each cast both sheets at once leave four rankings" with sc
 }
 
 // ## Through the page
-
-pub fn switch_to(tab: BrowserTab, sheet: Str) { tab.click(css("[role=tab] b", text: sheet)) }
 
 fn tabs_in(tab: BrowserTab) -> List<Text> { tab.texts(css("[role=tab]")) }
 

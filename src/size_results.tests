@@ -6,10 +6,12 @@ import ../share/plan { Sheet }
 import ./ballots
 import ./closing
 import ./helpers/accounts { joined, lead, signed_in }
+import ./helpers/ballot_calls { open_ballot }
+import ./helpers/pages { result_in }
+import ./helpers/samples { VersionCount, by_size, plan_with, times }
 import ./main { play }
-import ./opening { by_size, open_ballot, plan_with }
 import ./results
-import ./verdicts { open_lettered, result_in, times, vote }
+import ./verdicts { open_lettered, vote }
 import ./voting { casting, overshoots }
 
 // Lena opens a ballot, and voter0 casts the first ranking of each sheet, and so on. An empty one
@@ -194,8 +196,6 @@ test "the deadline closes both sheets, and counts each" with scenarios {
   })
 }
 
-type VersionCount = Int where 2 <= it <= 6
-
 // What the rules in NOTES.md make of these orders, each of which lists the versions, best first:
 // their place totals, and whether each is beaten.
 fn model(orders: [List<Int>], gap_total: Int) -> (List<Int>, List<Bool>) {
@@ -216,8 +216,8 @@ fn model(orders: [List<Int>], gap_total: Int) -> (List<Int>, List<Bool>) {
   (sums, beaten)
 }
 
-// The model knows only what the members measured, and which twin each is told was struck out. In
-// this plan, a version's overshoot is also its number. Voters mostly share a taste at each size.
+// The model knows only what the members measured, and which twin each is told was struck out.
+// Voters mostly share a taste at each size.
 test "each size's result agrees with a count of the drawings that were ranked on its sheet" (
   seed: u64,
   version_count: VersionCount,

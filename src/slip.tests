@@ -1,11 +1,12 @@
 // Nothing that a member does to their ranking is lost.
 import test_tabs { BrowserTab, css, role }
 import server/scenarios { wait }
-import ./drafts { new_bench }
 import ./helpers/accounts { lead, sign_in_by_form, signed_in }
+import ./helpers/ballot_calls { open_ballot }
+import ./helpers/pages { new_bench, progress, rank, slip }
+import ./helpers/samples { plan_with }
 import ./main { play }
-import ./opening { open_ballot, plan_with }
-import ./voting { cast_by, casting, progress, rank, slip }
+import ./voting { cast_by, casting }
 
 test "going back to the earlier ranking while a new one is on its way isn't called cast"
     with scenarios, test_tabs {

@@ -2,7 +2,8 @@
 // rule were weakened or removed.
 import ../share/plan { first_plan }
 import ./ballot { Counted, Voter }
-import ./counting { Ruling, Tally, ranked }
+import ./counting { Ruling, Tally }
+import ./helpers/samples { ranked }
 
 const now = Moment.epoch() + 24h
 

@@ -1,14 +1,15 @@
 // Whole ballots whose versions are A, B and C. A ranking is best first, and * is A's duplicate.
 import calls { Seen }
 import json
-import test_tabs { BrowserTab, css }
+import test_tabs { css }
 import server/scenarios { TestClient, stored_rows }
 import ../share/plan { Sheet, Sizes }
 import ./closing
-import ./counting { ranked }
 import ./helpers/accounts { id_of, joined, lead, signed_in }
+import ./helpers/ballot_calls { open_ballot }
+import ./helpers/pages { result_in }
+import ./helpers/samples { plan_with, ranked, times }
 import ./main { play }
-import ./opening { open_ballot, plan_with }
 import ./seal { Seal }
 import ./voting
 
@@ -52,15 +53,6 @@ fn held(rankings: [Text]) -> Int {
   for i, letters in rankings { vote("voter{i}", number, letters) }
   lena.send(Server.closing.close(number))
   number
-}
-
-pub fn times(count: Size, letters: Str) -> List<Text> { List.filled(count, Text(letters)) }
-
-// The verdict, the lead and the gap, and then each version's average place and any mark.
-pub fn result_in(tab: BrowserTab, sheet: Sheet = :both) -> Text {
-  at: Text = if sheet is :both { "#" } else { "#{sheet.name}-" }
-  cells = tab.texts(css("{at}standings tbody td")).chunks(6).map(it => "{it[0]} {it[5]}")
-  (tab.texts(css("{at}verdict h2, {at}verdict .amount b")) + cells).join(" | ")
 }
 
 test "a lead that equals the gap wins, and that's saved where no release can rejudge it"

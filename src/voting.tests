@@ -1,11 +1,12 @@
 import tasks
-import test_tabs { BrowserTab, css }
+import test_tabs { css }
 import server/scenarios { TestClient, anonymous, kill, start, wait }
 import ../share/face { ink_of }
 import ./ballots
 import ./helpers/accounts { joined, lead, signed_in }
+import ./helpers/ballot_calls { open_ballot }
+import ./helpers/pages { progress, rank, slip }
 import ./main { play }
-import ./opening { open_ballot }
 
 // A member with a ruler. In the usual plan, Flat overshoots by 0, House by 10 and Generous by 22.
 pub fn overshoots(member: TestClient, number: Int = 1, sheet: Sheet = :both) -> List<Int> {
@@ -140,13 +141,6 @@ test "a ranking is saved once, even if the server crashes or its disk fails" wit
 }
 
 // ## Through the page
-
-pub fn rank(tab: BrowserTab, order: [Int]) {
-  for figure in order { tab.click(css("#figure-{figure} button")) }
-}
-
-pub fn slip(tab: BrowserTab) -> Text { tab.texts(css(".ranked .figure-number")).join(", ") }
-pub fn progress(tab: BrowserTab) -> Text { tab.texts(css("#progress")).join("") }
 
 test "each plate draws its own figure at every size, and no label reaches the browser"
     with scenarios, test_tabs {
