@@ -7,11 +7,10 @@ import ../share/plan { Sheet, first_plan }
 import ./closing
 import ./drafts
 import ./helpers/accounts { id_of, joined, lead, signed_in }
-import ./helpers/ballot_calls { open_ballot, save_draft }
+import ./helpers/ballot_calls { casting, open_ballot, save_draft }
 import ./helpers/samples { by_size, titled }
 import ./main { play }
 import ./people
-import ./voting
 
 // This fails if a user can see or change what's another's, or use what's only for admins. It finds
 // each export by itself.
@@ -37,7 +36,7 @@ test "only an admin can tell what a member's email address is" with scenarios {
     )
 
     // The outsiders can't make up these calls' arguments.
-    bo.send(Server.voting.cast(open_ballot(lena), [1, 2, 3, 4], Seen.of(List<Int>())))
+    bo.send(casting(open_ballot(lena), [1, 2, 3, 4]))
     lena.send(Server.drafts.delete(lena.send(Server.drafts.start()), Seen.of(first_plan())))
   })
 }
@@ -56,10 +55,10 @@ fn set_up_users(name: Str) -> Customer {
   }
 
   number = open_ballot(designer, deadline: Clock.now() + 720h)
-  user.send(Server.voting.cast(number, [1, 2, 3, 4], Seen.of(List<Int>())))
+  user.send(casting(number, [1, 2, 3, 4]))
   split = open_ballot(designer, by_size())
   for sheet in [Sheet.text, Sheet.display] {
-    user.send(Server.voting.cast(split, [1, 2, 3, 4], Seen.of(List<Int>()), sheet))
+    user.send(casting(split, [1, 2, 3, 4], sheet: sheet))
   }
 
   earlier = open_ballot(designer)

@@ -3,9 +3,9 @@
 import gzip
 import server/scenarios { checkpoint, wait }
 import ./helpers/accounts { signed_in }
+import ./helpers/ballot_calls { cast_by, overshoots }
 import ./main { play_on }
 import ./reminders { mailed, reminding }
-import ./voting { cast_by, overshoots }
 
 const journal: [u8] = embed "before_reminders.journal.gz"
 
@@ -18,8 +18,8 @@ test "an open ballot can have a reminder at once, and keeps its figures and rank
     expect mailed(since) == ["admin", "bo", "cy"]
 
     members = ["admin", "ann", "bo", "cy", "lena"].map(name => signed_in(name))
-    expect members.map(it => overshoots(it))
+    expect members.map(it => overshoots(it, 1))
       == [[10, 22, 10, 0], [22, 10, 0, 10], [10, 10, 22, 0], [22, 0, 10, 10], [10, 10, 22, 0]]
-    expect members.map(it => cast_by(it)) == [[], [2, 4, 1, 3], [], [], [4, 3, 1, 2]]
+    expect members.map(it => cast_by(it, 1)) == [[], [2, 4, 1, 3], [], [], [4, 3, 1, 2]]
   })
 }

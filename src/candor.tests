@@ -4,12 +4,11 @@ import server/scenarios { wait }
 import ../share/plan { Sizes }
 import ./closing
 import ./helpers/accounts { joined, lead }
-import ./helpers/ballot_calls { open_ballot }
+import ./helpers/ballot_calls { casting, open_ballot }
 import ./helpers/pages { progress, rank, result_in }
 import ./helpers/samples { by_size, plan_with }
 import ./main { play }
 import ./verdicts { open_lettered, vote }
-import ./voting { casting }
 
 const caution =
   "With few voters, or when nearly all agree, the totals can still give your choices away."
@@ -78,7 +77,7 @@ test "every promise of secrecy comes with its limit, in the same words however a
     _ = open_ballot(lena, wanted)
 
     for i, voter in voters {
-      for sheet in sheets { voter.send(casting(orders[votes[i]], sheet: sheet)) }
+      for sheet in sheets { voter.send(casting(1, orders[votes[i]], sheet: sheet)) }
     }
 
     tab = voters[reader].open_tab("/ballots/1")

@@ -2,10 +2,9 @@ import test_tabs { css }
 import server/scenarios { becomes_true, kill, start, wait }
 import ./ballots
 import ./helpers/accounts { joined, lead, signed_in }
-import ./helpers/ballot_calls { open_ballot }
+import ./helpers/ballot_calls { casting, open_ballot, turnouts }
 import ./helpers/pages { rank }
 import ./main { play }
-import ./voting { casting, turnout }
 
 test "only its lead or an admin can close a ballot, and then nobody votes"
     with scenarios, test_tabs {
@@ -18,7 +17,7 @@ test "only its lead or an admin can close a ballot, and then nobody votes"
 
     closer = signed_in(each("lena", "admin"))
     closer.send(Server.closing.close(1))
-    expect closer.send(casting([1, 2, 3, 4])) fails e and e.message.contains("has closed")
+    expect closer.send(casting(1, [1, 2, 3, 4])) fails e and e.message.contains("has closed")
     expect closer.send(Server.closing.close(1)) fails e
       and e.message == "This ballot has already closed."
   })
@@ -28,7 +27,7 @@ test "a lead is warned before closing with too few rankings" with scenarios, tes
   play(() => {
     (lena, voters) = (lead("lena"), ["ann", "bo", "cy"].map(name => joined(name)))
     _ = open_ballot(lena)
-    for voter in voters[..each(0, 3)] { voter.send(casting([1, 2, 3, 4])) }
+    for voter in voters[..each(0, 3)] { voter.send(casting(1, [1, 2, 3, 4])) }
     tab = lena.open_tab("/ballots/1")
     tab.click("Close the ballot…")
     expect tab.has_text(
@@ -54,7 +53,7 @@ test "a ballot closes at its deadline, even if the server was down then" with sc
     if is_down { kill() }
     wait(1h)
     if is_down { start([]) }
-    expect lena.send(casting([1, 2, 3, 4])) fails e and e.message.contains("has closed")
+    expect lena.send(casting(1, [1, 2, 3, 4])) fails e and e.message.contains("has closed")
     expect becomes_true(15s, () => lena.send(Server.ballots.summary(1)).closed_at == deadline)
   })
 }
@@ -69,6 +68,6 @@ test "a member whose ranking arrives just after closing is told so" with scenari
     lena.send(Server.closing.close(1))
     wait(10s)
     expect tab.has_text(css("body"), "This ballot has closed, so that ranking wasn't saved.")
-    expect turnout(ann) == 0 and not tab.is_visible("Cast ballot")
+    expect turnouts(ann, 1) == [0] and not tab.is_visible("Cast ballot")
   })
 }

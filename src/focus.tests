@@ -2,12 +2,11 @@
 import test_tabs { BrowserTab, css }
 import server/scenarios { wait }
 import ./helpers/accounts { lead, signed_in }
-import ./helpers/ballot_calls { open_ballot, save_draft }
+import ./helpers/ballot_calls { cast_by, casting, open_ballot, save_draft }
 import ./helpers/pages { progress, rank, slip }
 import ./helpers/samples { by_size, plan_with }
 import ./main { play }
 import ./people
-import ./voting { cast_by, casting }
 
 fn is_focus_within(tab: BrowserTab, element: Str) -> Bool {
   tab.count(css("{element}:focus, {element} :focus")) == 1
@@ -25,7 +24,7 @@ test "casting by keyboard leaves the focus on the slip, where Enter changes noth
 
     tab.press("enter")
     expect progress(tab).contains("is cast") and slip(tab) == "Fig. 3, Fig. 1, Fig. 4, Fig. 2"
-    expect cast_by(lena) == [3, 1, 4, 2]
+    expect cast_by(lena, 1) == [3, 1, 4, 2]
   })
 }
 
@@ -42,7 +41,7 @@ test "each button of a slip keeps the focus there, where another Enter doesn't c
   play(() => {
     admin = signed_in("admin")
     _ = open_ballot(admin, plan_with(2))
-    if has_voted { admin.send(casting([1, 2, 3])) }
+    if has_voted { admin.send(casting(1, [1, 2, 3])) }
     tab = admin.open_tab("/ballots/1")
     rank(tab, if has_voted { [1, 1] } else { [2, 3, 1] })
     if button == "Cast ballot" {
@@ -53,9 +52,9 @@ test "each button of a slip keeps the focus there, where another Enter doesn't c
     wait(10s)
     expect is_focus_within(tab, ".slip")
 
-    (shown, saved) = (slip(tab), cast_by(admin))
+    (shown, saved) = (slip(tab), cast_by(admin, 1))
     tab.press("enter")
-    expect slip(tab) == shown and cast_by(admin) == saved
+    expect slip(tab) == shown and cast_by(admin, 1) == saved
     expect is_focus_within(tab, ".slip")
   })
 }
@@ -78,7 +77,7 @@ test "both sheets can be cast by keyboard" with scenarios, test_tabs {
 
     tab.press("right")
     expect slip(tab) == "D3, D2, D1"
-    expect cast_by(lena, :text) == [3, 2, 1] and cast_by(lena, :display) == [3, 2, 1]
+    expect cast_by(lena, 1, :text) == [3, 2, 1] and cast_by(lena, 1, :display) == [3, 2, 1]
   })
 }
 

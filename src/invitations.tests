@@ -7,14 +7,13 @@ import ../share/plan { first_plan }
 import ./ballots
 import ./closing
 import ./helpers/accounts { accept_invitation, id_of, invite, joined, signed_in }
-import ./helpers/ballot_calls { open_ballot, save_draft }
+import ./helpers/ballot_calls { casting, open_ballot, save_draft }
 import ./main { play }
 import ./old_ballots { play_on_old_data }
 import ./opening
 import ./people
 import ./reset
 import ./rolls
-import ./voting
 
 // Di is invited after No. 1 opens, and before Nos. 2 to 4. No. 3 has closed. Returns her code.
 fn invite_di_among_ballots(admin: TestClient) -> Text {
@@ -31,10 +30,6 @@ fn is_listed(tab: BrowserTab, name: Str) -> Bool {
   tab.has_text(css(".list"), "{name} ({name.lower_ascii()}@example.com)")
 }
 
-fn vote_in(member: TestClient, number: Int) {
-  member.send(Server.voting.cast(number, [1, 2, 3, 4], Seen.of(List<Int>())))
-}
-
 test "an admin is told which votes a deletion would cost, and declining changes nothing"
     with scenarios, test_tabs {
   play(() => {
@@ -47,7 +42,7 @@ test "an admin is told which votes a deletion would cost, and declining changes 
     expect tab.has_text(css(".list li", showing: "di@example.com"), "member, invited")
 
     accept_invitation(code)
-    for number in [2, 4] { vote_in(signed_in("Di"), number) }
+    for number in [2, 4] { signed_in("Di").send(casting(number, [1, 2, 3, 4])) }
   })
 }
 
@@ -62,7 +57,7 @@ test "someone whose invitation was deleted is told why their name is on a roll t
     expect anonymous().post_call(Server.reset.set_password(code, "a-password")).status() == 400
 
     di = joined("Di")
-    expect vote_in(di, 2) fails e and e.kind is :forbidden
+    expect di.send(casting(2, [1, 2, 3, 4])) fails e and e.kind is :forbidden
     own = di.open_tab("/ballots/2")
     expect own.texts(css("#roll li")) == ["Admin", "Di (invited)"]
     expect own.has_text(
@@ -94,7 +89,7 @@ test "a ballot from before there were rolls isn't named, since a deletion costs 
     tab.click("Delete eve@example.com")
     expect question_in(tab) == "Delete the invitation for Eve? Their link will stop working."
     tab.click("Delete it")
-    joined("Eve").send(Server.voting.cast(3, [1, 2, 3], Seen.of(List<Int>())))
+    joined("Eve").send(casting(3, [1, 2, 3]))
   })
 }
 
@@ -109,7 +104,7 @@ test "someone who is disabled can't be invited again, so the question says to en
     expect question_in(tab).contains("for good. Enabling them and inviting them again without")
     tab.click("Keep it")
     tab.click("Enable di@example.com")
-    vote_in(joined("Di"), 2)
+    joined("Di").send(casting(2, [1, 2, 3, 4]))
   })
 }
 

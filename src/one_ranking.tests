@@ -1,16 +1,15 @@
 // Data from before a ballot could have a ranking for each size. That program, at commit 67757c6,
 // started on the journal of old_ballots.tests, and added to it in a scene.
-import calls { Seen }
 import gzip
 import test_tabs { css }
 import server/scenarios { kill, start, wait }
 import ./closing
 import ./drafts
 import ./helpers/accounts { signed_in }
+import ./helpers/ballot_calls { casting, overshoots }
 import ./helpers/pages { result_in }
 import ./helpers/samples { titled }
 import ./main { play_on }
-import ./voting { overshoots }
 
 const journal: [u8] = embed "one_ranking.journal.gz"
 
@@ -53,9 +52,7 @@ test "an open ballot shows the same figures, and counts its two votes with two m
     expect members[0].open_tab("/ballots/26").texts(css(".ranked .figure-number"))
       == ["Fig. 3", "Fig. 1", "Fig. 2", "Fig. 4"]
 
-    for member in members[2..] {
-      member.send(Server.voting.cast(26, [1, 2, 4, 3], Seen.of(List<Int>())))
-    }
+    for member in members[2..] { member.send(casting(26, [1, 2, 4, 3])) }
 
     kill()
     start([])

@@ -6,11 +6,10 @@ import ../share/design { Overshoot, Settings, Spacing }
 import ../share/plan { Question, Words, first_plan }
 import ./ballots
 import ./helpers/accounts { joined, lead, signed_in }
-import ./helpers/ballot_calls { open_ballot, save_draft }
+import ./helpers/ballot_calls { open_ballot, overshoots, save_draft }
 import ./helpers/pages { new_bench }
 import ./helpers/samples { by_size, plan_with, titled }
 import ./main { play }
-import ./voting { overshoots }
 
 // Each version is due 2,000 times, and the limits are about five standard deviations from that.
 test "each version is about as likely to be the twin, and no two ballots share a seed" {
@@ -56,7 +55,7 @@ test "a slider that's moved while the draft is being saved isn't left out of the
 
     tab.click("Save and open…")
     tab.click("Open the ballot")
-    expect Set.of(overshoots(signed_in("lena"))) == Set.of([0, 10, 33])
+    expect Set.of(overshoots(signed_in("lena"), 1)) == Set.of([0, 10, 33])
   })
 }
 

@@ -6,19 +6,17 @@ import ../share/plan { Plan }
 import ./account
 import ./closing
 import ./helpers/accounts { joined, lead, signed_in }
-import ./helpers/ballot_calls { open_ballot, save_draft }
+import ./helpers/ballot_calls { casting, open_ballot, save_draft, vote_by_eye }
 import ./helpers/pages { rank }
 import ./helpers/samples { by_size, plan_with }
 import ./main { play }
 import ./people
-import ./results { vote_sharply }
-import ./voting
 
 test "a phone shows all of each average place" with scenarios, test_tabs {
   play(() => {
     (lena, voters) = (lead("lena"), ["ann", "bo", "cy", "di"].map(name => joined(name)))
     _ = open_ballot(lena)
-    for voter in voters { vote_sharply(voter, [10, 22, 0]) }
+    for voter in voters { vote_by_eye(voter, 1, [10, 22, 0]) }
     lena.send(Server.closing.close(1))
 
     tab = lena.open_tab("/ballots/1")
@@ -55,10 +53,10 @@ test "nothing spills out of its box on any screen, with the longest text that's 
     _ = admin.send(Server.account.rename(Edit.of("Admin", "W".repeat(100))))
     (_, _, id) =
       (open_ballot(admin, longest), open_ballot(admin, longest), save_draft(admin, longest))
-    for voter in voters { vote_sharply(voter, [0, 1, 2, 3, 4, 5]) }
-    vote_sharply(admin, each([0, 1, 2, 3, 4, 5], [5, 4, 3, 2, 1, 0]))
+    for voter in voters { vote_by_eye(voter, 1, [0, 1, 2, 3, 4, 5]) }
+    vote_by_eye(admin, 1, each([0, 1, 2, 3, 4, 5], [5, 4, 3, 2, 1, 0]))
     admin.send(Server.closing.close(1))
-    admin.send(Server.voting.cast(2, [1, 2, 3, 4, 5, 6, 7], calls.Seen.of(List<Int>())))
+    admin.send(casting(2, [1, 2, 3, 4, 5, 6, 7]))
 
     tab = admin.open_tab("/account")
     var spills = List<Text>()
@@ -101,8 +99,8 @@ test "nothing spills out of a result by size, with the longest text that's allow
     (admin, voters) = (signed_in("admin"), ["ann", "bo", "cy"].map(name => joined(name)))
     _ = open_ballot(admin, by_size(longest_plan()))
     for i, voter in voters + [copy admin] {
-      vote_sharply(voter, [0, 1, 2, 3, 4, 5], :text)
-      vote_sharply(voter, if i == 0 { [0, 1, 2, 3, 4, 5] } else { [1, 0, 2, 3, 4, 5] }, :display)
+      vote_by_eye(voter, 1, [0, 1, 2, 3, 4, 5], :text)
+      vote_by_eye(voter, 1, if i == 0 { [0, 1, 2, 3, 4, 5] } else { [1, 0, 2, 3, 4, 5] }, :display)
     }
 
     admin.send(Server.closing.close(1))

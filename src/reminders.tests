@@ -4,12 +4,11 @@ import server/scenarios { Checkpoint, TestClient, anonymous, checkpoint, kill, m
 import ../share/plan { Plan, Sheet, first_plan }
 import ./closing
 import ./helpers/accounts { id_of, joined, lead, signed_in }
-import ./helpers/ballot_calls { open_ballot }
+import ./helpers/ballot_calls { casting, open_ballot }
 import ./helpers/samples { by_size }
 import ./main { play }
 import ./old_ballots { play_on_old_data }
 import ./people
-import ./voting { casting }
 
 pub const everyone: List<Text> = ["admin", "ann", "bo", "cy", "lena"]
 
@@ -22,7 +21,7 @@ pub fn lena_opens(wanted: Plan = first_plan(), deadline: Moment? = none) -> Test
 }
 
 pub fn vote(names: [Text], sheet: Sheet = :both) {
-  for name in names { signed_in(name).send(casting([1, 2, 3, 4], sheet: sheet)) }
+  for name in names { signed_in(name).send(casting(1, [1, 2, 3, 4], sheet: sheet)) }
 }
 
 pub fn reminding(number: Int = 1) -> calls.ExportCall<()> { Server.reminders.send(number) }

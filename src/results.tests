@@ -1,4 +1,3 @@
-import calls
 import random
 import tasks
 import test_tabs { BrowserTab, css }
@@ -10,11 +9,11 @@ import ./ballots
 import ./closing
 import ./counting { Tally }
 import ./helpers/accounts { id_of, joined, lead, signed_in }
-import ./helpers/ballot_calls { open_ballot }
+import ./helpers/ballot_calls { cast_by, casting, open_ballot, overshoots, vote_by_eye }
 import ./helpers/samples { VersionCount, plan_with }
 import ./main { play }
 import ./people
-import ./voting { cast_by, casting, overshoots }
+import ./voting
 
 // The standings of Flat, House and Generous. A question mark is for "too close to see".
 fn standings_from(place_totals: List<Int>, gap_total: Int) -> Text {
@@ -37,27 +36,6 @@ test standings_from {
   [10, 10, 10], 0 => "1 Flat, 1 House?, 1 Generous?"
 }
 
-// Casts a ranking by what the figures look like, so the twins' overshoot is listed twice.
-pub fn vote_by_eye(member: TestClient, wanted: [Int], sheet: Sheet = :both) {
-  var unranked = overshoots(member, 1, sheet), ranking = List<Int>()
-  for overshoot in wanted {
-    at = unranked.find(overshoot) else panic("no such figure is left")
-    unranked[at] = -1
-    ranking.push(at + 1)
-  }
-
-  member.send(casting(ranking, cast_by(member, sheet), sheet))
-}
-
-// Ranks the versions in this order, with the twins side by side.
-pub fn vote_sharply(member: TestClient, order: [Int], sheet: Sheet = :both) {
-  vote_by_eye(
-    member,
-    overshoots(member, 1, sheet).sorted_by(it => order.find(it) else never),
-    sheet,
-  )
-}
-
 fn rows(tab: BrowserTab) -> List<Text> {
   tab.texts(css("#standings tbody td")).chunks(6).map(cells => cells.join(" | "))
 }
@@ -69,12 +47,12 @@ test "sharp eyes give a clear winner, from each member's last ranking" with scen
     (lena, ann, bo, cy) = (lead("lena"), joined("ann"), joined("bo"), joined("cy"))
     others = List.filled_by(6, i => joined("voter{i}"))
     tab = ann.open_tab("/ballots/{open_ballot(lena)}")
-    vote_sharply(ann, [0, 22, 10])
-    vote_sharply(ann, [10, 22, 0])
-    vote_sharply(lena, [22, 10, 0])
-    vote_sharply(bo, [10, 0, 22])
-    for voter in others + [cy] { vote_sharply(voter, [10, 22, 0]) }
-    lena.send(Server.voting.cast(open_ballot(lena), [1, 2, 3, 4], calls.Seen.of(List<Int>())))
+    vote_by_eye(ann, 1, [0, 22, 10])
+    vote_by_eye(ann, 1, [10, 22, 0])
+    vote_by_eye(lena, 1, [22, 10, 0])
+    vote_by_eye(bo, 1, [10, 0, 22])
+    for voter in others + [cy] { vote_by_eye(voter, 1, [10, 22, 0]) }
+    lena.send(casting(open_ballot(lena), [1, 2, 3, 4]))
     expect lena.send(Server.results.report(1)) is none
 
     admin = signed_in("admin")
@@ -107,7 +85,7 @@ table label_of(overshoot: Int) -> Str {
 
 // Returns the overshoots of the twins, and then of the other two versions.
 fn twin_and_others(member: TestClient) -> (Int, Int, Int) {
-  twin = overshoots(member).sum() - 32
+  twin = overshoots(member, 1).sum() - 32
   others = [0, 10, 22].filter(it => it != twin)
   (twin, others[0], others[1])
 }
@@ -118,9 +96,9 @@ test "a lead that's smaller than the twins' gap is too close to see" with scenar
     (lena, voters) = (lead("lena"), ["ann", "bo", "cy", "di"].map(name => joined(name)))
     _ = open_ballot(lena)
     (twin, a, b) = twin_and_others(lena)
-    vote_by_eye(lena, [twin, a, b, twin])
-    for voter in voters[..2] { vote_by_eye(voter, [a, b, twin, twin]) }
-    for voter in voters[2..] { vote_by_eye(voter, [b, a, twin, twin]) }
+    vote_by_eye(lena, 1, [twin, a, b, twin])
+    for voter in voters[..2] { vote_by_eye(voter, 1, [a, b, twin, twin]) }
+    for voter in voters[2..] { vote_by_eye(voter, 1, [b, a, twin, twin]) }
     lena.send(Server.closing.close(1))
 
     tab = lena.open_tab("/ballots/1")
@@ -146,8 +124,8 @@ test "a tie for first is too close to see, even if the twins were never apart"
   play(() => {
     (lena, voters) = (lead("lena"), ["ann", "bo", "cy", "di"].map(name => joined(name)))
     _ = open_ballot(lena)
-    for voter in voters[..2] { vote_sharply(voter, [22, 10, 0]) }
-    for voter in voters[2..] { vote_sharply(voter, [10, 22, 0]) }
+    for voter in voters[..2] { vote_by_eye(voter, 1, [22, 10, 0]) }
+    for voter in voters[2..] { vote_by_eye(voter, 1, [10, 22, 0]) }
     lena.send(Server.closing.close(1))
     tab = lena.open_tab("/ballots/1")
     expect tab.texts(css("#verdict h2")) == ["Too close to see"]
@@ -163,19 +141,19 @@ test "two rankings aren't counted, but each member sees their own figures unmask
     (lena, ann) = (lead("lena"), joined("ann"))
     _ = open_ballot(lena)
     (twin, a, b) = twin_and_others(ann)
-    vote_by_eye(lena, [twin, twin, b, a])
-    vote_by_eye(ann, [a, twin, b, twin])
+    vote_by_eye(lena, 1, [twin, twin, b, a])
+    vote_by_eye(ann, 1, [a, twin, b, twin])
     lena.send(Server.closing.close(1))
     expect lena.send(Server.results.report(1)) is some(shown) and shown.sheets[0].count is none
 
-    (tab, ranking) = (ann.open_tab("/ballots/1"), cast_by(ann))
+    (tab, ranking) = (ann.open_tab("/ballots/1"), cast_by(ann, 1))
     expect tab.is_visible("No result") and tab.has_text(css("#my-gap"), "You put 1 figure between")
-    expect tab.texts(css("#unmasked b")) == overshoots(ann).map(it => Text(label_of(it)))
+    expect tab.texts(css("#unmasked b")) == overshoots(ann, 1).map(it => Text(label_of(it)))
     places = tab.texts(css(".my-place"))
     expect ranking.map(figure => places[figure - 1])
       == ["Your 1st", "Your 2nd", "Your 3rd", "Your 4th"]
     expect tab.texts(css(".tags")).map(it => it.contains("Twin"))
-      == overshoots(ann).map(it => it == twin)
+      == overshoots(ann, 1).map(it => it == twin)
   })
 }
 
@@ -184,12 +162,12 @@ test "a ranking that races the closing is either counted or refused" with scenar
     (lena, voters) = (lead("lena"), ["ann", "bo", "cy", "di"].map(name => joined(name)))
     racers = [joined("flo"), copy lena, joined("ed")]
     _ = open_ballot(lena)
-    for voter in voters { voter.send(casting([1, 2, 3, 4])) }
+    for voter in voters { voter.send(casting(1, [1, 2, 3, 4])) }
     simulate(only: [], () => {
       replies = tasks.map_index(
         3,
         i => racers[i].post_call(
-          if i == 1 { Server.closing.close(1) } else { casting([1, 2, 3, 4]) }
+          if i == 1 { Server.closing.close(1) } else { casting(1, [1, 2, 3, 4]) }
         ),
       )
       late_voters = replies.count(reply => reply.status() == 200) - 1
@@ -214,7 +192,7 @@ test "a second ballot, on six widths and spacings of the e" with scenarios, test
       widths = member.send(Server.voting.figures(2))[:both].map(it => it.set("e").width / it.scale)
       expect Set.of(widths) == Set.of([404, 460, 516, 572, 628, 684])
       widest_first = [1, 2, 3, 4, 5, 6, 7].sorted_by(figure => -widths[figure - 1])
-      member.send(Server.voting.cast(2, widest_first, calls.Seen.of(List<Int>())))
+      member.send(casting(2, widest_first))
     }
 
     tab = lena.open_tab("/ballots/2")
@@ -244,8 +222,8 @@ test "a result agrees with a count of the drawings that were ranked" (
     for voter in voters {
       var ranking = List.filled_by(version_count + 1, i => i + 1)
       rng.shuffle(edit ranking)
-      papers.push((overshoots(voter), ranking))
-      voter.send(casting(ranking))
+      papers.push((overshoots(voter, 1), ranking))
+      voter.send(casting(1, ranking))
     }
 
     lena.send(Server.closing.close(1))

@@ -7,13 +7,11 @@ import ./account
 import ./ballots
 import ./closing
 import ./helpers/accounts { accept_invitation, id_of, joined, lead, mailed_code, signed_in }
-import ./helpers/ballot_calls { open_ballot, save_draft }
+import ./helpers/ballot_calls { casting, open_ballot, save_draft, turnouts, vote_by_eye }
 import ./helpers/pages { new_bench }
 import ./main { play }
 import ./opening
 import ./people
-import ./results { vote_sharply }
-import ./voting { casting, turnout }
 
 fn roll_in(tab: BrowserTab) -> Text { tab.texts(css("#roll li")).join(", ") }
 
@@ -41,7 +39,7 @@ test "a roll reads as it did at opening, whatever happens next" with scenarios, 
     at_opening = "Admin, Ann, Bo, Cy (invited), Lena"
     expect roll_of(1) == at_opening
 
-    signed_in("cy").send(casting([1, 2, 3, 4]))
+    signed_in("cy").send(casting(1, [1, 2, 3, 4]))
     kill()
     start([])
     expect roll_of(1) == at_opening
@@ -57,12 +55,12 @@ test "a roll reads as it did at opening, whatever happens next" with scenarios, 
 test "only those on the roll can cast, even without the page" with scenarios {
   play(() => {
     open_and_change_members()
-    for name in ["Cy", "Ann"] { signed_in(name).send(casting([1, 2, 3, 4])) }
+    for name in ["Cy", "Ann"] { signed_in(name).send(casting(1, [1, 2, 3, 4])) }
     for name in ["Di", "Eve"] {
-      expect signed_in(name).send(casting([1, 2, 3, 4])) fails e and e.kind is :forbidden
+      expect signed_in(name).send(casting(1, [1, 2, 3, 4])) fails e and e.kind is :forbidden
     }
 
-    expect turnout(signed_in("Eve")) == 2
+    expect turnouts(signed_in("Eve"), 1) == [2]
   })
 }
 
@@ -79,7 +77,7 @@ test "someone who isn't on the roll is told so, and can look, and read the resul
     )
     expect tab.count(css(".plate")) == 4 and tab.count(css(".place, .slip")) == 0
 
-    for name in ["Ann", "Bo", "Cy", "Lena"] { vote_sharply(signed_in(name), [10, 22, 0]) }
+    for name in ["Ann", "Bo", "Cy", "Lena"] { vote_by_eye(signed_in(name), 1, [10, 22, 0]) }
     signed_in("Lena").send(Server.closing.close(1))
     wait(15s)
     expect tab.is_visible("House wins")
@@ -91,7 +89,7 @@ test "someone who is disabled later stays on the roll, and their ranking counts"
   play(() => {
     open_and_change_members()
     admin = signed_in("admin")
-    for name in ["Ann", "Bo", "Cy", "Lena"] { signed_in(name).send(casting([1, 2, 3, 4])) }
+    for name in ["Ann", "Bo", "Cy", "Lena"] { signed_in(name).send(casting(1, [1, 2, 3, 4])) }
     admin.send(Server.people.set_disabled(id_of(admin, "Ann"), true))
     admin.send(Server.closing.close(1))
     expect admin.send(Server.ballots.summary(1)).sheets[0].count?.voters == 4
@@ -109,8 +107,8 @@ test "a place on the roll survives a second invitation, but not a deleted one" w
     _ = open_ballot(admin)
     wait(1h)
     admin.send(Server.people.withdraw(id_of(admin, "bo"), [1]))
-    joined("ann").send(casting([1, 2, 3, 4]))
-    expect joined("bo").send(casting([1, 2, 3, 4])) fails e and e.kind is :forbidden
+    joined("ann").send(casting(1, [1, 2, 3, 4]))
+    expect joined("bo").send(casting(1, [1, 2, 3, 4])) fails e and e.kind is :forbidden
     expect admin.send(Server.rolls.of_ballot(1))?.size == 3
   })
 }
@@ -131,7 +129,7 @@ test "someone who is enabled just as a ballot opens can vote exactly if the roll
       })
 
       is_named = (lena.send(Server.rolls.of_ballot(1)) else never).any(it => it.name == "Di")
-      expect signed_in("Di").post_call(casting([1, 2, 3, 4])).status()
+      expect signed_in("Di").post_call(casting(1, [1, 2, 3, 4])).status()
         == (if is_named { 200 } else { 403 })
     })
   })

@@ -7,12 +7,11 @@ import ../share/plan { first_plan }
 import ./closing
 import ./drafts
 import ./helpers/accounts { id_of, joined, lead, signed_in }
-import ./helpers/ballot_calls { open_ballot }
+import ./helpers/ballot_calls { casting, open_ballot, overshoots }
 import ./helpers/samples { by_size, plan_with }
 import ./main { play }
 import ./people
 import ./reminders { reminding }
-import ./voting { casting, overshoots }
 
 // The outsiders try every write, including closing, which is meant to tell the totals of four
 // rankings. So either they can close the ballot, or there are enough of them for a count.
@@ -28,12 +27,12 @@ test "nobody can tell how a member has voted, not even a lead who is an admin" w
     }
 
     _ = open_ballot(admin)
-    for other in others { other.send(casting([2, 1, 3, 4])) }
+    for other in others { other.send(casting(1, [2, 1, 3, 4])) }
     _ = worlds.secretly_either(
       owner: ann,
       outsiders: others + [anonymous()],
-      () => ann.post_call(casting([1, 2, 3, 4])),
-      () => ann.post_call(casting([4, 3, 1, 2])),
+      () => ann.post_call(casting(1, [1, 2, 3, 4])),
+      () => ann.post_call(casting(1, [4, 3, 1, 2])),
     )
 
     // The outsiders can't make up this call's arguments.
@@ -49,8 +48,8 @@ test "nobody can tell which members have voted" with scenarios {
     _ = worlds.secretly_either(
       owner: ann,
       outsiders: [lena, signed_in("admin")],
-      () => ann.post_call(casting([1, 2, 3, 4])),
-      () => bo.post_call(casting([1, 2, 3, 4])),
+      () => ann.post_call(casting(1, [1, 2, 3, 4])),
+      () => bo.post_call(casting(1, [1, 2, 3, 4])),
     )
   })
 }
@@ -60,12 +59,12 @@ test "nobody can tell whether one member cast both sheets, or two cast one each"
   two_worlds.run(play, worlds => {
     (lena, ann, bo) = (lead("lena"), joined("ann"), joined("bo"))
     _ = open_ballot(lena, by_size(plan_with(2)))
-    ann.send(casting([1, 2, 3], sheet: :text))
+    ann.send(casting(1, [1, 2, 3], sheet: :text))
     _ = worlds.secretly_either(
       owner: ann,
       outsiders: [lena],
-      () => ann.post_call(casting([1, 2, 3], sheet: :display)),
-      () => bo.post_call(casting([1, 2, 3], sheet: :display)),
+      () => ann.post_call(casting(1, [1, 2, 3], sheet: :display)),
+      () => bo.post_call(casting(1, [1, 2, 3], sheet: :display)),
     )
   })
 }
@@ -75,12 +74,12 @@ test "an admin can't tell whether a member has voted by disabling them and sendi
   set_time_limit(5m)
   two_worlds.run(play, worlds => {
     (admin, ann, bo) = (signed_in("admin"), joined("ann"), joined("bo"))
-    admin.send(Server.voting.cast(open_ballot(admin), [1, 2, 3, 4], calls.Seen.of(List<Int>())))
+    admin.send(casting(open_ballot(admin), [1, 2, 3, 4]))
     _ = worlds.secretly_either(
       owner: ann,
       outsiders: [copy admin],
-      () => ann.post_call(casting([1, 2, 3, 4])),
-      () => bo.post_call(casting([1, 2, 3, 4])),
+      () => ann.post_call(casting(1, [1, 2, 3, 4])),
+      () => bo.post_call(casting(1, [1, 2, 3, 4])),
     )
 
     bo_id = id_of(admin, "bo")
@@ -97,13 +96,13 @@ test "nothing depends on a ranking at a size that isn't counted, though the othe
   two_worlds.run(play, worlds => {
     (lena, ann, bo, cy) = (lead("lena"), joined("ann"), joined("bo"), joined("cy"))
     _ = open_ballot(lena, by_size(plan_with(2)))
-    for voter in [lena, ann, bo, cy] { voter.send(casting([1, 2, 3], sheet: :display)) }
-    for voter in [lena, bo] { voter.send(casting([1, 2, 3], sheet: :text)) }
+    for voter in [lena, ann, bo, cy] { voter.send(casting(1, [1, 2, 3], sheet: :display)) }
+    for voter in [lena, bo] { voter.send(casting(1, [1, 2, 3], sheet: :text)) }
     _ = worlds.secretly_either(
       owner: ann,
       outsiders: [lena, bo],
-      () => ann.post_call(casting([1, 2, 3], sheet: :text)),
-      () => ann.post_call(casting([3, 1, 2], sheet: :text)),
+      () => ann.post_call(casting(1, [1, 2, 3], sheet: :text)),
+      () => ann.post_call(casting(1, [3, 1, 2], sheet: :text)),
     )
 
     lena.send(Server.closing.close(1))
@@ -116,18 +115,18 @@ test "a result doesn't tell who ranked what" with scenarios {
   two_worlds.run(play, worlds => {
     (lena, ann, bo, cy) = (lead("lena"), joined("ann"), joined("bo"), joined("cy"))
     _ = open_ballot(lena)
-    for other in [lena, cy] { other.send(casting([1, 2, 3, 4])) }
+    for other in [lena, cy] { other.send(casting(1, [1, 2, 3, 4])) }
     (anns, bos) = (flattest_first(ann), flattest_first(bo))
     _ = worlds.secretly_either(
       owner: ann,
       outsiders: [lena, signed_in("admin")],
       () => {
-        bo.send(casting(bos.reversed()))
-        ann.post_call(casting(anns))
+        bo.send(casting(1, bos.reversed()))
+        ann.post_call(casting(1, anns))
       },
       () => {
-        bo.send(casting(bos))
-        ann.post_call(casting(anns.reversed()))
+        bo.send(casting(1, bos))
+        ann.post_call(casting(1, anns.reversed()))
       },
     )
 
@@ -136,6 +135,6 @@ test "a result doesn't tell who ranked what" with scenarios {
 }
 
 fn flattest_first(member: TestClient) -> List<Int> {
-  measured = overshoots(member)
+  measured = overshoots(member, 1)
   [1, 2, 3, 4].sorted_by(figure => measured[figure - 1])
 }

@@ -5,17 +5,12 @@ import test_tabs { BrowserTab, css }
 import server/scenarios { TestClient, kill, start, wait }
 import ../share/face { ink_of }
 import ../share/plan { Sheet, first_plan }
-import ./ballots
 import ./helpers/accounts { joined, lead, signed_in }
-import ./helpers/ballot_calls { open_ballot }
+import ./helpers/ballot_calls { cast_by, casting, open_ballot, overshoots, turnouts }
 import ./helpers/pages { progress, rank, slip, switch_to }
 import ./helpers/samples { by_size, plan_with }
 import ./main { play }
-import ./voting { cast_by, casting, overshoots }
-
-fn turnouts(member: TestClient) -> List<Int> {
-  member.send(Server.ballots.summary(1)).sheets.map(it => it.turnout)
-}
+import ./voting
 
 fn sheets_of(member: TestClient) -> List<List<Int>> {
   [Sheet.text, Sheet.display].map(sheet => overshoots(member, 1, sheet))
@@ -55,18 +50,18 @@ test "each sheet is cast and changed by itself, and the list says which need a v
     tab = ann.open_tab("/")
     expect tab.texts(css("#open .badge")) == ["Text and Display need your vote"]
 
-    ann.send(casting([1, 2, 3, 4], sheet: :text))
+    ann.send(casting(1, [1, 2, 3, 4], sheet: :text))
     wait(15s)
     expect tab.texts(css("#open .badge")) == ["Display needs your vote"]
     expect tab.texts(css("#open .caption")) == ["No. 1 · lena · Text: 1 voted · Display: 0 voted"]
 
-    ann.send(casting([2, 1, 3, 4], sheet: :display))
-    ann.send(casting([4, 3, 2, 1], replaces: [1, 2, 3, 4], sheet: :text))
-    expect ann.send(casting([3, 1, 2, 4], replaces: [4, 3, 2, 1], sheet: :display)) fails e
+    ann.send(casting(1, [2, 1, 3, 4], sheet: :display))
+    ann.send(casting(1, [4, 3, 2, 1], replaces: [1, 2, 3, 4], sheet: :text))
+    expect ann.send(casting(1, [3, 1, 2, 4], replaces: [4, 3, 2, 1], sheet: :display)) fails e
       and e.message.contains("somewhere else")
-    expect cast_by(ann, :text) == [4, 3, 2, 1] and cast_by(ann, :display) == [2, 1, 3, 4]
+    expect cast_by(ann, 1, :text) == [4, 3, 2, 1] and cast_by(ann, 1, :display) == [2, 1, 3, 4]
     wait(15s)
-    expect tab.texts(css("#open .badge")) == ["You've voted"] and turnouts(ann) == [1, 1]
+    expect tab.texts(css("#open .badge")) == ["You've voted"] and turnouts(ann, 1) == [1, 1]
   })
 }
 
@@ -77,15 +72,15 @@ test "a sheet is refused from an onlooker, if it's incomplete, and after the dea
     lena = lead("lena")
     _ = open_ballot(lena, by_size(), deadline: Clock.now() + 1h)
     eve = joined("eve")
-    expect eve.send(casting([1, 2, 3, 4], sheet: sheet)) fails e and e.kind is :forbidden
+    expect eve.send(casting(1, [1, 2, 3, 4], sheet: sheet)) fails e and e.kind is :forbidden
     expect overshoots(eve, 1, sheet).size == 4
-    expect lena.send(casting([1, 2, 3], sheet: sheet)) fails e
+    expect lena.send(casting(1, [1, 2, 3], sheet: sheet)) fails e
       and e.message == "Rank every figure exactly once."
 
     wait(1h)
-    expect lena.send(casting([1, 2, 3, 4], sheet: sheet)) fails e
+    expect lena.send(casting(1, [1, 2, 3, 4], sheet: sheet)) fails e
       and e.message.contains("has closed")
-    expect turnouts(lena) == [0, 0]
+    expect turnouts(lena, 1) == [0, 0]
   })
 }
 
@@ -95,7 +90,7 @@ test "a ranking that names no sheet is refused in a ballot by size" with scenari
     _ = open_ballot(lena, by_size())
     expect lena.send(Server.voting.cast(1, [1, 2, 3, 4], Seen.of(List<Int>()))) fails e
       and e.message == "This ballot has a ranking for each size, so name a sheet."
-    expect turnouts(lena) == [0, 0]
+    expect turnouts(lena, 1) == [0, 0]
   })
 }
 
@@ -103,21 +98,22 @@ test "a ranking that names a sheet is refused in a ballot with one ranking" with
   play(() => {
     lena = lead("lena")
     _ = open_ballot(lena, first_plan())
-    expect lena.send(casting([1, 2, 3, 4], sheet: each(Sheet.text, Sheet.display))) fails e
+    expect lena.send(casting(1, [1, 2, 3, 4], sheet: each(Sheet.text, Sheet.display))) fails e
       and e.message == "This ballot has one ranking for both sizes."
-    expect turnouts(lena) == [0]
+    expect turnouts(lena, 1) == [0]
   })
 }
 
 test "two members who each cast both sheets at once leave four rankings" with scenarios {
   play(() => {
     (voters, _) = ([joined("ann"), joined("bo")], open_ballot(lead("lena"), by_size()))
-    votes = [casting([1, 2, 3, 4], sheet: :text), casting([4, 3, 2, 1], sheet: :display)]
+    votes = [casting(1, [1, 2, 3, 4], sheet: :text), casting(1, [4, 3, 2, 1], sheet: :display)]
     simulate(only: [], () => {
       replies = tasks.map_index(4, i => voters[i / 2].post_call(votes[i % 2]))
-      expect replies.all(reply => reply.status() == 200) and turnouts(voters[0]) == [2, 2]
+      expect replies.all(reply => reply.status() == 200) and turnouts(voters[0], 1) == [2, 2]
       for voter in voters {
-        expect cast_by(voter, :text) == [1, 2, 3, 4] and cast_by(voter, :display) == [4, 3, 2, 1]
+        expect cast_by(voter, 1, :text) == [1, 2, 3, 4]
+          and cast_by(voter, 1, :display) == [4, 3, 2, 1]
       }
     })
   })
@@ -189,7 +185,7 @@ test "uncast work survives a switch and a reload, and two tabs each cast a sheet
     wait(each(0s, 15s))
     other.click("Cast ballot")
     wait(15s)
-    expect cast_by(ann, :text) == [4, 2, 1, 3] and cast_by(ann, :display) == [1, 2, 4, 3]
+    expect cast_by(ann, 1, :text) == [4, 2, 1, 3] and cast_by(ann, 1, :display) == [1, 2, 4, 3]
     expect progress(tab).starts_with("Text is cast.") and slip(tab) == "T4, T2, T1, T3"
     expect progress(other).starts_with("Display is cast.") and slip(other) == "D1, D2, D4, D3"
     expect tabs_in(other) == ["Text Cast", "Display Cast"]
@@ -209,10 +205,10 @@ test "a sheet that's on its way is seen through while its member casts the other
     rank(tab, [2, 1, 3, 4])
     tab.click("Cast ballot")
     wait(30s)
-    expect cast_by(lena, :text) == [4, 3, 2, 1] and cast_by(lena, :display) == [2, 1, 3, 4]
+    expect cast_by(lena, 1, :text) == [4, 3, 2, 1] and cast_by(lena, 1, :display) == [2, 1, 3, 4]
 
     // Nothing uncast is left behind, to hide a change from another device.
-    lena.send(casting([1, 2, 3, 4], replaces: [4, 3, 2, 1], sheet: :text))
+    lena.send(casting(1, [1, 2, 3, 4], replaces: [4, 3, 2, 1], sheet: :text))
     wait(15s)
     switch_to(tab, "Text")
     expect slip(tab) == "T1, T2, T3, T4" and progress(tab).starts_with("Text is cast.")

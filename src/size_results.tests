@@ -6,13 +6,12 @@ import ../share/plan { Sheet }
 import ./ballots
 import ./closing
 import ./helpers/accounts { joined, lead, signed_in }
-import ./helpers/ballot_calls { open_ballot }
+import ./helpers/ballot_calls { casting, open_ballot, overshoots }
 import ./helpers/pages { result_in }
 import ./helpers/samples { VersionCount, by_size, plan_with, times }
 import ./main { play }
 import ./results
 import ./verdicts { open_lettered, vote }
-import ./voting { casting, overshoots }
 
 // Lena opens a ballot, and voter0 casts the first ranking of each sheet, and so on. An empty one
 // isn't cast. Returns the ballot's number.
@@ -189,8 +188,8 @@ test "the deadline closes both sheets, and counts each" with scenarios {
   play(() => {
     (lena, voters) = (lead("lena"), ["ann", "bo", "cy", "di"].map(name => joined(name)))
     _ = open_ballot(lena, by_size(), deadline: Clock.now() + 1h)
-    for voter in voters { voter.send(casting([1, 2, 3, 4], sheet: :text)) }
-    for voter in voters + [copy lena] { voter.send(casting([1, 2, 3, 4], sheet: :display)) }
+    for voter in voters { voter.send(casting(1, [1, 2, 3, 4], sheet: :text)) }
+    for voter in voters + [copy lena] { voter.send(casting(1, [1, 2, 3, 4], sheet: :display)) }
     wait(61m)
     expect lena.send(Server.ballots.summary(1)).sheets.map(it => it.count?.voters) == [4, 5]
   })
@@ -237,7 +236,7 @@ test "each size's result agrees with a count of the drawings that were ranked on
         measured = overshoots(voter, 1, sheet)
         scores = measured.map(it => taste[it] + rng.below(30))
         ranking = List.filled_by(measured.size, at => Int(at) + 1).sorted_by(it => scores[it - 1])
-        voter.send(casting(ranking, sheet: sheet))
+        voter.send(casting(1, ranking, sheet: sheet))
         papers.push((i, sheet, measured, ranking))
       }
     }

@@ -2,18 +2,17 @@
 import test_tabs { BrowserTab, css, role }
 import server/scenarios { wait }
 import ./helpers/accounts { lead, sign_in_by_form, signed_in }
-import ./helpers/ballot_calls { open_ballot }
+import ./helpers/ballot_calls { cast_by, casting, open_ballot }
 import ./helpers/pages { new_bench, progress, rank, slip }
 import ./helpers/samples { plan_with }
 import ./main { play }
-import ./voting { cast_by, casting }
 
 test "going back to the earlier ranking while a new one is on its way isn't called cast"
     with scenarios, test_tabs {
   play(() => {
     lena = lead("lena")
     _ = open_ballot(lena)
-    lena.send(casting([1, 2, 3, 4]))
+    lena.send(casting(1, [1, 2, 3, 4]))
     tab = lena.open_tab("/ballots/1")
     rank(tab, [4, 3, 4, 3])
     tab.set_network(:late_request(1500ms))
@@ -24,7 +23,7 @@ test "going back to the earlier ranking while a new one is on its way isn't call
     wait(3s)
     expect slip(tab) == "Fig. 1, Fig. 2, Fig. 3, Fig. 4" and not progress(tab).contains("is cast")
     tab.click("Cast ballot")
-    expect cast_by(lena) == [1, 2, 3, 4]
+    expect cast_by(lena, 1) == [1, 2, 3, 4]
   })
 }
 
@@ -66,7 +65,7 @@ test "a browser that can store nothing still opens a ballot, and votes in it"
     rank(tab, [2, 3, 1])
     tab.click("Cast ballot")
     expect progress(tab).contains("is cast")
-    expect cast_by(signed_in("lena")) == [2, 3, 1]
+    expect cast_by(signed_in("lena"), 1) == [2, 3, 1]
     expect tab.texts(role(:alert)).all(it => it.is_blank())
   })
 }
@@ -85,7 +84,7 @@ test "only its member changes a slip, and one that says it's cast is the one tha
   play(() => {
     admin = signed_in("admin")
     _ = open_ballot(admin, plan_with(2))
-    admin.send(casting([1, 2, 3]))
+    admin.send(casting(1, [1, 2, 3]))
     tab = admin.open_tab("/ballots/1")
     var is_on_its_way = false
     for step in steps + [Step.pause] {
@@ -117,7 +116,7 @@ test "only its member changes a slip, and one that says it's cast is the one tha
           was_called_cast = progress(tab).contains("is cast")
           wait(3s)
           is_on_its_way = false
-          is_counted = cast_by(admin) == made
+          is_counted = cast_by(admin, 1) == made
           expect figures_on_slip(tab) == made
           expect progress(tab).contains("is cast") == is_counted
           expect is_counted or not was_called_cast

@@ -27,7 +27,7 @@ fn open(edit db: State, number: Int, opened: Ballot, owner: Str = seal_owner) {
   db.seals.insert(number, Private(owner, seal_with(0)))
 }
 
-fn vote(
+fn put_ranking(
   edit db: State,
   number: Int,
   member_id: Str,
@@ -74,24 +74,24 @@ fn sample_state() -> State {
   open(edit sample, 1, ballot_by("lena"))
   open(edit sample, 2, ballot_by("lena", now))
   open(edit sample, 3, ballot_by("lena"))
-  vote(edit sample, 1, "ann")
+  put_ranking(edit sample, 1, "ann")
   close(edit sample, 3)
   open(edit sample, 4, ballot_by("lena"))
-  vote(edit sample, 4, "ann")
-  vote(edit sample, 4, "bo")
-  vote(edit sample, 4, "cy", [4, 2, 3, 1])
-  vote(edit sample, 4, "di", figures_for("di", "CB*A"))
+  put_ranking(edit sample, 4, "ann")
+  put_ranking(edit sample, 4, "bo")
+  put_ranking(edit sample, 4, "cy", [4, 2, 3, 1])
+  put_ranking(edit sample, 4, "di", figures_for("di", "CB*A"))
   open(edit sample, 5, ballot_by("lena"))
   for member_id in ["ann", "bo", "cy"] {
-    vote(edit sample, 5, member_id, figures_for(member_id, "A*BC"))
+    put_ranking(edit sample, 5, member_id, figures_for(member_id, "A*BC"))
   }
 
   var by_size = ballot_by("lena")
   by_size.question.sizes = :apart
   open(edit sample, 6, by_size)
   for (member_id, letters) in [("ann", "C*BA"), ("bo", "AC*B"), ("cy", "CA*B"), ("di", "CB*A")] {
-    vote(edit sample, 6, member_id, figures_for(member_id, letters, :text), :text)
-    if member_id != "di" { vote(edit sample, 6, member_id, sheet: :display) }
+    put_ranking(edit sample, 6, member_id, figures_for(member_id, letters, :text), :text)
+    if member_id != "di" { put_ranking(edit sample, 6, member_id, sheet: :display) }
   }
 
   open(edit sample, 7, Ballot { ..ballot_by("lena"), roll: none })
@@ -166,35 +166,36 @@ test "all that can happen to a ballot is that it closes, once" {
 
 test "only its member can cast or change a ranking" {
   rule = "only its member can cast or change a ranking"
-  expect broken_by("ann", db => vote(edit db, 1, "ann", [4, 3, 2, 1])) is none
-  expect broken_by("lena", :admin, db => vote(edit db, 1, each("ann", "bo"), [4, 3, 2, 1])) == rule
+  expect broken_by("ann", db => put_ranking(edit db, 1, "ann", [4, 3, 2, 1])) is none
+  expect broken_by("lena", :admin, db => put_ranking(edit db, 1, each("ann", "bo"), [4, 3, 2, 1]))
+    == rule
   expect broken_by(each("ann", "lena"), :admin, db => db.rankings.remove((1, "both", "ann")))
     == rule
 }
 
 test "nobody votes after closing" {
   rule = "nobody votes after closing"
-  expect broken_by("bo", db => vote(edit db, each(2, 3), "bo")) == rule
+  expect broken_by("bo", db => put_ranking(edit db, each(2, 3), "bo")) == rule
 }
 
 test "nobody outside a ballot's roll votes in it" {
   rule = "nobody outside a ballot's roll votes in it"
-  expect broken_by("di", db => vote(edit db, 1, "di")) is none
-  expect broken_by("ed", :admin, db => vote(edit db, 1, "ed")) == rule
+  expect broken_by("di", db => put_ranking(edit db, 1, "di")) is none
+  expect broken_by("ed", :admin, db => put_ranking(edit db, 1, "ed")) == rule
 }
 
 test "a ranking is for one of its ballot's sheets" {
   rule = "a ranking is for one of its ballot's sheets"
   sheet = each(Sheet.text, Sheet.display)
-  expect broken_by("di", db => vote(edit db, 6, "di", sheet: sheet)) is none
-  expect broken_by("di", db => vote(edit db, 6, "di", sheet: :both)) == rule
-  expect broken_by("di", db => vote(edit db, 1, "di", sheet: sheet)) == rule
+  expect broken_by("di", db => put_ranking(edit db, 6, "di", sheet: sheet)) is none
+  expect broken_by("di", db => put_ranking(edit db, 6, "di", sheet: :both)) == rule
+  expect broken_by("di", db => put_ranking(edit db, 1, "di", sheet: sheet)) == rule
 }
 
 test "a ranking places every figure once" {
   rule = "a ranking places every figure once"
-  expect broken_by("bo", db => vote(edit db, 1, "bo", [1, 1, 2, 3])) == rule
-  expect broken_by("bo", db => vote(edit db, 1, "bo", [1, 2, 3])) == rule
+  expect broken_by("bo", db => put_ranking(edit db, 1, "bo", [1, 1, 2, 3])) == rule
+  expect broken_by("bo", db => put_ranking(edit db, 1, "bo", [1, 2, 3])) == rule
 }
 
 test "only its lead, an admin or its deadline closes a ballot" {

@@ -1,17 +1,15 @@
 // Whole ballots whose versions are A, B and C. A ranking is best first, and * is A's duplicate.
-import calls { Seen }
 import json
 import test_tabs { css }
 import server/scenarios { TestClient, stored_rows }
 import ../share/plan { Sheet, Sizes }
 import ./closing
 import ./helpers/accounts { id_of, joined, lead, signed_in }
-import ./helpers/ballot_calls { open_ballot }
+import ./helpers/ballot_calls { casting, open_ballot }
 import ./helpers/pages { result_in }
 import ./helpers/samples { plan_with, ranked, times }
 import ./main { play }
 import ./seal { Seal }
-import ./voting
 
 fn on_disk(table: Str, number: Int) -> json.Doc {
   row = stored_rows(table).first_where(it => it.key == "{number}") else never
@@ -42,7 +40,7 @@ pub fn open_lettered(designer: TestClient, version_count: Size, sizes: Sizes = :
 pub fn vote(name: Str, number: Int, letters: Str, sheet: Sheet = :both) {
   shown = seal_on_disk(number).shuffle(sheet, id_of(signed_in("admin"), name))
   ranking = ranked(letters).map(it => (shown.find(it) else never) + 1)
-  signed_in(name).send(Server.voting.cast(number, ranking, Seen.of(List<Int>()), sheet))
+  signed_in(name).send(casting(number, ranking, sheet: sheet))
 }
 
 // Holds a ballot with a new member for each ranking, and returns its number.

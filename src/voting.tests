@@ -1,49 +1,26 @@
 import tasks
 import test_tabs { css }
-import server/scenarios { TestClient, anonymous, kill, start, wait }
+import server/scenarios { anonymous, kill, start, wait }
 import ../share/face { ink_of }
-import ./ballots
 import ./helpers/accounts { joined, lead, signed_in }
-import ./helpers/ballot_calls { open_ballot }
+import ./helpers/ballot_calls { cast_by, casting, open_ballot, overshoots, turnouts }
 import ./helpers/pages { progress, rank, slip }
 import ./main { play }
-
-// A member with a ruler. In the usual plan, Flat overshoots by 0, House by 10 and Generous by 22.
-pub fn overshoots(member: TestClient, number: Int = 1, sheet: Sheet = :both) -> List<Int> {
-  member.send(Server.voting.figures(number))[sheet]
-    .map(it => -ink_of(it.set("o").glyphs[0].path).bottom / it.scale)
-}
-
-pub fn casting(
-  ranking: List<Int>,
-  replaces: List<Int> = [],
-  sheet: Sheet = :both,
-) -> calls.ExportCall<()> {
-  Server.voting.cast(1, ranking, Seen.of(replaces), sheet)
-}
-
-pub fn cast_by(member: TestClient, sheet: Sheet = :both) -> List<Int> {
-  member.send(Server.voting.my_rankings(1))[sheet]
-}
-
-pub fn turnout(member: TestClient) -> Int {
-  member.send(Server.ballots.summary(1)).sheets[0].turnout
-}
 
 test "everyone gets the same versions and twins, in their own order, which survives a restart"
     with scenarios {
   play(() => {
     names = ["ann", "bo", "cy", "di", "ed"]
     (voters, _) = (names.map(name => joined(name)), open_ballot(lead("lena")))
-    orders = voters.map(voter => overshoots(voter))
+    orders = voters.map(voter => overshoots(voter, 1))
     expect orders[0].size == 4 and Set.of(orders[0]) == Set.of([0, 10, 22])
     expect orders.all(it => it.sorted() == orders[0].sorted()) and Set.of(orders).size > 1
 
-    signed_in("ann").send(casting([2, 4, 1, 3]))
+    signed_in("ann").send(casting(1, [2, 4, 1, 3]))
     kill()
     start([])
-    expect names.map(name => overshoots(signed_in(name))) == orders
-    expect cast_by(signed_in("ann")) == [2, 4, 1, 3]
+    expect names.map(name => overshoots(signed_in(name), 1)) == orders
+    expect cast_by(signed_in("ann"), 1) == [2, 4, 1, 3]
   })
 }
 
@@ -70,11 +47,11 @@ test "no outline or width in a reply is the same for two figures" with scenarios
 test "a second ranking replaces the first, unless it was made without seeing it" with scenarios {
   play(() => {
     (ann, _) = (joined("ann"), open_ballot(lead("lena")))
-    ann.send(casting([1, 2, 3, 4]))
-    ann.send(casting([4, 3, 2, 1], replaces: [1, 2, 3, 4]))
-    expect ann.send(casting([2, 1, 3, 4], replaces: [1, 2, 3, 4])) fails e
+    ann.send(casting(1, [1, 2, 3, 4]))
+    ann.send(casting(1, [4, 3, 2, 1], replaces: [1, 2, 3, 4]))
+    expect ann.send(casting(1, [2, 1, 3, 4], replaces: [1, 2, 3, 4])) fails e
       and e.message.contains("somewhere else")
-    expect cast_by(ann) == [4, 3, 2, 1] and turnout(ann) == 1
+    expect cast_by(ann, 1) == [4, 3, 2, 1] and turnouts(ann, 1) == [1]
   })
 }
 
@@ -90,20 +67,21 @@ test "a ranking has to place every figure once" with scenarios {
       [1, 2, 3, 4, 5],
     ]
     for ranking in spoiled {
-      expect ann.send(casting(ranking)) fails e and e.message == "Rank every figure exactly once."
+      expect ann.send(casting(1, ranking)) fails e
+        and e.message == "Rank every figure exactly once."
     }
 
-    expect turnout(ann) == 0
+    expect turnouts(ann, 1) == [0]
   })
 }
 
 test "a visitor can't look or vote, and nobody votes in a ballot that isn't there" with scenarios {
   play(() => {
     lena = lead("lena")
-    expect lena.send(casting([1, 2, 3, 4])) fails e and e.kind is :not_found
+    expect lena.send(casting(1, [1, 2, 3, 4])) fails e and e.kind is :not_found
     _ = open_ballot(lena)
     expect anonymous().send(Server.voting.figures(1)) fails e and e.kind is :signed_out
-    expect anonymous().send(casting([1, 2, 3, 4])) fails e and e.kind is :signed_out
+    expect anonymous().send(casting(1, [1, 2, 3, 4])) fails e and e.kind is :signed_out
   })
 }
 
@@ -112,9 +90,9 @@ test "a ranking can be changed until the deadline" with scenarios {
     lena = lead("lena")
     _ = open_ballot(lena, deadline: Clock.now() + 1h)
     wait(59m)
-    lena.send(casting([1, 2, 3, 4]))
+    lena.send(casting(1, [1, 2, 3, 4]))
     wait(1m)
-    expect lena.send(casting([4, 3, 2, 1], replaces: [1, 2, 3, 4])) fails e
+    expect lena.send(casting(1, [4, 3, 2, 1], replaces: [1, 2, 3, 4])) fails e
       and e.message.contains("has closed")
   })
 }
@@ -124,8 +102,8 @@ test "three members who each vote twice at once leave three rankings" with scena
     voters = ["ann", "bo", "cy"].map(name => joined(name))
     _ = open_ballot(lead("lena"))
     simulate(only: [], () => {
-      replies = tasks.map_index(6, i => voters[i % 3].post_call(casting([1, 2, 3, 4])))
-      expect replies.count(reply => reply.status() == 200) == 3 and turnout(voters[0]) == 3
+      replies = tasks.map_index(6, i => voters[i % 3].post_call(casting(1, [1, 2, 3, 4])))
+      expect replies.count(reply => reply.status() == 200) == 3 and turnouts(voters[0], 1) == [3]
     })
   })
 }
@@ -134,9 +112,9 @@ test "a ranking is saved once, even if the server crashes or its disk fails" wit
   play(() => {
     (ann, _) = (joined("ann"), open_ballot(lead("lena")))
     same_call = ann.with_header("idempotency-key", "first-vote")
-    _ = simulate(() => same_call.post_call(casting([3, 1, 2, 4])))
-    same_call.send(casting([3, 1, 2, 4]))
-    expect cast_by(ann) == [3, 1, 2, 4] and turnout(ann) == 1
+    _ = simulate(() => same_call.post_call(casting(1, [3, 1, 2, 4])))
+    same_call.send(casting(1, [3, 1, 2, 4]))
+    expect cast_by(ann, 1) == [3, 1, 2, 4] and turnouts(ann, 1) == [1]
   })
 }
 
@@ -148,7 +126,7 @@ test "each plate draws its own figure at every size, and no label reaches the br
     lena = lead("lena")
     tab = lena.open_tab("/ballots/{open_ballot(lena)}")
     tab.click("onion")
-    for i, overshoot in overshoots(lena) {
+    for i, overshoot in overshoots(lena, 1) {
       for first_o in [
         ".display path:nth-child(1)",
         ".text:last-child svg:first-child path:nth-child(2)",
@@ -187,7 +165,7 @@ test "a member ranks the figures, casts, and changes their mind later" with scen
     tab.press("space")
     expect progress(tab) == "Not cast yet. Your earlier ranking still counts."
     tab.click("Cast ballot")
-    expect cast_by(ann) == [1, 3, 4, 2]
+    expect cast_by(ann, 1) == [1, 3, 4, 2]
 
     tab.reload()
     tab.click("Start over")
@@ -204,7 +182,7 @@ test "someone else's vote doesn't disturb a half-made ranking, nor does a bad ne
     (lena, ann) = (lead("lena"), joined("ann"))
     tab = ann.open_tab("/ballots/{open_ballot(lena)}")
     rank(tab, [4, 2])
-    lena.send(casting([1, 2, 3, 4]))
+    lena.send(casting(1, [1, 2, 3, 4]))
     wait(15s)
     expect tab.has_text(css("#facts"), "1 voted") and slip(tab) == "Fig. 4, Fig. 2"
 
@@ -212,7 +190,7 @@ test "someone else's vote doesn't disturb a half-made ranking, nor does a bad ne
     tab.set_network(each(:lost_request(1), :lost_reply(1), :repeat(5s)))
     tab.click("Cast ballot")
     wait(45s)
-    expect progress(tab).starts_with("Your ballot is cast.") and turnout(ann) == 2
+    expect progress(tab).starts_with("Your ballot is cast.") and turnouts(ann, 1) == [2]
   })
 }
 
@@ -222,12 +200,12 @@ test "a member is warned before replacing a ranking from their other device"
     (ann, _) = (joined("ann"), open_ballot(lead("lena")))
     tab = ann.open_tab("/ballots/1")
     rank(tab, [4, 3, 2, 1])
-    ann.send(casting([1, 2, 3, 4]))
+    ann.send(casting(1, [1, 2, 3, 4]))
     wait(15s)
     tab.click("Cast ballot")
-    expect tab.has_text(css("body"), "changed") and cast_by(ann) == [1, 2, 3, 4]
+    expect tab.has_text(css("body"), "changed") and cast_by(ann, 1) == [1, 2, 3, 4]
     tab.click("Cast ballot")
-    expect cast_by(ann) == [4, 3, 2, 1]
+    expect cast_by(ann, 1) == [4, 3, 2, 1]
   })
 }
 
