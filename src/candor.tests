@@ -5,10 +5,10 @@ import ../share/plan { Sizes }
 import ./closing
 import ./helpers/accounts { joined, lead }
 import ./helpers/ballot_calls { casting, open_ballot }
+import ./helpers/lettered { open_lettered, vote_by_letters }
 import ./helpers/pages { progress, rank, result_in }
 import ./helpers/samples { by_size, plan_with }
 import ./main { play }
-import ./verdicts { open_lettered, vote }
 
 const caution =
   "With few voters, or when nearly all agree, the totals can still give your choices away."
@@ -37,7 +37,7 @@ test "a result that tells a lone dissenter every ranking keeps its totals, and p
     (lena, voters) = (lead("lena"), names.map(name => joined(name)))
     number = open_lettered(lena, 2)
     for name in names {
-      vote(name, number, if name == "cy" { "BA*" } else { "A*B" })
+      vote_by_letters(name, number, if name == "cy" { "BA*" } else { "A*B" })
     }
 
     lena.send(Server.closing.close(number))

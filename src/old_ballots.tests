@@ -4,9 +4,9 @@ import gzip
 import test_tabs { css }
 import server/scenarios { kill, start, wait }
 import ./helpers/accounts { joined, signed_in }
+import ./helpers/lettered { vote_by_letters }
 import ./helpers/pages { result_in }
 import ./main { play_on }
-import ./verdicts { vote }
 
 const journal: [u8] = embed "old_ballots.journal.gz"
 
@@ -46,7 +46,7 @@ test "a ballot that was open takes a newcomer's vote, and three agreeing voters 
     with scenarios, test_tabs {
   play_on_old_data(() => {
     expect joined("eve").open_tab("/ballots/3").count(css("#roll")) == 0
-    vote("eve", 3, "A*B")
+    vote_by_letters("eve", 3, "A*B")
     tab = signed_in("lena").open_tab("/ballots/3")
     tab.click("Close the ballot…")
     expect tab.is_visible("Voting ends, and everyone sees the labels and the result.")

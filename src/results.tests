@@ -1,3 +1,5 @@
+// What a closed ballot with one ranking shows. Those with a ranking for each size are in
+// results_by_size.tests. The count is also tested with no server, beside its code.
 import random
 import tasks
 import test_tabs { BrowserTab, css }
@@ -10,7 +12,9 @@ import ./closing
 import ./counting { Tally }
 import ./helpers/accounts { id_of, joined, lead, signed_in }
 import ./helpers/ballot_calls { cast_by, casting, open_ballot, overshoots, vote_by_eye }
-import ./helpers/samples { VersionCount, plan_with }
+import ./helpers/lettered { held, on_disk }
+import ./helpers/pages { page_of, result_in }
+import ./helpers/samples { VersionCount, plan_with, times }
 import ./main { play }
 import ./people
 import ./voting
@@ -246,5 +250,86 @@ test "a result agrees with a count of the drawings that were ranked" (
     count = lena.send(Server.ballots.summary(1)).sheets[0].count else never
     expect count.voters == 4 and count.gap_total == gap_total
     expect count.standings.sorted_by(it => it.label).map(it => it.place_total) == totals
+  })
+}
+
+// ## Each verdict, from rankings that are spelled out
+
+test "a lead that equals the gap wins, and that's saved where no release can rejudge it"
+    with scenarios, test_tabs {
+  play(() => {
+    number = held(times(4, "AB*"))
+    expect result_in(page_of("lena", number)) == "A wins | 1.00 | 1.00 | A 1.00 | B 2.00"
+    expect on_disk("ballots", number)
+        .at("outcome")
+        .at("counted")
+        .at("both")
+        .at("ruling")
+        .at("verdict")
+        .as_text()
+      == "clear"
+  })
+}
+
+test "three voters get no result and no totals" with scenarios, test_tabs {
+  play(() => {
+    number = held(times(3, "A*B"))
+    tab = page_of("lena", number)
+    expect result_in(tab) == "No result" and tab.has_text(css("#verdict"), "Fewer than 4 members")
+    expect on_disk("ballots", number).at("outcome").at("counted").json() == "\{}"
+  })
+}
+
+test "with two versions, a win takes a margin that beats guessing" with scenarios, test_tabs {
+  set_time_limit(5m)
+  (for_a, for_b, shown, needed) = each(
+    (4, 0, "A wins | 1.00 | 0.00 | A 1.00 | B 2.00", "4 of 4"),
+    (6, 1, "A wins | 0.71 | 0.00 | A 1.14 | B 1.86", "6 of 7"),
+    (9, 3, "A wins | 0.50 | 0.00 | A 1.25 | B 1.75", "9 of 12"),
+    (4, 1, "Could be luck | 0.60 | 0.00 | A 1.20 | B Could be luck 1.80", "5 of 5"),
+    (5, 1, "Could be luck | 0.67 | 0.00 | A 1.17 | B Could be luck 1.83", "6 of 6"),
+    (8, 4, "Could be luck | 0.33 | 0.00 | A 1.33 | B Could be luck 1.67", "9 of 12"),
+    (2, 2, "Too close to see | 0.00 | 0.00 | A 1.50 | B Too close to see 1.50", "4 of 4"),
+  )
+
+  play(() => {
+    number = held(times(for_a, "A*B") + times(for_b, "B*A"))
+    tab = page_of("lena", number)
+    expect result_in(tab) == shown
+    expect tab.is_visible("To beat guessing, {needed} voters had to prefer A to each rival.")
+
+    // Only a win is said to have a winner.
+    has_winner = shown.starts_with("A wins")
+    expect tab.screen().lower_ascii().contains("winner") == has_winner
+    expect tab.texts(css("#verdict dt"))[0]
+      == (if has_winner { "Winner's lead" } else { "First place's lead" })
+    expect tab.has_text(
+      css("#standings figcaption"),
+      if has_winner { "measured from the winner." } else { "measured from first place." },
+    )
+
+    tab.click("Ballots")
+    expect tab.texts(css("#closed .badge")) == [shown.cut_text(" | ").0]
+  })
+}
+
+test "first place has to beat guessing against every rival, and not just the runner-up"
+    with scenarios, test_tabs {
+  play(() => {
+    number = held(times(5, "A*BC") + times(2, "CA*B"))
+    tab = page_of("lena", number)
+    expect result_in(tab) == "Could be luck | 1.00 | 0.00 | A 1.29 | B 2.29 | C Could be luck 2.43"
+    expect tab.texts(css("#verdict .finding > p")) == [
+      "A came first, but too few voters preferred it to C to rule out guessing.",
+      "To beat guessing, 6 of 7 voters had to prefer A to each rival.",
+    ]
+  })
+}
+
+test "a lead that fails both tests is too close to see" with scenarios, test_tabs {
+  play(() => {
+    number = held(times(4, "AB*") + times(1, "*BA"))
+    expect result_in(page_of("lena", number))
+      == "Too close to see | 0.60 | 1.00 | A 1.20 | B Too close to see 1.80"
   })
 }

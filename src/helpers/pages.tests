@@ -1,7 +1,9 @@
 // Using the page, and reading it back.
 import test_tabs { BrowserTab, css }
 import ../../share/plan { Sheet }
-import ./accounts { lead }
+import ./accounts { lead, signed_in }
+
+pub fn page_of(name: Str, number: Int) -> BrowserTab { signed_in(name).open_tab("/ballots/{number}") }
 
 // ## The bench
 

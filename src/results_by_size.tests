@@ -1,4 +1,4 @@
-// The results of ballots that have a ranking for each size, written as in verdicts.tests.
+// What a closed ballot shows if it has a ranking for each size.
 import random
 import test_tabs { BrowserTab, css }
 import server/scenarios { wait }
@@ -7,32 +7,11 @@ import ./ballots
 import ./closing
 import ./helpers/accounts { joined, lead, signed_in }
 import ./helpers/ballot_calls { casting, open_ballot, overshoots }
-import ./helpers/pages { result_in }
+import ./helpers/lettered { held, voted }
+import ./helpers/pages { page_of, result_in }
 import ./helpers/samples { VersionCount, by_size, plan_with, times }
 import ./main { play }
 import ./results
-import ./verdicts { open_lettered, vote }
-
-// Lena opens a ballot, and voter0 casts the first ranking of each sheet, and so on. An empty one
-// isn't cast. Returns the ballot's number.
-fn voted(on_text: [Text], on_display: [Text]) -> Int {
-  for i in 0..max(on_text.size, on_display.size) { _ = joined("voter{i}") }
-  number = open_lettered(lead("lena"), on_text[0].size - 1, :apart)
-  for i, letters in on_text { vote("voter{i}", number, letters, :text) }
-  for i, letters in on_display {
-    if not letters.is_empty() { vote("voter{i}", number, letters, :display) }
-  }
-
-  number
-}
-
-fn held(on_text: [Text], on_display: [Text]) -> Int {
-  number = voted(on_text, on_display)
-  signed_in("lena").send(Server.closing.close(number))
-  number
-}
-
-fn page_of(name: Str, number: Int) -> BrowserTab { signed_in(name).open_tab("/ballots/{number}") }
 
 // The list of ballots has to give the same one.
 fn headline_in(tab: BrowserTab) -> Text {
