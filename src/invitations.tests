@@ -8,8 +8,8 @@ import ./ballots
 import ./closing
 import ./helpers/accounts { accept_invitation, id_of, invite, joined, signed_in }
 import ./helpers/ballot_calls { casting, open_ballot, save_draft }
+import ./helpers/journals { before_rolls, play_on_old_data }
 import ./main { play }
-import ./old_ballots { play_on_old_data }
 import ./opening
 import ./people
 import ./reset
@@ -83,7 +83,7 @@ test "an admin is asked about someone who is on no roll, with no word of a vote"
 test "a ballot from before there were rolls isn't named, since a deletion costs no vote in it"
     with scenarios, test_tabs {
   set_time_limit(120s)
-  play_on_old_data(() => {
+  play_on_old_data(before_rolls, () => {
     admin = signed_in("admin")
     (_, tab) = (invite("Eve"), admin.open_tab("/people"))
     tab.click("Delete eve@example.com")

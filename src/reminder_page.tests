@@ -3,9 +3,9 @@ import test_tabs { BrowserTab, css, open_tab }
 import server/scenarios { checkpoint, start, wait }
 import ./closing
 import ./helpers/accounts { lead, sign_in_by_form, signed_in }
+import ./helpers/journals { before_rolls, play_on_old_data }
 import ./helpers/samples { by_size }
 import ./main { play }
-import ./old_ballots { play_on_old_data }
 import ./reminders { emails_to, everyone, lena_opens, mailed, reminding, vote }
 
 fn line_in(tab: BrowserTab) -> Text { tab.texts(css("#reminder")).join("") }
@@ -81,7 +81,7 @@ test "nobody else sees anything of reminders, and nor does the lead after closin
 }
 
 test "a ballot from before there were rolls has no button" with scenarios, test_tabs {
-  play_on_old_data(() => {
+  play_on_old_data(before_rolls, () => {
     tab = signed_in("lena").open_tab("/ballots/3")
     expect has_no_reminders(tab) and tab.is_visible("Close the ballot…")
   })

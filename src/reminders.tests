@@ -1,13 +1,15 @@
 import tasks
 import time
-import server/scenarios { Checkpoint, TestClient, anonymous, checkpoint, kill, move_clock, set_peer, start, wait }
+import server/scenarios {
+  Checkpoint, TestClient, anonymous, checkpoint, kill, move_clock, set_peer, start, wait,
+}
 import ../share/plan { Plan, Sheet, first_plan }
 import ./closing
 import ./helpers/accounts { id_of, joined, lead, signed_in }
 import ./helpers/ballot_calls { casting, open_ballot }
+import ./helpers/journals { before_rolls, play_on_old_data }
 import ./helpers/samples { by_size }
 import ./main { play }
-import ./old_ballots { play_on_old_data }
 import ./people
 
 pub const everyone: List<Text> = ["admin", "ann", "bo", "cy", "lena"]
@@ -136,7 +138,7 @@ test "there's no reminder for a ballot that has closed, or is past its deadline"
 }
 
 test "there's no reminder for a ballot from before there were rolls" with scenarios {
-  play_on_old_data(() => {
+  play_on_old_data(before_rolls, () => {
     since = checkpoint()
     expect signed_in(each("lena", "admin")).send(reminding(3)) fails e
       and e.message == "This ballot has no roll, so there's nobody to remind."
