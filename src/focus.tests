@@ -1,12 +1,11 @@
 // Someone who uses the keyboard never loses their place.
 import test_tabs { BrowserTab, css }
 import server/scenarios { wait }
-import ./helpers/accounts { lead, signed_in }
+import ./helpers/accounts { invite, lead, signed_in }
 import ./helpers/ballot_calls { cast_by, casting, open_ballot, save_draft }
 import ./helpers/pages { progress, rank, slip }
 import ./helpers/samples { by_size, plan_with }
 import ./main { play }
-import ./people
 
 fn is_focus_within(tab: BrowserTab, element: Str) -> Bool {
   tab.count(css("{element}:focus, {element} :focus")) == 1
@@ -86,7 +85,7 @@ test "no other button that goes away, or is disabled, takes the focus with it"
   set_time_limit(5m)
   play(() => {
     admin = signed_in("admin")
-    admin.send(Server.people.invite("Ann", "ann@example.com", :member))
+    _ = invite("Ann")
     (ballot, bench) = ("/ballots/{open_ballot(admin)}", "/drafts/{save_draft(admin, plan_with(5))}")
     runs: List<(Text, List<Text>)> = [
       (ballot, ["Close the ballot…", "Keep it open", "Close the ballot…", "Close it"]),

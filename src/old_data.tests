@@ -3,13 +3,13 @@ import test_tabs { css }
 import server/scenarios { checkpoint, kill, start }
 import ./closing
 import ./drafts
-import ./helpers/accounts { joined, signed_in }
+import ./helpers/accounts { joined, mailed, signed_in }
 import ./helpers/ballot_calls { cast_by, casting, overshoots }
 import ./helpers/journals { before_reminders, before_rolls, before_sheets, play_on_old_data }
 import ./helpers/lettered { vote_by_letters }
 import ./helpers/pages { page_of, result_in }
 import ./helpers/samples { titled }
-import ./reminders { mailed, reminding }
+import ./reminders
 
 fn result_of(number: Int) -> Text { result_in(page_of("ed", number)) }
 
@@ -114,7 +114,7 @@ test "an open ballot can have a reminder at once, and keeps its figures and rank
     with scenarios {
   play_on_old_data(before_reminders, () => {
     since = checkpoint()
-    signed_in("lena").send(reminding())
+    signed_in("lena").send(Server.reminders.send(1))
     expect mailed(since) == ["admin", "bo", "cy"]
 
     members = ["admin", "ann", "bo", "cy", "lena"].map(name => signed_in(name))

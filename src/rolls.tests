@@ -1,12 +1,12 @@
 import calls { Edit, Seen }
 import tasks
 import test_tabs { BrowserTab, css }
-import server/scenarios { anonymous, checkpoint, kill, start, wait }
+import server/scenarios { anonymous, kill, start, wait }
 import ../share/plan { first_plan }
 import ./account
 import ./ballots
 import ./closing
-import ./helpers/accounts { accept_invitation, id_of, joined, lead, mailed_code, signed_in }
+import ./helpers/accounts { accept_invitation, id_of, invite, joined, lead, signed_in }
 import ./helpers/ballot_calls { casting, open_ballot, save_draft, turnouts, vote_by_eye }
 import ./helpers/pages { new_bench }
 import ./main { play }
@@ -22,12 +22,11 @@ fn roll_of(number: Int) -> Text { roll_in(signed_in("Bo").open_tab("/ballots/{nu
 fn open_and_change_members() {
   (admin, lena, _, ann, _) =
     (signed_in("admin"), lead("Lena"), joined("Bo"), joined("Ann"), joined("Di"))
-  since = checkpoint()
-  admin.send(Server.people.invite("Cy", "cy@example.com", :member))
+  code = invite("Cy")
   admin.send(Server.people.set_disabled(id_of(admin, "Di"), true))
   _ = open_ballot(lena)
 
-  accept_invitation(mailed_code("cy", since))
+  accept_invitation(code)
   admin.send(Server.people.set_disabled(id_of(admin, "Di"), false))
   _ = joined("Eve")
   _ = ann.send(Server.account.rename(Edit.of("Ann", "Zoe")))
@@ -100,10 +99,7 @@ test "someone who is disabled later stays on the roll, and their ranking counts"
 test "a place on the roll survives a second invitation, but not a deleted one" with scenarios {
   play(() => {
     admin = signed_in("admin")
-    for name in ["ann", "bo"] {
-      admin.send(Server.people.invite(name, "{name}@example.com", :member))
-    }
-
+    for name in ["ann", "bo"] { _ = invite(name) }
     _ = open_ballot(admin)
     wait(1h)
     admin.send(Server.people.withdraw(id_of(admin, "bo"), [1]))
@@ -172,7 +168,7 @@ test "a lead sees the roll before opening, and is warned while it has fewer than
     expect roll_in(tab) == "Admin, Bo, lena" and tab.has_text(css("#roll"), "has 3 people")
     expect tab.has_text(css("dialog .warning"), "A result needs 4 voters")
 
-    admin.send(Server.people.invite("Cy", "cy@example.com", :member))
+    _ = invite("Cy")
     wait(15s)
     expect roll_in(tab) == "Admin, Bo, Cy (invited), lena" and tab.count(css(".warning")) == 0
     admin.send(Server.people.set_disabled(id_of(admin, "Bo"), true))

@@ -1,6 +1,6 @@
-// The people in a scene. Someone called "Ann" has the address ann@example.com.
+// The people in a scene, and their mail. Someone called "Ann" has the address ann@example.com.
 import test_tabs { BrowserTab }
-import server/scenarios { Checkpoint, TestClient, anonymous, as_user, becomes_true, checkpoint, last_as_reply }
+import server/scenarios { Checkpoint, TestClient, anonymous, as_user, becomes_true, checkpoint, last_as_reply, wait }
 import ../account
 import ../people
 import ../reset
@@ -16,6 +16,12 @@ pub fn sign_in_by_form(tab: BrowserTab, name: Str, password: Str) {
   tab.type("Email", "{name}@example.com")
   tab.type("Password", password)
   tab.click("Sign in")
+}
+
+// Who has had an email, once for each. It first lets them all go out.
+pub fn mailed(since: Checkpoint) -> List<Text> {
+  wait(10s)
+  since.outgoing_calls("MAIL").map(it => Text(it.header("to").cut('@').0.replace("<", ""))).sorted()
 }
 
 // Returns the code in the newest link that they've been mailed.
