@@ -4,7 +4,7 @@ import ../share/design { Settings }
 import ../share/face { Ink, ink_of }
 import ./closing
 import ./helpers/accounts { joined, lead, signed_in }
-import ./helpers/ballot_calls { open_ballot, save_draft }
+import ./helpers/ballot_calls { open_ballot, save_draft, vote_by_eye }
 import ./helpers/pages { labels, new_bench }
 import ./helpers/samples { titled }
 import ./main { play }
@@ -117,6 +117,24 @@ test "a lead can draft another round from a ballot, but only once it has closed"
     tab = lena.open_tab("/ballots/1")
     tab.click("Draft another round")
     expect tab.value("Question") == "Rounder?" and tab.value("Width of version 2") == "93"
+  })
+}
+
+test "another round belongs to whoever drafts it, and has the versions in the first draft's order"
+    with scenarios, test_tabs {
+  play(() => {
+    (lena, voters) = (lead("Lena"), ["ann", "bo", "cy", "di"].map(name => joined(name)))
+    _ = open_ballot(lena)
+    max = lead("Max")
+    for voter in voters { vote_by_eye(voter, 1, [22, 0, 10]) }
+    lena.send(Server.closing.close(1))
+
+    tab = max.open_tab("/ballots/1")
+    expect tab.is_visible("Generous wins")
+    tab.click("Draft another round")
+    expect labels(tab) == ["Flat", "House", "Generous"]
+    expect max.send(Server.drafts.mine()).map(it => it.plan) == [first_plan()]
+    expect lena.send(Server.drafts.mine()).is_empty()
   })
 }
 

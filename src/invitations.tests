@@ -1,4 +1,4 @@
-// Deleting an invitation, which can cost its owner their vote.
+// Invitations that expire or are deleted, which can cost their owner a vote.
 import calls { Seen }
 import tasks
 import test_tabs { BrowserTab, css }
@@ -9,6 +9,7 @@ import ./closing
 import ./helpers/accounts { accept_invitation, id_of, invite, joined, signed_in }
 import ./helpers/ballot_calls { casting, open_ballot, save_draft }
 import ./helpers/journals { before_rolls, play_on_old_data }
+import ./helpers/pages { page_of }
 import ./main { play }
 import ./opening
 import ./people
@@ -28,6 +29,20 @@ fn question_in(tab: BrowserTab) -> Text { tab.texts(css("dialog h2, dialog p")).
 
 fn is_listed(tab: BrowserTab, name: Str) -> Bool {
   tab.has_text(css(".list"), "{name} ({name.lower_ascii()}@example.com)")
+}
+
+test "someone whose link has expired is invited again, and keeps their place on a roll"
+    with scenarios, test_tabs {
+  play(() => {
+    code = invite("Di")
+    _ = open_ballot(signed_in("admin"))
+    wait(24h * 8)
+    expect accept_invitation(code) fails e
+      and e.message == "This link has been used or has expired."
+
+    joined("Di").send(casting(1, [1, 2, 3, 4]))
+    expect page_of("Di", 1).texts(css("#roll li")) == ["Admin", "Di (invited)"]
+  })
 }
 
 test "an admin is told which votes a deletion would cost, and declining changes nothing"

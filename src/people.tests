@@ -1,6 +1,9 @@
 import test_tabs { open_tab }
 import server/scenarios { checkpoint }
+import ./closing
 import ./helpers/accounts { accept_invitation, id_of, joined, lead, mailed_code, signed_in }
+import ./helpers/ballot_calls { casting, open_ballot, save_draft }
+import ./helpers/samples { titled }
 import ./main { play }
 
 test "an admin invites someone as an admin, demotes them, and disables them"
@@ -41,5 +44,26 @@ test "an admin can disable another, even the first, but not themselves" with sce
     ann.send(Server.people.set_disabled(id_of(ann, "admin"), true))
     expect first.send(Server.people.list()) fails e and e.kind is :signed_out
     expect ann.send(Server.people.set_disabled(ann_id, true)) fails e and e.kind is :forbidden
+  })
+}
+
+test "a lead who is made a member can only vote, and has the rest back with the role"
+    with scenarios, test_tabs {
+  play(() => {
+    (admin, lena) = (signed_in("admin"), lead("Lena"))
+    (_, _) = (open_ballot(lena), save_draft(lena, titled("Rounder?")))
+    buttons = ["Send a reminder", "Close the ballot…"]
+
+    admin.send(Server.people.set_role(id_of(admin, "Lena"), :member))
+    expect not lena.open_tab("/").is_visible("Rounder?")
+    tab = lena.open_tab("/ballots/1")
+    expect not buttons.any(it => tab.is_visible(it))
+    expect lena.send(Server.closing.close(1)) fails e and e.kind is :forbidden
+    lena.send(casting(1, [1, 2, 3, 4]))
+
+    admin.send(Server.people.set_role(id_of(admin, "Lena"), :lead))
+    expect lena.open_tab("/").is_visible("Rounder?")
+    tab.reload()
+    expect buttons.all(it => tab.is_visible(it))
   })
 }

@@ -81,6 +81,28 @@ test "sharp eyes give a clear winner, from each member's last ranking" with scen
   })
 }
 
+test "a new draft, as it comes, has a winner when all four agree, however its table is sorted"
+    with scenarios, test_tabs {
+  play(() => {
+    admin = signed_in("admin")
+    voters = [copy admin, joined("ann"), joined("bo"), joined("cy")]
+    tab = admin.open_tab("/")
+    for button in ["New ballot", "Save and open…", "Open the ballot"] { tab.click(button) }
+    for voter in voters { vote_by_eye(voter, 1, [22, 10, 0]) }
+    for button in ["Close the ballot…", "Close it"] { tab.click(button) }
+    expect result_in(tab) == "Generous wins | 1.00 | 0.00 | Generous 1.00 | House 2.00 | Flat 3.00"
+
+    anns = page_of("ann", 1)
+    anns.click(css("#standings th button", showing: "Overshoot"))
+    expect rows(anns) == [
+      "Flat | 3rd | 0 | 100% | 0 | 3.00",
+      "House | 2nd | 10 | 100% | 0 | 2.00",
+      "Generous | 1st | 22 | 100% | 0 | 1.00",
+    ]
+    expect anns.texts(css("#verdict h2")) == ["Generous wins"]
+  })
+}
+
 table label_of(overshoot: Int) -> Str {
   0    => "Flat"
   10   => "House"
@@ -331,5 +353,21 @@ test "a lead that fails both tests is too close to see" with scenarios, test_tab
     number = held(times(4, "AB*") + times(1, "*BA"))
     expect result_in(page_of("lena", number))
       == "Too close to see | 0.60 | 1.00 | A 1.20 | B Too close to see 1.80"
+  })
+}
+
+// All five prefer A to C in the first, and B to C in the second.
+test "in a tie for first, the rest are measured against the version that's earlier in the draft"
+    with scenarios, test_tabs {
+  (rankings, last_row) = each(
+    (times(3, "BA*C") + ["A*BC", "A*CB"], "C 2.80"),
+    (times(3, "A*BC") + ["BA*C", "BCA*"], "C Could be luck 2.80"),
+  )
+
+  play(() => {
+    tab = page_of("lena", held(rankings))
+    expect result_in(tab)
+      == "Too close to see | 0.00 | 0.00 | A 1.60 | B Too close to see 1.60 | {last_row}"
+    expect tab.is_visible("A and B tied for first.")
   })
 }

@@ -120,6 +120,15 @@ test "a ranking is saved once, even if the server crashes or its disk fails" wit
 
 // ## Through the page
 
+test "the address of a ballot that isn't there leads back to the list" with scenarios, test_tabs {
+  play(() => {
+    tab = joined("ann").open_tab("/ballots/99")
+    expect tab.texts(css("h1")) == ["There's no ballot with that number."]
+    tab.click("Back to the ballots")
+    expect tab.texts(css("h1")) == ["Ballots"]
+  })
+}
+
 test "each plate draws its own figure at every size, and no label reaches the browser"
     with scenarios, test_tabs {
   play(() => {

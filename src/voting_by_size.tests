@@ -158,6 +158,27 @@ test "each sheet draws its own figures, at its own size alone" with scenarios, t
   })
 }
 
+test "Display starts on the first word, and keeps its word and its colors while Text is shown"
+    with scenarios, test_tabs {
+  play(() => {
+    var wanted = by_size()
+    wanted.question.words = "o no"
+    (ann, _) = (joined("ann"), open_ballot(lead("lena"), wanted))
+    tab = (if each(true, false) { ann } else { joined("eve") }).open_tab("/ballots/1")
+    switch_to(tab, "Display")
+    expect tab.count(css(".display [aria-label=o]")) == 4
+    tab.click("no")
+    tab.click("White on black")
+
+    switch_to(tab, "Text")
+    expect tab.count(css(".proof")) == 4 and tab.count(css(".proof.reversed")) == 0
+
+    switch_to(tab, "Display")
+    expect tab.texts(css(".segmented [aria-pressed=true]")) == ["no"]
+    expect tab.count(css(".proof.reversed .display [aria-label=no]")) == 4
+  })
+}
+
 test "uncast work survives a switch and a reload, and two tabs each cast a sheet"
     with scenarios, test_tabs {
   play(() => {
