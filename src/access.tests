@@ -57,9 +57,7 @@ fn set_up_users(name: Str) -> Customer {
   number = open_ballot(designer, deadline: Clock.now() + 720h)
   user.send(casting(number, [1, 2, 3, 4]))
   split = open_ballot(designer, by_size())
-  for sheet in [Sheet.text, Sheet.display] {
-    user.send(casting(split, [1, 2, 3, 4], sheet: sheet))
-  }
+  for sheet in [Sheet.text, Sheet.display] { user.send(casting(split, [1, 2, 3, 4], sheet: sheet)) }
 
   earlier = open_ballot(designer)
   designer.send(Server.closing.close(earlier))

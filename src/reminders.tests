@@ -1,7 +1,9 @@
 import tasks
 import test_tabs { BrowserTab, css, open_tab }
 import time
-import server/scenarios { Checkpoint, TestClient, anonymous, checkpoint, kill, move_clock, set_peer, start, wait }
+import server/scenarios {
+  Checkpoint, TestClient, anonymous, checkpoint, kill, move_clock, set_peer, start, wait,
+}
 import ../share/plan { Plan, Sheet, first_plan }
 import ./closing
 import ./helpers/accounts { id_of, invite, joined, lead, mailed, sign_in_by_form, signed_in }

@@ -74,12 +74,8 @@ async function hold(admin, voters, labels, forFlattest) {
     plan.versions.forEach((it, i) => (it.label = labels[i]));
   });
   for (const [i, voter] of voters.entries()) {
-    for (const [sheet, faces] of await voter.call("voting/figures", { number })) {
-      const depths = faces.map(({ glyphs, scale }) => {
-        const heights = glyphs.find((it) => it.letter === "o").path.match(/(?<=,)-?\d+/g);
-        return Math.max(...heights) / scale;
-      });
-      const ranking = [1, 2, 3, 4].sort((a, b) => depths[a - 1] - depths[b - 1]);
+    for (const sheet of ["text", "display"]) {
+      const ranking = await voter.flattestFirst(number, sheet);
       await voter.vote(number, sheet, i < forFlattest[sheet] ? ranking : ranking.reverse());
     }
   }

@@ -1,6 +1,8 @@
 // The people in a scene, and their mail. Someone called "Ann" has the address ann@example.com.
 import test_tabs { BrowserTab }
-import server/scenarios { Checkpoint, TestClient, anonymous, as_user, becomes_true, checkpoint, last_as_reply, wait }
+import server/scenarios {
+  Checkpoint, TestClient, anonymous, as_user, becomes_true, checkpoint, last_as_reply, wait,
+}
 import ../account
 import ../people
 import ../reset

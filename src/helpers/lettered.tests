@@ -45,8 +45,12 @@ pub fn vote_by_letters(name: Str, number: Int, letters: Str, sheet: Sheet = :bot
 // isn't cast. If there are some for Display, the others are for Text. Returns the ballot's number.
 pub fn voted(rankings: [Text], on_display: [Text] = []) -> Int {
   for i in 0..max(rankings.size, on_display.size) { _ = joined("voter{i}") }
-  (sizes, first_sheet) =
-    if on_display.is_empty() { (Sizes.together, Sheet.both) } else { (Sizes.apart, Sheet.text) }
+  (sizes, first_sheet) = if on_display.is_empty() {
+    (Sizes.together, Sheet.both)
+  } else {
+    (Sizes.apart, Sheet.text)
+  }
+
   number = open_lettered(lead("lena"), rankings[0].size - 1, sizes)
   for (sheet, cast) in [(first_sheet, rankings), (Sheet.display, on_display)] {
     for i, letters in cast {

@@ -3,7 +3,9 @@ import test_tabs { BrowserTab, css }
 import ../../share/plan { Sheet }
 import ./accounts { lead, signed_in }
 
-pub fn page_of(name: Str, number: Int) -> BrowserTab { signed_in(name).open_tab("/ballots/{number}") }
+pub fn page_of(name: Str, number: Int) -> BrowserTab {
+  signed_in(name).open_tab("/ballots/{number}")
+}
 
 // ## The bench
 

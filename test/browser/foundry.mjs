@@ -49,6 +49,16 @@ class Member {
     return this.call("opening/open", { id, seen: now, deadline: null });
   }
 
+  // Their figures' numbers, by how far the o overshoots. So the twins are side by side.
+  async flattestFirst(number, sheet = "both") {
+    const faces = new Map(await this.call("voting/figures", { number })).get(sheet);
+    const depths = faces.map(({ glyphs, scale }) => {
+      const heights = glyphs.find((it) => it.letter === "o").path.match(/(?<=,)-?\d+/g);
+      return Math.max(...heights) / scale;
+    });
+    return faces.map((_, i) => i + 1).sort((a, b) => depths[a - 1] - depths[b - 1]);
+  }
+
   vote(number, sheet = "both", ranking = [1, 2, 3, 4]) {
     return this.call("voting/cast", { number, ranking, replaces: [], sheet });
   }
@@ -103,6 +113,15 @@ async function openTab(browser, member) {
     run,
     waitFor,
     click: (selector) => run((it) => document.querySelector(it).click(), selector),
+    // Waits for a button that has this label, and presses it.
+    press: (label) =>
+      until(label, () =>
+        run((text) => {
+          const button = [...document.querySelectorAll("button")].find((it) => it.textContent === text);
+          button?.click();
+          return !!button;
+        }, label),
+      ),
     async visit(address, selector) {
       await run(() => (window.isLeft = true));
       await send("Page.navigate", { url: site + address });
