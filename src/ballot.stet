@@ -2,8 +2,8 @@
 import calls
 import server/store
 import ../share/plan { Question, Sheet }
-import ./counting { Mark, Proof, Ruling, Tally, Verdict }
-import ./guessing
+import ./counting { Proof, Tally }
+import ./judging { Mark, Ruling, Verdict }
 import ./seal { Seal }
 
 const old_quorum = 3
@@ -51,10 +51,10 @@ pub fn Ballot.rule(self, totals: Tally, rankings: [List<Proof>]) -> Ruling {
   claim if @roll is none {
     result.ignores_guessing()
   } else {
-    guessing.follows_guessing(result, totals, rankings)
+    result.follows_guessing(totals, rankings)
   }
 
-  if @roll is none { totals.rule_by_gap() } else { guessing.rule(totals, rankings) }
+  judging.rule(totals, rankings, must_beat_guessing: @roll is not none)
 }
 
 pub fn Ballot.admits(self, member_id: Str) -> Bool {
@@ -132,7 +132,7 @@ data OutcomeV1 { closed_at: Moment, seal: Seal, tally: Tally? } where (tally?.vo
 pub OutcomeV1 is store.Row
 
 // This is a record of how those were judged, so it must never change. That's why it shares no code
-// with counting.stet, which may.
+// with judging.stet, which may.
 fn ruling_as_first_shown(tally: Tally) -> Ruling {
   claim result.follows_gap(tally) and result.ignores_guessing()
 

@@ -1,5 +1,6 @@
 import random
 import ./helpers/samples { VersionCount, ranked }
+import ./judging
 
 test "a count that was worked out by hand" {
   rankings = ["B*AC", "*ACB", "CB*A"].map(it => ranked(it))
@@ -18,17 +19,10 @@ test twin_gap {
 // A plain Borda count of the three figures would give A 8 and B 9, and elect the minority's choice.
 test "a duplicate doesn't push a rival down" {
   rankings = ["BA*", "BA*", "BA*", "A*B", "A*B"].map(it => ranked(it))
-  expect tally(rankings, 2, 0).decide() == Decision { winner: 1, lead_total: 1, verdict: :clear }
+  totals = tally(rankings, 2, 0)
+  expect totals.place_totals == [8, 7]
+  expect judging.rule(totals, rankings, must_beat_guessing: false).verdict is :clear
 }
-
-fn decided(place_totals: List<Int>, gap_total: Int) -> Decision {
-  Tally { voters: 5, place_totals, gap_total }.decide()
-}
-
-expect decided([13, 10, 7], 2) == Decision { winner: 2, lead_total: 3, verdict: :clear }
-expect decided([13, 10, 7], 3).verdict is :clear
-expect decided([13, 10, 7], 4).verdict is :too_close
-expect decided([12, 9, 9], 0) == Decision { winner: 1, lead_total: 0, verdict: :tied }
 
 // A version's place is also one more than the number of rivals that beat it.
 test "the count agrees with one made of head-to-head contests" (seed: u64, count: VersionCount) {

@@ -14,8 +14,7 @@ import server/private_rows
 import server/saved_state
 import ./access
 import ./closing
-import ./counting
-import ./guessing
+import ./judging
 import ./people
 import ./reminder_mail
 import ./routes
@@ -40,8 +39,8 @@ claim never uses reminder_mail.sheets_to_ask_for except [reminder_mail.send_queu
 
 // A ballot is judged as it closes, and the store checks that. If a query could judge one, the next
 // release could change its result.
-claim never uses counting.Tally.judge except [teller.close, state.State.invariants]
-claim never uses guessing.beats_guessing except [teller.close, state.State.invariants]
+claim never uses judging.is_too_close except [teller.close, state.State.invariants]
+claim never uses judging.beats_guessing except [teller.close, state.State.invariants]
 
 fn main() {
   system.private_file_modes()  // so that this machine's other users can't read what it saves

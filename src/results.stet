@@ -4,15 +4,15 @@ import ../share/design { Settings }
 import ../share/plan { Sheet, Versions }
 import ./access
 import ./ballot { Counted, Outcome }
-import ./counting { Mark, Proof, Ruling, Tally, Verdict, twin_gap }
-import ./guessing
+import ./counting { Proof, Tally, twin_gap }
+import ./judging { Mark, Ruling, Verdict }
 import ./seal { Seal }
 import ./state { State }
 
 // Versions that tie share a place.
 pub data Standing { place: Int, label: Text, settings: Settings, place_total: Int, mark: Mark }
 
-// The standings start with the winner. Divide a total by `voters` for its average. `needed` is how
+// The standings start with first place. Divide a total by `voters` for its average. `needed` is how
 // many had to prefer it to each rival, unless the ballot is from before there were rolls.
 pub data Count {
   voters: Int,
@@ -227,11 +227,11 @@ pub proof fn only_a_real_loss_beats_a_version(
 ) {
   require version < counted.tally.place_totals.size and counted.tally.is_first(first)
   require counted.ruling.follows_gap(counted.tally)
-  require guessing.follows_guessing(counted.ruling, counted.tally, rankings)
+  require counted.ruling.follows_guessing(counted.tally, rankings)
   claim is_beaten(counted, version)
     == (counted.tally.place_totals[version] - counted.tally.place_totals[first]
         >= max(counted.tally.gap_total, 1)
-      and guessing.beats(rankings, first, version))
+      and judging.beats(rankings, first, version))
 }
 
 fn unmask(broken: Seal, sheet: Sheet, member_id: Str, ranking: [Int]) -> List<Unmasked> {

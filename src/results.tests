@@ -19,14 +19,25 @@ import ./main { play }
 import ./people
 import ./voting
 
-// The standings of Flat, House and Generous. A question mark is for "too close to see".
-fn standings_from(place_totals: List<Int>, gap_total: Int) -> Text {
+// The count of Flat, House and Generous.
+fn count_from(place_totals: List<Int>, gap_total: Int) -> Count {
   seal = Seal { versions: first_plan().versions, twin: 0, seed: "seed" }
   tally = Tally { voters: 5, place_totals, gap_total }
   var outcome = Outcome { closed_at: Moment.epoch(), seal, counted: Map() }
-  outcome.counted[:both] = Counted { tally, ruling: tally.rule_by_gap() }
-  count = count_of(outcome, :both) else never
-  count.standings
+  outcome.counted[:both] = Counted {
+    tally,
+    ruling: judging.rule(tally, [], must_beat_guessing: false),
+  }
+
+  count_of(outcome, :both) else never
+}
+
+expect count_from([13, 10, 7], 2).lead_total == 3
+expect count_from([12, 9, 9], 0).lead_total == 0
+
+// A question mark is for "too close to see".
+fn standings_from(place_totals: List<Int>, gap_total: Int) -> Text {
+  count_from(place_totals, gap_total).standings
     .map(it => "{it.place} {it.label}{if it.mark is :too_close { "?" } else { "" }}")
     .join(", ")
 }

@@ -2,8 +2,9 @@
 // rule were weakened or removed.
 import ../share/plan { first_plan }
 import ./ballot { Counted, Voter }
-import ./counting { Ruling, Tally }
+import ./counting { Tally }
 import ./helpers/samples { ranked }
+import ./judging { Ruling }
 
 const now = Moment.epoch() + 24h
 
@@ -236,7 +237,7 @@ test "a result's totals, verdict and marks are those of the saved rankings" {
     Ruling { ..honest_ruling, verdict: :clear },
     Ruling { ..honest_ruling, marks: [:too_close, :unmarked, :unmarked] },
     Ruling { ..honest_ruling, needed: 3 },
-    honest.rule_by_gap(),
+    judging.rule(honest, [], must_beat_guessing: false),
   ] {
     expect broken_by("lena", :lead, db => close(edit db, 4, tally: honest, ruling: ruling)) == rule
   }

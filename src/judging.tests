@@ -1,6 +1,19 @@
 import random
-import ./counting { Mark, tally }
+import ./counting { tally }
 import ./helpers/samples { VersionCount, ranked }
+
+// Returns first place and the verdict.
+fn by_gap_alone(place_totals: List<Int>, gap_total: Int) -> (Size, Verdict) {
+  totals = Tally { voters: 5, place_totals, gap_total }
+  (first_place(totals), rule(totals, [], must_beat_guessing: false).verdict)
+}
+
+test by_gap_alone {
+  [13, 10, 7], 2 => (2, :clear)
+  [13, 10, 7], 3 => (2, :clear)
+  [13, 10, 7], 4 => (2, :too_close)
+  [12, 9, 9], 0  => (1, :tied)
+}
 
 test voters_needed {
   4   => 4
@@ -14,7 +27,7 @@ test voters_needed {
 // A is the twin.
 fn ruled(papers: [(Size, Str)]) -> Ruling {
   rankings = papers.flat_map(((count, letters)) => List.filled(count, ranked(letters)))
-  rule(tally(rankings, rankings[0].size - 1, 0), rankings)
+  rule(tally(rankings, rankings[0].size - 1, 0), rankings, must_beat_guessing: true)
 }
 
 test "a first place that most voters put below a rival doesn't beat guessing against it" {
