@@ -21,6 +21,7 @@ import ./routes
 import ./secrecy  // so that its claims are proved
 import ./state { database }
 import ./teller
+import ./two_sizes  // so that its claims are proved
 
 // These are the only functions that can look inside a private row.
 claim never uses private_rows.read_as except [

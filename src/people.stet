@@ -114,7 +114,7 @@ export mutation withdraw(
     fail calls.invalid("A ballot has just opened with them on its roll, so nothing was deleted.")
   }
 
-  db.names.remove(id)
+  db.names.remove(id)  // State.was_deleted goes by this.
 }
 
 export mutation set_role(staff: Staff, edit _db: State, edit tx: Tx, id: Text, role: Role) {

@@ -56,10 +56,10 @@ export query progress(user: User, db: State, number: Int) -> Progress? {
   }
 }
 
-// Deleting an invitation removes its name, and is only possible before its owner can vote. Someone
-// who is disabled still counts, or else an admin could disable a member to see if they had voted.
+// An invitation can only be deleted before its owner can vote. Someone who is disabled still
+// counts, or else an admin could disable a member to see if they had voted.
 fn still_to_vote(db: State, number: Int, roll: [Voter], sheet: Sheet) -> Int {
-  roll.count(voter => db.names.has(voter.id)) - access.turnout(db, number, sheet)
+  roll.count(voter => not db.was_deleted(voter)) - access.turnout(db, number, sheet)
 }
 
 // Checking the mail settings needs a port, which a transaction can't use.

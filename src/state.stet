@@ -4,7 +4,7 @@ import server/private_rows { Private, Reader }
 import server/saved_state { Tx }
 import server/store
 import ../share/plan { Plan, Sheet }
-import ./ballot { Ballot, BallotIndexes }
+import ./ballot { Ballot, BallotIndexes, Voter }
 import ./counting
 import ./roles { Role }
 import ./seal { Seal }
@@ -17,7 +17,8 @@ pub type UserName = Text
 pub const seal_owner = "teller"
 
 pub type State {
-  // By user id. Show these to others, and not email addresses.
+  // By user id. Show these to others, and not email addresses. Every account has one, so this is
+  // also the record of which invitations were deleted (see `was_deleted`).
   pub names: store.Table<Text, UserName> = store.Table(),
 
   // By id. Each belongs to the lead who is working on it.
@@ -39,6 +40,9 @@ pub State is store.Tables { rankings as store.key_version(2, by: for_both_sizes)
 
 // Before there were sheets, a ranking's key was its ballot and its member.
 fn for_both_sizes(was: (Int, Text)) -> (Int, Text, Text)? { (was.0, "both", was.1) }
+
+// Whether someone on a roll has had their invitation deleted. Only that removes a name.
+pub fn State.was_deleted(self, voter: Voter) -> Bool { not @names.has(voter.id) }
 
 // A claim may look inside any private row. These are never compiled, so no query can.
 pub spec fn State.sealed(self, number: Int) -> Seal? {
@@ -149,11 +153,14 @@ pub State is saved_state.Stored {
       checks.keeps_rule("nobody outside a ballot's roll votes in it", are_admitted(before, after))
     proved require admitted
 
-    unsealed = checks.keeps_rule(
-      "a result has the sealed versions, and every voter",
-      is_true_to_seal(before, after),
-    )
+    unsealed = checks.keeps_rule("a result has the sealed versions", is_true_to_seal(before, after))
     proved require unsealed
+
+    turned_out = checks.keeps_rule(
+      "a sheet is counted exactly if it has a quorum, and then with every voter",
+      is_true_to_turnout(before, after),
+    )
+    proved require turned_out
 
     counted = checks.keeps_rule(
       "a result's totals, verdict and marks are those of the saved rankings",
@@ -227,15 +234,18 @@ fn is_true_to_seal(before: State, after: State) -> Bool {
     outcome = closed.outcome else return true
     after.seals.get(number) == Private(seal_owner, outcome.seal)
   })
-    and after.ballots.all_changes(before.ballots, (number, _, new_ballot) => {
-      closed = new_ballot else return true
-      outcome = closed.outcome else return true
-      Sheet.all.all(sheet => {
-        turnout = after.rankings.count_under((number, sheet.name))
-        is_due = closed.question.sheets().has(sheet) and turnout >= closed.quorum()
-        outcome.counted.get(sheet)?.tally.voters == (if is_due { some(turnout) } else { none })
-      })
+}
+
+fn is_true_to_turnout(before: State, after: State) -> Bool {
+  after.ballots.all_changes(before.ballots, (number, _, new_ballot) => {
+    closed = new_ballot else return true
+    outcome = closed.outcome else return true
+    Sheet.all.all(sheet => {
+      turnout = after.rankings.count_under((number, sheet.name))
+      is_due = closed.question.sheets().has(sheet) and turnout >= closed.quorum()
+      outcome.counted.get(sheet)?.tally.voters == (if is_due { some(turnout) } else { none })
     })
+  })
 }
 
 fn are_own_rankings(before: State, after: State, tx: Tx) -> Bool {

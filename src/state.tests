@@ -207,9 +207,13 @@ test "only its lead, an admin or its deadline closes a ballot" {
   expect broken_by(each("max", ""), :lead, db => close(edit db, 1)) == rule
 }
 
-test "a result has the sealed versions, and every voter" {
-  rule = "a result has the sealed versions, and every voter"
+test "a result has the sealed versions" {
+  rule = "a result has the sealed versions"
   expect broken_by("lena", :lead, db => close(edit db, 1, twin: 1)) == rule
+}
+
+test "a sheet is counted exactly if it has a quorum, and then with every voter" {
+  rule = "a sheet is counted exactly if it has a quorum, and then with every voter"
   expect broken_by("lena", :lead, db => close(edit db, 4, tally: none)) == rule
 
   stuffed = Tally { voters: 3, place_totals: [3, 6, 9], gap_total: 0 }
@@ -247,7 +251,7 @@ test "each sheet's count is of its own voters, and their rankings on it" {
   honest = Tally { voters: 4, place_totals: [9, 10, 5], gap_total: 2 }
   expect broken_by("lena", :lead, db => close(edit db, 6, tally: honest, sheet: :text)) is none
 
-  rule = "a result has the sealed versions, and every voter"
+  rule = "a sheet is counted exactly if it has a quorum, and then with every voter"
   expect broken_by("lena", :lead, db => close(edit db, 6)) == rule
   for sheet in [Sheet.both, Sheet.display] {
     expect broken_by("lena", :lead, db => close(edit db, 6, tally: honest, sheet: sheet)) == rule
