@@ -1,21 +1,13 @@
 // The mail that brings a link to choose a password.
-import calls
 import logging
 import server/mail
 import server/members
 import server/password_reset
-import ./mail_settings { Mailer }
-
-// Keeps someone from waiting for a mail that can't come.
-pub fn check_can_send() {
-  _ = read_settings() catch _ { fail calls.forbidden("This site can't send email yet.") }
-}
-
-pub fn read_settings() -> (Mailer, Href) { (mail_settings.mailer(), mail_settings.site_url()) }
+import ./mail_settings
 
 // Sends the links to choose a password until the server stops.
 pub fn send_links<D: members.Database>(database: D) {
-  (mailer, site_url) = read_settings() catch e {
+  (mailer, site_url) = mail_settings.load() catch e {
     logging.warn("nobody can join, be invited or reset a password, since mail can't be sent: {e}")
     return
   }

@@ -8,7 +8,6 @@ import server/mail
 import server/members { Member }
 import server/saved_state { Tx }
 import ../share/plan { Sheet }
-import ./account_mail
 import ./ballot { Ballot, Voter }
 import ./mail_settings { Mailer }
 import ./state { State, database }
@@ -33,7 +32,7 @@ pub fn queue(edit tx: Tx, number: Int, roll: [Voter]) {
 
 // This runs until the server stops. If mail can't be sent, account_mail.send_links logs why.
 pub fn send_queued() {
-  (mailer, site_url) = account_mail.read_settings() catch _ { return }
+  (mailer, site_url) = mail_settings.load() catch _ { return }
   Outbox {}.run_calls(database, :one_peer, job => deliver(job, mailer, site_url))
 }
 

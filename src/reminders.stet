@@ -3,8 +3,8 @@ import calls
 import server/backend { After, Tx, User }
 import ../share/plan { Sheet }
 import ./access
-import ./account_mail
 import ./ballot { Ballot, Voter }
+import ./mail_settings
 import ./reminder_mail
 import ./roles { Role }
 import ./state { State }
@@ -65,10 +65,10 @@ fn still_to_vote(db: State, number: Int, roll: [Voter], sheet: Sheet) -> Int {
 // Checking the mail settings needs a port, which a transaction can't use.
 export mutation send(_user: User, number: Int) -> After<Reminder, ()> {
   claim if succeeds {
-    account_mail.check_can_send() returned _ and result.value.number == number
+    mail_settings.check_can_send() returned _ and result.value.number == number
   }
 
-  account_mail.check_can_send()
+  mail_settings.check_can_send()
   After(Reminder { number })
 }
 
