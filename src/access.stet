@@ -1,5 +1,5 @@
-// Who may see and do what. Queries and mutations get their rows from these functions, and don't
-// test the user themselves.
+// Who may see and do what. Queries and mutations look up drafts, ballots and the user's own
+// rankings through these functions. Seals, and everyone else's rankings, are for teller.stet.
 import calls
 import server/backend { User }
 import server/private_rows { Private }
@@ -47,6 +47,9 @@ pub fn find_ballot(db: State, number: Int) -> Ballot {
   db.ballots.get(number) else fail calls.not_found("There's no ballot with that number.")
 }
 
+// The newest come first.
+pub fn ballot_numbers(db: State) -> List<Int> { db.ballots.all().reversed().keys() }
+
 pub fn may_close(user: User, saved: Ballot) -> Bool {
   is_admin(user) or (is_lead(user) and saved.lead_id == user.id)
 }
@@ -54,6 +57,17 @@ pub fn may_close(user: User, saved: Ballot) -> Bool {
 // ## Rankings
 
 pub fn is_admitted(user: User, saved: Ballot) -> Bool { saved.admits(user.id) }
+
+// The open ballots that have this person on their roll, oldest first. One with no roll isn't
+// listed, since it would take their vote under a new invitation too.
+pub fn open_with_place(db: State, id: Str, now: Moment) -> List<Int> {
+  db.ballots.all().keys().filter(number => {
+    db.ballots.get(number) is some(saved)
+      and saved.is_open(now)
+      and saved.roll is not none
+      and saved.admits(id)
+  })
+}
 
 pub fn ballot_to_vote_in(db: State, user: User, number: Int) -> Ballot {
   saved = find_ballot(db, number)

@@ -47,7 +47,7 @@ export query list(user: User, db: State) -> List<Summary> {
   claim succeeds and result.map(it => it.number) == db.ballots.all().reversed().keys()
   claim succeeds and every it in result { it.is_true_to(db, user) }
 
-  db.ballots.all().reversed().keys().map(number => summary(user, db, number))
+  access.ballot_numbers(db).map(number => summary(user, db, number))
 }
 
 export query summary(user: User, db: State, number: Int) -> Summary {

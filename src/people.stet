@@ -7,6 +7,7 @@ import calls
 import server/backend { After, Now, Staff, Tx }
 import server/members
 import server/password_reset
+import ./access
 import ./account
 import ./account { UserName }
 import ./mail_settings
@@ -70,17 +71,7 @@ Invitation is backend.Change {
 export query votes_at_stake(_: Staff, db: State, now: Now, id: Text) -> List<Int> {
   claim succeeds and every number: Int { result.has(number) == has_place(db, id, number, now) }
 
-  open_with_place(db, id, now)
-}
-
-// A ballot with no roll would take their vote under a new invitation too, so it isn't listed.
-fn open_with_place(db: State, id: Str, now: Moment) -> List<Int> {
-  db.ballots.all().keys().filter(number => {
-    db.ballots.get(number) is some(saved)
-      and saved.is_open(now)
-      and saved.roll is not none
-      and saved.admits(id)
-  })
+  access.open_with_place(db, id, now)
 }
 
 // The claims use this, which shares nothing with the code.
@@ -110,7 +101,7 @@ export mutation withdraw(
   claim identical(db, State { ..old db, names: db.names })
 
   members.withdraw_invitation(edit tx, id, members.as_staff(staff), database)
-  if open_with_place(db, id, tx.now).any(number => not warned_of.has(number)) {
+  if access.open_with_place(db, id, tx.now).any(number => not warned_of.has(number)) {
     fail calls.invalid("A ballot has just opened with them on its roll, so nothing was deleted.")
   }
 
