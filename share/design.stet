@@ -4,9 +4,19 @@
 // The letters that can be put on trial. Each has a curve, so each has an overshoot.
 pub type Letter = o | c | e | n | u
 
-pub type Overshoot = Int where 0 <= it <= 40, "Choose an overshoot from 0 to 40 units."
-pub type Width = Int where 80 <= it <= 120, "Choose a width from 80% to 120%."
-pub type Spacing = Int where -30 <= it <= 30, "Choose a spacing from -30 to 30 units."
+pub const min_overshoot = 0
+pub const max_overshoot = 40
+pub type Overshoot = Int
+  where min_overshoot <= it <= max_overshoot, "Choose an overshoot from 0 to 40 units."
+
+pub const min_width = 80
+pub const max_width = 120
+pub type Width = Int where min_width <= it <= max_width, "Choose a width from 80% to 120%."
+
+pub const min_spacing = -30
+pub const max_spacing = 30
+pub type Spacing = Int
+  where min_spacing <= it <= max_spacing, "Choose a spacing from -30 to 30 units."
 
 // The defaults are the house style, in which all the other letters are drawn.
 pub data Settings { overshoot: Overshoot = 10, width: Width = 100, spacing: Spacing = 0 }

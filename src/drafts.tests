@@ -49,6 +49,20 @@ test "the drawing follows the sliders, and what's saved is what was drawn"
   })
 }
 
+test "each slider covers its setting's whole range, and shows a saved end of it"
+    with scenarios, test_tabs {
+  play(() => {
+    var wanted = first_plan()
+    wanted.versions[0].settings = Settings { overshoot: 40, width: 120, spacing: -30 }
+    lena = lead("lena")
+    tab = lena.open_tab("/drafts/{save_draft(lena, wanted)}")
+    sliders = ["Overshoot", "Width", "Spacing"].map(it => "{it} of version 1")
+    expect sliders.map(it => tab.attribute(it, "min") else never) == ["0", "80", "-30"]
+    expect sliders.map(it => tab.attribute(it, "max") else never) == ["40", "120", "30"]
+    expect sliders.map(it => tab.value(it)) == ["40", "120", "-30"]
+  })
+}
+
 test "a draft has from two to six versions" with scenarios, test_tabs {
   play(() => {
     tab = new_bench()

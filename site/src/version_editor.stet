@@ -29,24 +29,24 @@ pub view VersionEditor(
         label="Overshoot"
         number={number}
         reading="{@settings.overshoot}"
-        min="0"
-        max="40"
+        min={design.min_overshoot}
+        max={design.max_overshoot}
         value={edit @version.settings.overshoot}
       />
       <Slider
         label="Width"
         number={number}
         reading="{@settings.width}%"
-        min="80"
-        max="120"
+        min={design.min_width}
+        max={design.max_width}
         value={edit @version.settings.width}
       />
       <Slider
         label="Spacing"
         number={number}
         reading={signed(@settings.spacing)}
-        min="-30"
-        max="30"
+        min={design.min_spacing}
+        max={design.max_spacing}
         value={edit @version.settings.spacing}
       />
     </div>
