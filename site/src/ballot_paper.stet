@@ -9,6 +9,7 @@ import ../../src/ballots { Summary }
 import ../../src/voting
 import ./proof_plate { ProofPlate, display_size }
 import ./ranking_slip { RankingSlip }
+import ./sheet_layout { layout_of }
 import ./wording { figure_name, ordinal }
 
 // There's no ranking while the slip shows the saved one.
@@ -75,7 +76,7 @@ pub view BallotPaper(
       if ballot.is_admitted {
         <p class="instructions">
           "Look at the " <b>{ballot.question.letter.name}</b>
-          " at {sizes_on(sheet)}, and rank all {figures.size} figures, best first. Two of them are identical. The numbering is yours alone, so your {figure_name(sheet, 1)} may not be anyone else's."
+          " at {layout_of(sheet).sizes_in_words}, and rank all {figures.size} figures, best first. Two of them are identical. The numbering is yours alone, so your {figure_name(sheet, 1)} may not be anyone else's."
         </p>
       } else {
         <p class="alert warning" id="onlooker">
@@ -83,7 +84,7 @@ pub view BallotPaper(
         </p>
       }
       <div class="row">
-        if sheet is not :text {
+        if layout_of(sheet).has_large_word {
           <div class="segmented" role="group" aria-label="Display word">
             for i, choice in @words key i {
               <button aria-pressed={i == @word_index} on.click={@word_index = i}>{choice}</button>
@@ -132,12 +133,6 @@ pub view BallotPaper(
       </RankingSlip>
     }
   </div>
-}
-
-table sizes_on(sheet: Sheet) -> Str {
-  :both    => "display and text sizes"
-  :text    => "text sizes"
-  :display => "display size"
 }
 
 // Gives a figure the next free place, or takes back the place that it has.

@@ -5,5 +5,5 @@
 .display { display: grid; place-content: center; height: 38cqi }
 .text { display: grid; grid-template-columns: 2.75rem minmax(0, 1fr); margin: 0 1rem 0.625rem }
 .points { font: 0.6875rem/1.5 var(--font-caption); opacity: 0.7 }
-.on-text { padding-top: 1rem }
-.on-text .text { margin-bottom: 1rem }
+.text-only { padding-top: 1rem }
+.text-only .text { margin-bottom: 1rem }

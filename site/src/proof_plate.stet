@@ -2,19 +2,9 @@
 // which would let people measure what they're meant to judge by eye.
 import ../../share/face { Face }
 import ../../share/plan { Sheet }
+import ./sheet_layout { layout_of }
 import ./specimen { RunningText, Word, widest }
 import ./wording { figure_name }
-
-const text_points = [18, 12, 9]
-
-// With no large word above it, there's room for a paragraph at each size.
-table line_count(sheet: Sheet, points: Int) -> Int {
-  :text | 18 => 4
-  :text | 12 => 5
-  :text | _  => 6
-  _     | 18 => 1
-  _     | _  => 2
-}
 
 // The font size, as a percentage of a plate's width, at which the widest figure fits. Every figure
 // has to be set at this one size, or a narrow version would look bigger.
@@ -32,16 +22,18 @@ pub view ProofPlate(
   is_reversed: Bool,
   children: view(),
 ) {
+  live layout = layout_of(sheet)
+
   <figure class="plate" id="figure-{number}">
-    <div class="proof on-{sheet.name}" class.reversed={is_reversed}>
-      if sheet is not :text {
+    <div class="proof" class.text-only={not @layout.has_large_word} class.reversed={is_reversed}>
+      if @layout.has_large_word {
         <div class="display" style.font-size="{size}cqi"><Word face={face} word={word}/></div>
       }
-      for points in text_points if sheet is not :display {
+      for paragraph in @layout.paragraphs {
         <div class="text">
-          <span class="points">"{points} pt"</span>
-          <div style.font-size="{points}pt">
-            <RunningText face={face} words={words} lines={line_count(sheet, points)}/>
+          <span class="points">"{paragraph.points} pt"</span>
+          <div style.font-size="{paragraph.points}pt">
+            <RunningText face={face} words={words} lines={paragraph.lines}/>
           </div>
         </div>
       }

@@ -2,17 +2,16 @@
 import extra/sortable { Sortable }
 import ../../share/face { Face }
 import ../../share/plan { Sheet }
+import ./sheet_layout { SlipSample, layout_of }
 import ./specimen { Word, widest }
 import ./wording { figure_name, ordinal, sheet_name }
 
 const sample_width = 128.0
 
-// In pixels. On Text that's 12 pt. Display has no samples, since a large word wouldn't fit.
-fn sample_size_on(sheet: Sheet, figures: [Face], word: Str) -> F64? {
-  match sheet {
-    :both => min(28.0, sample_width / widest(figures, word))
-    :text => 16.0
-    :display => none
+fn size_in_pixels(sample: SlipSample, figures: [Face], word: Str) -> F64 {
+  match sample {
+    :fitted => min(28.0, sample_width / widest(figures, word))
+    :pixels(size) => size
   }
 }
 
@@ -28,7 +27,7 @@ pub view RankingSlip(
   children: view(),
 ) {
   live left_to_rank = figures.size - ranking.size
-  live sample_size = sample_size_on(sheet, figures, word)
+  live sample_size = layout_of(sheet).slip_sample.map(it => size_in_pixels(it, figures, word))
   live has_voted = not saved.is_empty()
   live is_saved = @has_voted and ranking == saved and not is_casting
 
