@@ -6,6 +6,7 @@ pub type Letter = o | c | e | n | u
 
 pub const min_overshoot = 0
 pub const max_overshoot = 40
+
 pub type Overshoot = Int
   where min_overshoot <= it <= max_overshoot, "Choose an overshoot from 0 to 40 units."
 
@@ -15,6 +16,7 @@ pub type Width = Int where min_width <= it <= max_width, "Choose a width from 80
 
 pub const min_spacing = -30
 pub const max_spacing = 30
+
 pub type Spacing = Int
   where min_spacing <= it <= max_spacing, "Choose a spacing from -30 to 30 units."
 

@@ -1,24 +1,12 @@
 // One sheet of an open ballot: a member's figures, beside the slip on which they rank them.
-import calls
-import json { Json }
-import router
-import storage
 import ../../share/face { Face }
 import ../../share/plan { Sheet, split_words }
 import ../../src/ballots { Summary }
-import ../../src/voting
 import ./proof_plate { ProofPlate, display_size }
 import ./ranking_slip { RankingSlip }
 import ./sheet_layout { layout_of }
+import ./slip_work { slip_work }
 import ./wording { figure_name, ordinal }
-
-// There's no ranking while the slip shows the saved one.
-data Unsaved { ranking: List<Int>? = none }
-Unsaved is Json
-
-fn slot_name(number: Int, sheet: Sheet) -> Text {
-  if sheet is :both { "ranking {number}" } else { "ranking {number} {sheet.name}" }
-}
 
 // A sheet that isn't shown draws nothing, but still sees its cast through and guards its uncast
 // work. The children go on its slip.
@@ -33,42 +21,10 @@ pub view BallotPaper(
   var word_index = 0
   var is_reversed = false
 
-  // A ranking is a secret, so only this tab keeps it, and a sign-out erases it. A notice that it
-  // couldn't be kept would read as if the vote had failed.
-  live unsaved =
-    storage.slot(slot_name(ballot.number, sheet), Unsaved {}, area: :session, shows_notice: false)
-  live ranking = @unsaved.value.ranking else saved
-  live is_casting =
-    Server.voting.cast.pending.any(it => it.args.number == ballot.number and it.args.sheet == sheet)
-  live decision = calls.deciding_on(saved)
+  live work = slip_work(ballot.number, sheet, saved)
   live words = split_words(ballot.question.words)
   live word = @words[@word_index]
   live size = display_size(figures, @word)
-
-  task guard_unsaved_work {
-    run while @ranking != saved or @is_casting
-
-    await router.ask_before_leaving("This ranking hasn't been cast. Leave anyway?")
-  }
-
-  fn toggle(figure: Int) {
-    change(
-      if @ranking.has(figure) { @ranking.filter(it => it != figure) } else { @ranking + [figure] }
-    )
-  }
-
-  // A ranking that's on its way is about to replace `saved`, so going back to that is a change too.
-  fn change(to: List<Int>) {
-    @unsaved.set(if to == saved and not @is_casting { Unsaved {} } else { Unsaved { ranking: to } })
-  }
-
-  fn cast() {
-    sent = @ranking
-    await Server.voting.cast(ballot.number, sent, @decision.seen, sheet)
-
-    // They may have moved a figure while that was on its way.
-    if @unsaved.value.ranking == sent { @unsaved.set(Unsaved {}) }
-  }
 
   if not is_shown { return }
   <div class="paper" class.with-slip={ballot.is_admitted}>
@@ -110,8 +66,8 @@ pub view BallotPaper(
               <PlaceButton
                 sheet={sheet}
                 figure={i + 1}
-                ranking={@ranking}
-                on.toggle={toggle(i + 1)}
+                ranking={@work.ranking}
+                on.toggle={@work.toggle(i + 1)}
               />
             }
           </ProofPlate>
@@ -119,16 +75,7 @@ pub view BallotPaper(
       </div>
     </div>
     if ballot.is_admitted {
-      <RankingSlip
-        sheet={sheet}
-        figures={figures}
-        word={@word}
-        ranking={@ranking}
-        saved={saved}
-        is_casting={@is_casting}
-        on.change={change(value)}
-        on.cast={await cast()}
-      >
+      <RankingSlip sheet={sheet} figures={figures} word={@word} work={@work}>
         children()
       </RankingSlip>
     }

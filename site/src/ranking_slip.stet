@@ -3,6 +3,7 @@ import extra/sortable { Sortable }
 import ../../share/face { Face }
 import ../../share/plan { Sheet }
 import ./sheet_layout { SlipSample, layout_of }
+import ./slip_work { slip_work }
 import ./specimen { Word, widest }
 import ./wording { figure_name, ordinal, sheet_name }
 
@@ -19,22 +20,16 @@ pub view RankingSlip(
   sheet: Sheet,
   figures: List<Face>,
   word: Str,
-  ranking: List<Int>,
-  saved: List<Int>,
-  is_casting: Bool,
-  on.change: List<Int>,
-  on.cast,
+  work: slip_work,
   children: view(),
 ) {
-  live left_to_rank = figures.size - ranking.size
+  live left_to_rank = figures.size - work.ranking.size
   live sample_size = layout_of(sheet).slip_sample.map(it => size_in_pixels(it, figures, word))
-  live has_voted = not saved.is_empty()
-  live is_saved = @has_voted and ranking == saved and not is_casting
 
   fn reorder(move: sortable.Move<Int>) {
-    var moved = copy ranking
+    var moved = copy work.ranking
     move.apply(edit moved, figure => figure)
-    on.change(moved)
+    work.change(moved)
   }
 
   // A `disabled` button drops the focus, so one that's spent by its own press is `aria-disabled`.
@@ -52,7 +47,7 @@ pub view RankingSlip(
       </div>
       <Sortable
         class="ranked"
-        items={ranking}
+        items={work.ranking}
         id={figure => figure}
         name={figure => figure_name(sheet, figure)}
         label="Your ranking"
@@ -68,11 +63,11 @@ pub view RankingSlip(
         }
       </Sortable>
     </div>
-    <p id="progress" role="status" class.success={@is_saved}>
-      if @is_saved {
+    <p id="progress" role="status" class.success={work.is_saved}>
+      if work.is_saved {
         if sheet is :both { "Your ballot" } else { {sheet_name(sheet)} }
         " is cast. You can change it until closing."
-      } else if is_casting {
+      } else if work.is_casting {
         "Casting your ballot…"
       } else {
         if @left_to_rank > 0 {
@@ -80,22 +75,26 @@ pub view RankingSlip(
         } else {
           "Not cast yet."
         }
-        if @has_voted { " Your earlier ranking still counts." }
+        if work.has_voted { " Your earlier ranking still counts." }
       }
     </p>
     <div class="row">
       <button
         class="primary"
         disabled={@left_to_rank > 0}
-        aria-disabled={@is_saved}
-        on.click={if not @is_saved { await on.cast() }}
+        aria-disabled={work.is_saved}
+        on.click={if not work.is_saved { await work.cast() }}
       >
         "Cast ballot"
       </button>
-      if @has_voted and not @is_saved {
-        <button class="ghost end" on.click={on.change(saved)}>"Undo changes"</button>
+      if work.has_voted and not work.is_saved {
+        <button class="ghost end" on.click={work.undo_changes()}>"Undo changes"</button>
       } else {
-        <button class="ghost end" aria-disabled={ranking.is_empty()} on.click={on.change([])}>
+        <button
+          class="ghost end"
+          aria-disabled={work.ranking.is_empty()}
+          on.click={work.change([])}
+        >
           "Start over"
         </button>
       }

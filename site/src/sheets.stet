@@ -19,7 +19,10 @@ pub view Sheets(
   // On a phone the slip is far below the tabs, so this goes back up to them.
   fn go_to(sheet: Sheet) {
     @chosen = sheet
-    Window.focus_match("#sheet-tabs [role=tab]", @sheets.find(sheet) else panic("the ballot has this sheet"))
+    Window.focus_match(
+      "#sheet-tabs [role=tab]",
+      @sheets.find(sheet) else panic("the ballot has this sheet"),
+    )
     Window.scroll_to("sheet-tabs")
   }
 
