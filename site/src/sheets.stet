@@ -17,31 +17,52 @@ pub view Sheets(
   live shown = if @sheets.has(@chosen) { @chosen } else { @sheets[0] }
 
   // On a phone the slip is far below the tabs, so this goes back up to them.
-  fn go_to(sheet: Sheet) {
-    @chosen = sheet
-    Window.focus_match(
-      "#sheet-tabs [role=tab]",
-      @sheets.find(sheet) else panic("the ballot has this sheet"),
-    )
+  fn go_to(position: Size) {
+    @chosen = @sheets[position]
+    Window.focus_match("#sheet-tabs [role=tab]", position)
     Window.scroll_to("sheet-tabs")
   }
 
+  <TabsIfTwo ballot={ballot} saved={saved} shown={@shown} on.select={@chosen = value}>
+    for sheet in @sheets {
+      <BallotPaper
+        ballot={ballot}
+        sheet={sheet}
+        figures={figures[sheet]}
+        saved={saved[sheet]}
+        is_shown={sheet == @shown}
+      >
+        for position, other in @sheets if other != sheet key other {
+          <div class="row other-sheet">
+            <span>
+              {sheet_name(other)}
+              if saved[other].is_empty() { " still needs your vote." } else { " is cast." }
+            </span>
+            <button class="end" on.click={go_to(position)}>"Go to {sheet_name(other)}"</button>
+          </div>
+        }
+      </BallotPaper>
+    }
+  </TabsIfTwo>
+}
+
+view TabsIfTwo(
+  ballot: Summary,
+  saved: Map<Sheet, List<Int>>,
+  shown: Sheet,
+  on.select: Sheet,
+  children: view(),
+) {
   if ballot.question.sizes is :together {
-    <BallotPaper
-      ballot={ballot}
-      sheet={:both}
-      figures={figures[:both]}
-      saved={saved[:both]}
-      is_shown={true}
-    />
+    children()
   } else {
     <div id="sheet-tabs" class="stack">
       <tabs.Tabs
         id="sheets"
         aria-label="Sheets"
-        items={@sheets}
-        selected={@shown}
-        on.select={@chosen = value}
+        items={ballot.question.sheets()}
+        selected={shown}
+        on.select={on.select(value)}
       >
         view label(sheet) {
           <b>{sheet_name(sheet)}</b>
@@ -56,26 +77,6 @@ pub view Sheets(
         "Each size has a sheet of its own, which is shuffled, cast and counted by itself. T1 needn't be D1."
       </p>
     </div>
-    <tabs.Panel id="sheets">
-      for sheet in @sheets {
-        <BallotPaper
-          ballot={ballot}
-          sheet={sheet}
-          figures={figures[sheet]}
-          saved={saved[sheet]}
-          is_shown={sheet == @shown}
-        >
-          for other in @sheets if other != sheet {
-            <div class="row other-sheet">
-              <span>
-                {sheet_name(other)}
-                if saved[other].is_empty() { " still needs your vote." } else { " is cast." }
-              </span>
-              <button class="end" on.click={go_to(other)}>"Go to {sheet_name(other)}"</button>
-            </div>
-          }
-        </BallotPaper>
-      }
-    </tabs.Panel>
+    <tabs.Panel id="sheets">children()</tabs.Panel>
   }
 }

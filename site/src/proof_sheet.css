@@ -1,0 +1,1 @@
+.segmented { flex-wrap: wrap; max-width: 100%; height: auto }
