@@ -9,7 +9,7 @@ import ../../share/plan { Question, Sheet }
 import ../../src/ballots { Summary }
 import ../../src/drafts
 import ./layout { Shell }
-import ./result { headline }
+import ./result_wording { headline }
 import ./specimen { Word }
 import ./wording { isolated, sheet_name, turnouts }
 import ../../src/account

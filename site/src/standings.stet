@@ -2,8 +2,10 @@
 import fields
 import extra/data_table
 import ../../share/plan { Sheet }
+import ../../src/judging { Mark }
 import ../../src/results { Count, Standing }
-import ./wording { about, average, id_prefix, isolated, ordinal, signed }
+import ./result_wording { standings_caption }
+import ./wording { about, average, id_prefix, isolated, ordinal, signed, table_name }
 
 data Row {
   place: Int,
@@ -12,8 +14,7 @@ data Row {
   width: Int,
   spacing: Int,
   total: Int,
-  is_close: Bool,
-  could_be_luck: Bool,
+  mark: Mark,
 }
 
 Row is fields.Fields
@@ -26,8 +27,7 @@ fn Row.new(standing: Standing) -> Row {
     width: standing.settings.width,
     spacing: standing.settings.spacing,
     total: standing.place_total,
-    is_close: standing.mark is :too_close,
-    could_be_luck: standing.mark is :could_be_luck,
+    mark: standing.mark,
   }
 }
 
@@ -50,8 +50,11 @@ pub view Standings(sheet: Sheet, count: Count) {
           "label" => {
             <div class="version">
               <b>{isolated(row.label)}</b>
-              if row.is_close { " " <span class="badge primary">"Too close to see"</span> }
-              if row.could_be_luck { " " <span class="badge warning">"Could be luck"</span> }
+              match row.mark {
+                :unmarked => {}
+                :too_close => { " " <span class="badge primary">"Too close to see"</span> }
+                :could_be_luck => { " " <span class="badge warning">"Could be luck"</span> }
+              }
             </div>
           }
           "place" => "{ordinal(row.place)}"
@@ -63,13 +66,8 @@ pub view Standings(sheet: Sheet, count: Count) {
       }
     </data_table.Table>
     <figcaption>
-      <span class="figure-number">
-        if sheet is :display { "Table 2" } else { "Table 1" }
-      </span>
-      <small class="muted">
-        "Average places with the duplicate struck out, where lower is better. The hatching is the twins' gap, measured from "
-        if count.verdict is :clear { "the winner." } else { "first place." }
-      </small>
+      <span class="figure-number">{table_name(sheet)}</span>
+      <small class="muted">{standings_caption(count)}</small>
     </figcaption>
   </figure>
 }

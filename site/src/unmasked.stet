@@ -3,8 +3,9 @@ import ../../share/face { Face }
 import ../../share/plan { Question, split_words }
 import ../../src/results { SheetReport, Unmasked }
 import ./construction { Construction }
+import ./result_wording { describe_gap }
 import ./specimen { RunningText }
-import ./wording { about, figure_name, id_prefix, ordinal, sheet_name }
+import ./wording { about, figure_name, id_prefix, ordinal }
 
 pub view UnmaskedFigures(question: Question, report: SheetReport) {
   live prefix = id_prefix(report.sheet)
@@ -20,21 +21,6 @@ pub view UnmaskedFigures(question: Question, report: SheetReport) {
       }
     </div>
   </section>
-}
-
-fn describe_gap(report: SheetReport) -> Text {
-  gap = report.my_gap else {
-    if report.sheet is :both { return "You didn't vote in this ballot." }
-    return "You didn't vote on {sheet_name(report.sheet)}."
-  }
-
-  placing: Text = if gap == 0 {
-    "You ranked the twins side by side."
-  } else {
-    "You put {gap.with_noun("figure", "figures")} between the twins."
-  }
-
-  "{placing} Only you are shown this, though the totals may give it away."
 }
 
 view Figure(name: Str, figure: Unmasked, question: Question) {

@@ -54,6 +54,12 @@ pub table figure_name(sheet: Sheet, number: Int) -> Text {
   :display | _ => "D{number}"
 }
 
+// The caption of a sheet's standings.
+pub table table_name(sheet: Sheet) -> Str {
+  :both or :text => "Table 1"
+  :display       => "Table 2"
+}
+
 // Keeps the ids of two sheets' results apart.
 pub table id_prefix(sheet: Sheet) -> Literal {
   :both    => ""
