@@ -8,18 +8,17 @@ import ./sheet_layout { layout_of }
 import ./slip_work { slip_work }
 import ./wording { figure_name, ordinal }
 
-// A sheet that isn't shown draws nothing, but keeps its work and how it was being viewed. The
-// children go on its slip.
+// A sheet that isn't shown draws nothing, but keeps how it was being viewed. The children go on its
+// slip.
 pub view BallotPaper(
   ballot: Summary,
   sheet: Sheet,
   figures: List<Face>,
-  saved: List<Int>,
+  work: slip_work,
   is_shown: Bool,
   children: view(),
 ) {
   var viewing = Viewing {}
-  live work = slip_work(ballot.number, sheet, saved)
   live word = @viewing.word(ballot.question)
 
   if not is_shown { return }
@@ -37,13 +36,11 @@ pub view BallotPaper(
           viewing={edit @viewing}
         >
           view control(figure) {
-            <PlaceButton sheet={sheet} figure={figure} work={@work}/>
+            <PlaceButton sheet={sheet} figure={figure} work={work}/>
           }
         </ProofSheet>
       </div>
-      <RankingSlip sheet={sheet} figures={figures} word={@word} work={@work}>
-        children()
-      </RankingSlip>
+      <RankingSlip sheet={sheet} figures={figures} word={@word} work={work}>children()</RankingSlip>
     </div>
   } else {
     <div class="paper">

@@ -4,6 +4,7 @@ import ../../share/face { Face }
 import ../../share/plan { Sheet }
 import ../../src/ballots { Summary }
 import ./ballot_paper { BallotPaper }
+import ./slip_work { WithSlipWork }
 import ./wording { sheet_name }
 
 // If the ballot has no sheet like the one that's chosen, it shows its first.
@@ -25,25 +26,33 @@ pub view Sheets(
 
   <TabsIfTwo ballot={ballot} saved={saved} shown={@shown} on.select={@chosen = value}>
     for sheet in @sheets {
-      <BallotPaper
-        ballot={ballot}
-        sheet={sheet}
-        figures={figures[sheet]}
-        saved={saved[sheet]}
-        is_shown={sheet == @shown}
-      >
-        for position, other in @sheets if other != sheet key other {
-          <div class="row other-sheet">
-            <span>
-              {sheet_name(other)}
-              if saved[other].is_empty() { " still needs your vote." } else { " is cast." }
-            </span>
-            <button class="end" on.click={go_to(position)}>"Go to {sheet_name(other)}"</button>
-          </div>
+      <WithSlipWork number={ballot.number} sheet={sheet} saved={saved[sheet]}>
+        view content(work) {
+          <BallotPaper
+            ballot={ballot}
+            sheet={sheet}
+            figures={figures[sheet]}
+            work={work}
+            is_shown={sheet == @shown}
+          >
+            for position, other in @sheets if other != sheet key other {
+              <OtherSheet sheet={other} is_cast={not saved[other].is_empty()} on.go={go_to(position)}/>
+            }
+          </BallotPaper>
         }
-      </BallotPaper>
+      </WithSlipWork>
     }
   </TabsIfTwo>
+}
+
+view OtherSheet(sheet: Sheet, is_cast: Bool, on.go) {
+  <div class="row other-sheet">
+    <span>
+      {sheet_name(sheet)}
+      if is_cast { " is cast." } else { " still needs your vote." }
+    </span>
+    <button class="end" on.click={on.go()}>"Go to {sheet_name(sheet)}"</button>
+  </div>
 }
 
 view TabsIfTwo(
