@@ -51,7 +51,7 @@ Older ballots
 
 ## Other rules
 Drafts
-- A ballot has two to six versions, each with its own label and its own settings. Labels that differ only in case or extra spaces are the same, and "Add a version" suggests one that no version on the bench has.
+- Each version has its own label and its own settings. Labels that differ only in case or extra spaces are the same, and "Add a version" suggests one that no version on the bench has.
 - The sliders change only the letter on trial.
 - Each test word contains the letter on trial, and up to ten letters, all of which the page can draw.
 - The bench names any versions that Display couldn't tell apart, and says to add a longer word. A draft that has such a problem can still be saved.
