@@ -36,7 +36,11 @@ pub view Sheets(
             is_shown={sheet == @shown}
           >
             for position, other in @sheets if other != sheet key other {
-              <OtherSheet sheet={other} is_cast={not saved[other].is_empty()} on.go={go_to(position)}/>
+              <OtherSheet
+                sheet={other}
+                is_cast={not saved[other].is_empty()}
+                on.go={go_to(position)}
+              />
             }
           </BallotPaper>
         }
