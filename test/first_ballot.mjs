@@ -5,12 +5,15 @@ import { play } from "./browser/foundry.mjs";
 
 await play(async ({ admin, joined, tab }) => {
   const voters = [admin, await joined("ann"), await joined("bo"), await joined("cy")];
-  await tab.visit("/", "#open");
+
+  // The server draws most screens before the page's script has come, and a press that's made then
+  // can be dropped. People is only drawn by the script, so this starts there.
+  await tab.visit("/people", "main li");
+  await tab.click("nav a[href='/']");
   for (const label of ["New ballot", "Save and open…", "Open the ballot"]) await tab.press(label);
   await tab.waitFor(".slip");
 
   for (const voter of voters) await voter.vote(1, "both", (await voter.flattestFirst(1)).reverse());
-  await tab.visit("/ballots/1", ".slip");
   for (const label of ["Close the ballot…", "Close it"]) await tab.press(label);
   await tab.waitFor("#standings .average");
 
