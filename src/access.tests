@@ -8,7 +8,7 @@ import ./closing
 import ./drafts
 import ./helpers/accounts { id_of, joined, lead, signed_in }
 import ./helpers/ballot_calls { casting, open_ballot, save_draft }
-import ./helpers/samples { by_size, titled }
+import ./helpers/samples { by_size, plan_with, titled }
 import ./main { play }
 import ./people
 
@@ -54,8 +54,9 @@ fn set_up_users(name: Str) -> Customer {
     _ = save_draft(designer, wanted)
   }
 
-  number = open_ballot(designer, deadline: Clock.now() + 720h)
-  user.send(casting(number, [1, 2, 3, 4]))
+  // With fewer figures, the two users' shuffles could by chance draw nothing that's only one's.
+  number = open_ballot(designer, plan_with(6), deadline: Clock.now() + 720h)
+  user.send(casting(number, [1, 2, 3, 4, 5, 6, 7]))
   split = open_ballot(designer, by_size())
   for sheet in [Sheet.text, Sheet.display] { user.send(casting(split, [1, 2, 3, 4], sheet: sheet)) }
 
